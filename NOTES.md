@@ -1,0 +1,18 @@
+# Notes
+
+## Open questions about the spec
+- **What if a step is computed twice?** A job that restarts may reach the same step with slightly different bits. So a checkpoint is named by an *attempt* number as well as a step, and each restart has to use a higher attempt. The server can't tell two runs apart if they use the same numbers.
+- **What if a fast worker begins the next step before a slow one has finished this one?** It's told to wait. Throwing the unfinished step away could mean that no step is ever sealed.
+- **May an earlier step replace a later one?** No, even from a new attempt, since a job that started over by mistake would destroy its own progress. To start over, drop the checkpoint or use another name.
+- **What about a worker that's still reading when the replacement is sealed?** It's told that its checkpoint is gone. It's never given the new step in its place.
+- **Does a checkpoint hold several matrices?** No. Each matrix has its own name, and is sealed by itself.
+- **Does "symmetric" cover Hermitian matrices?** No. The mirrored half has the same bits, with no conjugation.
+
+## Rules that must always hold
+1. Every element of my matrix goes to exactly one restarting worker, whatever the two layouts are.
+2. What I get back is bit for bit what I saved, or else I get an error. In a symmetric matrix, the other half is the exact mirror of the half that I saved.
+3. My checkpoint never mixes steps, or two attempts at one step.
+4. My checkpoint is sealed when its last piece is in, and not before.
+5. My last sealed checkpoint stays available until its replacement is sealed, unless I drop it.
+6. A piece that the server has confirmed survives a crash, and sending it again does no harm.
+7. Nobody else can read or change my checkpoints.
