@@ -7,6 +7,9 @@ import ./state { Name }
 
 pub type Request = begin(name: Name, version: Version, matrix: Matrix)
 
+// Reads the first line of a connection.
+pub fn parse_token(line: [u8]) -> Text? { try (try line.utf8()).strip_prefix("AUTH ") }
+
 pub fn parse(line: [u8]) -> Request { try_parse(line) else fail Rejection.bad }
 
 fn try_parse(line: [u8]) -> Request? {

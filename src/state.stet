@@ -11,7 +11,10 @@ fn is_name(text: Str) -> Bool {
     and text.bytes.all(c => c is 'a'..='z' | 'A'..='Z' | '0'..='9' | '-' | '_' | '.')
 }
 
-pub type State { next_id: Int = 1, series: store.Table<Name, Series> = store.Table() }
+// Each owner of a token has their own names.
+pub type SeriesKey = (Text, Name)
+
+pub type State { next_id: Int = 1, series: store.Table<SeriesKey, Series> = store.Table() }
 
 pub State is store.Tables
 
@@ -21,12 +24,12 @@ pub State is saved_state.Stored {
   fn rules(_before: State, _after: State, edit _tx: saved_state.Tx) {}
 }
 
-pub fn State.begin(edit self, name: Name, version: Version, matrix: Matrix) {
-  var series = @series.get(name) else Series.new()
+pub fn State.begin(edit self, key: SeriesKey, version: Version, matrix: Matrix) {
+  var series = @series.get(key) else Series.new()
   id = CheckpointId(@next_id)
   series.begin(Checkpoint { id, version, matrix })
   if series.draft?.id != id { return }  // Another worker has begun it already.
 
   @next_id += 1
-  @series.put(name, series)
+  @series.put(key, series)
 }

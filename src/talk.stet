@@ -2,6 +2,8 @@
 // its reply only once it's safely on disk.
 import error
 import net
+import server/auth_throttle
+import server/config
 import server/listener
 import server/rules
 import ./protocol { Request }
@@ -16,11 +18,15 @@ pub const options: listener.Options = listener.Options {
   shutdown_timeout: 10s,
 }
 
-pub fn handle_connection(edit connection: listener.Connection) {
+pub fn handle_connection(edit connection: listener.Connection, tokens: config.Tokens) {
+  connection.mark_idle()
+  owner = sign_in(edit connection, tokens) else return connection.send("ERR denied\n")
+  connection.send("OK\n")
+
   loop {
     connection.mark_idle()  // A shutdown doesn't wait for a connection that is between requests.
     line = connection.read_line(max_line_size)
-    reply = respond(protocol.parse(line)) catch e {
+    reply = respond(owner, protocol.parse(line)) catch e {
       rejection = match e {
         Rejection(reason) => reason
         error.Error(failure) => {
@@ -30,7 +36,9 @@ pub fn handle_connection(edit connection: listener.Connection) {
       }
 
       connection.send("ERR {rejection.name}\n")
-      if rejection.closes_connection { return }
+
+      // After a bad line, there's no telling where the next request begins.
+      if rejection is :bad { return }
       continue
     }
 
@@ -38,10 +46,19 @@ pub fn handle_connection(edit connection: listener.Connection) {
   }
 }
 
-fn respond(request: Request) -> Text {
+// Returns the name of the token's owner.
+fn sign_in(edit connection: listener.Connection, tokens: config.Tokens) -> Text? {
+  token = try protocol.parse_token(connection.read_line(max_line_size))
+  match auth_throttle.verify_token_text(connection.socket, token, tokens) {
+    :valid(owner) => owner
+    :invalid | :try_later => none
+  }
+}
+
+fn respond(owner: Text, request: Request) -> Text {
   match request {
     :begin(name, version, matrix) => {
-      database.change(rules.no_caller(), (state, _) => state.begin(name, version, matrix))
+      database.change(rules.no_caller(), (state, _) => state.begin((owner, name), version, matrix))
       "OK\n"
     }
   }
