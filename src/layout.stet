@@ -30,6 +30,10 @@ pub spec fn Axis.dealt(self, worker: Int, local: Int) -> Int {
   (local / @block * @workers + worker) * @block + local % @block
 }
 
+pub spec fn Axis.index_of(self, strip: Strip, offset: Int) -> Int {
+  @dealt(strip.worker, strip.number * max_strip_size + offset)
+}
+
 // Returns how many of the indexes below `limit` the worker holds.
 fn Axis.count_below(self, worker: WorkerIndex, limit: Index) -> Index {
   require worker < @workers
@@ -65,6 +69,12 @@ pub fn Axis.has(self, strip: Strip) -> Bool {
 pub fn Axis.count_in_strip(self, strip: Strip, limit: Index) -> Offset {
   require @has(strip)
 
+  claim every offset in 0..max_strip_size {
+    (offset < result) == (@index_of(strip, offset) < limit)
+  } by {
+    counts_exactly(self, strip.worker, limit, strip.number * max_strip_size + offset)
+  }
+
   before_strip = strip.number * max_strip_size
   (@count_below(strip.worker, limit) - before_strip).clamp(0, max_strip_size)
 }
@@ -78,7 +88,7 @@ pub fn Axis.strip_size(self, strip: Strip) -> Offset {
 pub fn Axis.index_at(self, strip: Strip, offset: Offset) -> Index {
   require @has(strip), offset < @strip_size(strip)
 
-  claim result == @dealt(strip.worker, strip.number * max_strip_size + offset)
+  claim result == @index_of(strip, offset)
   claim result < @size
 
   local = strip.number * max_strip_size + offset
@@ -91,7 +101,7 @@ pub fn Axis.locate(self, index: Index) -> (Strip, Offset) {
   require index < @size
 
   claim @has(result.0) and result.1 < @strip_size(result.0)
-  claim @dealt(result.0.worker, result.0.number * max_strip_size + result.1) == index
+  claim @index_of(result.0, result.1) == index
 
   block_number = index / @block
   worker = block_number % @workers
