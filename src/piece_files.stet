@@ -1,0 +1,80 @@
+// Keeps each saved piece in a file of its own, in a folder for its checkpoint.
+//
+// A file begins with an entry for each column: where the column ends and its CRC-32C, as two
+// little-endian u32s. The columns follow, as the worker sent them. A restarting worker usually
+// needs only a few of them, and each can be read and checked by itself.
+import crc
+import io
+import ./layout { Offset, Piece }
+import ./series { CheckpointId }
+
+const entry_size = 8
+
+// A piece's contents are part of its file's name. So two uploads that race for one piece can't
+// overwrite each other with different bytes.
+pub data FileId { checkpoint: CheckpointId, piece: Piece, fingerprint: u64 }
+
+// The file doesn't hold what was saved.
+pub data Damaged { path: Text }
+
+pub fn fingerprint(bytes: [u8]) -> u64 { crc.crc64(0, bytes) }
+
+fn folder_of(root: Path, checkpoint: CheckpointId) -> Path { "{root}/{Int(checkpoint)}" }
+
+fn FileId.name(self) -> Text {
+  Piece { rows, columns } = @piece
+  "{rows.worker}-{columns.worker}-{rows.number}-{columns.number}-{@fingerprint.hex(16)}"
+}
+
+pub fn FileId.path(self, root: Path) -> Path { "{folder_of(root, @checkpoint)}/{@name()}" }
+
+// A checksum also covers where its column belongs, so that sound bytes in the wrong place fail it.
+fn FileId.seed(self) -> u32 { crc.crc32c(0, "{Int(@checkpoint)}/{@name()}") }
+
+fn column_checksum(seed: u32, column: Offset, bytes: [u8]) -> u32 {
+  crc.crc32c(seed ^ u32(column), bytes)
+}
+
+// The file is durable when this returns.
+pub fn save(root: Path, id: FileId, column_sizes: [Size], bytes: [u8]) {
+  require column_sizes.sum() == bytes.size
+
+  seed = id.seed()
+  var entries = List<u8>(), end = 0
+  for column, size in column_sizes {
+    end += size
+    entries.put_le32(u32(end))
+    entries.put_le32(column_checksum(seed, column, bytes[end - size..end]))
+  }
+
+  io.make_folders(folder_of(root, id.checkpoint))
+  io.save_with(id.path(root), add => {
+    add(entries)
+    add(bytes)
+  })
+}
+
+pub type Reader { file: io.File, seed: u32, entries: List<u8> }
+
+// `width` is the number of columns in the piece.
+pub fn open(root: Path, id: FileId, width: Offset) -> Reader {
+  file = io.open(id.path(root))
+  entries = file.read_exact(0, width * entry_size) else fail Damaged { path: file.name }
+  Reader { file, seed: id.seed(), entries }
+}
+
+// Returns a column's end and its checksum.
+fn Reader.entry(self, column: Offset) -> (u32, u32) {
+  entry = @entries.le64(column * entry_size) else panic("the piece has no such column")
+  (u32.wrap(entry), u32(entry >> 32))
+}
+
+// Fills `into`, which has to be the size of the column.
+pub fn Reader.read_column(self, column: Offset, edit into: [u8]) {
+  (end, checksum) = @entry(column)
+  start = Int(end) - into.size
+  is_sound = start >= 0
+    and @file.read_at(@entries.size + start, edit into) == into.size
+    and column_checksum(@seed, column, into) == checksum
+  if not is_sound { fail Damaged { path: @file.name } }
+}

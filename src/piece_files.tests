@@ -1,0 +1,52 @@
+import system { FakeDisk }
+import ./layout { Strip }
+
+with Fs, Disk, FileInfo, FileControl = FakeDisk.new()
+
+const sizes: List<Size> = [3, 0, 2]
+
+fn file_of(checkpoint: Int) -> FileId {
+  strip = Strip { worker: 0, number: 0 }
+  piece = Piece { rows: strip, columns: strip }
+  FileId { checkpoint: CheckpointId(checkpoint), piece, fingerprint: fingerprint("abcde") }
+}
+
+fn read_columns(id: FileId) -> List<Text> {
+  reader = open("pieces", id, sizes.size)
+  List.filled_by(sizes.size, column => {
+    var bytes = List.filled(sizes[column], u8(0))
+    reader.read_column(column, edit bytes)
+    bytes.utf8_lossy()
+  })
+}
+
+// Saves a file of 29 bytes, and returns them.
+fn save_sample(id: FileId) -> List<u8> {
+  save("pieces", id, sizes, "abcde")
+  io.read(id.path("pieces"))
+}
+
+test "each column reads back as it was saved" {
+  expect save_sample(file_of(1)).size == 29
+  expect read_columns(file_of(1)) == ["abc", "", "de"]
+}
+
+test "a flipped bit never changes what's read" {
+  var bytes = save_sample(file_of(1))
+  bytes[each(0..29)] ^= u8(1) << each(0..8)
+  io.save(file_of(1).path("pieces"), bytes)
+  columns = read_columns(file_of(1)) catch Damaged(_) { return }
+  expect columns == ["abc", "", "de"]
+}
+
+test "a file that's cut short is damaged" {
+  bytes = save_sample(file_of(1))
+  io.save(file_of(1).path("pieces"), bytes[..each(0..29)])
+  expect read_columns(file_of(1)) fails Damaged { .. }
+}
+
+test "a file from another checkpoint is damaged" {
+  _ = save_sample(file_of(2))
+  io.save(file_of(2).path("pieces"), save_sample(file_of(1)))
+  expect read_columns(file_of(2)) fails Damaged { .. }
+}
