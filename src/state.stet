@@ -28,7 +28,7 @@ pub fn State.begin(edit self, key: SeriesKey, version: Version, matrix: Matrix) 
   var series = @series.get(key) else Series.new()
   id = CheckpointId(@next_id)
   series.begin(Checkpoint { id, version, matrix })
-  if series.draft?.id != id { return }  // Another worker has begun it already.
+  if series.draft?.checkpoint.id != id { return }  // Another worker has begun it already.
 
   @next_id += 1
   @series.put(key, series)
