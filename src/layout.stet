@@ -24,6 +24,7 @@ pub type Offset = Int where 0 <= it <= max_strip_size
 pub data Axis { size: Extent, block: Extent, workers: WorkerCount }
 
 pub data Strip { worker: WorkerIndex, number: Index }
+pub Strip is Ordered
 
 // The layout's definition, which is ScaLAPACK's: the index at a position of a local array.
 pub spec fn Axis.dealt(self, worker: Int, local: Int) -> Int {
@@ -135,6 +136,7 @@ pub data Layout { rows: Axis, columns: Axis }
 pub data Worker { row: WorkerIndex, column: WorkerIndex }
 
 pub data Piece { rows: Strip, columns: Strip }
+pub Piece is Ordered
 
 // How to deal out a matrix of any size. Each pair is (rows, columns).
 pub data Deal { grid: (WorkerCount, WorkerCount), block: (Extent, Extent) }

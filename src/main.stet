@@ -17,13 +17,13 @@ data Options is cli.Cli {
   data: cli.File,       // the folder that holds the checkpoints
 }
 
-fn serve(address: net.Address, tokens: config.Tokens) {
+fn serve(address: net.Address, tokens: config.Tokens, folder: Path) {
   has_listened = listener.serve(
     address.host,
     address.port,
     talk.options,
     port => Console.line("listening on {address.line_with_port(port)}"),
-    connection => talk.handle_connection(edit connection, tokens),
+    connection => talk.handle_connection(edit connection, tokens, folder),
     talk.send_goodbye,
   )
   if not has_listened { tasks.quit(1) }
@@ -35,7 +35,9 @@ fn main() {
   system.private_file_modes()  // so that this machine's other users can't read what it saves
   options = cli.read<Options>("checkpoint")
   tokens = config.tokens_from_env("TOKENS")
+  folder: Path = "{options.data.path()}/pieces"
   with saved_state.Store = database.open_in(options.data.path()) {
-    database.upkeep().run(() => cores.each(cores.count(), _ => serve(options.listen, tokens)))
+    database.upkeep()
+      .run(() => cores.each(cores.count(), _ => serve(options.listen, tokens, folder)))
   }
 }

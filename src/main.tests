@@ -1,4 +1,6 @@
 // These tests run the real main on a simulated network, disk and clock.
+import crc
+import tasks
 import server/scenarios { close, power_loss, start, write_bytes }
 
 with scenarios
@@ -45,6 +47,73 @@ test "only a later attempt displaces an unfinished checkpoint, even after a powe
     expect send("BEGIN fock 1 9 5x5 8 lower 2x2 2x2") == "ERR stale"
     expect send("BEGIN fock 3 4 5x5 8 lower 1x3 2x2") == "OK"
     expect send("BEGIN fock 2 7 5x5 8 lower 2x2 2x2") == "ERR stale"
+  })
+}
+
+// ## Saving
+
+// `piece` is the words that say which one it is.
+fn put(piece: Str, bytes: [u8], owner: Str = "ann") -> Text {
+  words = "PUT {piece} {bytes.size}"
+  request = concat(["{words} {crc.crc32(0, concat([words, bytes]))}\n", bytes])
+  exchange(request, owner).utf8_lossy().trim_end()
+}
+
+// Begins a matrix of 2x2 letters. The workers 0,0 and 0,1 each hold one column, in one piece.
+fn begin_small(target: Str) { expect send("BEGIN {target} 2x2 1 general 1x2 1x1") == "OK" }
+
+test "a checkpoint is sealed by its last piece, and a repeat isn't counted twice" {
+  with_server(() => {
+    begin_small("m 1 7")
+    for _ in 0..2 { expect put("m 1 7 0,1 0", "cd") == "OK" }
+    begin_small("m 1 7")
+    expect send("STATUS m 1 7") == "OK saving 2 4"
+    for _ in 0..2 { expect put("m 1 7 0,0 0", "ab") == "OK" }
+    expect send("STATUS m 1 7") == "OK sealed"
+  })
+}
+
+test "a piece that doesn't belong is refused" {
+  with_server(() => {
+    begin_small("m 1 7")
+    expect put("m 1 7 0,0 0", "ab") == "OK"
+    expect put("m 1 7 0,0 0", "AB") == "ERR conflict"
+    expect put("m 1 7 0,1 0", "c") == "ERR size" and put("m 1 7 0,1 0", "") == "ERR size"
+    expect put("m 1 7 0,2 0", "cd") == "ERR outside" and put("m 1 7 0,1 1", "cd") == "ERR outside"
+    expect put("m 1 8 0,1 0", "cd") == "ERR unknown" and put("m 2 7 0,1 0", "cd") == "ERR unknown"
+    expect put("m 1 7 0,1 0", "cd", "bob") == "ERR unknown"
+    expect send("STATUS m 1 7") == "OK saving 2 4"
+  })
+}
+
+test "a piece is refused if its bytes or its address changed on the way" {
+  with_server(() => {
+    begin_small("m 1 7")
+    sum = crc.crc32(0, "PUT m 1 7 0,0 0 2ab")
+    expect exchange("PUT m 1 7 0,0 0 2 {sum}\naB") == "ERR checksum\n"
+    expect exchange("PUT m 1 7 0,1 0 2 {sum}\nab") == "ERR checksum\n"
+    expect exchange("PUT m 1 7 0,0 0 2 {sum}\na") == ""  // The worker dies partway.
+    expect send("STATUS m 1 7") == "OK saving 0 4"
+    expect exchange("PUT m 1 7 0,0 0 2 {sum}\nab") == "OK\n"
+  })
+}
+
+test "a piece that's outside the triangle needn't be sent, but may be" {
+  with_server(() => {
+    expect send("BEGIN m 1 7 2x2 1 lower 2x2 1x1") == "OK"
+    expect put("m 1 7 0,1 0", "b") == "ERR size"
+    for worker in ["0,0", "1,0", "1,1"] { expect put("m 1 7 {worker} 0", "a") == "OK" }
+    expect send("STATUS m 1 7") == "OK sealed"
+    expect put("m 1 7 0,1 0", "") == "OK"
+  })
+}
+
+test "copies of one piece that arrive at once are counted once" {
+  with_server(() => {
+    begin_small("m 1 7")
+    replies = simulate(only: [], () => tasks.map_index(3, _ => put("m 1 7 0,0 0", "ab")))
+    expect replies == ["OK", "OK", "OK"]
+    expect send("STATUS m 1 7") == "OK saving 2 4"
   })
 }
 

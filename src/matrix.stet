@@ -3,6 +3,8 @@ import ./layout { Index, Layout, Offset, Piece }
 
 const max_element_size = 32  // A complex number in quadruple precision.
 
+pub const max_piece_size = layout.max_strip_size * layout.max_strip_size * max_element_size
+
 pub type ElementSize = Int where 1 <= it <= max_element_size
 
 // A symmetric matrix is saved as its lower or its upper triangle, with the diagonal.

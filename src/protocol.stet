@@ -1,11 +1,30 @@
 // Parses a line into a request. README.md describes the protocol.
-import ./layout { Deal, Extent, WorkerCount }
+import crc
+import ./layout { Deal, Extent, Worker, WorkerCount, WorkerIndex }
 import ./matrix { ElementSize, Matrix, Symmetry }
 import ./rejection { Rejection }
 import ./series { Version }
 import ./state { Name }
 
-pub type Request = begin(name: Name, version: Version, matrix: Matrix)
+// The checkpoint that a request is about.
+pub data Target { name: Name, version: Version }
+
+pub data PieceAddress { worker: Worker, number: Int }
+
+type BodySize = Int where 0 <= it <= matrix.max_piece_size
+
+// Describes the bytes that follow a line.
+pub data Body { size: BodySize, checksum: u32 }
+
+pub type Request = begin(Target, Matrix) | put(Target, PieceAddress, Body) | status(Target)
+
+// A piece's checksum also covers the words that say which piece it is.
+pub fn checksum(words: [u8], bytes: [u8]) -> u32 { crc.crc32(crc.crc32(0, words), bytes) }
+
+// The checksum is the last word of `line`.
+pub fn Body.matches(self, line: [u8], bytes: [u8]) -> Bool {
+  checksum(line.cut_last(' ').0, bytes) == @checksum
+}
 
 // Reads the first line of a connection.
 pub fn parse_token(line: [u8]) -> Text? { try (try line.utf8()).strip_prefix("AUTH ") }
@@ -15,16 +34,38 @@ pub fn parse(line: [u8]) -> Request { try_parse(line) else fail Rejection.bad }
 fn try_parse(line: [u8]) -> Request? {
   match (try line.utf8()).split(' ').list()[..] {
     ["BEGIN", name, attempt, step, size, element_size, symmetry, grid, block] => :begin(
-      try Name.of(name),
-      try parse_version(attempt, step),
+      try parse_target(name, attempt, step),
       try parse_matrix(size, element_size, symmetry, try parse_deal(grid, block)),
     )
+    ["PUT", name, attempt, step, worker, piece, size, sum] => :put(
+      try parse_target(name, attempt, step),
+      try parse_address(worker, piece),
+      try parse_body(size, sum),
+    )
+    ["STATUS", name, attempt, step] => :status(try parse_target(name, attempt, step))
     else => none
   }
 }
 
-fn parse_version(attempt: Str, step: Str) -> Version? {
-  Version { attempt: try attempt.parse_digits(10), step: try step.parse_digits(10) }
+fn parse_target(name: Str, attempt: Str, step: Str) -> Target? {
+  version = Version { attempt: try attempt.parse_digits(10), step: try step.parse_digits(10) }
+  Target { name: try Name.of(name), version }
+}
+
+fn parse_worker(word: Str) -> Worker? {
+  (row, column) = try parse_pair(word, ',')
+  Worker { row: try WorkerIndex.of(row), column: try WorkerIndex.of(column) }
+}
+
+fn parse_address(worker: Str, piece: Str) -> PieceAddress? {
+  PieceAddress { worker: try parse_worker(worker), number: try piece.parse_digits(10) }
+}
+
+fn parse_body(size: Str, sum: Str) -> Body? {
+  Body {
+    size: try BodySize.of(try size.parse_digits(10)),
+    checksum: try u32.of(try sum.parse_digits(10)),
+  }
 }
 
 fn parse_matrix(size: Str, element_size: Str, symmetry_name: Str, deal: Deal) -> Matrix? {

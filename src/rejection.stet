@@ -4,4 +4,10 @@ pub type Rejection =
   | mismatch  // That attempt at that step was begun with another matrix or layout.
   | stale     // A later attempt or step has been begun.
   | busy      // An earlier step of this attempt is still being saved.
+  | unknown   // There's no such checkpoint. It may have been replaced.
+  | outside   // The layout has no such worker or piece.
+  | checksum  // The request or its bytes changed on the way.
+  | size      // That isn't the piece's size.
+  | conflict  // The piece has been saved already, with other bytes.
+  | full      // There's no room.
   | down      // The disk or the store failed. The request may or may not have taken effect.

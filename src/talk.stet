@@ -1,14 +1,13 @@
-// Handles one connection: it reads each request, carries it out, and sends the reply. A write gets
-// its reply only once it's safely on disk.
+// Handles one connection: it reads each request, has it carried out, and sends the reply.
 import error
+import io
 import net
 import server/auth_throttle
 import server/config
 import server/listener
-import server/rules
+import ./commands { Session }
 import ./protocol { Request }
 import ./rejection { Rejection }
-import ./state { database }
 
 const max_line_size = 1_024
 
@@ -18,31 +17,24 @@ pub const options: listener.Options = listener.Options {
   shutdown_timeout: 10s,
 }
 
-pub fn handle_connection(edit connection: listener.Connection, tokens: config.Tokens) {
+pub fn handle_connection(
+  edit connection: listener.Connection,
+  tokens: config.Tokens,
+  folder: Path,
+) {
   connection.mark_idle()
   owner = sign_in(edit connection, tokens) else return connection.send("ERR denied\n")
+  session = Session { owner, folder }
   connection.send("OK\n")
 
   loop {
     connection.mark_idle()  // A shutdown doesn't wait for a connection that is between requests.
     line = connection.read_line(max_line_size)
-    reply = respond(owner, protocol.parse(line)) catch e {
-      rejection = match e {
-        Rejection(reason) => reason
-        error.Error(failure) => {
-          Log.line("the store failed: {failure}")
-          Rejection.down
-        }
-      }
 
-      connection.send("ERR {rejection.name}\n")
-
-      // After a bad line, there's no telling where the next request begins.
-      if rejection is :bad { return }
-      continue
-    }
-
-    connection.send(reply)
+    // After a bad line, there's no telling where the next request begins.
+    request = protocol.parse(line) catch _ { return connection.send("ERR bad\n") }
+    body = if request is :put(_, _, body) { connection.read_exact(body.size) } else { List<u8>() }
+    connection.send(respond(session, request, line, body))
   }
 }
 
@@ -55,12 +47,19 @@ fn sign_in(edit connection: listener.Connection, tokens: config.Tokens) -> Text?
   }
 }
 
-fn respond(owner: Text, request: Request) -> Text {
-  match request {
-    :begin(name, version, matrix) => {
-      database.change(rules.no_caller(), (state, _) => state.begin((owner, name), version, matrix))
-      "OK\n"
+fn respond(session: Session, request: Request, line: [u8], body: [u8]) -> List<u8> {
+  {
+    if request is :put(_, _, sent) and not sent.matches(line, body) { fail Rejection.checksum }
+    session.run(request, body)
+  } catch e {
+    if e is not Rejection(_) { Log.line("a request failed: {e}") }
+    rejection: Rejection = match e {
+      Rejection(reason) => reason
+      io.Error(failure) => if failure.reason is :full { :full } else { :down }
+      error.Error(failure) => if failure.status == 507 { :full } else { :down }
     }
+
+    "ERR {rejection.name}\n".bytes
   }
 }
 
