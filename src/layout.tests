@@ -1,17 +1,4 @@
-// Deals the indexes out one at a time, with no arithmetic, and returns each worker's hand.
-fn deal_by_hand(axis: Axis) -> List<List<Int>> {
-  var hands = List.filled(axis.workers, List<Int>()), worker = 0, left_in_block: Int = axis.block
-  for index in 0..axis.size {
-    hands[worker].push(index)
-    left_in_block -= 1
-    if left_in_block == 0 {
-      left_in_block = axis.block
-      worker = if worker + 1 == axis.workers { 0 } else { worker + 1 }
-    }
-  }
-
-  hands
-}
+import ./model { deal_by_hand }
 
 fn indexes_of(axis: Axis, worker: WorkerIndex) -> List<Int> {
   var indexes = List<Int>()
