@@ -5,7 +5,9 @@ import ./piece_files { FileId }
 import ./protocol { PieceAddress, Request, Target }
 import ./rejection { Rejection }
 import ./series { Checkpoint }
-import ./state { database, State }
+import ./state { database, Name, State }
+
+const max_listed_pieces = 1_000
 
 // A client that has signed in. `folder` holds the pieces' files.
 pub data Session { owner: Text, folder: Path }
@@ -22,6 +24,8 @@ pub fn Session.run(self, request: Request, body: [u8]) -> List<u8> {
       "OK\n"
     }
     :status(target) => @status(target).bytes
+    :missing(target, from) => @missing(target, from).bytes
+    :latest(name) => @latest(name).bytes
   }
 }
 
@@ -56,4 +60,28 @@ fn Session.status(self, target: Target) -> Text {
       "OK saving {draft.saved_elements} {checkpoint.matrix.stored_count()}\n"
     else => "OK sealed\n"
   }
+}
+
+// Lists the pieces that a worker still has to send, starting at `from`.
+fn Session.missing(self, target: Target, from: PieceAddress) -> Text {
+  state = database.state()
+  Checkpoint { id, matrix, .. } = @find(state, target)
+  if not matrix.layout.has_worker(from.worker) { fail Rejection.outside }
+
+  var words: List<Text> = ["OK"]
+  for number in from.number..matrix.layout.piece_count(from.worker) {
+    piece = find_piece(matrix.layout, PieceAddress { ..from, number })
+    if matrix.skips(piece) or state.file_of(id, piece) is not none { continue }
+    words.push("{number}")
+    if words.size > max_listed_pieces { break }
+  }
+
+  "{words.join(" ")}\n"
+}
+
+fn Session.latest(self, name: Name) -> Text {
+  sealed = database.state().series_of((@owner, name)).sealed else fail Rejection.unknown
+  Checkpoint { version, matrix, .. } = sealed
+  size = "{matrix.layout.rows.size}x{matrix.layout.columns.size}"
+  "OK {version.attempt} {version.step} {size} {matrix.element_size} {matrix.symmetry.name}\n"
 }

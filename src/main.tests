@@ -117,6 +117,57 @@ test "copies of one piece that arrive at once are counted once" {
   })
 }
 
+// ## Resuming
+
+test "a worker is told which pieces to send, even after a power failure" {
+  with_server(() => {
+    expect send("BEGIN m 1 7 1025x1 1 general 1x2 64x64") == "OK"
+    expect send("MISSING m 1 7 0,0 0") == "OK 0 1 2"
+    expect put("m 1 7 0,0 1", "x".repeat(512)) == "OK"
+    power_loss()
+    start([])
+    expect send("MISSING m 1 7 0,0 0") == "OK 0 2"
+    expect send("MISSING m 1 7 0,0 1") == "OK 2" and send("MISSING m 1 7 0,0 9") == "OK"
+    expect send("MISSING m 1 7 0,1 0") == "OK"  // It was dealt nothing.
+    expect send("MISSING m 1 7 1,0 0") == "ERR outside"
+  })
+}
+
+test "the list leaves out the other triangle, and comes 1,000 pieces at a time" {
+  with_server(() => {
+    expect send("BEGIN lower 1 7 1025x1025 8 lower 1x1 64x64") == "OK"
+    expect send("MISSING lower 1 7 0,0 0") == "OK 0 1 2 4 5 8"
+    expect send("BEGIN tall 1 7 513000x1 8 general 1x1 64x64") == "OK"
+    expect send("MISSING tall 1 7 0,0 0").ends_with(" 998 999")
+    expect send("MISSING tall 1 7 0,0 1000") == "OK 1000 1001"
+  })
+}
+
+test "a new attempt at a step keeps none of the last attempt's pieces" {
+  with_server(() => {
+    begin_small("m 1 7")
+    expect put("m 1 7 0,0 0", "ab") == "OK"
+    begin_small("m 2 7")
+    expect send("MISSING m 2 7 0,0 0") == "OK 0"
+    expect put("m 1 7 0,1 0", "cd") == "ERR unknown"
+    expect send("STATUS m 2 7") == "OK saving 0 4"
+  })
+}
+
+test "the latest checkpoint is the one that was last sealed" {
+  with_server(() => {
+    expect send("BEGIN m 1 6 1x2 4 general 1x1 1x1") == "OK"
+    expect send("LATEST m") == "ERR unknown"
+    expect put("m 1 6 0,0 0", "12345678") == "OK"
+    begin_small("m 1 7")
+    expect put("m 1 7 0,0 0", "ab") == "OK"
+    expect send("LATEST m") == "OK 1 6 1x2 4 general"
+    expect put("m 1 7 0,1 0", "cd") == "OK"
+    expect send("LATEST m") == "OK 1 7 2x2 1 general"
+    expect send("LATEST m", "bob") == "ERR unknown"
+  })
+}
+
 // ## Connections
 
 test "nothing is done without a valid token" {

@@ -16,7 +16,12 @@ type BodySize = Int where 0 <= it <= matrix.max_piece_size
 // Describes the bytes that follow a line.
 pub data Body { size: BodySize, checksum: u32 }
 
-pub type Request = begin(Target, Matrix) | put(Target, PieceAddress, Body) | status(Target)
+pub type Request =
+  | begin(Target, Matrix)
+  | put(Target, PieceAddress, Body)
+  | status(Target)
+  | missing(Target, from: PieceAddress)
+  | latest(Name)
 
 // A piece's checksum also covers the words that say which piece it is.
 pub fn checksum(words: [u8], bytes: [u8]) -> u32 { crc.crc32(crc.crc32(0, words), bytes) }
@@ -43,6 +48,9 @@ fn try_parse(line: [u8]) -> Request? {
       try parse_body(size, sum),
     )
     ["STATUS", name, attempt, step] => :status(try parse_target(name, attempt, step))
+    ["MISSING", name, attempt, step, worker, from] =>
+      :missing(try parse_target(name, attempt, step), try parse_address(worker, from))
+    ["LATEST", name] => :latest(try Name.of(name))
     else => none
   }
 }
