@@ -1,8 +1,9 @@
 // Carries out the requests. One that writes returns only once that's safely on disk.
 import server/rules
-import ./layout { Layout, Piece }
+import ./gather
+import ./layout { Deal, Layout, Piece, Worker }
 import ./piece_files { FileId }
-import ./protocol { PieceAddress, Request, Target }
+import ./protocol { PieceAddress, Reply, Request, Target }
 import ./rejection { Rejection }
 import ./series { Checkpoint }
 import ./state { database, Name, State }
@@ -12,20 +13,22 @@ const max_listed_pieces = 1_000
 // A client that has signed in. `folder` holds the pieces' files.
 pub data Session { owner: Text, folder: Path }
 
-// Returns the reply. `body` is what followed the request's line.
-pub fn Session.run(self, request: Request, body: [u8]) -> List<u8> {
+// `body` is what followed the request's line.
+pub fn Session.run(self, request: Request, body: [u8]) -> Reply {
   match request {
     :begin(Target { name, version }, matrix) => {
       database.change(rules.no_caller(), (state, _) => state.begin((@owner, name), version, matrix))
-      "OK\n"
+      :done
     }
     :put(target, address, _) => {
       @put(target, address, body)
-      "OK\n"
+      :done
     }
-    :status(target) => @status(target).bytes
-    :missing(target, from) => @missing(target, from).bytes
-    :latest(name) => @latest(name).bytes
+    :status(target) => :words(@status(target))
+    :missing(target, from) => @missing(target, from)
+    :latest(name) => :words(@latest(name))
+    :share(target, deal, worker) => :words(@share(target, deal, worker))
+    :get(target, deal, address) => :piece(@get(target, deal, address))
   }
 }
 
@@ -36,6 +39,8 @@ fn Session.find(self, state: State, target: Target) -> Checkpoint {
 fn find_piece(layout: Layout, address: PieceAddress) -> Piece {
   layout.piece(address.worker, address.number) else fail Rejection.outside
 }
+
+// ## Saving
 
 fn Session.put(self, target: Target, address: PieceAddress, bytes: [u8]) {
   before = database.state()
@@ -57,31 +62,56 @@ fn Session.status(self, target: Target) -> Text {
   checkpoint = series.find(target.version) else fail Rejection.unknown
   match series.draft {
     some(draft) if draft.checkpoint == checkpoint =>
-      "OK saving {draft.saved_elements} {checkpoint.matrix.stored_count()}\n"
-    else => "OK sealed\n"
+      "saving {draft.saved_elements} {checkpoint.matrix.stored_count()}"
+    else => "sealed"
   }
 }
 
 // Lists the pieces that a worker still has to send, starting at `from`.
-fn Session.missing(self, target: Target, from: PieceAddress) -> Text {
+fn Session.missing(self, target: Target, from: PieceAddress) -> Reply {
   state = database.state()
   Checkpoint { id, matrix, .. } = @find(state, target)
   if not matrix.layout.has_worker(from.worker) { fail Rejection.outside }
 
-  var words: List<Text> = ["OK"]
+  var numbers = List<Text>()
   for number in from.number..matrix.layout.piece_count(from.worker) {
     piece = find_piece(matrix.layout, PieceAddress { ..from, number })
     if matrix.skips(piece) or state.file_of(id, piece) is not none { continue }
-    words.push("{number}")
-    if words.size > max_listed_pieces { break }
+    numbers.push("{number}")
+    if numbers.size == max_listed_pieces { break }
   }
 
-  "{words.join(" ")}\n"
+  if numbers.is_empty() { :done } else { :words(numbers.join(" ")) }
 }
+
+// ## Restarting
 
 fn Session.latest(self, name: Name) -> Text {
   sealed = database.state().series_of((@owner, name)).sealed else fail Rejection.unknown
   Checkpoint { version, matrix, .. } = sealed
   size = "{matrix.layout.rows.size}x{matrix.layout.columns.size}"
-  "OK {version.attempt} {version.step} {size} {matrix.element_size} {matrix.symmetry.name}\n"
+  "{version.attempt} {version.step} {size} {matrix.element_size} {matrix.symmetry.name}"
+}
+
+fn Session.find_sealed(self, state: State, target: Target) -> Checkpoint {
+  checkpoint = @find(state, target)
+  if state.series_of((@owner, target.name)).sealed != checkpoint { fail Rejection.unsealed }
+  checkpoint
+}
+
+fn Session.share(self, target: Target, deal: Deal, worker: Worker) -> Text {
+  layout = @find_sealed(database.state(), target).matrix.dealt_by(deal)
+  if not layout.has_worker(worker) { fail Rejection.outside }
+  size = "{layout.rows.local_size(worker.row)}x{layout.columns.local_size(worker.column)}"
+  "{size} {layout.piece_count(worker)}"
+}
+
+fn Session.get(self, target: Target, deal: Deal, address: PieceAddress) -> List<u8> {
+  state = database.state()
+  Checkpoint { id, matrix, .. } = @find_sealed(state, target)
+  layout = matrix.dealt_by(deal)
+  gather.gather(matrix, layout, find_piece(layout, address), piece => {
+    file = state.file_of(id, piece) else panic("a sealed checkpoint has all of its pieces")
+    piece_files.open(@folder, file, matrix.layout.columns.strip_size(piece.columns))
+  })
 }

@@ -24,7 +24,7 @@ fn expect_restart(saved: Matrix, deal: Deal) {
     piece_files.save("pieces", file_of(piece), saved.column_sizes(piece), bytes)
   }
 
-  layout = deal.layout(saved.layout.rows.size, saved.layout.columns.size)
+  layout = saved.dealt_by(deal)
   for tile in model.tiles(layout.rows, layout.columns) {
     bytes = gather(saved, layout, piece_of(layout, tile), piece => {
       piece_files.open("pieces", file_of(piece), saved.layout.columns.strip_size(piece.columns))

@@ -1,7 +1,10 @@
 // These tests run the real main on a simulated network, disk and clock.
 import crc
 import tasks
-import server/scenarios { close, power_loss, start, write_bytes }
+import server/scenarios { close, power_loss, remove_file, start, write_bytes, write_file }
+import ./layout { Deal }
+import ./matrix { Matrix, Symmetry }
+import ./model
 
 with scenarios
 
@@ -165,6 +168,84 @@ test "the latest checkpoint is the one that was last sealed" {
     expect put("m 1 7 0,1 0", "cd") == "OK"
     expect send("LATEST m") == "OK 1 7 2x2 1 general"
     expect send("LATEST m", "bob") == "ERR unknown"
+  })
+}
+
+// ## Restarting
+
+// Returns the piece's bytes, once their size and checksum have been checked, or else the error.
+fn get(piece: Str, owner: Str = "ann") -> List<u8> {
+  reply = exchange("GET {piece}\n", owner)
+  (line, some(bytes)) = reply.cut('\n') else return []
+  if line.starts_with("ERR") { return line }
+  expect line == "OK {bytes.size} {crc.crc32(0, concat(["GET {piece}", bytes]))}"
+  bytes
+}
+
+// Reads the small matrix as a single worker.
+fn get_small(target: Str) -> Text { get("{target} 1x1 1x1 0,0 0").utf8_lossy() }
+
+fn save_small(target: Str, letters: Str) {
+  begin_small(target)
+  expect put("{target} 0,0 0", letters[..2]) == "OK" and put("{target} 0,1 0", letters[2..]) == "OK"
+}
+
+test "six workers save at once, and four restart" {
+  with_server(() => {
+    layout = Deal { grid: (2, 3), block: (2, 3) }.layout(17, 17)
+    matrix = Matrix { layout, element_size: 8, symmetry: each(Symmetry.all) }
+    _ = tasks.map(model.tiles(layout.rows, layout.columns).reversed(), tile => {
+      expect send("BEGIN m 1 7 17x17 8 {matrix.symmetry.name} 2x3 2x3") == "OK"
+      piece = "m 1 7 {tile.worker.0},{tile.worker.1} {tile.number}"
+      expect put(piece, tile.saved_bytes(matrix)) == "OK"
+    })
+
+    after = Deal { grid: (4, 1), block: (5, 4) }.layout(17, 17)
+    _ = tasks.map(model.tiles(after.rows, after.columns), tile => {
+      worker = "m 1 7 4x1 5x4 {tile.worker.0},{tile.worker.1}"
+      expect send("SHARE {worker}") == "OK {tile.rows.size}x{tile.columns.size} 1"
+      expect get("{worker} {tile.number}") == tile.whole_bytes(matrix)
+    })
+  })
+}
+
+test "a worker may be dealt nothing, but has to be in the grid" {
+  with_server(() => {
+    save_small("m 1 7", "abcd")
+    expect send("SHARE m 1 7 3x1 1x1 2,0") == "OK 0x2 0"
+    expect send("SHARE m 1 7 3x1 1x1 3,0") == "ERR outside"
+    expect get("m 1 7 3x1 1x1 1,0 0") == "bd"
+    expect get("m 1 7 3x1 1x1 2,0 0") == "ERR outside"
+    expect get("m 1 7 3x1 1x1 1,0 0", "bob") == "ERR unknown"
+  })
+}
+
+test "the previous step can be read until the next is sealed, and the next only then" {
+  with_server(() => {
+    save_small("m 1 6", "abcd")
+    begin_small("m 1 7")
+    expect put("m 1 7 0,0 0", "AB") == "OK"
+    expect get_small("m 1 6") == "abcd" and get_small("m 1 7") == "ERR unsealed"
+    expect send("SHARE m 1 7 1x1 1x1 0,0") == "ERR unsealed"
+    expect put("m 1 7 0,1 0", "CD") == "OK"
+    expect get_small("m 1 6") == "ERR unknown" and get_small("m 1 7") == "ABCD"
+  })
+}
+
+// The file of a worker's column of the small matrix.
+fn small_file(checkpoint: Int, worker: Int, letters: Str) -> Text {
+  "data/pieces/{checkpoint}/0-{worker}-0-0-{crc.crc64(0, letters).hex(16)}"
+}
+
+test "a damaged or missing file is reported, and the rest can still be read" {
+  with_server(() => {
+    save_small("m 1 7", "abcd")
+    file = small_file(1, 1, "cd")
+    var bytes = scenarios.read_file_bytes(file) else panic("the piece has no file")
+    bytes[bytes.size - 1] = 'D'
+    if each(true, false) { write_file(file, bytes) } else { remove_file(file) }
+    expect get_small("m 1 7") == "ERR damaged"
+    expect get("m 1 7 1x2 1x1 0,0 0") == "ab"
   })
 }
 

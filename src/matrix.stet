@@ -1,5 +1,5 @@
 // A matrix as its workers save it. The server never looks inside an element.
-import ./layout { Index, Layout, Offset, Piece }
+import ./layout { Deal, Index, Layout, Offset, Piece }
 
 const max_element_size = 32  // A complex number in quadruple precision.
 
@@ -12,6 +12,11 @@ pub type Symmetry = general | lower | upper
 
 pub data Matrix { layout: Layout, element_size: ElementSize, symmetry: Symmetry }
   where symmetry is :general or layout.rows.size == layout.columns.size
+
+// Returns the layout of the same matrix on other workers.
+pub fn Matrix.dealt_by(self, deal: Deal) -> Layout {
+  deal.layout(@layout.rows.size, @layout.columns.size)
+}
 
 // A range of a piece's rows, not including `end`.
 pub data Rows { start: Offset, end: Offset } where start <= end

@@ -1,4 +1,4 @@
-import ./layout { Deal, Worker }
+import ./layout { Worker }
 
 fn all_pieces(matrix: Matrix) -> List<Piece> {
   var pieces = List<Piece>()

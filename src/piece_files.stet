@@ -14,7 +14,7 @@ const entry_size = 8
 // overwrite each other with different bytes.
 pub data FileId { checkpoint: CheckpointId, piece: Piece, fingerprint: u64 }
 
-// The file doesn't hold what was saved.
+// The file is missing, or doesn't hold what was saved.
 pub data Damaged { path: Text }
 
 pub fn fingerprint(bytes: [u8]) -> u64 { crc.crc64(0, bytes) }
@@ -58,7 +58,11 @@ pub type Reader { file: io.File, seed: u32, entries: List<u8> }
 
 // `width` is the number of columns in the piece.
 pub fn open(root: Path, id: FileId, width: Offset) -> Reader {
-  file = io.open(id.path(root))
+  path = id.path(root)
+  file = io.open(path) catch io.Error { reason: :missing, path: name, .. } {
+    fail Damaged { path: name }
+  }
+
   entries = file.read_exact(0, width * entry_size) else fail Damaged { path: file.name }
   Reader { file, seed: id.seed(), entries }
 }

@@ -22,6 +22,11 @@ pub type Request =
   | status(Target)
   | missing(Target, from: PieceAddress)
   | latest(Name)
+  | share(Target, Deal, Worker)
+  | get(Target, Deal, PieceAddress)
+
+// What follows the "OK".
+pub type Reply = done | words(Text) | piece(List<u8>)
 
 // A piece's checksum also covers the words that say which piece it is.
 pub fn checksum(words: [u8], bytes: [u8]) -> u32 { crc.crc32(crc.crc32(0, words), bytes) }
@@ -51,6 +56,16 @@ fn try_parse(line: [u8]) -> Request? {
     ["MISSING", name, attempt, step, worker, from] =>
       :missing(try parse_target(name, attempt, step), try parse_address(worker, from))
     ["LATEST", name] => :latest(try Name.of(name))
+    ["SHARE", name, attempt, step, grid, block, worker] => :share(
+      try parse_target(name, attempt, step),
+      try parse_deal(grid, block),
+      try parse_worker(worker),
+    )
+    ["GET", name, attempt, step, grid, block, worker, piece] => :get(
+      try parse_target(name, attempt, step),
+      try parse_deal(grid, block),
+      try parse_address(worker, piece),
+    )
     else => none
   }
 }

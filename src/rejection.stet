@@ -5,9 +5,11 @@ pub type Rejection =
   | stale     // A later attempt or step has been begun.
   | busy      // An earlier step of this attempt is still being saved.
   | unknown   // There's no such checkpoint. It may have been replaced.
+  | unsealed  // The checkpoint isn't complete, so it can't be read.
   | outside   // The layout has no such worker or piece.
   | checksum  // The request or its bytes changed on the way.
   | size      // That isn't the piece's size.
   | conflict  // The piece has been saved already, with other bytes.
+  | damaged   // A file no longer holds what was saved.
   | full      // There's no room.
   | down      // The disk or the store failed. The request may or may not have taken effect.

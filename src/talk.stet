@@ -6,7 +6,9 @@ import server/auth_throttle
 import server/config
 import server/listener
 import ./commands { Session }
-import ./protocol { Request }
+import ./matrix
+import ./piece_files
+import ./protocol { Reply, Request }
 import ./rejection { Rejection }
 
 const max_line_size = 1_024
@@ -34,7 +36,14 @@ pub fn handle_connection(
     // After a bad line, there's no telling where the next request begins.
     request = protocol.parse(line) catch _ { return connection.send("ERR bad\n") }
     body = if request is :put(_, _, body) { connection.read_exact(body.size) } else { List<u8>() }
-    connection.send(respond(session, request, line, body))
+    if request is :get(_, _, _) { connection.reserve_memory(matrix.max_piece_size) }
+
+    reply = respond(session, request, line, body) catch reason {
+      connection.send("ERR {reason.name}\n")
+      continue
+    }
+
+    send_reply(edit connection, line, reply)
   }
 }
 
@@ -47,19 +56,30 @@ fn sign_in(edit connection: listener.Connection, tokens: config.Tokens) -> Text?
   }
 }
 
-fn respond(session: Session, request: Request, line: [u8], body: [u8]) -> List<u8> {
-  {
-    if request is :put(_, _, sent) and not sent.matches(line, body) { fail Rejection.checksum }
-    session.run(request, body)
-  } catch e {
+// Fails only with a Rejection. Any other failure is the server's, and is logged.
+fn respond(session: Session, request: Request, line: [u8], body: [u8]) -> Reply {
+  if request is :put(_, _, sent) and not sent.matches(line, body) { fail Rejection.checksum }
+  session.run(request, body) catch e {
     if e is not Rejection(_) { Log.line("a request failed: {e}") }
     rejection: Rejection = match e {
       Rejection(reason) => reason
+      piece_files.Damaged(_) => :damaged
       io.Error(failure) => if failure.reason is :full { :full } else { :down }
       error.Error(failure) => if failure.status == 507 { :full } else { :down }
     }
 
-    "ERR {rejection.name}\n".bytes
+    fail rejection
+  }
+}
+
+fn send_reply(edit connection: listener.Connection, request_line: [u8], reply: Reply) {
+  match reply {
+    :done => connection.send("OK\n")
+    :words(words) => connection.send("OK {words}\n")
+    :piece(bytes) => {
+      connection.send("OK {bytes.size} {protocol.checksum(request_line, bytes)}\n")
+      connection.send(bytes)
+    }
   }
 }
 
