@@ -29,6 +29,14 @@ pub fn Session.run(self, request: Request, body: [u8]) -> Reply {
     :latest(name) => :words(@latest(name))
     :share(target, deal, worker) => :words(@share(target, deal, worker))
     :get(target, deal, address) => :piece(@get(target, deal, address))
+    :drop(name) => {
+      database.change(rules.no_caller(), (state, tx) => {
+        tx.allow_when_full()
+        state.drop((@owner, name))
+      })
+
+      :done
+    }
   }
 }
 
@@ -113,5 +121,9 @@ fn Session.get(self, target: Target, deal: Deal, address: PieceAddress) -> List<
   gather.gather(matrix, layout, find_piece(layout, address), piece => {
     file = state.file_of(id, piece) else panic("a sealed checkpoint has all of its pieces")
     piece_files.open(@folder, file, matrix.layout.columns.strip_size(piece.columns))
-  })
+  }) catch e {
+    // If it was replaced meanwhile, its files may have been swept, and that isn't damage.
+    if database.state().is_retired(id) { fail Rejection.unknown }
+    fail e
+  }
 }

@@ -1,7 +1,11 @@
 // Builds a restarting worker's piece out of the pieces that were saved under another layout.
+import io
 import ./layout { Axis, Index, Layout, Offset, Piece, Strip }
 import ./matrix { Matrix }
-import ./piece_files { Reader }
+import ./piece_files { Damaged, Reader }
+
+// Opens the file of a saved piece.
+type Opener = fn(Piece) -> Reader fails Damaged | io.Error
 
 // A row or a column of the new piece. `offset` is its place in the saved strip that holds it, and
 // `target` is what it adds to an element's position in the new piece's bytes.
@@ -23,13 +27,8 @@ fn moves_by_strip(saved: Axis, indexes: [Index], stride: Size) -> Map<Strip, Lis
   moves
 }
 
-// Returns the whole of a piece of `layout`, column by column. `open` opens a piece of `saved`.
-pub fn gather<E>(
-  saved: Matrix,
-  layout: Layout,
-  piece: Piece,
-  open: fn(Piece) -> Reader fails E,
-) -> List<u8> {
+// Returns the whole of a piece of `layout`, column by column.
+pub fn gather(saved: Matrix, layout: Layout, piece: Piece, open: Opener) -> List<u8> {
   require layout.rows.size == saved.layout.rows.size
   require layout.columns.size == saved.layout.columns.size
 
@@ -54,12 +53,12 @@ pub fn gather<E>(
 }
 
 // Copies each stored element that's in one of these saved rows and one of these saved columns.
-fn copy_stored<E>(
+fn copy_stored(
   saved: Matrix,
   rows: Map<Strip, List<Move>>,
   columns: Map<Strip, List<Move>>,
   edit bytes: [u8],
-  open: fn(Piece) -> Reader fails E,
+  open: Opener,
 ) {
   size = saved.element_size
   var buffer = List.filled(layout.max_strip_size * size, u8(0))

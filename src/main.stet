@@ -10,6 +10,7 @@ import server/config
 import server/listener
 import server/saved_state
 import ./state { database }
+import ./sweep
 import ./talk
 
 data Options is cli.Cli {
@@ -25,6 +26,7 @@ fn serve(address: net.Address, tokens: config.Tokens, folder: Path) {
     port => Console.line("listening on {address.line_with_port(port)}"),
     connection => talk.handle_connection(edit connection, tokens, folder),
     talk.send_goodbye,
+    background: () => sweep.run(folder),
   )
   if not has_listened { tasks.quit(1) }
 }

@@ -1,7 +1,7 @@
 // These tests run the real main on a simulated network, disk and clock.
 import crc
 import tasks
-import server/scenarios { close, power_loss, remove_file, start, write_bytes, write_file }
+import server/scenarios { close, power_loss, remove_file, start, wait, write_bytes, write_file }
 import ./layout { Deal }
 import ./matrix { Matrix, Symmetry }
 import ./model
@@ -246,6 +246,38 @@ test "a damaged or missing file is reported, and the rest can still be read" {
     if each(true, false) { write_file(file, bytes) } else { remove_file(file) }
     expect get_small("m 1 7") == "ERR damaged"
     expect get("m 1 7 1x2 1x1 0,0 0") == "ab"
+  })
+}
+
+// ## Freeing space
+
+fn has_file(path: Str) -> Bool { scenarios.read_file_bytes(path) is not none }
+
+test "replaced and displaced checkpoints are swept, and those in use are kept" {
+  with_server(() => {
+    save_small("m 1 6", "abcd")
+    save_small("m 1 7", "efgh")
+    for attempt in [1, 2] {
+      begin_small("m {attempt} 8")
+      expect put("m {attempt} 8 0,0 0", "ij") == "OK"
+    }
+
+    wait(10s)
+    expect not has_file(small_file(1, 0, "ab")) and not has_file(small_file(3, 0, "ij"))
+    expect scenarios.stored_rows("pieces").size == 3
+    expect get_small("m 1 7") == "efgh"
+    expect put("m 2 8 0,1 0", "kl") == "OK" and get_small("m 2 8") == "ijkl"
+  })
+}
+
+test "dropping a name frees it, and only its owner can" {
+  with_server(() => {
+    save_small("m 5 6", "abcd")
+    expect send("DROP m", "bob") == "OK" and get_small("m 5 6") == "abcd"
+    expect send("DROP m") == "OK" and send("LATEST m") == "ERR unknown"
+    save_small("m 1 1", "efgh")
+    wait(10s)
+    expect not has_file(small_file(1, 0, "ab")) and get_small("m 1 1") == "efgh"
   })
 }
 

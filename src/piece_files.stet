@@ -54,6 +54,16 @@ pub fn save(root: Path, id: FileId, column_sizes: [Size], bytes: [u8]) {
   })
 }
 
+// Returns the checkpoints that have a folder.
+pub fn list_checkpoints(root: Path) -> List<CheckpointId> {
+  names = io.list_names(root) catch io.Error { reason: :missing, .. } { return [] }
+  names.filter_map(name => CheckpointId(try name.parse_digits(10)))
+}
+
+pub fn remove_checkpoint(root: Path, checkpoint: CheckpointId) {
+  io.remove_tree(folder_of(root, checkpoint))
+}
+
 pub type Reader { file: io.File, seed: u32, entries: List<u8> }
 
 // `width` is the number of columns in the piece.

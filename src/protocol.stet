@@ -24,6 +24,7 @@ pub type Request =
   | latest(Name)
   | share(Target, Deal, Worker)
   | get(Target, Deal, PieceAddress)
+  | drop(Name)
 
 // What follows the "OK".
 pub type Reply = done | words(Text) | piece(List<u8>)
@@ -66,6 +67,7 @@ fn try_parse(line: [u8]) -> Request? {
       try parse_deal(grid, block),
       try parse_address(worker, piece),
     )
+    ["DROP", name] => :drop(try Name.of(name))
     else => none
   }
 }

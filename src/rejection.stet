@@ -4,7 +4,7 @@ pub type Rejection =
   | mismatch  // That attempt at that step was begun with another matrix or layout.
   | stale     // A later attempt or step has been begun.
   | busy      // An earlier step of this attempt is still being saved.
-  | unknown   // There's no such checkpoint. It may have been replaced.
+  | unknown   // There's no such checkpoint. It may have been replaced or dropped.
   | unsealed  // The checkpoint isn't complete, so it can't be read.
   | outside   // The layout has no such worker or piece.
   | checksum  // The request or its bytes changed on the way.

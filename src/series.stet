@@ -37,6 +37,13 @@ pub Series is store.Row
 
 pub fn Series.new() -> Series { Series {} }
 
+pub fn Series.checkpoints(self) -> List<Checkpoint> {
+  var all = List<Checkpoint>()
+  if @sealed is some(sealed) { all.push(sealed) }
+  if @draft is some(draft) { all.push(draft.checkpoint) }
+  all
+}
+
 // Returns the sealed checkpoint or the draft, if it has this version.
 pub fn Series.find(self, version: Version) -> Checkpoint? {
   claim if result is some(found) {

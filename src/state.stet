@@ -19,9 +19,17 @@ pub type SeriesKey = (Text, Name)
 
 data SavedPiece { fingerprint: u64 }
 
+data SeriesIndexes { checkpoint: store.Index<CheckpointId> }
+
+SeriesIndexes is store.Indexes<SeriesKey, Series> {
+  fn add_keys(edit self, _key: SeriesKey, series: Series) {
+    for checkpoint in series.checkpoints() { @checkpoint.add_unique(checkpoint.id) }
+  }
+}
+
 pub type State {
   next_id: Int = 1,
-  series: store.Table<SeriesKey, Series> = store.Table(),
+  series: store.Table<SeriesKey, Series, store.InMemory, SeriesIndexes> = store.Table(),
   pieces: store.Table<(CheckpointId, Piece), SavedPiece> = store.Table(),
 }
 
@@ -30,7 +38,14 @@ pub State is store.Tables
 pub const database = saved_state.Database<State>.new()
 
 pub State is saved_state.Stored {
-  fn rules(_before: State, _after: State, edit _tx: saved_state.Tx) {}
+  // This runs after every change, and nothing is saved if a rule is broken.
+  fn rules(before: State, after: State, edit tx: saved_state.Tx) {
+    pieces_are_kept = after.pieces.all_changes(
+      before.pieces,
+      (key, was, _) => was is none or after.is_retired(key.0),
+    )
+    tx.guard_rule("a piece stays as it is while its checkpoint is in use", pieces_are_kept)
+  }
 }
 
 pub fn State.series_of(self, key: SeriesKey) -> Series { @series.get(key) else Series.new() }
@@ -69,4 +84,17 @@ pub fn State.add_piece(edit self, key: SeriesKey, file: FileId) {
   @pieces.insert((file.checkpoint, file.piece), SavedPiece { fingerprint: file.fingerprint })
   series.add_elements(draft.matrix.column_sizes(file.piece).sum() / draft.matrix.element_size)
   @series.put(key, series)
+}
+
+pub fn State.drop(edit self, key: SeriesKey) { @series.remove(key) }
+
+// Returns whether a checkpoint has been replaced or dropped, which is final.
+pub fn State.is_retired(self, id: CheckpointId) -> Bool {
+  Int(id) < @next_id and @series.count_by(it => it.checkpoint, id) == 0
+}
+
+pub fn State.has_pieces(self, id: CheckpointId) -> Bool { @pieces.count_under(id) > 0 }
+
+pub fn State.forget_pieces(edit self, id: CheckpointId, limit: Int) {
+  _ = @pieces.remove_range(:under(id), limit)
 }

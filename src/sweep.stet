@@ -1,0 +1,34 @@
+// Frees the space of checkpoints that have been replaced or dropped.
+import tasks
+import server/rules
+import ./piece_files
+import ./series { CheckpointId }
+import ./state { database }
+
+const interval = 2s
+const rows_per_change = 5_000  // Other writers wait for a change.
+
+pub fn run(folder: Path) {
+  while tasks.sleep(interval) is :woke {
+    sweep(folder) catch e { Log.line("can't remove an old checkpoint: {e}") }
+  }
+}
+
+// The folders are the list of what's left to do, so each is removed after its rows. That also
+// catches a file that a late upload wrote after its checkpoint was swept.
+fn sweep(folder: Path) {
+  for id in piece_files.list_checkpoints(folder) {
+    if database.state().is_retired(id) { remove(folder, id) }
+  }
+}
+
+fn remove(folder: Path, id: CheckpointId) {
+  while database.state().has_pieces(id) {
+    database.change(rules.no_caller(), (state, tx) => {
+      tx.allow_when_full()
+      state.forget_pieces(id, rows_per_change)
+    })
+  }
+
+  piece_files.remove_checkpoint(folder, id)
+}
