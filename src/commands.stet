@@ -4,20 +4,27 @@ import ./gather
 import ./layout { Deal, Layout, Piece, Worker }
 import ./piece_files { FileId }
 import ./protocol { PieceAddress, Reply, Request, Target }
+import ./quota { Gibibytes }
 import ./rejection { Rejection }
 import ./series { Checkpoint }
 import ./state { database, Name, State }
 
 const max_listed_pieces = 1_000
 
-// A client that has signed in. `folder` holds the pieces' files.
-pub data Session { owner: Text, folder: Path }
+// `folder` holds the pieces' files, and `quota` is for each owner.
+pub data Storage { folder: Path, quota: Gibibytes }
+
+// A client that has signed in.
+pub data Session { owner: Text, storage: Storage }
 
 // `body` is what followed the request's line.
 pub fn Session.run(self, request: Request, body: [u8]) -> Reply {
   match request {
     :begin(Target { name, version }, matrix) => {
-      database.change(rules.no_caller(), (state, _) => state.begin((@owner, name), version, matrix))
+      database.change(rules.no_caller(), (state, _) => {
+        state.begin((@owner, name), version, matrix, @storage.quota)
+      })
+
       :done
     }
     :put(target, address, _) => {
@@ -61,7 +68,7 @@ fn Session.put(self, target: Target, address: PieceAddress, bytes: [u8]) {
   if bytes.is_empty() or before.has_saved(file) { return }
 
   // The file comes first, so that a crash can't leave a piece that's counted but isn't there.
-  piece_files.save(@folder, file, column_sizes, bytes)
+  piece_files.save(@storage.folder, file, column_sizes, bytes)
   database.change(rules.no_caller(), (state, _) => state.add_piece((@owner, target.name), file))
 }
 
@@ -120,7 +127,7 @@ fn Session.get(self, target: Target, deal: Deal, address: PieceAddress) -> List<
   layout = matrix.dealt_by(deal)
   gather.gather(matrix, layout, find_piece(layout, address), piece => {
     file = state.file_of(id, piece) else panic("a sealed checkpoint has all of its pieces")
-    piece_files.open(@folder, file, matrix.layout.columns.strip_size(piece.columns))
+    piece_files.open(@storage.folder, file, matrix.layout.columns.strip_size(piece.columns))
   }) catch e {
     // If it was replaced meanwhile, its files may have been swept, and that isn't damage.
     if database.state().is_retired(id) { fail Rejection.unknown }

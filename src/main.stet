@@ -1,4 +1,4 @@
-// TOKENS=OWNER:TOKEN,… checkpoint --listen HOST:PORT --data DIR
+// TOKENS=OWNER:TOKEN,… checkpoint --listen HOST:PORT --data DIR [--quota-gib N]
 //
 // Collects a matrix from parallel workers, and hands it back divided for any number of them.
 import cli
@@ -9,24 +9,27 @@ import tasks
 import server/config
 import server/listener
 import server/saved_state
+import ./commands { Storage }
+import ./quota { Gibibytes }
 import ./state { database }
 import ./sweep
 import ./talk
 
 data Options is cli.Cli {
-  listen: net.Address,  // where workers connect
-  data: cli.File,       // the folder that holds the checkpoints
+  listen: net.Address,           // where workers connect
+  data: cli.File,                // the folder that holds the checkpoints
+  quota_gib: Gibibytes = 1_024,  // how much each owner may keep
 }
 
-fn serve(address: net.Address, tokens: config.Tokens, folder: Path) {
+fn serve(address: net.Address, tokens: config.Tokens, storage: Storage) {
   has_listened = listener.serve(
     address.host,
     address.port,
     talk.options,
     port => Console.line("listening on {address.line_with_port(port)}"),
-    connection => talk.handle_connection(edit connection, tokens, folder),
+    connection => talk.handle_connection(edit connection, tokens, storage),
     talk.send_goodbye,
-    background: () => sweep.run(folder),
+    background: () => sweep.run(storage.folder),
   )
   if not has_listened { tasks.quit(1) }
 }
@@ -37,9 +40,9 @@ fn main() {
   system.private_file_modes()  // so that this machine's other users can't read what it saves
   options = cli.read<Options>("checkpoint")
   tokens = config.tokens_from_env("TOKENS")
-  folder: Path = "{options.data.path()}/pieces"
+  storage = Storage { folder: "{options.data.path()}/pieces", quota: options.quota_gib }
   with saved_state.Store = database.open_in(options.data.path()) {
     database.upkeep()
-      .run(() => cores.each(cores.count(), _ => serve(options.listen, tokens, folder)))
+      .run(() => cores.each(cores.count(), _ => serve(options.listen, tokens, storage)))
   }
 }

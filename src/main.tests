@@ -281,6 +281,20 @@ test "dropping a name frees it, and only its owner can" {
   })
 }
 
+test "a checkpoint that would pass its owner's quota is refused, and displaces nothing" {
+  with_server(() => {
+    half_quota = "262144x262144 8 general 1x1 64x64"
+    begin_small("m 1 7")
+    expect send("BEGIN other 1 1 {half_quota}") == "OK"
+    expect send("BEGIN m 2 7 262144x262145 8 general 1x1 64x64") == "ERR full"
+    expect send("STATUS m 1 7") == "OK saving 0 4"
+    expect send("BEGIN m 2 7 {half_quota}") == "OK"
+    expect send("BEGIN third 1 1 1x1 1 general 1x1 1x1") == "ERR full"
+    expect send("BEGIN third 1 1 {half_quota}", "bob") == "OK"
+    expect send("DROP other") == "OK" and send("BEGIN third 1 1 {half_quota}") == "OK"
+  })
+}
+
 // ## Connections
 
 test "nothing is done without a valid token" {

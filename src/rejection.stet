@@ -11,5 +11,5 @@ pub type Rejection =
   | size      // That isn't the piece's size.
   | conflict  // The piece has been saved already, with other bytes.
   | damaged   // A file no longer holds what was saved.
-  | full      // There's no room.
+  | full      // The owner's quota, the disk or the store is full.
   | down      // The disk or the store failed. The request may or may not have taken effect.

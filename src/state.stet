@@ -4,6 +4,7 @@ import server/store
 import ./layout { Piece }
 import ./matrix { Matrix }
 import ./piece_files { FileId }
+import ./quota { Gibibytes }
 import ./rejection { Rejection }
 import ./series { Checkpoint, CheckpointId, Series, Version }
 
@@ -50,7 +51,7 @@ pub State is saved_state.Stored {
 
 pub fn State.series_of(self, key: SeriesKey) -> Series { @series.get(key) else Series.new() }
 
-pub fn State.begin(edit self, key: SeriesKey, version: Version, matrix: Matrix) {
+pub fn State.begin(edit self, key: SeriesKey, version: Version, matrix: Matrix, limit: Gibibytes) {
   var series = @series_of(key)
   id = CheckpointId(@next_id)
   series.begin(Checkpoint { id, version, matrix })
@@ -58,6 +59,10 @@ pub fn State.begin(edit self, key: SeriesKey, version: Version, matrix: Matrix) 
 
   @next_id += 1
   @series.put(key, series)
+
+  // Failing here discards the edits above.
+  owned = @series.all().under(key.0).values().flat_map(each => each.checkpoints())
+  if not quota.allows(limit, owned.map(checkpoint => checkpoint.matrix)) { fail Rejection.full }
 }
 
 // Returns a piece's file, if it has been saved.

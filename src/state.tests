@@ -14,7 +14,7 @@ fn is_allowed(make_edit: fn(edit State)) -> Bool {
   var before = State {}
   layout = Deal { grid: (1, 1), block: (1, 1) }.layout(1, 1)
   matrix = Matrix { layout, element_size: 8, symmetry: :general }
-  before.begin(key, Version { attempt: 1, step: 1 }, matrix)
+  before.begin(key, Version { attempt: 1, step: 1 }, matrix, 1)
   before.add_piece(key, FileId { checkpoint: first_id, piece: only_piece(), fingerprint: 5 })
 
   var after = copy before, tx = saved_state.fake_tx("", Moment.epoch())

@@ -5,7 +5,7 @@ import net
 import server/auth_throttle
 import server/config
 import server/listener
-import ./commands { Session }
+import ./commands { Session, Storage }
 import ./matrix
 import ./piece_files
 import ./protocol { Reply, Request }
@@ -22,11 +22,11 @@ pub const options: listener.Options = listener.Options {
 pub fn handle_connection(
   edit connection: listener.Connection,
   tokens: config.Tokens,
-  folder: Path,
+  storage: Storage,
 ) {
   connection.mark_idle()
   owner = sign_in(edit connection, tokens) else return connection.send("ERR denied\n")
-  session = Session { owner, folder }
+  session = Session { owner, storage }
   connection.send("OK\n")
 
   loop {
