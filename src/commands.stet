@@ -6,7 +6,7 @@ import ./piece_files { FileId }
 import ./protocol { PieceAddress, Reply, Request, Target }
 import ./quota { Gibibytes }
 import ./rejection { Rejection }
-import ./series { Checkpoint }
+import ./series { Checkpoint, CheckpointId }
 import ./state { database, Name, State }
 
 const max_listed_pieces = 1_000
@@ -55,6 +55,12 @@ fn find_piece(layout: Layout, address: PieceAddress) -> Piece {
   layout.piece(address.worker, address.number) else fail Rejection.outside
 }
 
+// A checkpoint may be replaced and swept while a request is using its files. The failure that
+// follows isn't the disk's fault.
+fn check_not_retired(id: CheckpointId) {
+  if database.state().is_retired(id) { fail Rejection.unknown }
+}
+
 // ## Saving
 
 fn Session.put(self, target: Target, address: PieceAddress, bytes: [u8]) {
@@ -68,7 +74,11 @@ fn Session.put(self, target: Target, address: PieceAddress, bytes: [u8]) {
   if bytes.is_empty() or before.has_saved(file) { return }
 
   // The file comes first, so that a crash can't leave a piece that's counted but isn't there.
-  piece_files.save(@storage.folder, file, column_sizes, bytes)
+  piece_files.save(@storage.folder, file, column_sizes, bytes) catch e {
+    check_not_retired(checkpoint.id)
+    fail e
+  }
+
   database.change(rules.no_caller(), (state, _) => state.add_piece((@owner, target.name), file))
 }
 
@@ -129,8 +139,7 @@ fn Session.get(self, target: Target, deal: Deal, address: PieceAddress) -> List<
     file = state.file_of(id, piece) else panic("a sealed checkpoint has all of its pieces")
     piece_files.open(@storage.folder, file, matrix.layout.columns.strip_size(piece.columns))
   }) catch e {
-    // If it was replaced meanwhile, its files may have been swept, and that isn't damage.
-    if database.state().is_retired(id) { fail Rejection.unknown }
+    check_not_retired(id)
     fail e
   }
 }

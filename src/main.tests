@@ -1,7 +1,9 @@
 // These tests run the real main on a simulated network, disk and clock.
 import crc
 import tasks
-import server/scenarios { close, power_loss, remove_file, start, wait, write_bytes, write_file }
+import server/scenarios {
+  close, power_loss, remove_file, set_disk_fault, start, wait, write_bytes, write_file,
+}
 import ./layout { Deal }
 import ./matrix { Matrix, Symmetry }
 import ./model
@@ -292,6 +294,112 @@ test "a checkpoint that would pass its owner's quota is refused, and displaces n
     expect send("BEGIN third 1 1 1x1 1 general 1x1 1x1") == "ERR full"
     expect send("BEGIN third 1 1 {half_quota}", "bob") == "OK"
     expect send("DROP other") == "OK" and send("BEGIN third 1 1 {half_quota}") == "OK"
+  })
+}
+
+// ## Races and failures
+
+test "when two uploads race with different bytes, the one that's confirmed is kept" {
+  with_server(() => {
+    begin_small("m 1 7")
+    expect put("m 1 7 0,0 0", "ab") == "OK"
+    replies = simulate(only: [], () => tasks.map(["cd", "CD"], bytes => put("m 1 7 0,1 0", bytes)))
+    expect replies.sorted() == ["ERR conflict", "OK"]
+    expect get_small("m 1 7") == if replies[0] == "OK" { "abcd" } else { "abCD" }
+  })
+}
+
+test "a piece that's being written when a new attempt begins isn't counted toward that" {
+  with_server(() => {
+    begin_small("m 1 7")
+    set_disk_fault(:slow(1s))
+    (reply, _) = tasks.all(
+      () => put("m 1 7 0,0 0", "ab"),
+      () => {
+        wait(100ms)
+        begin_small("m 2 7")
+      },
+    )
+    set_disk_fault(:ok)
+    expect reply == "ERR unknown" and send("STATUS m 2 7") == "OK saving 0 4"
+    save_small("m 2 7", "ABCD")
+    wait(10s)
+    expect get_small("m 2 7") == "ABCD" and not has_file(small_file(1, 0, "ab"))
+  })
+}
+
+test "a read that races with the next step's last pieces gets its own step or nothing" {
+  with_server(() => {
+    save_small("m 1 6", "abcd")
+    begin_small("m 1 7")
+    (old_step, new_step, _) = simulate(
+      only: [],
+      () => tasks.all(
+        () => List.filled_by(2, _ => get_small("m 1 6")),
+        () => List.filled_by(2, _ => get_small("m 1 7")),
+        () => tasks.all(() => put("m 1 7 0,0 0", "AB"), () => put("m 1 7 0,1 0", "CD")),
+      ),
+    )
+    expect old_step.all(reply => reply is "abcd" | "ERR unknown")
+    expect new_step.all(reply => reply is "ABCD" | "ERR unsealed")
+    expect get_small("m 1 7") == "ABCD"
+  })
+}
+
+test "a full disk refuses the piece, and the sealed checkpoint can still be read" {
+  with_server(() => {
+    save_small("m 1 6", "abcd")
+    begin_small("m 1 7")
+    set_disk_fault(:full)
+    expect put("m 1 7 0,0 0", "AB") == "ERR full" and get_small("m 1 6") == "abcd"
+    set_disk_fault(:ok)
+    save_small("m 1 7", "ABCD")
+    expect get_small("m 1 7") == "ABCD"
+  })
+}
+
+// This runs many times, each with a different fault inside `simulate`: a crash, a power loss, a
+// full disk or a failed sync, at each write and sync in turn.
+test "whatever fails, one whole step can be read, and a confirmed piece is kept" {
+  set_time_limit(120s)
+  with_server(() => {
+    save_small("m 1 6", "abcd")
+    begin_small("m 1 7")
+    replies = simulate(() => {
+      sent = tasks.map_index(2, worker => put("m 1 7 0,{worker} 0", ["AB", "CD"][worker]))
+      wait(3s)  // Step 6 is swept in this time.
+      sent
+    })
+
+    is_saved = List.filled_by(2, worker => send("MISSING m 1 7 0,{worker} 0") == "OK")
+    for worker, reply in replies { expect reply != "OK" or is_saved[worker] }
+    if is_saved == [true, true] {
+      expect send("LATEST m") == "OK 1 7 2x2 1 general" and get_small("m 1 7") == "ABCD"
+    } else {
+      expect send("LATEST m") == "OK 1 6 2x2 1 general" and get_small("m 1 6") == "abcd"
+    }
+
+    // The workers send everything again.
+    save_small("m 1 7", "ABCD")
+    power_loss()
+    start([])
+    wait(10s)
+    expect get_small("m 1 7") == "ABCD"
+    expect not has_file(small_file(1, 0, "ab")) and scenarios.stored_rows("pieces").size == 2
+  })
+}
+
+test "whatever fails, an attempt that was confirmed keeps the one before it out" {
+  set_time_limit(120s)
+  with_server(() => {
+    save_small("m 1 6", "abcd")
+    begin_small("m 1 7")
+    expect put("m 1 7 0,0 0", "ef") == "OK"
+    reply = simulate(() => send("BEGIN m 2 7 2x2 1 general 1x2 1x1"))
+    if reply == "OK" { expect put("m 1 7 0,1 0", "gh") == "ERR unknown" }
+    expect get_small("m 1 6") == "abcd"
+    save_small("m 2 7", "EFGH")
+    expect get_small("m 2 7") == "EFGH"
   })
 }
 
