@@ -1,0 +1,125 @@
+#!/usr/bin/env python3
+"""Runs the built server at a real size, with workers in parallel, and kills it partway through a
+save. To try a larger matrix than the gate does, pass its number of rows."""
+import array
+import concurrent.futures
+import itertools
+import os
+import pathlib
+import random
+import subprocess
+import sys
+import time
+
+sys.dont_write_bytecode = True
+EXAMPLES = pathlib.Path(__file__).resolve().parent.parent / "examples"
+sys.path.insert(0, str(EXAMPLES))
+from worker import Connection, pair, pieces
+
+PORT = int(os.environ["PORT"])
+TOKEN = "a-token-for-this-test-only"
+N = int(sys.argv[1]) if len(sys.argv) > 1 else 4_500
+
+# The element at (row, column) of the lower triangle is BITS[row + SKEW * column]. Those are random
+# bits, so some are NaNs with payloads, and a run of elements is a slice, which Python cuts quickly.
+SKEW = 37
+BITS = array.array("Q", random.Random(1).randbytes(8 * (SKEW + 1) * N))
+
+
+def runs(indexes):
+    """Splits indexes into ranges of consecutive ones."""
+    groups = itertools.groupby(enumerate(indexes), lambda each: each[1] - each[0])
+    return [(run[0][1], run[-1][1] + 1) for run in (list(group) for _, group in groups)]
+
+
+def piece_bytes(rows, columns, with_mirror):
+    values = array.array("Q")
+    row_runs = runs(rows)
+    for column in columns:
+        for start, end in row_runs:
+            diagonal = min(max(column, start), end)
+            if with_mirror:
+                values += BITS[column + SKEW * start : column + SKEW * diagonal : SKEW]
+            values += BITS[diagonal + SKEW * column : end + SKEW * column]
+    return values.tobytes()
+
+
+def save(step, grid, block, worker):
+    server = Connection(PORT, TOKEN)
+    mine = pieces((N, N), grid, block, worker)
+    server.ask(f"BEGIN fock 1 {step} {N}x{N} 8 lower {pair(grid)} {pair(block)}")
+    server.save(f"fock 1 {step}", worker, lambda number: piece_bytes(*mine[number], False))
+
+
+def load(step, grid, block, worker):
+    bodies = Connection(PORT, TOKEN).load(f"fock 1 {step}", grid, block, worker)
+    for piece, body in zip(pieces((N, N), grid, block, worker), bodies, strict=True):
+        assert body == piece_bytes(*piece, True), f"worker {worker} got the wrong bytes"
+
+
+def start_workers(pool, work, step, grid, block):
+    workers = itertools.product(range(grid[0]), range(grid[1]))
+    return [pool.submit(work, step, grid, block, worker) for worker in workers]
+
+
+def run_workers(pool, work, step, grid, block):
+    began = time.monotonic()
+    for worker in start_workers(pool, work, step, grid, block):
+        worker.result()
+    print(f"{work.__name__} on {pair(grid)} by {pair(block)}: {time.monotonic() - began:.1f} s")
+
+
+def start_server():
+    command = [os.environ["PROGRAM"], "--listen", f"127.0.0.1:{PORT}", "--data", "data"]
+    environment = {**os.environ, "TOKENS": f"test:{TOKEN}"}
+    server = subprocess.Popen(command, env=environment, stdout=subprocess.PIPE)
+    assert server.stdout.readline().startswith(b"listening")
+    return server
+
+
+def check_largest_piece():
+    server = Connection(PORT, TOKEN)
+    body = random.randbytes(512 * 512 * 32)
+    server.ask("BEGIN wide 1 1 512x512 32 general 1x1 64x64")
+    server.save("wide 1 1", (0, 0), lambda _: body)
+    assert list(server.load("wide 1 1", (1, 1), (7, 7), (0, 0))) == [body]
+
+
+def check_demo():
+    command = [sys.executable, EXAMPLES / "worker.py", str(PORT), TOKEN]
+    assert "  row 2: 20 21 22 32 42\n" in subprocess.check_output(command, text=True)
+
+
+def main():
+    server = start_server()
+    try:
+        with concurrent.futures.ProcessPoolExecutor(8) as pool:
+            run_workers(pool, save, 6, (2, 3), (64, 64))
+
+            # The last worker of step 7 doesn't start, so that step can't be sealed before the kill.
+            workers = list(itertools.product(range(4), range(4)))[:-1]
+            saves = [pool.submit(save, 7, (4, 4), (100, 100), worker) for worker in workers]
+            saves[0].result()
+            server.kill()
+            server.wait()
+            concurrent.futures.wait(saves)
+
+            server = start_server()
+            assert Connection(PORT, TOKEN).ask("MISSING fock 1 7 0,0 0") == []
+            assert Connection(PORT, TOKEN).ask("LATEST fock")[:2] == ["1", "6"]
+            run_workers(pool, load, 6, (5, 1), (48, 48))
+
+            run_workers(pool, save, 7, (4, 4), (100, 100))
+            assert Connection(PORT, TOKEN).ask("LATEST fock")[:2] == ["1", "7"]
+            run_workers(pool, load, 7, (11, 13), (64, 32))
+
+        check_largest_piece()
+        check_demo()
+        server.terminate()
+        assert server.wait(30) == 0
+    finally:
+        server.kill()
+
+
+if __name__ == "__main__":
+    main()
