@@ -1,5 +1,6 @@
 // Carries out the requests. One that writes returns only once that's safely on disk.
 import server/rules
+import server/saved_state
 import ./gather
 import ./layout { Deal, Layout, Piece, Worker }
 import ./piece_files { FileId }
@@ -64,6 +65,9 @@ fn check_not_retired(id: CheckpointId) {
 // ## Saving
 
 fn Session.put(self, target: Target, address: PieceAddress, bytes: [u8]) {
+  // **A piece is counted only once its file is on disk,** so a crash can't leave a hole.
+  claim before saved_state.Database.change(_, _, _) { piece_files.save returned _ }
+
   before = database.state()
   checkpoint = @find(before, target)
   piece = find_piece(checkpoint.matrix.layout, address)
@@ -73,7 +77,6 @@ fn Session.put(self, target: Target, address: PieceAddress, bytes: [u8]) {
   file = FileId { checkpoint: checkpoint.id, piece, fingerprint: piece_files.fingerprint(bytes) }
   if bytes.is_empty() or before.has_saved(file) { return }
 
-  // The file comes first, so that a crash can't leave a piece that's counted but isn't there.
   piece_files.save(@storage.folder, file, column_sizes, bytes) catch e {
     check_not_retired(checkpoint.id)
     fail e

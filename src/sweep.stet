@@ -3,7 +3,7 @@ import tasks
 import server/rules
 import ./piece_files
 import ./series { CheckpointId }
-import ./state { database }
+import ./state { database, State }
 
 const interval = 2s
 const rows_per_change = 5_000  // Other writers wait for a change.
@@ -17,6 +17,11 @@ pub fn run(folder: Path) {
 // The folders are the list of what's left to do, so each is removed after its rows. That also
 // catches a file that a late upload wrote after its checkpoint was swept.
 fn sweep(folder: Path) {
+  // **Only a retired checkpoint's files are removed.**
+  claim before piece_files.remove_checkpoint(_, removed) {
+    State.is_retired(id: removed) returned true
+  }
+
   for id in piece_files.list_checkpoints(folder) {
     if database.state().is_retired(id) { remove(folder, id) }
   }
