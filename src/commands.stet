@@ -7,8 +7,8 @@ import ./piece_files { FileId }
 import ./protocol { PieceAddress, Reply, Request, Target }
 import ./quota { Gibibytes }
 import ./rejection { Rejection }
-import ./series { Checkpoint, CheckpointId }
-import ./state { database, Name, State }
+import ./series { Checkpoint, CheckpointId, Name }
+import ./state { database, State }
 
 const max_listed_pieces = 1_000
 

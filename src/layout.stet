@@ -4,6 +4,7 @@
 // An *index* is a row or a column of the whole matrix. A worker keeps those that it's dealt side by
 // side, in its *local* array. That's cut into *strips* along each axis, and a strip of rows crosses
 // a strip of columns in a *piece*, which is what one request carries.
+must not panic
 
 const max_extent = 1 << 24
 const max_workers_per_axis = 1 << 16

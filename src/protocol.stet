@@ -1,10 +1,11 @@
 // Parses a line into a request. README.md describes the protocol.
+must not panic
+
 import crc
 import ./layout { Deal, Extent, Worker, WorkerCount, WorkerIndex }
 import ./matrix { ElementSize, Matrix, Symmetry }
 import ./rejection { Rejection }
-import ./series { Version }
-import ./state { Name }
+import ./series { Name, Version }
 
 // The checkpoint that a request is about.
 pub data Target { name: Name, version: Version }

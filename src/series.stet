@@ -5,6 +5,13 @@ import server/store
 import ./matrix { Matrix }
 import ./rejection { Rejection }
 
+pub type Name = Text where is_name(it)
+
+fn is_name(text: Str) -> Bool {
+  1 <= text.size <= 128
+    and text.bytes.all(c => c is 'a'..='z' | 'A'..='Z' | '0'..='9' | '-' | '_' | '.')
+}
+
 // Each start of a job is an attempt, and has a higher number than the one before.
 pub data Version { attempt: Int, step: Int }
 

@@ -6,14 +6,7 @@ import ./matrix { Matrix }
 import ./piece_files { FileId }
 import ./quota { Gibibytes }
 import ./rejection { Rejection }
-import ./series { Checkpoint, CheckpointId, Series, Version }
-
-pub type Name = Text where is_name(it)
-
-fn is_name(text: Str) -> Bool {
-  1 <= text.size <= 128
-    and text.bytes.all(c => c is 'a'..='z' | 'A'..='Z' | '0'..='9' | '-' | '_' | '.')
-}
+import ./series { Checkpoint, CheckpointId, Name, Series, Version }
 
 // Each owner of a token has their own names.
 pub type SeriesKey = (Text, Name)
