@@ -73,8 +73,6 @@ pub fn Axis.count_in_strip(self, strip: Strip, limit: Index) -> Offset {
 
   claim every offset in 0..max_strip_size {
     (offset < result) == (@index_of(strip, offset) < limit)
-  } by {
-    counts_exactly(self, strip.worker, limit, strip.number * max_strip_size + offset)
   }
 
   before_strip = strip.number * max_strip_size
@@ -94,7 +92,6 @@ pub fn Axis.index_at(self, strip: Strip, offset: Offset) -> Index {
   claim result < @size
 
   local = strip.number * max_strip_size + offset
-  proof counts_exactly(self, strip.worker, @size, local)
   (local / @block * @workers + strip.worker) * @block + local % @block
 }
 
