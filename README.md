@@ -1,3 +1,75 @@
 # Checkpoint for Any Worker Count
 
-A TCP server that collects a huge matrix from parallel workers, and hands it back divided for a different number of workers. SPEC.md says what it has to do.
+A TCP server that collects a huge matrix from parallel workers, and hands it back divided for a different number of workers. Pieces carry checksums and may come in any order, and a transfer resumes after a crash on either side. Of a symmetric matrix it stores one triangle, and supplies the other.
+
+    stet build
+    TOKEN=$(python3 -c 'import secrets; print(secrets.token_hex(16))')
+    TOKENS=me:$TOKEN tmp/main --listen 127.0.0.1:9000 --data data &
+    sleep 1; python3 examples/worker.py 9000 $TOKEN
+
+That saves a small matrix from six workers and restarts on two. examples/worker.py is also a whole client to copy from.
+
+`TOKENS` lists `owner:token` pairs, with commas between them. Each owner has their own checkpoints, and may keep `--quota-gib` of elements (1,024 by default). Leave room for two steps, since the old one is kept while the new one arrives. The traffic isn't encrypted, so keep it on the cluster's own network.
+
+## Workers and pieces
+The layout is ScaLAPACK's block-cyclic one, and everything counts from 0. With the grid `PxQ` and blocks of `MxN`, the element (i, j) belongs to the worker `p,q`, where p = i / M mod P and q = j / N mod Q. If your first block isn't on `0,0`, count the workers from the one that has it.
+
+A worker's local array is cut into *pieces* of 512 by 512 elements, or fewer at its edges. They're numbered down the array, and then across. A piece's bytes are its elements, column by column.
+
+When a `lower` or `upper` matrix is saved, each column of a piece leaves out the elements that are beyond the whole matrix's diagonal. A piece that's left empty needn't be sent. A piece that's read back is always whole.
+
+## The protocol
+A request is a line of words with single spaces between them. The reply is a line, `OK …` or `ERR reason`. CHECKPOINT stands for three words, `name attempt step`. Give each start of a job a higher attempt number, such as the scheduler's job id.
+
+| Request | Reply | |
+|-|-|-|
+| `AUTH token` | `OK` | Comes first on each connection. |
+| `BEGIN CHECKPOINT ROWSxCOLUMNS element_bytes symmetry PxQ MxN` | `OK` | Any or all of the workers send it. The symmetry is `general`, `lower` or `upper`. |
+| `MISSING CHECKPOINT p,q from` | `OK piece …` | The worker's unsent pieces from that number on, 1,000 at most. |
+| `PUT CHECKPOINT p,q piece size crc`, then the bytes | `OK` | The piece is on disk. The last one seals the checkpoint. |
+| `STATUS CHECKPOINT` | `OK saving saved total` or `OK sealed` | The counts are of elements. |
+| `LATEST name` | `OK attempt step ROWSxCOLUMNS element_bytes symmetry` | The sealed checkpoint. |
+| `SHARE CHECKPOINT PxQ MxN p,q` | `OK ROWSxCOLUMNS pieces` | A worker's local array under a new layout. |
+| `GET CHECKPOINT PxQ MxN p,q piece` | `OK size crc`, then the bytes | One piece of that array. |
+| `DROP name` | `OK` | Deletes all that's saved under the name. |
+
+`crc` is zlib's CRC-32, in decimal, of the request's words followed by the piece's bytes. For PUT the words end with `size`, and for GET with `piece`, with no space or newline after them.
+
+If a reply is lost, send the request again. To restart, have one worker ask for `LATEST` and tell the others, so that they all use the same checkpoint and layout.
+
+| Reason | Meaning |
+|-|-|
+| `denied`, `bad` | A wrong token, or a line that isn't a valid request. The connection is closed. |
+| `mismatch` | That checkpoint was begun with another matrix or layout. |
+| `stale` | That step is no later than the sealed one, or a later attempt or step has been begun. |
+| `busy` | An earlier step of this attempt isn't sealed yet. Wait, or give it up by using a higher attempt. |
+| `unknown` | There's no such checkpoint. It may have been replaced or dropped. |
+| `unsealed` | It can't be read yet. |
+| `outside` | The layout has no such worker or piece. |
+| `checksum`, `size` | The piece doesn't match its checksum, or isn't the size that the layout gives it. |
+| `conflict` | The piece has been saved with other bytes, which are kept. |
+| `damaged` | A file no longer holds what was saved. |
+| `full` | The quota, the disk or the server's memory is full. |
+| `down` | The disk failed. The request may or may not have taken effect. |
+
+A matrix may have 16,777,216 rows and columns, a grid 65,536, and an element 1 to 32 bytes. A name is up to 128 letters, digits, `-`, `_` and `.`.
+
+## What's proved
+- Under any layout, each row and each column has exactly one place among the workers' pieces, and it's where the block-cyclic definition puts it. Each piece has exactly one worker and number.
+- Of each mirrored pair of elements exactly one is stored, and the rows that a piece's column is worked out to have are exactly the stored ones.
+- A new step or attempt starts with no elements counted, and only a later attempt discards an unfinished one. It's sealed exactly when the count reaches its total. That the pieces add up to that total, and that each is counted once and toward its own checkpoint, is only tested.
+- Beginning and sealing never take a sealed checkpoint away, except to seal a later step in its place.
+- A piece is recorded only after its file has been saved, and the sweeper removes a checkpoint's files only after the store has said that it's replaced or dropped. The saving and that lookup are only tested.
+- No line can make the parser panic.
+
+## What's checked as it runs
+- Each piece's checksum is checked as it arrives, and each column's as it's read from disk.
+- The store refuses any change that would alter or remove a piece of a checkpoint that's in use.
+
+## What's only tested
+- That workers get back the same bits, and the right mirror. That's compared with a plain model on generated layouts, and with the Python client on the built server.
+- Races between workers, and that confirmed pieces and the sealed step survive a crash, a power loss or a bad disk at each write.
+- Sign-in, the separation of owners, and quotas.
+
+## Speed
+On four cores shared with the clients, 64 workers saved a symmetric matrix of 50,000 rows of doubles (10 GB) in 12 s. Then 35 workers read it back whole (20 GB) in 41 s, and the server's memory stayed under 200 MB. Blocks of a single element on a large grid are much slower to read, since each piece is then gathered from many files.
