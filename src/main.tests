@@ -10,9 +10,10 @@ import ./model
 
 with scenarios
 
-fn with_server(scenario: fn()) {
+fn with_server(flags: [Text] = [], scenario: fn()) {
   tokens = "TOKENS=ann:{token_of("ann")},bob:{token_of("bob")}"
-  scenarios.run(main, settings: [tokens, "--listen", "127.0.0.1:8090", "--data", "data"], scenario)
+  settings: List<Text> = [tokens, "--listen", "127.0.0.1:8090", "--data", "data"]
+  scenarios.run(main, settings: (settings + flags).map(setting => setting[..]), scenario)
 }
 
 fn token_of(owner: Str) -> Text { "0123456789abcdef-{owner}" }
@@ -88,6 +89,21 @@ test "a piece that doesn't belong is refused" {
     expect put("m 1 8 0,1 0", "cd") == "ERR unknown" and put("m 2 7 0,1 0", "cd") == "ERR unknown"
     expect put("m 1 7 0,1 0", "cd", "bob") == "ERR unknown"
     expect send("STATUS m 1 7") == "OK saving 2 4"
+  })
+}
+
+test "a large piece that's sent again is compared from its first byte to its last" {
+  with_server(() => {
+    expect send("BEGIN m 1 7 512x40 1 general 1x1 64x64") == "OK"
+    saved = List.filled(512 * 40, u8(7))
+    expect put("m 1 7 0,0 0", saved) == "OK"
+    for at in [0, 4_096, saved.size / 2, saved.size - 1] {
+      var changed = copy saved
+      changed[at] = 8
+      expect put("m 1 7 0,0 0", changed) == "ERR conflict"
+    }
+
+    expect put("m 1 7 0,0 0", saved) == "OK" and get("m 1 7 1x1 1x1 0,0 0") == saved
   })
 }
 
@@ -297,6 +313,24 @@ test "a checkpoint that would pass its owner's quota is refused, and displaces n
   })
 }
 
+test "--quota-gib sets the quota" {
+  with_server(["--quota-gib", "2"], () => {
+    expect send("BEGIN m 1 1 16384x16385 8 general 1x1 64x64") == "ERR full"
+    expect send("BEGIN m 1 1 16384x16384 8 general 1x1 64x64") == "OK"
+  })
+}
+
+test "on a full disk, a name can still be dropped, and its files are swept" {
+  with_server(() => {
+    save_small("m 1 6", "abcd")
+    scenarios.main_host().edit_disk((edit disk) => disk.free_bytes = 0)
+    expect send("BEGIN other 1 1 1x1 1 general 1x1 1x1") == "ERR full"
+    expect send("DROP m") == "OK" and send("LATEST m") == "ERR unknown"
+    wait(10s)
+    expect not has_file(small_file(1, 0, "ab")) and scenarios.stored_rows("pieces").is_empty()
+  })
+}
+
 // ## Races and failures
 
 test "when two uploads race with different bytes, the one that's confirmed is kept" {
@@ -343,6 +377,22 @@ test "a read that races with the next step's last pieces gets its own step or no
     expect old_step.all(reply => reply is "abcd" | "ERR unknown")
     expect new_step.all(reply => reply is "ABCD" | "ERR unsealed")
     expect get_small("m 1 7") == "ABCD"
+  })
+}
+
+// The read takes some simulated seconds, since it's of 512 columns from each of 8 files.
+test "a reader that's overtaken by the sweeper is told that its checkpoint is gone" {
+  with_server(() => {
+    expect send("BEGIN m 1 6 8x512 1 general 8x1 1x1") == "OK"
+    for worker in 0..8 { expect put("m 1 6 {worker},0 0", "x".repeat(512)) == "OK" }
+    (reply, _) = tasks.all(
+      () => get("m 1 6 1x1 1x1 0,0 0"),
+      () => {
+        wait(500ms)
+        expect send("DROP m") == "OK"
+      },
+    )
+    expect reply == "ERR unknown"
   })
 }
 
@@ -420,6 +470,26 @@ test "two owners can use the same name" {
   with_server(() => {
     expect send("BEGIN fock 2 1 5x5 8 lower 2x2 2x2") == "OK"
     expect send("BEGIN fock 1 1 9x9 8 lower 2x2 2x2", "bob") == "OK"
+  })
+}
+
+test "to another owner, a sealed checkpoint and a draft aren't there" {
+  with_server(() => {
+    save_small("m 1 6", "abcd")
+    begin_small("m 1 7")
+    expect put("m 1 7 0,0 0", "AB") == "OK"
+    expect send("LATEST m", "bob") == "ERR unknown"
+    for target in ["m 1 6", "m 1 7"] {
+      expect send("STATUS {target}", "bob") == "ERR unknown"
+      expect send("MISSING {target} 0,1 0", "bob") == "ERR unknown"
+      expect send("SHARE {target} 1x1 1x1 0,0", "bob") == "ERR unknown"
+      expect get("{target} 1x1 1x1 0,0 0", "bob") == "ERR unknown"
+      for worker in 0..3 {
+        expect put("{target} 0,{worker} 0", "xy", "bob") == "ERR unknown"
+      }
+    }
+
+    expect get_small("m 1 6") == "abcd" and send("STATUS m 1 7") == "OK saving 2 4"
   })
 }
 

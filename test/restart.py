@@ -72,7 +72,7 @@ def run_workers(pool, work, step, grid, block):
 def start_server():
     command = [os.environ["PROGRAM"], "--listen", f"127.0.0.1:{PORT}", "--data", "data"]
     environment = {**os.environ, "TOKENS": f"test:{TOKEN}"}
-    server = subprocess.Popen(command, env=environment, stdout=subprocess.PIPE)
+    server = subprocess.Popen(command, env=environment, stdout=subprocess.PIPE, umask=0)
     assert server.stdout.readline().startswith(b"listening")
     return server
 
@@ -88,6 +88,13 @@ def check_largest_piece():
 def check_demo():
     command = [sys.executable, EXAMPLES / "worker.py", str(PORT), TOKEN]
     assert "  row 2: 20 21 22 32 42\n" in subprocess.check_output(command, text=True)
+
+
+def check_private_files():
+    """The server was started with a umask of 0, so only its own modes keep other users out."""
+    saved = [pathlib.Path("data"), *pathlib.Path("data").rglob("*")]
+    assert any(path.is_file() and path.parent.parent.name == "pieces" for path in saved)
+    assert [path for path in saved if path.stat().st_mode & 0o077] == []
 
 
 def main():
@@ -117,6 +124,7 @@ def main():
         check_demo()
         server.terminate()
         assert server.wait(30) == 0
+        check_private_files()
     finally:
         server.kill()
 

@@ -1,0 +1,37 @@
+import io
+import system { FakeDisk }
+import server/saved_state
+import ./layout { Deal, Piece, Strip }
+import ./matrix { Matrix }
+import ./piece_files { FileId }
+import ./series { Version }
+
+with Fs, Disk, FileInfo, FileControl = FakeDisk.new()
+
+// Records a checkpoint that has one element for each worker. Its folder is left empty.
+fn seal(name: series.Name, id: CheckpointId, workers: layout.WorkerCount) {
+  layout = Deal { grid: (workers, 1), block: (1, 1) }.layout(workers, 1)
+  matrix = Matrix { layout, element_size: 1, symmetry: :general }
+  io.make_folders("pieces/{Int(id)}")
+  database.change(rules.no_caller(), (state, _) => {
+    state.begin(("ann", name), Version { attempt: 1, step: 1 }, matrix, 1)
+    for worker in 0..workers {
+      piece = Piece { rows: Strip { worker, number: 0 }, columns: Strip { worker: 0, number: 0 } }
+      state.add_piece(("ann", name), FileId { checkpoint: id, piece, fingerprint: 0 })
+    }
+  })
+}
+
+test "a checkpoint with more rows than one change removes leaves none behind" {
+  with saved_state.Store = database.open_in("data") {
+    database.upkeep().run(() => {
+      seal("large", CheckpointId(1), 2 * rows_per_change + 1)
+      seal("kept", CheckpointId(2), 1)
+      database.change(rules.no_caller(), (state, _) => state.drop(("ann", "large")))
+      sweep("pieces")
+      expect not database.state().has_pieces(CheckpointId(1))
+      expect database.state().has_pieces(CheckpointId(2))
+      expect piece_files.list_checkpoints("pieces") == [CheckpointId(2)]
+    })
+  }
+}
