@@ -20,6 +20,12 @@ pub data Session { owner: Text, storage: Storage }
 
 // `body` is what followed the request's line.
 pub fn Session.run(self, request: Request, body: [u8]) -> Reply {
+  // **A name is dropped only when its owner asks for that.**
+  claim before State.drop(_, key) { request is :drop(name) and key == (@owner, name) }
+
+  // Dropping is how an owner frees space, so it mustn't be refused for the lack of it.
+  claim before State.drop(_, _) { saved_state.Tx.allow_when_full called }
+
   match request {
     :begin(Target { name, version }, matrix) => {
       database.change(rules.no_caller(), (state, _) => {
@@ -67,6 +73,23 @@ fn check_not_retired(id: CheckpointId) {
 fn Session.put(self, target: Target, address: PieceAddress, bytes: [u8]) {
   // **A piece is counted only once its file is on disk,** so a crash can't leave a hole.
   claim before saved_state.Database.change(_, _, _) { piece_files.save returned _ }
+
+  // The file that's recorded is the one that was saved, and it's these bytes for this address.
+  claim before State.add_piece(_, key, file) {
+    key == (@owner, target.name)
+      and piece_files.save(root: @storage.folder, id: file, bytes: bytes) returned _
+      and file.fingerprint == piece_files.fingerprint(bytes)
+      and any Session.find(_, _, asked) returned found {
+        asked == target
+          and found.id == file.checkpoint
+          and found.matrix.layout.piece(address.worker, address.number) == file.piece
+      }
+  }
+
+  // **It's confirmed only once it's recorded,** by this request or by an earlier one.
+  claim if succeeds and not bytes.is_empty() {
+    saved_state.Database.change returned _ or State.has_saved returned true
+  }
 
   before = database.state()
   checkpoint = @find(before, target)

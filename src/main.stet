@@ -14,6 +14,19 @@ import ./quota { Gibibytes }
 import ./state { database }
 import ./sweep
 import ./talk
+import ./piece_files
+
+// **Only PUT records a piece, and only once that piece's file has been saved.**
+claim before state.State.add_piece(_, _, file) inside commands.Session.put {
+  piece_files.save(id: file) returned _
+}
+
+// Only a request can drop a name, and `Session.run` claims which.
+claim never uses state.State.drop except [commands.Session.run]
+
+// Nothing else writes or removes a piece's file.
+claim never uses piece_files.save except [commands.Session.put]
+claim never uses piece_files.remove_checkpoint except [sweep.sweep]
 
 data Options is cli.Cli {
   listen: net.Address,           // where workers connect

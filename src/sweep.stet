@@ -1,6 +1,7 @@
 // Frees the space of checkpoints that have been replaced or dropped.
 import tasks
 import server/rules
+import server/saved_state
 import ./piece_files
 import ./series { CheckpointId }
 import ./state { database, State }
@@ -28,6 +29,13 @@ fn sweep(folder: Path) {
 }
 
 fn remove(folder: Path, id: CheckpointId) {
+  // Once its folder is gone, nothing would come back for a row that was left.
+  claim before piece_files.remove_checkpoint(_, removed) {
+    last State.has_pieces(id: removed) returned false
+  }
+
+  claim before State.forget_pieces(_, _, _) { saved_state.Tx.allow_when_full called }
+
   while database.state().has_pieces(id) {
     database.change(rules.no_caller(), (state, tx) => {
       tx.allow_when_full()
