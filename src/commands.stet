@@ -159,13 +159,14 @@ fn Session.share(self, target: Target, deal: Deal, worker: Worker) -> Text {
 
 fn Session.get(self, target: Target, deal: Deal, address: PieceAddress) -> List<u8> {
   state = database.state()
-  Checkpoint { id, matrix, .. } = @find_sealed(state, target)
-  layout = matrix.dealt_by(deal)
-  gather.gather(matrix, layout, find_piece(layout, address), piece => {
-    file = state.file_of(id, piece) else panic("a sealed checkpoint has all of its pieces")
-    piece_files.open(@storage.folder, file, matrix.layout.columns.strip_size(piece.columns))
+  checkpoint = @find_sealed(state, target)
+  layout = checkpoint.matrix.dealt_by(deal)
+  gather.gather(@storage.folder, checkpoint, layout, find_piece(layout, address), piece => {
+    file =
+      state.file_of(checkpoint.id, piece) else panic("a sealed checkpoint has all of its pieces")
+    file.fingerprint
   }) catch e {
-    check_not_retired(id)
+    check_not_retired(checkpoint.id)
     fail e
   }
 }

@@ -24,12 +24,11 @@ fn expect_restart(saved: Matrix, deal: Deal) {
     piece_files.save("pieces", file_of(piece), saved.column_sizes(piece), bytes)
   }
 
+  version = series.Version { attempt: 1, step: 1 }
+  checkpoint = Checkpoint { id: CheckpointId(1), version, matrix: saved }
   layout = saved.dealt_by(deal)
   for tile in model.tiles(layout.rows, layout.columns) {
-    bytes = gather(saved, layout, piece_of(layout, tile), piece => {
-      piece_files.open("pieces", file_of(piece), saved.layout.columns.strip_size(piece.columns))
-    })
-
+    bytes = gather("pieces", checkpoint, layout, piece_of(layout, tile), _ => 0)
     expect bytes == tile.whole_bytes(saved)
   }
 }

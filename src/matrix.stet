@@ -79,6 +79,15 @@ pub fn Matrix.column_sizes(self, piece: Piece) -> List<Size> {
 pub fn Matrix.skips(self, piece: Piece) -> Bool {
   require @layout.has(piece)
 
+  claim result == every column in 0..@layout.columns.strip_size(piece.columns) {
+    every row in 0..@layout.rows.strip_size(piece.rows) {
+      not @stores(
+        @layout.rows.index_at(piece.rows, row),
+        @layout.columns.index_at(piece.columns, column),
+      )
+    }
+  }
+
   last_column = @layout.columns.strip_size(piece.columns) - 1
   longest_column = if @symmetry is :lower { 0 } else { last_column }
   @stored_rows(piece, longest_column).size() == 0

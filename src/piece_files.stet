@@ -64,17 +64,19 @@ pub fn remove_checkpoint(root: Path, checkpoint: CheckpointId) {
   io.remove_tree(folder_of(root, checkpoint))
 }
 
-pub type Reader { file: io.File, seed: u32, entries: List<u8> }
+pub type Reader { pub readonly id: FileId, file: io.File, seed: u32, entries: List<u8> }
 
 // `width` is the number of columns in the piece.
 pub fn open(root: Path, id: FileId, width: Offset) -> Reader {
+  claim if succeeds { result.id == id }
+
   path = id.path(root)
   file = io.open(path) catch io.Error { reason: :missing, path: name, .. } {
     fail Damaged { path: name }
   }
 
   entries = file.read_exact(0, width * entry_size) else fail Damaged { path: file.name }
-  Reader { file, seed: id.seed(), entries }
+  Reader { id, file, seed: id.seed(), entries }
 }
 
 // Returns a column's end and its checksum.
