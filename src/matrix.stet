@@ -67,12 +67,37 @@ pub fn Matrix.stored_rows(self, piece: Piece, column: Offset) -> Rows {
   }
 }
 
+// The number of stored elements in the piece's first `columns` columns.
+pub spec fn Matrix.stored_in_columns(self, piece: Piece, columns: Int) -> Int {
+  if not @layout.has(piece) or not (0 < columns <= @layout.columns.strip_size(piece.columns)) {
+    return 0
+  }
+
+  @stored_in_columns(piece, columns - 1) + @stored_rows(piece, columns - 1).size()
+}
+
+pub spec fn Matrix.stored_in(self, piece: Piece) -> Int {
+  require @layout.has(piece)
+
+  @stored_in_columns(piece, @layout.columns.strip_size(piece.columns))
+}
+
 // Returns the size in bytes of each column of a piece, as a worker sends it.
 pub fn Matrix.column_sizes(self, piece: Piece) -> List<Size> {
   require @layout.has(piece)
 
+  claim result.size == @layout.columns.strip_size(piece.columns)
+  claim every column, size in result { size == @stored_rows(piece, column).size() * @element_size }
+  claim result.sum() == @stored_in(piece) * @element_size
+
   width = @layout.columns.strip_size(piece.columns)
-  List.filled_by(width, column => @stored_rows(piece, column).size() * @element_size)
+  sizes: List<Size> =
+    List.filled_by(width, column => @stored_rows(piece, column).size() * @element_size)
+  prove every count in 0..width + 1 {
+    sizes[..count].sum() == @stored_in_columns(piece, count) * @element_size
+  }
+
+  sizes
 }
 
 // Returns whether the whole piece is in the triangle that isn't stored.

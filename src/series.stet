@@ -51,6 +51,10 @@ pub fn Series.checkpoints(self) -> List<Checkpoint> {
   all
 }
 
+pub spec fn Series.uses_id(self, id: CheckpointId) -> Bool {
+  @sealed?.id == id or @draft?.checkpoint.id == id
+}
+
 // Returns the sealed checkpoint or the draft, if it has this version.
 pub fn Series.find(self, version: Version) -> Checkpoint? {
   claim if result is some(found) {

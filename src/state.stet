@@ -1,22 +1,30 @@
 // The stored tables, which say what has been saved. The elements themselves are in files.
+part proofs/state, proofs/tally
+
 import server/saved_state
 import server/store
-import ./layout { Piece }
+import ./layout { Index, Layout, Piece }
 import ./matrix { Matrix }
 import ./piece_files { FileId }
 import ./quota { Gibibytes }
 import ./rejection { Rejection }
-import ./series { Checkpoint, CheckpointId, Name, Series, Version }
+import ./series { Checkpoint, CheckpointId, Draft, Name, Series, Version }
 
 // Each owner of a token has their own names.
 pub type SeriesKey = (Text, Name)
 
 data SavedPiece { fingerprint: u64 }
 
+type Pieces = store.Table<(CheckpointId, Piece), SavedPiece>
+
 data SeriesIndexes { checkpoint: store.Index<CheckpointId> }
 
 SeriesIndexes is store.Indexes<SeriesKey, Series> {
   fn add_keys(edit self, _key: SeriesKey, series: Series) {
+    claim every id: CheckpointId {
+      @checkpoint.has(id) == ((old @checkpoint).has(id) or series.uses_id(id))
+    }
+
     for checkpoint in series.checkpoints() { @checkpoint.add_unique(checkpoint.id) }
   }
 }
@@ -39,19 +47,103 @@ pub State is saved_state.Stored {
       (key, was, _) => was is none or after.is_retired(key.0),
     )
     tx.guard_rule("a piece stays as it is while its checkpoint is in use", pieces_are_kept)
+
+    if not tx.skips_proof {
+      proved require if before.is_valid() { after.is_valid() }
+    }
+  }
+}
+
+// What's true of the tables after any number of changes. Nothing tests it as the server runs.
+pub spec fn State.is_valid(self) -> Bool {
+  @has_sound_series() and @has_unique_ids() and @has_no_early_pieces()
+}
+
+pub proof fn starts_valid() { claim State {}.is_valid() }
+
+spec fn State.has_sound_series(self) -> Bool {
+  every key: SeriesKey {
+    if @series.row(key) is some(series) { is_sound(series, @pieces, @next_id) }
+  }
+}
+
+// **A sealed checkpoint has every one of its pieces.** A draft's count is of its own pieces, each
+// taken once.
+spec fn is_sound(series: Series, pieces: Pieces, next_id: Int) -> Bool {
+  (series.sealed is not some(sealed)
+      or (Int(sealed.id) < next_id and has_every_piece(pieces, sealed)))
+    and (series.draft is not some(draft)
+      or (Int(draft.checkpoint.id) < next_id
+        and series.sealed?.id != draft.checkpoint.id
+        and draft.missing_elements() == missing_count(pieces, draft.checkpoint)))
+}
+
+// **No two names share a checkpoint's id,** so none can be given another's pieces.
+spec fn State.has_unique_ids(self) -> Bool {
+  every key: SeriesKey {
+    every other: SeriesKey {
+      if key != other and @series.row(key) is some(one) and @series.row(other) is some(two) {
+        are_apart(one, two)
+      }
+    }
+  }
+}
+
+spec fn are_apart(one: Series, two: Series) -> Bool {
+  (one.sealed is not some(sealed) or not two.uses_id(sealed.id))
+    and (one.draft is not some(draft) or not two.uses_id(draft.checkpoint.id))
+}
+
+// No piece is waiting under an id that's yet to be given out.
+spec fn State.has_no_early_pieces(self) -> Bool {
+  every key: (CheckpointId, Piece) {
+    if @pieces.row(key) is not none { Int(key.0) < @next_id }
+  }
+}
+
+spec fn State.uses_id(self, key: SeriesKey, id: CheckpointId) -> Bool {
+  @series.row(key) is some(series) and series.uses_id(id)
+}
+
+// **A checkpoint is sealed when its last piece is in, and not before.**
+pub proof fn is_sealed_when_complete(state: State, key: SeriesKey) {
+  require state.is_valid()
+
+  claim if state.series_of(key).sealed is some(sealed) { has_every_piece(state.pieces, sealed) }
+  claim if state.series_of(key).draft is some(draft) {
+    not has_every_piece(state.pieces, draft.checkpoint)
+  }
+
+  if state.series_of(key).draft is some(draft) {
+    is_zero_when_complete(state.pieces, draft.checkpoint)
+  }
+}
+
+// Whether each piece that workers have to send has been recorded for this checkpoint.
+spec fn has_every_piece(pieces: Pieces, checkpoint: Checkpoint) -> Bool {
+  every piece: Piece {
+    if checkpoint.matrix.layout.has(piece) and not checkpoint.matrix.skips(piece) {
+      pieces.row((checkpoint.id, piece)) is not none
+    }
   }
 }
 
 pub fn State.series_of(self, key: SeriesKey) -> Series { @series.get(key) else Series.new() }
 
 pub fn State.begin(edit self, key: SeriesKey, version: Version, matrix: Matrix, limit: Gibibytes) {
+  claim if succeeds and (old self).is_valid() { @is_valid() }
+
   var series = @series_of(key)
   id = CheckpointId(@next_id)
   series.begin(Checkpoint { id, version, matrix })
   if series.draft?.checkpoint.id != id { return }  // Another worker has begun it already.
 
+  spec before = self
   @next_id += 1
   @series.put(key, series)
+  proof if before.is_valid() {
+    new_draft_is_valid(before, self, key, series, Checkpoint { id, version, matrix })
+  }
 
   // Failing here discards the edits above.
   owned = @series.all().under(key.0).values().flat_map(each => each.checkpoints())
@@ -73,26 +165,56 @@ pub fn State.has_saved(self, file: FileId) -> Bool {
 // Records a piece whose file is on disk. While that was being written, another upload may have
 // saved the same piece, or a new attempt may have displaced its checkpoint.
 pub fn State.add_piece(edit self, key: SeriesKey, file: FileId) {
+  claim if succeeds and (old self).is_valid() { @is_valid() }
+  claim if succeeds { @file_of(file.checkpoint, file.piece) == file }
+
+  // A new piece always fits in what's missing, so counting it can't panic.
+  claim before Series.add_elements(series, count) {
+    if (old self).is_valid() {
+      series.draft is some(draft) and count <= draft.missing_elements()
+    }
+  }
+
   if @has_saved(file) { return }
 
   var series = @series_of(key)
   draft = series.draft?.checkpoint else fail Rejection.unknown
   if draft.id != file.checkpoint { fail Rejection.unknown }
 
+  spec before = self
   @pieces.insert((file.checkpoint, file.piece), SavedPiece { fingerprint: file.fingerprint })
+  proof if before.is_valid() and draft.matrix.layout.has(file.piece) {
+    count_gains_piece(before.pieces, @pieces, draft, file.piece)
+  }
+
   series.add_elements(draft.matrix.column_sizes(file.piece).sum() / draft.matrix.element_size)
   @series.put(key, series)
+  proof if before.is_valid() {
+    new_piece_is_valid(before, self, key, series, draft, file.piece)
+  }
 }
 
-pub fn State.drop(edit self, key: SeriesKey) { @series.remove(key) }
+pub fn State.drop(edit self, key: SeriesKey) {
+  claim if (old self).is_valid() { @is_valid() }
+
+  @series.remove(key)
+}
 
 // Returns whether a checkpoint has been replaced or dropped, which is final.
 pub fn State.is_retired(self, id: CheckpointId) -> Bool {
+  claim result == (Int(id) < @next_id and every key: SeriesKey { not @uses_id(key, id) })
+
   Int(id) < @next_id and @series.count_by(it => it.checkpoint, id) == 0
 }
 
 pub fn State.has_pieces(self, id: CheckpointId) -> Bool { @pieces.count_under(id) > 0 }
 
 pub fn State.forget_pieces(edit self, id: CheckpointId, limit: Int) {
+  require @is_retired(id)
+
+  claim if (old self).is_valid() { @is_valid() }
+
+  spec before = self
   _ = @pieces.remove_range(:under(id), limit)
+  proof if before.is_valid() { others_stay_sound(before.pieces, @pieces, id, @next_id) }
 }

@@ -26,7 +26,7 @@ fn is_allowed(make_edit: fn(edit State)) -> Bool {
 test "a piece can't be changed or removed while its checkpoint is in use" {
   row = (first_id, only_piece())
   expect not is_allowed(state => state.pieces.put(row, SavedPiece { fingerprint: 6 }))
-  expect not is_allowed(state => state.forget_pieces(first_id, 1))
+  expect not is_allowed(state => state.pieces.remove(row))
   expect is_allowed(state => {
     state.drop(key)
     state.forget_pieces(first_id, 1)

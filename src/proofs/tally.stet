@@ -1,0 +1,299 @@
+// Why a count is enough to seal a checkpoint. Each stored element is in exactly one piece, so a new
+// piece lowers the number that are missing by its own size, and that's 0 just when all are in.
+part of state
+
+spec fn is_missing(pieces: Pieces, checkpoint: Checkpoint, row: Int, column: Int) -> Bool {
+  Layout { rows, columns } = checkpoint.matrix.layout
+  if not (0 <= row < rows.size and 0 <= column < columns.size) { return false }
+
+  piece = Piece { rows: rows.locate(row).0, columns: columns.locate(column).0 }
+  checkpoint.matrix.stores(row, column) and pieces.row((checkpoint.id, piece)) is none
+}
+
+// Counts among the column's first `rows` elements.
+spec fn missing_in_column(pieces: Pieces, checkpoint: Checkpoint, column: Int, rows: Int) -> Int {
+  claim result >= 0
+
+  if rows <= 0 { return 0 }
+  missing_in_column(pieces, checkpoint, column, rows - 1)
+    + Int(is_missing(pieces, checkpoint, rows - 1, column))
+}
+
+spec fn missing_in_columns(pieces: Pieces, checkpoint: Checkpoint, columns: Int) -> Int {
+  claim result >= 0
+
+  if columns <= 0 { return 0 }
+  missing_in_columns(pieces, checkpoint, columns - 1)
+    + missing_in_column(pieces, checkpoint, columns - 1, checkpoint.matrix.layout.rows.size)
+}
+
+// The number of stored elements whose piece hasn't been recorded for this checkpoint.
+spec fn missing_count(pieces: Pieces, checkpoint: Checkpoint) -> Int {
+  opaque
+
+  claim result >= 0
+
+  missing_in_columns(pieces, checkpoint, checkpoint.matrix.layout.columns.size)
+}
+
+// ## A new checkpoint lacks all of its elements
+
+spec fn has_no_pieces(pieces: Pieces, id: CheckpointId) -> Bool {
+  every piece: Piece { pieces.row((id, piece)) is none }
+}
+
+proof fn column_starts_missing(pieces: Pieces, checkpoint: Checkpoint, column: Int, rows: Int) {
+  require has_no_pieces(pieces, checkpoint.id)
+  require 0 <= column < checkpoint.matrix.layout.columns.size
+  require 0 <= rows <= checkpoint.matrix.layout.rows.size
+
+  claim missing_in_column(pieces, checkpoint, column, rows) == match checkpoint.matrix.symmetry {
+    :general => rows
+    :lower => max(rows - column, 0)
+    :upper => min(rows, column + 1)
+  }
+
+  if rows > 0 { column_starts_missing(pieces, checkpoint, column, rows - 1) }
+}
+
+proof fn columns_start_missing(pieces: Pieces, checkpoint: Checkpoint, columns: Int) {
+  require has_no_pieces(pieces, checkpoint.id)
+  require 0 <= columns <= checkpoint.matrix.layout.columns.size
+
+  spec rows = checkpoint.matrix.layout.rows.size
+  claim 2 * missing_in_columns(pieces, checkpoint, columns) == match checkpoint.matrix.symmetry {
+    :general => 2 * rows * columns
+    :lower => columns * (2 * rows - columns + 1)
+    :upper => columns * (columns + 1)
+  }
+
+  if columns > 0 {
+    columns_start_missing(pieces, checkpoint, columns - 1)
+    column_starts_missing(pieces, checkpoint, columns - 1, rows)
+  }
+}
+
+proof fn all_start_missing(pieces: Pieces, checkpoint: Checkpoint) {
+  require has_no_pieces(pieces, checkpoint.id)
+
+  claim missing_count(pieces, checkpoint) == checkpoint.matrix.stored_count()
+
+  columns_start_missing(pieces, checkpoint, checkpoint.matrix.layout.columns.size)
+}
+
+// ## Other checkpoints' pieces don't count
+
+spec fn has_same_pieces(before: Pieces, after: Pieces, id: CheckpointId) -> Bool {
+  every piece: Piece { after.row((id, piece)) == before.row((id, piece)) }
+}
+
+proof fn column_ignores_others(
+  before: Pieces,
+  after: Pieces,
+  checkpoint: Checkpoint,
+  column: Int,
+  rows: Int,
+) {
+  require has_same_pieces(before, after, checkpoint.id)
+
+  claim missing_in_column(after, checkpoint, column, rows)
+    == missing_in_column(before, checkpoint, column, rows)
+
+  if rows > 0 {
+    column_ignores_others(before, after, checkpoint, column, rows - 1)
+  }
+}
+
+proof fn columns_ignore_others(
+  before: Pieces,
+  after: Pieces,
+  checkpoint: Checkpoint,
+  columns: Int,
+) {
+  require has_same_pieces(before, after, checkpoint.id)
+
+  claim missing_in_columns(after, checkpoint, columns)
+    == missing_in_columns(before, checkpoint, columns)
+
+  if columns > 0 {
+    columns_ignore_others(before, after, checkpoint, columns - 1)
+    column_ignores_others(
+      before,
+      after,
+      checkpoint,
+      columns - 1,
+      checkpoint.matrix.layout.rows.size,
+    )
+  }
+}
+
+proof fn count_ignores_others(before: Pieces, after: Pieces, checkpoint: Checkpoint) {
+  claim if has_same_pieces(before, after, checkpoint.id) {
+    missing_count(after, checkpoint) == missing_count(before, checkpoint)
+  } by {
+    columns_ignore_others(before, after, checkpoint, checkpoint.matrix.layout.columns.size)
+  }
+}
+
+// ## A new piece counts for its own elements
+
+spec fn adds_piece(before: Pieces, after: Pieces, checkpoint: Checkpoint, piece: Piece) -> Bool {
+  checkpoint.matrix.layout.has(piece)
+    and before.row((checkpoint.id, piece)) is none
+    and after.row((checkpoint.id, piece)) is not none
+    and every other: Piece {
+      other == piece or after.row((checkpoint.id, other)) == before.row((checkpoint.id, other))
+    }
+}
+
+proof fn column_gains_piece(
+  before: Pieces,
+  after: Pieces,
+  checkpoint: Checkpoint,
+  piece: Piece,
+  column: Int,
+  rows: Int,
+) {
+  require adds_piece(before, after, checkpoint, piece)
+  require 0 <= column < checkpoint.matrix.layout.columns.size
+  require 0 <= rows <= checkpoint.matrix.layout.rows.size
+
+  spec matrix = checkpoint.matrix
+  spec place = matrix.layout.columns.locate(column)
+  spec gained = missing_in_column(before, checkpoint, column, rows)
+    - missing_in_column(after, checkpoint, column, rows)
+  claim if place.0 == piece.columns {
+    stored = matrix.stored_rows(piece, place.1)
+    gained
+      == min(max(matrix.layout.rows.count_in_strip(piece.rows, rows), stored.start), stored.end)
+        - stored.start
+  } else {
+    gained == 0
+  }
+
+  layout.counts_from_zero(matrix.layout.rows, piece.rows)
+  if rows > 0 {
+    column_gains_piece(before, after, checkpoint, piece, column, rows - 1)
+    layout.counts_one_more(matrix.layout.rows, piece.rows, rows - 1)
+  }
+}
+
+proof fn columns_gain_piece(
+  before: Pieces,
+  after: Pieces,
+  checkpoint: Checkpoint,
+  piece: Piece,
+  columns: Int,
+) {
+  require adds_piece(before, after, checkpoint, piece)
+  require 0 <= columns <= checkpoint.matrix.layout.columns.size
+
+  spec matrix = checkpoint.matrix
+  claim missing_in_columns(before, checkpoint, columns)
+      - missing_in_columns(after, checkpoint, columns)
+    == matrix.stored_in_columns(piece, matrix.layout.columns.count_in_strip(piece.columns, columns))
+
+  layout.counts_from_zero(matrix.layout.columns, piece.columns)
+  if columns > 0 {
+    columns_gain_piece(before, after, checkpoint, piece, columns - 1)
+    column_gains_piece(before, after, checkpoint, piece, columns - 1, matrix.layout.rows.size)
+    layout.counts_one_more(matrix.layout.columns, piece.columns, columns - 1)
+  }
+}
+
+proof fn count_gains_piece(before: Pieces, after: Pieces, checkpoint: Checkpoint, piece: Piece) {
+  require adds_piece(before, after, checkpoint, piece)
+
+  claim missing_count(after, checkpoint)
+    == missing_count(before, checkpoint) - checkpoint.matrix.stored_in(piece)
+
+  columns_gain_piece(before, after, checkpoint, piece, checkpoint.matrix.layout.columns.size)
+}
+
+// ## The count is 0 just when every piece is in
+
+proof fn column_count_finds_each(pieces: Pieces, checkpoint: Checkpoint, column: Int, rows: Int) {
+  claim (missing_in_column(pieces, checkpoint, column, rows) == 0)
+    == every row in 0..rows { not is_missing(pieces, checkpoint, row, column) }
+
+  if rows > 0 {
+    column_count_finds_each(pieces, checkpoint, column, rows - 1)
+  }
+}
+
+proof fn count_finds_each(pieces: Pieces, checkpoint: Checkpoint, columns: Int) {
+  spec rows = checkpoint.matrix.layout.rows.size
+  claim (missing_in_columns(pieces, checkpoint, columns) == 0) == every column in 0..columns {
+    every row in 0..rows { not is_missing(pieces, checkpoint, row, column) }
+  }
+
+  if columns > 0 {
+    count_finds_each(pieces, checkpoint, columns - 1)
+    column_count_finds_each(pieces, checkpoint, columns - 1, rows)
+  }
+}
+
+proof fn absent_piece_is_counted(pieces: Pieces, checkpoint: Checkpoint, piece: Piece) {
+  require checkpoint.matrix.layout.has(piece), pieces.row((checkpoint.id, piece)) is none
+  require missing_count(pieces, checkpoint) == 0
+
+  claim checkpoint.matrix.skips(piece)
+
+  Layout { rows, columns } = checkpoint.matrix.layout
+  count_finds_each(pieces, checkpoint, columns.size)
+  prove every column in 0..columns.strip_size(piece.columns) {
+    every row in 0..rows.strip_size(piece.rows) {
+      not checkpoint.matrix.stores(
+        rows.index_at(piece.rows, row),
+        columns.index_at(piece.columns, column),
+      )
+    }
+  } by {
+    layout.has_one_place(rows, piece.rows, row)
+    layout.has_one_place(columns, piece.columns, column)
+    prove not is_missing(
+      pieces,
+      checkpoint,
+      rows.index_at(piece.rows, row),
+      columns.index_at(piece.columns, column),
+    )
+  }
+}
+
+proof fn stored_element_is_sent(matrix: Matrix, row: Index, column: Index) {
+  require row < matrix.layout.rows.size, column < matrix.layout.columns.size
+
+  spec down = matrix.layout.rows.locate(row)
+  spec across = matrix.layout.columns.locate(column)
+  claim if matrix.stores(row, column) {
+    not matrix.skips(Piece { rows: down.0, columns: across.0 })
+  }
+
+  prove matrix.layout.rows.index_at(down.0, down.1) == row
+  prove matrix.layout.columns.index_at(across.0, across.1) == column
+}
+
+proof fn is_zero_when_complete(pieces: Pieces, checkpoint: Checkpoint) {
+  claim (missing_count(pieces, checkpoint) == 0) == has_every_piece(pieces, checkpoint)
+
+  spec matrix = checkpoint.matrix
+  if missing_count(pieces, checkpoint) == 0 {
+    prove every piece: Piece {
+      if matrix.layout.has(piece) and pieces.row((checkpoint.id, piece)) is none {
+        matrix.skips(piece)
+      }
+    } by {
+      absent_piece_is_counted(pieces, checkpoint, piece)
+    }
+  }
+
+  if has_every_piece(pieces, checkpoint) {
+    prove every column in 0..matrix.layout.columns.size {
+      every row in 0..matrix.layout.rows.size { not is_missing(pieces, checkpoint, row, column) }
+    } by {
+      stored_element_is_sent(matrix, row, column)
+    }
+
+    count_finds_each(pieces, checkpoint, matrix.layout.columns.size)
+  }
+}
