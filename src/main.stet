@@ -9,6 +9,7 @@ import tasks
 import server/config
 import server/listener
 import server/saved_state
+import server/store
 import ./commands { Storage }
 import ./quota { Gibibytes }
 import ./state { database }
@@ -23,6 +24,23 @@ claim before state.State.add_piece(_, _, file) inside commands.Session.put {
 
 // Only a request can drop a name, and `Session.run` claims which.
 claim never uses state.State.drop except [commands.Session.run]
+
+// **Nothing else removes a name's row,** since `forget_pieces` claims that it leaves those alone.
+// The other exceptions are for the store's own tables, and don't let off the changes that it runs.
+claim never uses store.Table.remove except [
+  state.State.drop,
+  saved_state.Store,
+  saved_state.Database.attend,
+]
+
+claim never uses store.Table.remove_range except [
+  state.State.forget_pieces,
+  saved_state.Store,
+  saved_state.Database.attend,
+]
+
+claim never uses store.Table.remove_range_by except [saved_state.Store, saved_state.Database.attend]
+claim never uses store.Table.clear
 
 // Nothing else writes or removes a piece's file.
 claim never uses piece_files.save except [commands.Session.put]

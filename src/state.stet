@@ -46,12 +46,31 @@ pub State is saved_state.Stored {
       before.pieces,
       (key, was, _) => was is none or after.is_retired(key.0),
     )
-    tx.guard_rule("a piece stays as it is while its checkpoint is in use", pieces_are_kept)
+    kept_pieces =
+      tx.keeps_rule("a piece stays as it is while its checkpoint is in use", pieces_are_kept)
+    proved require kept_pieces
+
+    // A rule can't tell who removed a row. That only `drop` does is claimed in main.stet.
+    sealed_stays = after.series.all_changes(before.series, (_, was, now) => {
+      was is not some(earlier) or now is not some(later) or keeps_sealed(earlier, later)
+    })
+
+    kept_sealed =
+      tx.keeps_rule("a sealed checkpoint stays until a later step is sealed", sealed_stays)
+    proved require kept_sealed
+
+    kept_ids = tx.keeps_rule("an id is never given out again", after.next_id >= before.next_id)
+    proved require kept_ids
 
     if not tx.skips_proof {
       proved require if before.is_valid() { after.is_valid() }
     }
   }
+}
+
+fn keeps_sealed(was: Series, now: Series) -> Bool {
+  earlier = was.sealed else return true
+  now.sealed is some(later) and (later == earlier or later.version.step > earlier.version.step)
 }
 
 // What's true of the tables after any number of changes. Nothing tests it as the server runs.
@@ -131,6 +150,7 @@ spec fn has_every_piece(pieces: Pieces, checkpoint: Checkpoint) -> Bool {
 pub fn State.series_of(self, key: SeriesKey) -> Series { @series.get(key) else Series.new() }
 
 pub fn State.begin(edit self, key: SeriesKey, version: Version, matrix: Matrix, limit: Gibibytes) {
+  claim @series.differs_only_at(old @series, key)
   claim if succeeds and (old self).is_valid() { @is_valid() }
 
   var series = @series_of(key)
@@ -165,6 +185,7 @@ pub fn State.has_saved(self, file: FileId) -> Bool {
 // Records a piece whose file is on disk. While that was being written, another upload may have
 // saved the same piece, or a new attempt may have displaced its checkpoint.
 pub fn State.add_piece(edit self, key: SeriesKey, file: FileId) {
+  claim @series.differs_only_at(old @series, key)
   claim if succeeds and (old self).is_valid() { @is_valid() }
   claim if succeeds { @file_of(file.checkpoint, file.piece) == file }
 
@@ -195,6 +216,7 @@ pub fn State.add_piece(edit self, key: SeriesKey, file: FileId) {
 }
 
 pub fn State.drop(edit self, key: SeriesKey) {
+  claim @series.differs_only_at(old @series, key) and @series.row(key) is none
   claim if (old self).is_valid() { @is_valid() }
 
   @series.remove(key)
@@ -212,6 +234,7 @@ pub fn State.has_pieces(self, id: CheckpointId) -> Bool { @pieces.count_under(id
 pub fn State.forget_pieces(edit self, id: CheckpointId, limit: Int) {
   require @is_retired(id)
 
+  claim identical(@series, old @series)
   claim if (old self).is_valid() { @is_valid() }
 
   spec before = self

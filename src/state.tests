@@ -9,13 +9,18 @@ fn only_piece() -> Piece {
   Piece { rows: strip, columns: strip }
 }
 
-// Returns whether the rules allow this edit, to a State that has one sealed checkpoint.
-fn is_allowed(make_edit: fn(edit State)) -> Bool {
-  var before = State {}
+fn seal(edit state: State, step: Int) {
+  id = CheckpointId(state.next_id)
   layout = Deal { grid: (1, 1), block: (1, 1) }.layout(1, 1)
   matrix = Matrix { layout, element_size: 8, symmetry: :general }
-  before.begin(key, Version { attempt: 1, step: 1 }, matrix, 1)
-  before.add_piece(key, FileId { checkpoint: first_id, piece: only_piece(), fingerprint: 5 })
+  state.begin(key, Version { attempt: 1, step }, matrix, 1)
+  state.add_piece(key, FileId { checkpoint: id, piece: only_piece(), fingerprint: 5 })
+}
+
+// Returns whether the rules allow this edit, to a State that has sealed step 1.
+fn is_allowed(make_edit: fn(edit State) fails Rejection) -> Bool {
+  var before = State {}
+  seal(edit before, 1)
 
   var after = copy before, tx = saved_state.fake_tx("", Moment.epoch())
   make_edit(edit after)
@@ -32,5 +37,21 @@ test "a piece can't be changed or removed while its checkpoint is in use" {
     state.forget_pieces(first_id, 1)
   })
 }
+
+test "a sealed checkpoint can only give way to a later step, or be dropped" {
+  expect not is_allowed(state => state.series.put(key, Series.new()))
+  for step in [0, 1, 2] {
+    is_replaced = is_allowed(state => {
+      state.drop(key)
+      seal(edit state, step)
+    })
+
+    expect is_replaced == (step == 2)
+  }
+
+  expect is_allowed(state => state.drop(key))
+}
+
+test "the ids can't start again" { expect not is_allowed(state => state.next_id = 1) }
 
 test "an id that hasn't been given out isn't retired" { expect not State {}.is_retired(first_id) }
