@@ -2,7 +2,7 @@
 import server/rules
 import server/saved_state
 import ./gather
-import ./layout { Deal, Layout, Piece, Worker }
+import ./layout { Axis, Deal, Layout, Piece, Worker }
 import ./piece_files { FileId }
 import ./protocol { PieceAddress, Reply, Request, Target }
 import ./quota { Gibibytes }
@@ -42,7 +42,7 @@ pub fn Session.run(self, request: Request, body: [u8]) -> Reply {
     :missing(target, from) => @missing(target, from)
     :latest(name) => :words(@latest(name))
     :share(target, deal, worker) => :words(@share(target, deal, worker))
-    :get(target, deal, address) => :piece(@get(target, deal, address))
+    :get(target, deal, address) => :piece(@get(database.state(), target, deal, address))
     :drop(name) => {
       database.change(rules.no_caller(), (state, tx) => {
         tx.allow_when_full()
@@ -157,16 +157,34 @@ fn Session.share(self, target: Target, deal: Deal, worker: Worker) -> Text {
   "{size} {layout.piece_count(worker)}"
 }
 
-fn Session.get(self, target: Target, deal: Deal, address: PieceAddress) -> List<u8> {
-  state = database.state()
+fn Session.get(self, state: State, target: Target, deal: Deal, address: PieceAddress) -> List<u8> {
+  // **The reply is gathered from the sealed checkpoint that was named, and from no other step.**
+  claim if succeeds {
+    any gather.gather(_, _, _, _, _, _) returned bytes { bytes == result }
+  }
+
+  claim before gather.gather(folder, checkpoint, layout, piece, _, _) {
+    Layout { rows, columns } = checkpoint.matrix.layout
+    folder == @storage.folder
+      and checkpoint == state.series_of((@owner, target.name)).sealed
+      and checkpoint.version == target.version
+      and layout.rows == Axis { size: rows.size, block: deal.block.0, workers: deal.grid.0 }
+      and layout.columns == Axis { size: columns.size, block: deal.block.1, workers: deal.grid.1 }
+      and layout.piece(address.worker, address.number) == piece
+  }
+
+  // Each file that it opens is the one that was recorded, and there always is one.
+  claim before piece_files.open(_, file, _) { state.file_of(file.checkpoint, file.piece) == file }
+  claim before piece_is_lost() { not state.is_valid() }
+
   checkpoint = @find_sealed(state, target)
   layout = checkpoint.matrix.dealt_by(deal)
   gather.gather(@storage.folder, checkpoint, layout, find_piece(layout, address), piece => {
-    file =
-      state.file_of(checkpoint.id, piece) else panic("a sealed checkpoint has all of its pieces")
-    file.fingerprint
+    (state.file_of(checkpoint.id, piece) else piece_is_lost()).fingerprint
   }) catch e {
     check_not_retired(checkpoint.id)
     fail e
   }
 }
+
+fn piece_is_lost() -> never { panic("a sealed checkpoint has all of its pieces") }
