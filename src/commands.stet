@@ -39,7 +39,7 @@ pub fn Session.run(self, request: Request, body: [u8]) -> Reply {
       :done
     }
     :status(target) => :words(@status(target))
-    :missing(target, from) => @missing(target, from)
+    :missing(target, from) => @missing(database.state(), target, from)
     :latest(name) => :words(@latest(name))
     :share(target, deal, worker) => :words(@share(target, deal, worker))
     :get(target, deal, address) => :piece(@get(database.state(), target, deal, address))
@@ -119,20 +119,62 @@ fn Session.status(self, target: Target) -> Text {
 }
 
 // Lists the pieces that a worker still has to send, starting at `from`.
-fn Session.missing(self, target: Target, from: PieceAddress) -> Reply {
-  state = database.state()
-  Checkpoint { id, matrix, .. } = @find(state, target)
-  if not matrix.layout.has_worker(from.worker) { fail Rejection.outside }
+fn Session.missing(self, state: State, target: Target, from: PieceAddress) -> Reply {
+  checkpoint = @find(state, target)
+  if not checkpoint.matrix.layout.has_worker(from.worker) { fail Rejection.outside }
 
-  var numbers = List<Text>()
-  for number in from.number..matrix.layout.piece_count(from.worker) {
-    piece = find_piece(matrix.layout, PieceAddress { ..from, number })
-    if matrix.skips(piece) or state.file_of(id, piece) is not none { continue }
-    numbers.push("{number}")
-    if numbers.size == max_listed_pieces { break }
+  numbers = unsent_pieces(state, checkpoint, from)
+  if numbers.is_empty() { :done } else { :words(list_words(numbers)) }
+}
+
+fn list_words(numbers: [Int]) -> Text { numbers.map(number => "{number}").join(" ") }
+
+spec fn is_unsent(state: State, checkpoint: Checkpoint, worker: Worker, number: Int) -> Bool {
+  0 <= number <= Int.max_value()
+    and checkpoint.matrix.layout.piece(worker, number) is some(piece)
+    and not checkpoint.matrix.skips(piece)
+    and state.file_of(checkpoint.id, piece) is none
+}
+
+// The unsent pieces that are numbered from `from` up to `end`, or the first 1,000 of them.
+spec fn first_unsent(state: State, checkpoint: Checkpoint, from: PieceAddress, end: Int) -> [Int] {
+  decreases max(end - from.number, 0)
+
+  if end <= from.number { return [] }
+  earlier = first_unsent(state, checkpoint, from, end - 1)
+  is_listed = earlier.size < 1_000 and is_unsent(state, checkpoint, from.worker, end - 1)
+  if is_listed { earlier + [end - 1] } else { earlier }
+}
+
+fn unsent_pieces(state: State, checkpoint: Checkpoint, from: PieceAddress) -> List<Int> {
+  require checkpoint.matrix.layout.has_worker(from.worker)
+
+  // **A worker is told to send just what's missing.**
+  claim if succeeds {
+    result
+      == first_unsent(state, checkpoint, from, checkpoint.matrix.layout.piece_count(from.worker))
   }
 
-  if numbers.is_empty() { :done } else { :words(numbers.join(" ")) }
+  Checkpoint { id, matrix, .. } = checkpoint
+  count = matrix.layout.piece_count(from.worker)
+  var numbers = List<Int>()
+  for number in from.number..count {
+    invariant numbers == first_unsent(state, checkpoint, from, number)
+    invariant numbers.size < max_listed_pieces
+
+    piece = find_piece(matrix.layout, PieceAddress { ..from, number })
+    if matrix.skips(piece) or state.file_of(id, piece) is not none { continue }
+    numbers.push(number)
+    if numbers.size == max_listed_pieces {
+      prove every end in number + 1..count + 1 {
+        first_unsent(state, checkpoint, from, end) == numbers
+      }
+
+      break
+    }
+  }
+
+  numbers
 }
 
 // ## Restarting
