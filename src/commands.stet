@@ -1,14 +1,17 @@
 // Carries out the requests. One that writes returns only once that's safely on disk.
+part privacy
+
 import server/rules
 import server/saved_state
 import ./gather
 import ./layout { Axis, Deal, Layout, Piece, Worker }
+import ./matrix { Matrix }
 import ./piece_files { FileId }
 import ./protocol { PieceAddress, Reply, Request, Target }
 import ./quota { Gibibytes }
 import ./rejection { Rejection }
-import ./series { Checkpoint, CheckpointId, Name }
-import ./state { database, State }
+import ./series { Checkpoint, CheckpointId, Name, Series, Version }
+import ./state { database, SeriesKey, State }
 
 const max_listed_pieces = 1_000
 
@@ -20,6 +23,11 @@ pub data Session { owner: Text, storage: Storage }
 
 // `body` is what followed the request's line.
 pub fn Session.run(self, request: Request, body: [u8]) -> Reply {
+  // **A request reads and changes only its own owner's names.** privacy.stet has the rest.
+  claim before State.series_of(_, key) { key.0 == @owner }
+  claim before State.begin(_, key, _, _, limit) { key.0 == @owner and limit == @storage.quota }
+  claim before State.add_piece(_, key, _) { key.0 == @owner }
+
   // **A name is dropped only when its owner asks for that.**
   claim before State.drop(_, key) { request is :drop(name) and key == (@owner, name) }
 
@@ -38,10 +46,10 @@ pub fn Session.run(self, request: Request, body: [u8]) -> Reply {
       @put(target, address, body)
       :done
     }
-    :status(target) => :words(@status(target))
+    :status(target) => :words(@status(database.state(), target))
     :missing(target, from) => @missing(database.state(), target, from)
-    :latest(name) => :words(@latest(name))
-    :share(target, deal, worker) => :words(@share(target, deal, worker))
+    :latest(name) => :words(@latest(database.state(), name))
+    :share(target, deal, worker) => :words(@share(database.state(), target, deal, worker))
     :get(target, deal, address) => :piece(@get(database.state(), target, deal, address))
     :drop(name) => {
       database.change(rules.no_caller(), (state, tx) => {
@@ -91,25 +99,37 @@ fn Session.put(self, target: Target, address: PieceAddress, bytes: [u8]) {
     saved_state.Database.change returned _ or State.has_saved returned true
   }
 
-  before = database.state()
-  checkpoint = @find(before, target)
-  piece = find_piece(checkpoint.matrix.layout, address)
-  column_sizes = checkpoint.matrix.column_sizes(piece)
-  if bytes.size != column_sizes.sum() { fail Rejection.size }
-
-  file = FileId { checkpoint: checkpoint.id, piece, fingerprint: piece_files.fingerprint(bytes) }
-  if bytes.is_empty() or before.has_saved(file) { return }
-
+  Upload { file, column_sizes } = @plan_upload(database.state(), target, address, bytes) else return
   piece_files.save(@storage.folder, file, column_sizes, bytes) catch e {
-    check_not_retired(checkpoint.id)
+    check_not_retired(file.checkpoint)
     fail e
   }
 
   database.change(rules.no_caller(), (state, _) => state.add_piece((@owner, target.name), file))
 }
 
-fn Session.status(self, target: Target) -> Text {
-  series = database.state().series_of((@owner, target.name))
+data Upload { file: FileId, column_sizes: List<Size> }
+
+// Returns none if there's nothing to save, as the piece is empty or has been saved already.
+fn Session.plan_upload(
+  self,
+  state: State,
+  target: Target,
+  address: PieceAddress,
+  bytes: [u8],
+) -> Upload? {
+  checkpoint = @find(state, target)
+  piece = find_piece(checkpoint.matrix.layout, address)
+  column_sizes = checkpoint.matrix.column_sizes(piece)
+  if bytes.size != column_sizes.sum() { fail Rejection.size }
+
+  file = FileId { checkpoint: checkpoint.id, piece, fingerprint: piece_files.fingerprint(bytes) }
+  if bytes.is_empty() or state.has_saved(file) { return none }
+  Upload { file, column_sizes }
+}
+
+fn Session.status(self, state: State, target: Target) -> Text {
+  series = state.series_of((@owner, target.name))
   checkpoint = series.find(target.version) else fail Rejection.unknown
   match series.draft {
     some(draft) if draft.checkpoint == checkpoint =>
@@ -150,6 +170,7 @@ fn unsent_pieces(state: State, checkpoint: Checkpoint, from: PieceAddress) -> Li
   require checkpoint.matrix.layout.has_worker(from.worker)
 
   // **A worker is told to send just what's missing.**
+  claim succeeds
   claim if succeeds {
     result
       == first_unsent(state, checkpoint, from, checkpoint.matrix.layout.piece_count(from.worker))
@@ -179,8 +200,8 @@ fn unsent_pieces(state: State, checkpoint: Checkpoint, from: PieceAddress) -> Li
 
 // ## Restarting
 
-fn Session.latest(self, name: Name) -> Text {
-  sealed = database.state().series_of((@owner, name)).sealed else fail Rejection.unknown
+fn Session.latest(self, state: State, name: Name) -> Text {
+  sealed = state.series_of((@owner, name)).sealed else fail Rejection.unknown
   Checkpoint { version, matrix, .. } = sealed
   size = "{matrix.layout.rows.size}x{matrix.layout.columns.size}"
   "{version.attempt} {version.step} {size} {matrix.element_size} {matrix.symmetry.name}"
@@ -192,8 +213,8 @@ fn Session.find_sealed(self, state: State, target: Target) -> Checkpoint {
   checkpoint
 }
 
-fn Session.share(self, target: Target, deal: Deal, worker: Worker) -> Text {
-  layout = @find_sealed(database.state(), target).matrix.dealt_by(deal)
+fn Session.share(self, state: State, target: Target, deal: Deal, worker: Worker) -> Text {
+  layout = @find_sealed(state, target).matrix.dealt_by(deal)
   if not layout.has_worker(worker) { fail Rejection.outside }
   size = "{layout.rows.local_size(worker.row)}x{layout.columns.local_size(worker.column)}"
   "{size} {layout.piece_count(worker)}"

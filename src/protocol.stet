@@ -10,7 +10,7 @@ import ./series { Name, Version }
 // The checkpoint that a request is about.
 pub data Target { name: Name, version: Version }
 
-pub data PieceAddress { worker: Worker, number: Int }
+pub data PieceAddress { worker: Worker, number: Int } where number >= 0
 
 type BodySize = Int where 0 <= it <= matrix.max_piece_size
 

@@ -45,6 +45,10 @@ pub Series is store.Row
 pub fn Series.new() -> Series { Series {} }
 
 pub fn Series.checkpoints(self) -> List<Checkpoint> {
+  claim every checkpoint: Checkpoint {
+    result.has(checkpoint) == (checkpoint == @sealed or checkpoint == @draft?.checkpoint)
+  }
+
   var all = List<Checkpoint>()
   if @sealed is some(sealed) { all.push(sealed) }
   if @draft is some(draft) { all.push(draft.checkpoint) }
@@ -53,6 +57,10 @@ pub fn Series.checkpoints(self) -> List<Checkpoint> {
 
 pub spec fn Series.uses_id(self, id: CheckpointId) -> Bool {
   @sealed?.id == id or @draft?.checkpoint.id == id
+}
+
+pub spec fn Series.has_matrix(self, matrix: Matrix) -> Bool {
+  @sealed?.matrix == matrix or @draft?.checkpoint.matrix == matrix
 }
 
 // Returns the sealed checkpoint or the draft, if it has this version.

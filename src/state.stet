@@ -147,11 +147,23 @@ spec fn has_every_piece(pieces: Pieces, checkpoint: Checkpoint) -> Bool {
   }
 }
 
+// Whether this name has the same checkpoints and pieces that it had in `before`.
+pub spec fn State.leaves_alone(self, before: State, key: SeriesKey) -> Bool {
+  @series.row(key) == before.series.row(key) and every row: (CheckpointId, Piece) {
+    if before.uses_id(key, row.0) { @pieces.row(row) == before.pieces.row(row) }
+  }
+}
+
 pub fn State.series_of(self, key: SeriesKey) -> Series { @series.get(key) else Series.new() }
 
 pub fn State.begin(edit self, key: SeriesKey, version: Version, matrix: Matrix, limit: Gibibytes) {
-  claim @series.differs_only_at(old @series, key)
+  claim every other: SeriesKey { other == key or @leaves_alone(old self, other) }
   claim if succeeds and (old self).is_valid() { @is_valid() }
+
+  claim before quota.allows(allowed, matrices) {
+    allowed == limit
+      and any State.matrices_of(_, owner) returned owned { owner == key.0 and owned == matrices }
+  }
 
   var series = @series_of(key)
   id = CheckpointId(@next_id)
@@ -166,8 +178,28 @@ pub fn State.begin(edit self, key: SeriesKey, version: Version, matrix: Matrix, 
   }
 
   // Failing here discards the edits above.
-  owned = @series.all().under(key.0).values().flat_map(each => each.checkpoints())
-  if not quota.allows(limit, owned.map(checkpoint => checkpoint.matrix)) { fail Rejection.full }
+  if not quota.allows(limit, @matrices_of(key.0)) { fail Rejection.full }
+}
+
+fn State.matrices_of(self, owner: Text) -> List<Matrix> {
+  // Nobody else's checkpoints count toward the quota, or a refusal could give them away.
+  claim every matrix in result {
+    any key: SeriesKey {
+      key.0 == owner and @series.row(key) is some(series) and series.has_matrix(matrix)
+    }
+  }
+
+  owned = @series.all().under(owner).values()
+  prove every series in owned {
+    any key: SeriesKey { key.0 == owner and @series.row(key) == series }
+  }
+
+  matrices = owned.flat_map(series => series.checkpoints()).map(checkpoint => checkpoint.matrix)
+  prove every matrix in matrices {
+    any series in owned { series.has_matrix(matrix) }
+  }
+
+  matrices
 }
 
 // Returns a piece's file, if it has been saved.
@@ -185,7 +217,10 @@ pub fn State.has_saved(self, file: FileId) -> Bool {
 // Records a piece whose file is on disk. While that was being written, another upload may have
 // saved the same piece, or a new attempt may have displaced its checkpoint.
 pub fn State.add_piece(edit self, key: SeriesKey, file: FileId) {
-  claim @series.differs_only_at(old @series, key)
+  claim if (old self).is_valid() {
+    every other: SeriesKey { other == key or @leaves_alone(old self, other) }
+  }
+
   claim if succeeds and (old self).is_valid() { @is_valid() }
   claim if succeeds { @file_of(file.checkpoint, file.piece) == file }
 
@@ -216,7 +251,8 @@ pub fn State.add_piece(edit self, key: SeriesKey, file: FileId) {
 }
 
 pub fn State.drop(edit self, key: SeriesKey) {
-  claim @series.differs_only_at(old @series, key) and @series.row(key) is none
+  claim every other: SeriesKey { other == key or @leaves_alone(old self, other) }
+  claim @series.row(key) is none
   claim if (old self).is_valid() { @is_valid() }
 
   @series.remove(key)
@@ -234,7 +270,7 @@ pub fn State.has_pieces(self, id: CheckpointId) -> Bool { @pieces.count_under(id
 pub fn State.forget_pieces(edit self, id: CheckpointId, limit: Int) {
   require @is_retired(id)
 
-  claim identical(@series, old @series)
+  claim every key: SeriesKey { @leaves_alone(old self, key) }
   claim if (old self).is_valid() { @is_valid() }
 
   spec before = self
