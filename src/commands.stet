@@ -94,6 +94,15 @@ fn Session.put(self, target: Target, address: PieceAddress, bytes: [u8]) {
       }
   }
 
+  // Its columns are cut where GET will look for them.
+  claim before piece_files.save(_, file, column_sizes, _) {
+    any Session.find(_, _, _) returned found {
+      found.id == file.checkpoint
+        and found.matrix.layout.has(file.piece)
+        and column_sizes == found.matrix.column_sizes(file.piece)
+    }
+  }
+
   // **It's confirmed only once it's recorded,** by this request or by an earlier one.
   claim if succeeds and not bytes.is_empty() {
     saved_state.Database.change returned _ or State.has_saved returned true

@@ -35,18 +35,41 @@ fn column_checksum(seed: u32, column: Offset, bytes: [u8]) -> u32 {
   crc.crc32c(seed ^ u32(column), bytes)
 }
 
-// The file is durable when this returns.
-pub fn save(root: Path, id: FileId, column_sizes: [Size], bytes: [u8]) {
-  require column_sizes.sum() == bytes.size
+// Whether each entry says where its column ends.
+spec fn has_ends(entries: [u8], column_sizes: [Size]) -> Bool {
+  entries.size == column_sizes.size * entry_size and every column in 0..column_sizes.size {
+    little_endian(entries[column * entry_size..column * entry_size + 4])
+      == column_sizes[..column + 1].sum()
+  }
+}
+
+fn entries_of(id: FileId, column_sizes: [Size], bytes: [u8]) -> List<u8> {
+  claim has_ends(result, column_sizes)
 
   seed = id.seed()
   var entries = List<u8>(), end = 0
   for column, size in column_sizes {
+    invariant end == column_sizes[..column].sum()
+    invariant has_ends(entries, column_sizes[..column])
+
     end += size
     entries.put_le32(u32(end))
     entries.put_le32(column_checksum(seed, column, bytes[end - size..end]))
   }
 
+  entries
+}
+
+// The file is durable when this returns.
+pub fn save(root: Path, id: FileId, column_sizes: [Size], bytes: [u8]) {
+  require column_sizes.sum() == bytes.size
+
+  claim if succeeds { io.save_with(path: id.path(root), durable: true) returned _ }
+  claim before io.save_with(_, _, _) {
+    io.make_folders(folder_of(root, id.checkpoint), true) returned _
+  }
+
+  entries = entries_of(id, column_sizes, bytes)
   io.make_folders(folder_of(root, id.checkpoint))
   io.save_with(id.path(root), add => {
     add(entries)
@@ -87,10 +110,41 @@ fn Reader.entry(self, column: Offset) -> (u32, u32) {
 
 // Fills `into`, which has to be the size of the column.
 pub fn Reader.read_column(self, column: Offset, edit into: [u8]) {
+  // **Nothing is handed out that fails its checksum.**
+  claim if succeeds { column_checksum(@seed, column, into) == @entry(column).1 }
+
   (end, checksum) = @entry(column)
   start = Int(end) - into.size
   is_sound = start >= 0
     and @file.read_at(@entries.size + start, edit into) == into.size
     and column_checksum(@seed, column, into) == checksum
   if not is_sound { fail Damaged { path: @file.name } }
+}
+
+// **A column reads back as it was saved,** if its file still holds what `save` put there: the
+// entries and then the bytes. Nothing calls this.
+pub fn reads_back(
+  root: Path,
+  id: FileId,
+  column_sizes: [Size],
+  bytes: [u8],
+  column: Offset,
+) -> List<u8> {
+  require column_sizes.sum() == bytes.size, column < column_sizes.size <= layout.max_strip_size
+
+  claim never uses files except [files.read]
+  claim every contents: List<u8> {
+    header_size = column_sizes.size * entry_size
+    if succeeds
+        and io.holds(id.path(root).display(), contents)
+        and contents.size == header_size + bytes.size
+        and has_ends(contents[..header_size], column_sizes)
+        and contents[header_size..] == bytes {
+      result == bytes[column_sizes[..column].sum()..column_sizes[..column + 1].sum()]
+    }
+  }
+
+  var read = List.filled(column_sizes[column], u8(0))
+  open(root, id, column_sizes.size).read_column(column, edit read)
+  read
 }

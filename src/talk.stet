@@ -24,6 +24,13 @@ pub fn handle_connection(
   tokens: config.Tokens,
   storage: Storage,
 ) {
+  // **A request runs only after sign-in, and as the token's owner.**
+  claim before Session.run(session, _, _) {
+    session.storage == storage and any auth_throttle.verify_token_text(_, _, _) returned verdict {
+      verdict is :valid(owner) and owner == session.owner
+    }
+  }
+
   connection.mark_idle()
   owner = sign_in(edit connection, tokens) else return connection.send("ERR denied\n")
   session = Session { owner, storage }
@@ -58,6 +65,13 @@ fn sign_in(edit connection: listener.Connection, tokens: config.Tokens) -> Text?
 
 // Fails only with a Rejection. Any other failure is the server's, and is logged.
 fn respond(session: Session, request: Request, line: [u8], body: [u8]) -> Reply {
+  // A piece that changed on the way is never saved.
+  claim before Session.run(_, asked, bytes) {
+    asked == request
+      and bytes == body
+      and (request is not :put(_, _, sent) or sent.matches(line, body))
+  }
+
   if request is :put(_, _, sent) and not sent.matches(line, body) { fail Rejection.checksum }
   session.run(request, body) catch e {
     if e is not Rejection(_) { Log.line("a request failed: {e}") }
