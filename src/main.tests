@@ -453,6 +453,143 @@ test "whatever fails, an attempt that was confirmed keeps the one before it out"
   })
 }
 
+// ## Against a model
+
+type Owner = ann | bob
+type OneToThree = Int where 1 <= it <= 3
+type Half = Int where 0 <= it <= 1
+
+// Each is about the small matrix, under the name "m". `save` begins it and sends both halves.
+type Action =
+  | begin(Owner, attempt: OneToThree, step: OneToThree)
+  | put(Owner, attempt: OneToThree, step: OneToThree, Half, is_altered: Bool)
+  | save(Owner, attempt: OneToThree, step: OneToThree)
+  | drop(Owner)
+  | lose_power
+  | let_it_sweep
+
+type Actions = List<Action> where it.size <= 10
+
+data ModelCheckpoint { attempt: Int, step: Int, halves: [Text?; 2] = [none, none] }
+
+fn ModelCheckpoint.target(self) -> Text { "m {@attempt} {@step}" }
+
+// One owner's name, as README.md describes it. It knows nothing of the other owner.
+data ModelName { sealed: ModelCheckpoint? = none, draft: ModelCheckpoint? = none }
+
+fn ModelName.begin(edit self, attempt: Int, step: Int) -> Text {
+  next = ModelCheckpoint { attempt, step }
+  if next.target() == @sealed?.target() or next.target() == @draft?.target() { return "OK" }
+  if @sealed is some(sealed) and (step <= sealed.step or attempt < sealed.attempt) {
+    return "ERR stale"
+  }
+
+  if @draft is some(draft) and attempt <= draft.attempt {
+    return if attempt == draft.attempt and step > draft.step { "ERR busy" } else { "ERR stale" }
+  }
+
+  @draft = next
+  "OK"
+}
+
+fn ModelName.put(edit self, target: Text, half: Half, letters: Text) -> Text {
+  if @sealed is some(sealed) and sealed.target() == target {
+    return if sealed.halves[half] == letters { "OK" } else { "ERR conflict" }
+  }
+
+  var draft = copy @draft else return "ERR unknown"
+  if draft.target() != target { return "ERR unknown" }
+  if draft.halves[half] is some(saved) and saved != letters { return "ERR conflict" }
+  draft.halves[half] = letters
+  if draft.halves.has(none) { @draft = draft } else { self = ModelName { sealed: draft } }
+  "OK"
+}
+
+fn begin_in_both(edit name: ModelName, owner: Owner, attempt: Int, step: Int) {
+  reply = send("BEGIN m {attempt} {step} 2x2 1 general 1x2 1x1", owner.name)
+  expect reply == name.begin(attempt, step)
+}
+
+// The letters differ by owner, attempt, step and half, so a mixture would show.
+fn put_in_both(
+  edit name: ModelName,
+  owner: Owner,
+  attempt: Int,
+  step: Int,
+  half: Half,
+  is_altered: Bool,
+) {
+  first = 'a' + u8(Int(owner) * 4 + half * 2 + Int(is_altered))
+  letters = "{Char(first)}{Char('A' + u8(attempt * 3 + step))}"
+  reply = put("m {attempt} {step} 0,{half} 0", letters, owner.name)
+  expect reply == name.put("m {attempt} {step}", half, letters)
+}
+
+fn expect_same(name: ModelName, owner: Str) {
+  if name.sealed is some(sealed) {
+    expect send("LATEST m", owner) == "OK {sealed.attempt} {sealed.step} 2x2 1 general"
+    expect send("STATUS {sealed.target()}", owner) == "OK sealed"
+    expect get("{sealed.target()} 1x1 1x1 0,0 0", owner)
+      == sealed.halves.filter_map(half => half).join("")
+  } else {
+    expect send("LATEST m", owner) == "ERR unknown"
+  }
+
+  draft = name.draft else return
+  saved = 2 * draft.halves.count(half => half is not none)
+  expect send("STATUS {draft.target()}", owner) == "OK saving {saved} 4"
+  expect get("{draft.target()} 1x1 1x1 0,0 0", owner) == "ERR unsealed"
+  for half, letters in draft.halves {
+    expect send("MISSING {draft.target()} 0,{half} 0", owner)
+      == if letters is none { "OK 0" } else { "OK" }
+  }
+}
+
+test "two owners who use one name each get what they would get alone" (actions: Actions) {
+  set_time_limit(120s)
+  with_server(() => {
+    var names = [ModelName {}, ModelName {}]
+    for action in actions {
+      match action {
+        :begin(owner, attempt, step) => begin_in_both(edit names[Int(owner)], owner, attempt, step)
+        :put(owner, attempt, step, half, is_altered) =>
+          put_in_both(edit names[Int(owner)], owner, attempt, step, half, is_altered)
+        :save(owner, attempt, step) => {
+          begin_in_both(edit names[Int(owner)], owner, attempt, step)
+          for half in 0..2 {
+            put_in_both(edit names[Int(owner)], owner, attempt, step, half, false)
+          }
+        }
+        :drop(owner) => {
+          expect send("DROP m", owner.name) == "OK"
+          names[Int(owner)] = ModelName {}
+        }
+        :lose_power => {
+          power_loss()
+          start([])
+        }
+        :let_it_sweep => wait(3s)
+      }
+
+      for owner in Owner.all { expect_same(names[Int(owner)], owner.name) }
+    }
+  })
+}
+
+test "two owners who save and drop one name at once keep out of each other's way" {
+  with_server(() => {
+    replies = simulate(only: [], () => tasks.map(["ann", "bob"], owner => [
+      send("BEGIN m 1 1 1x3 1 general 1x1 1x1", owner),
+      put("m 1 1 0,0 0", owner, owner),
+      get("m 1 1 1x1 1x1 0,0 0", owner).utf8_lossy(),
+      send(if owner == "bob" { "DROP m" } else { "STATUS m 1 1" }, owner),
+    ]))
+    expect replies == [["OK", "OK", "ann", "OK sealed"], ["OK", "OK", "bob", "OK"]]
+    wait(10s)
+    expect get_small("m 1 1") == "ann" and send("LATEST m", "bob") == "ERR unknown"
+  })
+}
+
 // ## Connections
 
 test "nothing is done without a valid token" {
