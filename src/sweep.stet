@@ -11,7 +11,7 @@ const rows_per_change = 5_000  // Other writers wait for a change.
 
 pub fn run(folder: Path) {
   while tasks.sleep(interval) is :woke {
-    sweep(folder) catch e { Log.line("can't remove an old checkpoint: {e}") }
+    sweep(folder) catch e { Log.line("can't list the checkpoints: {e}") }
   }
 }
 
@@ -24,7 +24,10 @@ fn sweep(folder: Path) {
   }
 
   for id in piece_files.list_checkpoints(folder) {
-    if database.state().is_retired(id) { remove(folder, id) }
+    if not database.state().is_retired(id) { continue }
+
+    // One that can't be removed is tried again next time, and mustn't hold up the rest.
+    remove(folder, id) catch e { Log.line("can't remove an old checkpoint: {e}") }
   }
 }
 
@@ -39,6 +42,8 @@ fn remove(folder: Path, id: CheckpointId) {
   while database.state().has_pieces(id) {
     database.change(rules.no_caller(), (state, tx) => {
       tx.allow_when_full()
+
+      // allow(slow-guard): it's one lookup in an index, for thousands of rows
       state.forget_pieces(id, rows_per_change)
     })
   }

@@ -35,3 +35,22 @@ test "a checkpoint with more rows than one change removes leaves none behind" {
     })
   }
 }
+
+test "a folder that can't be removed doesn't keep the others from being swept" {
+  with saved_state.Store = database.open_in("data") {
+    database.upkeep().run(() => {
+      for id in 1..=3 {
+        seal("m", CheckpointId(id), 1)
+        database.change(rules.no_caller(), (state, _) => state.drop(("ann", "m")))
+      }
+
+      Fs.denied.push("pieces/2")
+      sweep("pieces")
+      expect piece_files.list_checkpoints("pieces") == [CheckpointId(2)]
+
+      Fs.denied.clear()
+      sweep("pieces")
+      expect piece_files.list_checkpoints("pieces").is_empty()
+    })
+  }
+}
