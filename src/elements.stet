@@ -70,4 +70,5 @@ pub spec fn Elements.block(self, matrix: Matrix, rows: [Int], columns: [Int]) ->
   })
 }
 
+// For a parameter whose value makes no difference, since the claims hold for each one.
 pub fn any_elements() -> ProofOnly<Elements> { proof_only(Elements {}) }

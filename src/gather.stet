@@ -1,4 +1,5 @@
 // Builds a restarting worker's piece out of the pieces that were saved under another layout.
+// `stet doc src/gather.stet --code` shows it without its proof, which proofs/gather.stet explains.
 part proofs/gather
 
 import ./elements { Elements }
@@ -8,7 +9,8 @@ import ./piece_files { FileId, Reader }
 import ./series { Checkpoint }
 
 // A row or a column of the new piece. `offset` is its place in the saved strip that holds it, and
-// `target` is what it adds to an element's position in the new piece's bytes.
+// `target` is what it adds to an element's position in the new piece's bytes. For the proof, it
+// also has its `index` in the matrix and its `position` in the new piece.
 data Move { offset: Offset, target: Size, index: ProofOnly<Index>, position: ProofOnly<Size> }
 
 type Moves = Map<Strip, List<Move>>
@@ -36,7 +38,6 @@ fn indexes_of(axis: Axis, strip: Strip) -> List<Index> {
 
   claim is_rising(result)
 
-  proof keeps_order(axis, strip)
   List.filled_by(axis.strip_size(strip), offset => axis.index_at(strip, offset))
 }
 
@@ -231,7 +232,6 @@ fn copy_from_piece(
 
   size = saved.element_size
   for done, column in columns {
-    invariant if reads_were_of(saved, goal.sent) { goal.is_kept(old bytes, bytes) }
     invariant if reads_were_of(saved, goal.sent) {
       goal.is_met_for(saved, rows, columns[..done], bytes)
     }
@@ -247,27 +247,6 @@ fn copy_from_piece(
     if first == end { continue }
 
     reader.read_column(column.offset, edit buffer[..stored.size() * size])
-    prove if reads_were_of(saved, goal.sent) {
-      goal.sent.is_sent_column(
-        saved,
-        reader.id.piece,
-        column.offset,
-        buffer[..stored.size() * size],
-      )
-    }
-
-    prove if reads_were_of(saved, goal.sent) {
-      every row in rows[first..end] {
-        goal.sent.is_at(
-          row.index,
-          column.index,
-          buffer[..stored.size() * size],
-          (row.offset - stored.start) * size,
-          size,
-        )
-      }
-    }
-
     copy_column(
       buffer[..stored.size() * size],
       stored.start,
@@ -305,6 +284,7 @@ fn copy_column(
   }
 
   for done, row in rows {
+    // A copy writes only bytes that the goal has there, so it can't spoil an earlier one.
     invariant if is_sound { goal.is_kept(old bytes, bytes) }
     invariant if is_sound {
       every earlier in rows[..done] { goal.is_met(bytes, column.target + earlier.target, size) }

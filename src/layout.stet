@@ -126,12 +126,6 @@ pub proof fn has_one_place(axis: Axis, strip: Strip, offset: Offset) {
   is_dealt_once(axis, strip.worker, strip.number * max_strip_size + offset)
 }
 
-pub proof fn counts_from_zero(axis: Axis, strip: Strip) {
-  require axis.has(strip)
-
-  claim axis.count_in_strip(strip, 0) == 0
-}
-
 // Passing an index adds 1 to the count of the strip that holds it, and to no other's.
 pub proof fn counts_one_more(axis: Axis, strip: Strip, index: Index) {
   require axis.has(strip), index < axis.size
@@ -144,12 +138,9 @@ pub proof fn counts_one_more(axis: Axis, strip: Strip, index: Index) {
   }
 
   if count < max_strip_size {
-    prove axis.index_of(strip, count) >= index
     prove axis.index_of(strip, count + 1) > axis.index_of(strip, count)
     if axis.index_of(strip, count) == index { has_one_place(axis, strip, count) }
   }
-
-  if count > 0 { prove axis.index_of(strip, count - 1) < index }
 }
 
 // ## Both axes

@@ -111,7 +111,11 @@ fn Reader.entry(self, column: Offset) -> (u32, u32) {
 // Fills `into`, which has to be the size of the column.
 pub fn Reader.read_column(self, column: Offset, edit into: [u8]) {
   // **Nothing is handed out that fails its checksum.**
-  claim if succeeds { column_checksum(@seed, column, into) == @entry(column).1 }
+  claim if succeeds {
+    any Reader.entry(_, asked) returned entry {
+      asked == column and entry.1 == column_checksum(@seed, column, into)
+    }
+  }
 
   (end, checksum) = @entry(column)
   start = Int(end) - into.size

@@ -65,10 +65,6 @@ pub fn others_change_nothing(edit state: State, owner: Text, change: Change) -> 
 
   spec before = state
   change.apply_to(edit state) catch _ { return proof_only(true) }  // The store discards its edits.
-  prove if before.is_valid() {
-    every name: Name { state.leaves_alone(before, (owner, name)) }
-  }
-
   proof if before.is_valid() { looks_unchanged(owner, before, state) }
   proof_only(look_the_same(owner, before, state))
 }

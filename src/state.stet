@@ -194,12 +194,7 @@ fn State.matrices_of(self, owner: Text) -> List<Matrix> {
     any key: SeriesKey { key.0 == owner and @series.row(key) == series }
   }
 
-  matrices = owned.flat_map(series => series.checkpoints()).map(checkpoint => checkpoint.matrix)
-  prove every matrix in matrices {
-    any series in owned { series.has_matrix(matrix) }
-  }
-
-  matrices
+  owned.flat_map(series => series.checkpoints()).map(checkpoint => checkpoint.matrix)
 }
 
 // Returns a piece's file, if it has been saved.

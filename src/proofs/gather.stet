@@ -138,8 +138,6 @@ proof fn block_has_each_element(saved: Matrix, sent: Elements, rows: [Int], colu
         size,
       )
     }
-  } by {
-    block_has_element(saved, sent, rows, columns, row, column)
   }
 }
 

@@ -15,8 +15,6 @@ proof fn checkpoint_is_unaffected(
 
   claim missing_count(after, other) == missing_count(before, other)
   claim has_every_piece(after, other) == has_every_piece(before, other)
-
-  count_ignores_others(before, after, other)
 }
 
 proof fn others_stay_sound(before: Pieces, after: Pieces, id: CheckpointId, next_id: Int) {
@@ -25,11 +23,6 @@ proof fn others_stay_sound(before: Pieces, after: Pieces, id: CheckpointId, next
   claim every series: Series {
     if is_sound(series, before, next_id) and not series.uses_id(id) {
       is_sound(series, after, next_id)
-    }
-  } by {
-    if series.sealed is some(sealed) { checkpoint_is_unaffected(before, after, id, sealed) }
-    if series.draft is some(draft) {
-      checkpoint_is_unaffected(before, after, id, draft.checkpoint)
     }
   }
 }
@@ -56,15 +49,6 @@ proof fn new_draft_is_valid(
   claim after.is_valid()
 
   all_start_missing(after.pieces, next)
-  prove is_sound(series, after.pieces, after.next_id)
-  prove after.has_sound_series()
-  prove every other: SeriesKey {
-    if other != key and before.series.row(other) is some(two) {
-      are_apart(series, two) and are_apart(two, series)
-    }
-  }
-
-  prove after.has_unique_ids()
 }
 
 proof fn new_piece_is_valid(
@@ -96,21 +80,16 @@ proof fn new_piece_is_valid(
   count_gains_piece(before.pieces, after.pieces, checkpoint, piece)
   is_zero_when_complete(after.pieces, checkpoint)
   if before.series.row(key) is some(was) {
-    prove is_sound(was, before.pieces, before.next_id)
     if was.sealed is some(sealed) {
       checkpoint_is_unaffected(before.pieces, after.pieces, checkpoint.id, sealed)
     }
   }
 
-  prove is_sound(series, after.pieces, after.next_id)
-  prove after.has_no_early_pieces()
   prove every other: SeriesKey {
     if other != key and before.series.row(other) is some(two) {
       are_apart(series, two) and are_apart(two, series) and not two.uses_id(checkpoint.id)
     }
   }
 
-  prove after.has_unique_ids()
   others_stay_sound(before.pieces, after.pieces, checkpoint.id, after.next_id)
-  prove after.has_sound_series()
 }

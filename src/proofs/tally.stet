@@ -81,60 +81,6 @@ proof fn all_start_missing(pieces: Pieces, checkpoint: Checkpoint) {
   columns_start_missing(pieces, checkpoint, checkpoint.matrix.layout.columns.size)
 }
 
-// ## Other checkpoints' pieces don't count
-
-spec fn has_same_pieces(before: Pieces, after: Pieces, id: CheckpointId) -> Bool {
-  every piece: Piece { after.row((id, piece)) == before.row((id, piece)) }
-}
-
-proof fn column_ignores_others(
-  before: Pieces,
-  after: Pieces,
-  checkpoint: Checkpoint,
-  column: Int,
-  rows: Int,
-) {
-  require has_same_pieces(before, after, checkpoint.id)
-
-  claim missing_in_column(after, checkpoint, column, rows)
-    == missing_in_column(before, checkpoint, column, rows)
-
-  if rows > 0 {
-    column_ignores_others(before, after, checkpoint, column, rows - 1)
-  }
-}
-
-proof fn columns_ignore_others(
-  before: Pieces,
-  after: Pieces,
-  checkpoint: Checkpoint,
-  columns: Int,
-) {
-  require has_same_pieces(before, after, checkpoint.id)
-
-  claim missing_in_columns(after, checkpoint, columns)
-    == missing_in_columns(before, checkpoint, columns)
-
-  if columns > 0 {
-    columns_ignore_others(before, after, checkpoint, columns - 1)
-    column_ignores_others(
-      before,
-      after,
-      checkpoint,
-      columns - 1,
-      checkpoint.matrix.layout.rows.size,
-    )
-  }
-}
-
-proof fn count_ignores_others(before: Pieces, after: Pieces, checkpoint: Checkpoint) {
-  claim if has_same_pieces(before, after, checkpoint.id) {
-    missing_count(after, checkpoint) == missing_count(before, checkpoint)
-  } by {
-    columns_ignore_others(before, after, checkpoint, checkpoint.matrix.layout.columns.size)
-  }
-}
-
 // ## A new piece counts for its own elements
 
 spec fn adds_piece(before: Pieces, after: Pieces, checkpoint: Checkpoint, piece: Piece) -> Bool {
@@ -171,7 +117,6 @@ proof fn column_gains_piece(
     gained == 0
   }
 
-  layout.counts_from_zero(matrix.layout.rows, piece.rows)
   if rows > 0 {
     column_gains_piece(before, after, checkpoint, piece, column, rows - 1)
     layout.counts_one_more(matrix.layout.rows, piece.rows, rows - 1)
@@ -193,7 +138,6 @@ proof fn columns_gain_piece(
       - missing_in_columns(after, checkpoint, columns)
     == matrix.stored_in_columns(piece, matrix.layout.columns.count_in_strip(piece.columns, columns))
 
-  layout.counts_from_zero(matrix.layout.columns, piece.columns)
   if columns > 0 {
     columns_gain_piece(before, after, checkpoint, piece, columns - 1)
     column_gains_piece(before, after, checkpoint, piece, columns - 1, matrix.layout.rows.size)
@@ -251,26 +195,7 @@ proof fn absent_piece_is_counted(pieces: Pieces, checkpoint: Checkpoint, piece: 
   } by {
     layout.has_one_place(rows, piece.rows, row)
     layout.has_one_place(columns, piece.columns, column)
-    prove not is_missing(
-      pieces,
-      checkpoint,
-      rows.index_at(piece.rows, row),
-      columns.index_at(piece.columns, column),
-    )
   }
-}
-
-proof fn stored_element_is_sent(matrix: Matrix, row: Index, column: Index) {
-  require row < matrix.layout.rows.size, column < matrix.layout.columns.size
-
-  spec down = matrix.layout.rows.locate(row)
-  spec across = matrix.layout.columns.locate(column)
-  claim if matrix.stores(row, column) {
-    not matrix.skips(Piece { rows: down.0, columns: across.0 })
-  }
-
-  prove matrix.layout.rows.index_at(down.0, down.1) == row
-  prove matrix.layout.columns.index_at(across.0, across.1) == column
 }
 
 proof fn is_zero_when_complete(pieces: Pieces, checkpoint: Checkpoint) {
@@ -290,10 +215,6 @@ proof fn is_zero_when_complete(pieces: Pieces, checkpoint: Checkpoint) {
   if has_every_piece(pieces, checkpoint) {
     prove every column in 0..matrix.layout.columns.size {
       every row in 0..matrix.layout.rows.size { not is_missing(pieces, checkpoint, row, column) }
-    } by {
-      stored_element_is_sent(matrix, row, column)
     }
-
-    count_finds_each(pieces, checkpoint, matrix.layout.columns.size)
   }
 }
