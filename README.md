@@ -55,21 +55,50 @@ If a reply is lost, send the request again. To restart, have one worker ask for 
 A matrix may have 16,777,216 rows and columns, a grid 65,536, and an element 1 to 32 bytes. A name is up to 128 letters, digits, `-`, `_` and `.`.
 
 ## What's proved
+The proofs take the store and the file system to work as they say.
+
+**Layouts**
 - Under any layout, each row and each column has exactly one place among the workers' pieces, and it's where the block-cyclic definition puts it. Each piece has exactly one worker and number.
 - Of each mirrored pair of elements exactly one is stored, and the rows that a piece's column is worked out to have are exactly the stored ones.
-- A new step or attempt starts with no elements counted, and only a later attempt discards an unfinished one. It's sealed exactly when the count reaches its total. That the pieces add up to that total, and that each is counted once and toward its own checkpoint, is only tested.
-- Beginning and sealing never take a sealed checkpoint away, except to seal a later step in its place.
-- A piece is recorded only after its file has been saved, and the sweeper removes a checkpoint's files only after the store has said that it's replaced or dropped. The saving and that lookup are only tested.
-- No line can make the parser panic.
+
+**Bit for bit**
+- If the columns that GET reads hold what was sent, then every element of the piece that it builds has the bits that were sent for it, or for its mirror. That holds for any two layouts.
+- GET builds that piece from the sealed checkpoint that was named, under the layout that was asked for, and opens only the files that were recorded for that checkpoint.
+- A column that's read from a file is the one that was saved, if the file holds its entries and then the piece's bytes. That saving writes just those is only tested.
+- These are separate proofs. That they join up, from a PUT's bytes on the wire to a GET's, is only tested.
+
+**Saving and sealing**
+- A piece is recorded only after that same file has been saved, with the request's bytes and for its address. A PUT that has any bytes is confirmed only once the piece is recorded.
+- A sealed checkpoint has every piece that workers have to send, and an unfinished one doesn't. Each piece is counted once, and toward its own checkpoint, and no two checkpoints share their pieces. So GET never finds that a piece has no record.
+- MISSING works out exactly the unsent pieces, up to its limit. Putting them into words is only tested.
+- A new step or attempt starts with no elements counted, and only a later attempt discards an unfinished one.
+
+**Keeping the sealed checkpoint**
+- No request and no sweep takes a sealed checkpoint away, except to seal a later step in its place, or for its owner's DROP of that name. Nor does one alter or remove the record of a piece that's in use.
+- The sweeper removes a checkpoint's files only after the store has said that no name has it any more, and that none of its pieces' records is left.
+
+**Owners**
+- A request runs only after a token has been accepted, and as that token's owner. Checking the token is only tested.
+- Neither another owner's request nor the sweeper changes an owner's stored checkpoints.
+- The replies to STATUS, MISSING, LATEST and SHARE depend only on the owner's own checkpoints, and so do their refusals. So does whether a BEGIN is refused, and whether a PUT or a GET is refused before it uses a file. Only the owner's own checkpoints count toward the quota.
+- That leaves out how long a reply takes, a PUT or a GET that's overtaken by another request, and `full` or `down` from the disk and the memory, which all owners share.
+
+**Parsing**
+- No line can make the parser panic. What it makes of a line is only tested.
+
+What's said of sealing and of owners rests on a fact about the tables, `State.is_valid`. It's proved of a new store and after each change, and isn't checked when a store is opened.
 
 ## What's checked as it runs
 - Each piece's checksum is checked as it arrives, and each column's as it's read from disk.
-- The store refuses any change that would alter or remove a piece of a checkpoint that's in use.
+- The store refuses any change that would alter a piece that's in use, put anything but a later step in a sealed checkpoint's place, or turn back the counter of ids. Those rules are proved too.
 
 ## What's only tested
-- That workers get back the same bits, and the right mirror. That's compared with a plain model on generated layouts, and with the Python client on the built server.
-- Races between workers, and that confirmed pieces and the sealed step survive a crash, a power loss or a bad disk at each write.
-- Sign-in, the separation of owners, and quotas.
+- That valid requests are accepted, and that workers get back the same bits from end to end. That's compared with a plain model on generated layouts, and with the Python client on the built server.
+- The replies to two owners' generated requests, against a model of each owner alone.
+- That a repeated piece with other bytes is refused, wherever they differ.
+- Races between workers, owners and the sweeper, and that confirmed pieces and the sealed step survive a crash, a power loss or a bad disk at each write.
+- That replaced checkpoints do get swept, and that DROP works on a full disk.
+- Tokens, the quota's arithmetic and `--quota-gib`, and that the machine's other users can't read the files.
 
 ## Speed
 On four cores shared with the clients, 64 workers saved a symmetric matrix of 50,000 rows of doubles (10 GB) in 12 s. Then 35 workers read it back whole (20 GB) in 41 s, and the server's memory stayed under 200 MB. Blocks of a single element on a large grid are much slower to read, since each piece is then gathered from many files.
