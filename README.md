@@ -80,7 +80,7 @@ The proofs take the store and the file system to work as they say.
 **Owners**
 - A request runs only after a token has been accepted, and as that token's owner. Checking the token is only tested.
 - Neither another owner's request nor the sweeper changes an owner's stored checkpoints.
-- The replies to STATUS, MISSING, LATEST and SHARE depend only on the owner's own checkpoints, and so do their refusals. So does whether a BEGIN is refused, and whether a PUT or a GET is refused before it uses a file. Only the owner's own checkpoints count toward the quota.
+- The replies to STATUS, MISSING, LATEST and SHARE depend only on the owner's own checkpoints, and so do their refusals. So does whether a PUT or a GET is refused before it uses a file, and whether a BEGIN is, apart from the quota. Of the quota, it's proved only that no other owner's checkpoint counts toward it.
 - That leaves out how long a reply takes, a PUT or a GET that's overtaken by another request, and `full` or `down` from the disk and the memory, which all owners share.
 
 **Parsing**

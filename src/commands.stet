@@ -114,7 +114,11 @@ fn Session.put(self, target: Target, address: PieceAddress, bytes: [u8]) {
     fail e
   }
 
-  database.change(rules.no_caller(), (state, _) => state.add_piece((@owner, target.name), file))
+  database.change(rules.no_caller(), (state, _) => {
+    claim if succeeds { state.file_of(file.checkpoint, file.piece) == file }
+
+    state.add_piece((@owner, target.name), file)
+  })
 }
 
 data Upload { file: FileId, column_sizes: List<Size> }

@@ -204,6 +204,8 @@ pub fn State.file_of(self, checkpoint: CheckpointId, piece: Piece) -> FileId? {
 
 // Returns whether the piece has been saved, and fails if that was with other bytes.
 pub fn State.has_saved(self, file: FileId) -> Bool {
+  claim if succeeds { result == (@file_of(file.checkpoint, file.piece) == file) }
+
   saved = @file_of(file.checkpoint, file.piece) else return false
   if saved != file { fail Rejection.conflict }
   true
