@@ -1,5 +1,6 @@
 // These tests run the real main on a simulated network, disk and clock.
 import crc
+import io
 import tasks
 import server/scenarios {
   close, power_loss, remove_file, set_disk_fault, start, wait, write_bytes, write_file,
@@ -296,6 +297,19 @@ test "dropping a name frees it, and only its owner can" {
     save_small("m 1 1", "efgh")
     wait(10s)
     expect not has_file(small_file(1, 0, "ab")) and get_small("m 1 1") == "efgh"
+  })
+}
+
+test "a checkpoint whose folder has been lost is still forgotten once it's dropped" {
+  with_server(() => {
+    save_small("m 1 6", "abcd")
+    scenarios.main_host().run_function(() => {
+      io.remove_tree("data/pieces/1") catch _ { panic("the folder can be removed") }
+    })
+
+    expect get_small("m 1 6") == "ERR damaged" and send("DROP m") == "OK"
+    wait(10s)
+    expect scenarios.stored_rows("pieces").is_empty()
   })
 }
 
