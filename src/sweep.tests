@@ -1,12 +1,12 @@
 import io
-import system { FakeDisk }
+import system { FakeDisk, FakeEnv }
 import server/saved_state
 import ./layout { Deal, Piece, Strip }
 import ./matrix { Matrix }
 import ./piece_files { FileId }
 import ./series { Version }
 
-with Fs, Disk, FileInfo, FileControl = FakeDisk.new()
+with Fs, Disk, FileInfo, FileControl = FakeDisk.new(), Env = FakeEnv {}
 
 // Records a checkpoint that has one element for each worker. Its folder is left empty.
 fn seal(name: series.Name, id: CheckpointId, workers: layout.WorkerCount) {
@@ -51,6 +51,35 @@ test "a folder that can't be removed doesn't keep the others from being swept" {
       Fs.denied.clear()
       sweep("pieces")
       expect piece_files.list_checkpoints("pieces").is_empty()
+    })
+  }
+}
+
+data Remains { is_dropped: Bool, has_folder: Bool, has_rows: Bool }
+type Several = List<Remains> where it.size <= 6
+
+fn leave(remains: Remains, id: CheckpointId) {
+  name: series.Name = "m{Int(id)}"
+  seal(name, id, 2)
+  if not remains.has_folder { io.remove_tree("pieces/{Int(id)}") }
+  if not remains.is_dropped { return }
+  database.change(rules.no_caller(), (state, _) => {
+    state.drop(("ann", name))
+    if not remains.has_rows { state.forget_pieces(id, 2) }
+  })
+}
+
+test "a sweep leaves nothing of a retired checkpoint, and all of any other" (several: Several) {
+  with saved_state.Store = database.open_in("data") {
+    database.upkeep().run(() => {
+      for at, remains in several { leave(remains, CheckpointId(at + 1)) }
+      sweep("pieces")
+      for at, remains in several {
+        id = CheckpointId(at + 1)
+        expect database.state().has_pieces(id) == not remains.is_dropped
+        expect piece_files.list_checkpoints("pieces").has(id)
+          == (remains.has_folder and not remains.is_dropped)
+      }
     })
   }
 }
