@@ -264,6 +264,13 @@ pub fn State.is_retired(self, id: CheckpointId) -> Bool {
 
 pub fn State.has_pieces(self, id: CheckpointId) -> Bool { @pieces.count_under(id) > 0 }
 
+// Returns the checkpoints that have any pieces, without visiting more than one of each.
+pub fn State.ids_with_pieces(self) -> List<CheckpointId> {
+  var ids = List<CheckpointId>()
+  while @pieces.all().after(ids.last()).limit(1).keys() is [(id, _)] { ids.push(id) }
+  ids
+}
+
 pub fn State.forget_pieces(edit self, id: CheckpointId, limit: Int) {
   require @is_retired(id)
 

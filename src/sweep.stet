@@ -15,15 +15,15 @@ pub fn run(folder: Path) {
   }
 }
 
-// The folders are the list of what's left to do, so each is removed after its rows. That also
-// catches a file that a late upload wrote after its checkpoint was swept.
+// The folders and the rows are each a list of what's left to do. A folder may have been lost, or a
+// late upload may have written a file after its checkpoint was swept.
 fn sweep(folder: Path) {
   // **Only a retired checkpoint's files are removed.**
   claim before piece_files.remove_checkpoint(_, removed) {
     State.is_retired(id: removed) returned true
   }
 
-  for id in piece_files.list_checkpoints(folder) {
+  for id in Set.of(piece_files.list_checkpoints(folder) + database.state().ids_with_pieces()) {
     if not database.state().is_retired(id) { continue }
 
     // One that can't be removed is tried again next time, and mustn't hold up the rest.
@@ -32,7 +32,6 @@ fn sweep(folder: Path) {
 }
 
 fn remove(folder: Path, id: CheckpointId) {
-  // Once its folder is gone, nothing would come back for a row that was left.
   claim before piece_files.remove_checkpoint(_, removed) {
     last State.has_pieces(id: removed) returned false
   }
