@@ -55,6 +55,40 @@ test "a folder that can't be removed doesn't keep the others from being swept" {
   }
 }
 
+// Forgetting 160,000 pieces takes more of the log than the store keeps in reserve.
+test "dropping a large checkpoint frees a full disk" {
+  set_time_limit(120s)
+  with saved_state.Store = database.open_in("data") {
+    database.upkeep().run(() => {
+      id = CheckpointId(1)
+      layout = Deal { grid: (400, 400), block: (1, 1) }.layout(400, 400)
+      matrix = Matrix { layout, element_size: 1, symmetry: :general }
+      for column in 0..400 {
+        database.change(rules.no_caller(), (state, _) => {
+          state.begin(("ann", "m"), Version { attempt: 1, step: 1 }, matrix, 1)
+          columns = Strip { worker: column, number: 0 }
+          for row in 0..400 {
+            piece = Piece { rows: Strip { worker: row, number: 0 }, columns }
+            state.add_piece(("ann", "m"), FileId { checkpoint: id, piece, fingerprint: 0 })
+          }
+        })
+      }
+
+      io.make_folders("pieces/1")
+      io.save("pieces/1/all-of-its-pieces", List.filled(20_000_000, u8(1)))
+      Fs.free_bytes = 0
+      database.change(rules.no_caller(), (state, tx) => {
+        tx.allow_when_full()
+        state.drop(("ann", "m"))
+      })
+
+      sweep("pieces")
+      expect piece_files.list_checkpoints("pieces").is_empty()
+      expect not database.state().has_pieces(id)
+    })
+  }
+}
+
 data Remains { is_dropped: Bool, has_folder: Bool, has_rows: Bool }
 type Several = List<Remains> where it.size <= 6
 
