@@ -23,6 +23,9 @@ fn sweep(folder: Path) {
     State.is_retired(id: removed) returned true
   }
 
+  // **Freeing the disk never waits for a write to the store,** which a full disk may refuse.
+  claim before piece_files.remove_checkpoint(_, _) { saved_state.Database.change never called }
+
   for id in Set.of(piece_files.list_checkpoints(folder) + database.state().ids_with_pieces()) {
     if not database.state().is_retired(id) { continue }
 
