@@ -75,7 +75,7 @@ The proofs take the store and the file system to work as they say.
 
 **Keeping the sealed checkpoint**
 - No request and no sweep takes a sealed checkpoint away, except to seal a later step in its place, or for its owner's DROP of that name. Nor does one alter or remove the record of a piece that's in use.
-- The sweeper removes a checkpoint's files only after the store has said that no name has it any more, and that none of its pieces' records is left.
+- The sweeper removes a checkpoint's files only after the store has said that no name has it any more. It removes them before it writes to the store, so a full disk can't stop it.
 
 **Owners**
 - A request runs only after a token has been accepted, and as that token's owner. Checking the token is only tested.
