@@ -300,6 +300,19 @@ test "dropping a name frees it, and only its owner can" {
   })
 }
 
+// Requests share their syncs, so a sweeper that waits for one for each checkpoint falls behind.
+test "on a slow disk, names that are dropped together are swept together" {
+  with_server(() => {
+    _ = tasks.map_index(40, number => save_small("m{number} 1 6", "abcd"))
+    set_disk_fault(:slow(300ms))
+    _ = tasks.map_index(40, number => { expect send("DROP m{number}") == "OK" })
+    wait(6s)
+    set_disk_fault(:ok)
+    for id in 1..=40 { expect not has_file(small_file(id, 0, "ab")) }
+    expect scenarios.stored_rows("pieces").is_empty()
+  })
+}
+
 test "a checkpoint whose folder has been lost is still forgotten once it's dropped" {
   with_server(() => {
     save_small("m 1 6", "abcd")
