@@ -117,3 +117,19 @@ test "a sweep leaves nothing of a retired checkpoint, and all of any other" (sev
     })
   }
 }
+
+fn sync_count() -> Int {
+  Disk.sync.calls.size + Disk.sync_yielding.calls.size + Disk.sync_parent.calls.size
+}
+
+test "a sweep of small checkpoints takes one sync, however many there are" (several: Several) {
+  with saved_state.Store = database.open_in("data") {
+    database.upkeep().run(() => {
+      for at, remains in several { leave(remains, CheckpointId(at + 1)) }
+      earlier = sync_count()
+      sweep("pieces")
+      expect sync_count() - earlier
+        == Int(several.any(remains => remains.is_dropped and remains.has_rows))
+    })
+  }
+}
