@@ -83,8 +83,9 @@ pub fn list_checkpoints(root: Path) -> List<CheckpointId> {
   names.filter_map(name => CheckpointId(try name.parse_digits(10)))
 }
 
+// A power loss may bring the folder back, and the next sweep then finds it again.
 pub fn remove_checkpoint(root: Path, checkpoint: CheckpointId) {
-  io.remove_tree(folder_of(root, checkpoint))
+  io.remove_tree(folder_of(root, checkpoint), durable: false)
 }
 
 pub type Reader { pub readonly id: FileId, file: io.File, seed: u32, entries: List<u8> }

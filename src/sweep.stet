@@ -8,6 +8,8 @@ import ./state { database, State }
 
 const interval = 2s
 const rows_per_change = 5_000  // Other writers wait for a change.
+const checkpoints_per_change = 1_000
+const folders_at_once = 16  // A single task would get too few turns on a busy core.
 
 pub fn run(folder: Path) {
   while tasks.sleep(interval) is :woke { sweep(folder) }
@@ -29,27 +31,35 @@ fn sweep(folder: Path) {
 }
 
 fn remove_files(folder: Path) {
-  for id in piece_files.list_checkpoints(folder) {
-    if not database.state().is_retired(id) { continue }
+  _ = tasks.map(piece_files.list_checkpoints(folder), max_tasks: folders_at_once, id => {
+    if not database.state().is_retired(id) { return }
 
     // One that can't be removed is tried again next time, and mustn't hold up the rest.
     piece_files.remove_checkpoint(folder, id) catch e {
       Log.line("can't remove an old checkpoint: {e}")
     }
+  })
+}
+
+// Checkpoints share a change, or a sync for each would let requests outrun the sweeper.
+fn remove_rows() {
+  retired = database.state().ids_with_pieces().filter(id => database.state().is_retired(id))
+  for batch in retired.chunks(checkpoints_per_change) {
+    var left = copy batch
+    while not left.is_empty() {
+      forget_some(left, rows_per_change / left.size)
+      left.retain(id => database.state().has_pieces(id))
+    }
   }
 }
 
-fn remove_rows() {
+fn forget_some(ids: [CheckpointId], rows_of_each: Int) {
   claim before State.forget_pieces(_, _, _) { saved_state.Tx.allow_when_full called }
 
-  for id in database.state().ids_with_pieces() {
-    while database.state().is_retired(id) and database.state().has_pieces(id) {
-      database.change(rules.no_caller(), (state, tx) => {
-        tx.allow_when_full()
+  database.change(rules.no_caller(), (state, tx) => {
+    tx.allow_when_full()
 
-        // allow(slow-guard): it's one lookup in an index, for thousands of rows
-        state.forget_pieces(id, rows_per_change)
-      })
-    }
-  }
+    // allow(slow-guard): it's one lookup in an index for each checkpoint
+    for id in ids { state.forget_pieces(id, rows_of_each) }
+  })
 }
