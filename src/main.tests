@@ -370,6 +370,19 @@ test "when two uploads race with different bytes, the one that's confirmed is ke
   })
 }
 
+test "when uploads race with different bytes, the refused ones leave no files" {
+  with_server(() => {
+    begin_small("m 1 7")
+    letters: List<Text> = ["ab", "AB", "xy"]
+    replies = simulate(only: [], () => tasks.map(letters, bytes => put("m 1 7 0,0 0", bytes)))
+    expect replies.sorted() == ["ERR conflict", "ERR conflict", "OK"]
+    wait(10s)
+    for at, reply in replies {
+      expect has_file(small_file(1, 0, letters[at])) == (reply == "OK")
+    }
+  })
+}
+
 test "a piece that's being written when a new attempt begins isn't counted toward that" {
   with_server(() => {
     begin_small("m 1 7")
