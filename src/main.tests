@@ -616,6 +616,31 @@ test "two owners who use one name each get what they would get alone" (actions: 
   })
 }
 
+type Tenths = Int where 0 <= it <= 9
+data TimedUpload { half: Half, variant: OneToThree, delay: Tenths }
+type TimedUploads = List<TimedUpload> where it.size <= 6
+
+test "however uploads overlap, the files are just the confirmed pieces" (uploads: TimedUploads) {
+  set_time_limit(120s)
+  with_server(() => {
+    begin_small("m 1 7")
+    set_disk_fault(:slow(50ms), optional: true)
+    outcomes = tasks.map(uploads, upload => {
+      wait(100ms * upload.delay)
+      letters = "v{upload.variant}"
+      (small_file(1, upload.half, letters), put("m 1 7 0,{upload.half} 0", letters))
+    })
+
+    set_disk_fault(:ok)
+    for (file, reply) in outcomes {
+      expect reply == if has_file(file) { "OK" } else { "ERR conflict" }
+    }
+
+    files = outcomes.filter_map(((file, reply)) => if reply == "OK" { file } else { none })
+    expect Set.of(files).size == Set.of(uploads.map(upload => upload.half)).size
+  })
+}
+
 test "two owners who save and drop one name at once keep out of each other's way" {
   with_server(() => {
     replies = simulate(only: [], () => tasks.map(["ann", "bob"], owner => [
