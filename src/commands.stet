@@ -118,7 +118,23 @@ fn Session.put(self, target: Target, address: PieceAddress, bytes: [u8]) {
     claim if succeeds { state.file_of(file.checkpoint, file.piece) == file }
 
     state.add_piece((@owner, target.name), file)
-  })
+  }) catch e {
+    discard_if_beaten(@storage.folder, database.state(), file)
+    fail e
+  }
+}
+
+// Removes a file if its piece has been recorded with other bytes, which is final. Until then,
+// another upload of the same bytes may be about to record it.
+fn discard_if_beaten(folder: Path, state: State, file: FileId) {
+  // **A recorded file is never removed.**
+  claim before piece_files.remove(_, removed) {
+    state.file_of(removed.checkpoint, removed.piece) is some(recorded) and recorded != removed
+  }
+
+  recorded = state.file_of(file.checkpoint, file.piece) else return
+  if recorded == file { return }
+  piece_files.remove(folder, file) catch e { Log.line("can't remove a refused piece: {e}") }
 }
 
 data Upload { file: FileId, column_sizes: List<Size> }

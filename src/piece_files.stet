@@ -77,6 +77,8 @@ pub fn save(root: Path, id: FileId, column_sizes: [Size], bytes: [u8]) {
   })
 }
 
+pub fn remove(root: Path, id: FileId) { io.remove(id.path(root)) }
+
 // Returns the checkpoints that have a folder.
 pub fn list_checkpoints(root: Path) -> List<CheckpointId> {
   names = io.list_names(root) catch io.Error { reason: :missing, .. } { return [] }
