@@ -268,6 +268,31 @@ test "a damaged or missing file is reported, and the rest can still be read" {
   })
 }
 
+test "a piece that's sent again is confirmed only once its file is sound" {
+  with_server(() => {
+    save_small("m 1 6", "abcd")
+    begin_small("m 1 7")
+    expect put("m 1 7 0,0 0", "AB") == "OK"
+    file = small_file(2, 0, "AB")
+    if each(true, false) { write_file(file, "damaged!AB") } else { remove_file(file) }
+    expect put("m 1 7 0,0 0", "XY") == "ERR conflict"
+    expect put("m 1 7 0,0 0", "AB") == "OK" and send("STATUS m 1 7") == "OK saving 2 4"
+    expect put("m 1 7 0,1 0", "CD") == "OK" and get_small("m 1 7") == "ABCD"
+  })
+}
+
+test "a piece that's sent again with other bytes is refused, even if its CRC-64 is the same" {
+  with_server(() => {
+    saved = List.filled(9, u8(0))
+    other: List<u8> = [0x85, 0x1e, 0x0e, 0xaf, 0x2b, 0xaf, 0xd8, 0x92, 0x01]
+    expect crc.crc64(0, saved) == crc.crc64(0, other)
+    expect send("BEGIN m 1 7 3x3 1 general 1x1 1x1") == "OK"
+    expect put("m 1 7 0,0 0", saved) == "OK"
+    expect put("m 1 7 0,0 0", other) == "ERR conflict"
+    expect get("m 1 7 1x1 1x1 0,0 0") == saved
+  })
+}
+
 // ## Freeing space
 
 fn has_file(path: Str) -> Bool { scenarios.read_file_bytes(path) is not none }
