@@ -108,6 +108,11 @@ fn Session.put(self, target: Target, address: PieceAddress, bytes: [u8]) {
     saved_state.Database.change returned _ or State.has_saved returned true
   }
 
+  // **A record isn't enough.** The request has to have written the file, or looked at it.
+  claim if succeeds and not bytes.is_empty() {
+    piece_files.save returned _ or piece_files.open returned _
+  }
+
   Upload { file, column_sizes } = @plan_upload(database.state(), target, address, bytes) else return
   piece_files.save(@storage.folder, file, column_sizes, bytes) catch e {
     check_not_retired(file.checkpoint)
