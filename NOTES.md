@@ -22,5 +22,5 @@
 - An owner may also have at most 2,000 checkpoints and about 4 million pieces.
 - The quota isn't a reservation of disk space. A replaced checkpoint's files are removed in the background, starting within a few seconds. Any that can't be removed are logged and tried again, and don't hold up the rest.
 - Dropping a name also forgets its attempts and steps, so stop the job first. Dropping a name that isn't there succeeds.
-- A repeated piece is compared with the saved one by a 64-bit CRC. It isn't written again, so it doesn't mend a damaged file.
+- A repeated piece is compared with the saved file, byte for byte, and mends it if it's damaged. Only a 64-bit CRC tells two pieces apart if the file is damaged, or if they arrive at once.
 - A connection is closed after 5 idle minutes, or if a request takes over 2 minutes to arrive. Nothing is lost, since a connection holds only its sign-in.

@@ -108,12 +108,15 @@ fn Session.put(self, target: Target, address: PieceAddress, bytes: [u8]) {
     saved_state.Database.change returned _ or State.has_saved returned true
   }
 
-  // **A record isn't enough.** The request has to have written the file, or looked at it.
+  // **A record isn't enough.** The request has to have written these bytes, or read them back.
   claim if succeeds and not bytes.is_empty() {
-    piece_files.save returned _ or piece_files.open returned _
+    piece_files.save(bytes: bytes) returned _ or piece_files.holds(bytes: bytes) returned true
   }
 
-  Upload { file, column_sizes } = @plan_upload(database.state(), target, address, bytes) else return
+  upload = @plan_upload(database.state(), target, address, bytes) else return
+  if upload.is_repeat and is_on_disk(@storage.folder, upload, bytes) { return }
+
+  Upload { file, column_sizes, .. } = upload
   piece_files.save(@storage.folder, file, column_sizes, bytes) catch e {
     check_not_retired(file.checkpoint)
     fail e
@@ -142,9 +145,23 @@ fn discard_if_beaten(folder: Path, state: State, file: FileId) {
   piece_files.remove(folder, file) catch e { Log.line("can't remove a refused piece: {e}") }
 }
 
-data Upload { file: FileId, column_sizes: List<Size> }
+// A repeat is of a piece that has been recorded already.
+data Upload { file: FileId, column_sizes: List<Size>, is_repeat: Bool }
 
-// Returns none if there's nothing to save, as the piece is empty or has been saved already.
+// Returns false if the file is damaged, and fails if it's sound but has other bytes.
+fn is_on_disk(folder: Path, upload: Upload, bytes: [u8]) -> Bool {
+  is_same = piece_files.holds(
+    folder, upload.file, upload.column_sizes, bytes,
+  ) catch piece_files.Damaged(damaged) {
+    Log.line("a piece that was sent again is to be mended: {damaged}")
+    return false
+  }
+
+  if not is_same { fail Rejection.conflict }
+  true
+}
+
+// Returns none if the piece is empty.
 fn Session.plan_upload(
   self,
   state: State,
@@ -158,8 +175,8 @@ fn Session.plan_upload(
   if bytes.size != column_sizes.sum() { fail Rejection.size }
 
   file = FileId { checkpoint: checkpoint.id, piece, fingerprint: piece_files.fingerprint(bytes) }
-  if bytes.is_empty() or state.has_saved(file) { return none }
-  Upload { file, column_sizes }
+  if bytes.is_empty() { return none }
+  Upload { file, column_sizes, is_repeat: state.has_saved(file) }
 }
 
 fn Session.status(self, state: State, target: Target) -> Text {

@@ -128,6 +128,22 @@ pub fn Reader.read_column(self, column: Offset, edit into: [u8]) {
   if not is_sound { fail Damaged { path: @file.name } }
 }
 
+// Returns whether a saved piece has exactly these bytes.
+pub fn holds(root: Path, id: FileId, column_sizes: [Size], bytes: [u8]) -> Bool {
+  require column_sizes.sum() == bytes.size, column_sizes.size <= layout.max_strip_size
+
+  reader = open(root, id, column_sizes.size)
+  var end = 0
+  for column, size in column_sizes {
+    var saved = List.filled(size, u8(0))
+    reader.read_column(column, edit saved)
+    end += size
+    if saved != bytes[end - size..end] { return false }
+  }
+
+  true
+}
+
 // **A column reads back as it was saved,** if its file still holds what `save` put there: the
 // entries and then the bytes. Nothing calls this.
 pub fn reads_back(

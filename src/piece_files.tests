@@ -31,6 +31,14 @@ test "each column reads back as it was saved" {
   expect read_columns(file_of(1)) == ["abc", "", "de"]
 }
 
+test "a file holds just the bytes that were saved" {
+  _ = save_sample(file_of(1))
+  var other = copy "abcde".bytes
+  other[each(0..5)] = 'x'
+  expect holds("pieces", file_of(1), sizes, "abcde")
+  expect not holds("pieces", file_of(1), sizes, other)
+}
+
 test "a flipped bit never changes what's read" {
   var bytes = save_sample(file_of(1))
   bytes[each(0..29)] ^= u8(1) << each(0..8)

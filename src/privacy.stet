@@ -74,7 +74,7 @@ pub fn others_change_nothing(edit state: State, owner: Text, change: Change) -> 
 type Outcome =
   | replied(Reply)
   | reads(Matrix)
-  | saves(Piece, List<Size>)
+  | saves(Piece, List<Size>, is_repeat: Bool)
   | writes
   | refused(Rejection)
 
@@ -87,7 +87,7 @@ fn Session.outcome(self, state: State, request: Request, body: [u8]) -> Outcome 
     :share(target, deal, worker) => :replied(:words(@share(state, target, deal, worker)))
     :get(target, _, _) => :reads(@find_sealed(state, target).matrix)
     :put(target, address, _) => match @plan_upload(state, target, address, body) {
-      some(upload) => :saves(upload.file.piece, upload.column_sizes)
+      some(upload) => :saves(upload.file.piece, upload.column_sizes, upload.is_repeat)
       none => :replied(:done)
     }
     :begin(_, _) | :drop(_) => :writes
