@@ -20,3 +20,9 @@ test "many small checkpoints or pieces are limited too" {
 test "the largest matrices are refused, and nothing overflows" {
   expect not allows(1 << 30, List.filled(2_000, square(1 << 24, workers: 1 << 16)))
 }
+
+// Only two of the grid's 64 columns are dealt anything, so each step has 65,536 pieces.
+test "two steps of a tall matrix on a square grid fit" {
+  layout = Deal { grid: (64, 64), block: (64, 64) }.layout(1 << 24, 128)
+  expect allows(1_024, List.filled(2, Matrix { layout, element_size: 8, symmetry: :general }))
+}
