@@ -8,8 +8,17 @@ const max_pieces = 4_000_000  // Each takes a file, and a row in memory.
 
 pub type Gibibytes = Int where 1 <= it <= 1 << 30
 
+// The strips of the workers that come before `end`.
+spec fn strips_before(axis: Axis, end: Int) -> Int {
+  if not (0 < end <= axis.workers) { return 0 }
+  strips_before(axis, end - 1) + axis.strip_count(end - 1)
+}
+
 // Each worker may have one strip that isn't full.
 fn most_strips(axis: Axis) -> Size {
+  // An owner is charged for just the strips that there are.
+  claim result == strips_before(axis, axis.workers)
+
   min(axis.size / layout.max_strip_size + axis.workers, axis.size)
 }
 
