@@ -19,7 +19,7 @@
 
 ## Other rules
 - An unfinished checkpoint never expires. It counts in full toward the quota until it's sealed, displaced or dropped.
-- An owner may also have at most 2,000 checkpoints and about 4 million pieces.
+- An owner may also have at most 2,000 checkpoints and 4 million pieces, counting those that a symmetric matrix leaves empty.
 - The quota isn't a reservation of disk space. A replaced checkpoint's files are removed in the background, starting within a few seconds. Any that can't be removed are logged and tried again, and don't hold up the rest.
 - Dropping a name also forgets its attempts and steps, so stop the job first. Dropping a name that isn't there succeeds.
 - A repeated piece is compared with the saved file, byte for byte, and mends it if it's damaged. Only a 64-bit CRC tells two pieces apart if the file is damaged, or if they arrive at once.

@@ -1,6 +1,6 @@
 // Limits what one owner may keep. A checkpoint counts in full from the moment that it's begun, so
 // that a job hears of it at once, and not when its matrix is nearly sent.
-import ./layout { Axis }
+import ./layout { Axis, WorkerIndex }
 import ./matrix { Matrix }
 
 const max_checkpoints = 2_000
@@ -14,21 +14,56 @@ spec fn strips_before(axis: Axis, end: Int) -> Int {
   strips_before(axis, end - 1) + axis.strip_count(end - 1)
 }
 
-// Each worker may have one strip that isn't full.
-fn most_strips(axis: Axis) -> Size {
+// The worker whose turn it is when the whole blocks have run out.
+fn next_worker(axis: Axis) -> WorkerIndex { axis.size % (axis.block * axis.workers) / axis.block }
+
+// Those before the next worker all have one size, and those after it have another.
+fn total_strips(axis: Axis) -> Size {
   // An owner is charged for just the strips that there are.
   claim result == strips_before(axis, axis.workers)
 
-  min(axis.size / layout.max_strip_size + axis.workers, axis.size)
+  proof counts_in_runs(axis, axis.workers)
+  next = next_worker(axis)
+  last = axis.workers - 1
+  next * axis.strip_count(0) + axis.strip_count(next) + (last - next) * axis.strip_count(last)
 }
 
-fn most_pieces(matrix: Matrix) -> Size {
-  most_strips(matrix.layout.rows) * most_strips(matrix.layout.columns)
+proof fn counts_in_runs(axis: Axis, end: Int) {
+  require 0 <= end <= axis.workers
+
+  spec next = next_worker(axis)
+  claim strips_before(axis, end)
+    == if end <= next {
+      end * axis.strip_count(0)
+    } else {
+      next * axis.strip_count(0)
+        + axis.strip_count(next)
+        + (end - 1 - next) * axis.strip_count(axis.workers - 1)
+    }
+
+  if end > 0 {
+    counts_in_runs(axis, end - 1)
+    has_size_of_run(axis, end - 1)
+  }
+}
+
+proof fn has_size_of_run(axis: Axis, worker: WorkerIndex) {
+  require worker < axis.workers
+
+  claim if worker < next_worker(axis) { axis.local_size(worker) == axis.local_size(0) }
+  claim if worker > next_worker(axis) {
+    axis.local_size(worker) == axis.local_size(axis.workers - 1)
+  }
+}
+
+// This includes the empty pieces of a symmetric matrix, which MISSING has to look through.
+fn total_pieces(matrix: Matrix) -> Size {
+  total_strips(matrix.layout.rows) * total_strips(matrix.layout.columns)
 }
 
 // `matrices` has one for each of the owner's drafts and sealed checkpoints.
 pub fn allows(quota: Gibibytes, matrices: [Matrix]) -> Bool {
   matrices.size <= max_checkpoints
-    and matrices.sum(matrix => most_pieces(matrix)) <= max_pieces
+    and matrices.sum(matrix => total_pieces(matrix)) <= max_pieces
     and matrices.sum(matrix => i128(matrix.stored_count()) * matrix.element_size) <= quota << 30
 }
