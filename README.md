@@ -49,7 +49,7 @@ If a reply is lost, send the request again. To restart, have one worker ask for 
 | `checksum`, `size` | The piece doesn't match its checksum, or isn't the size that the layout gives it. |
 | `conflict` | The piece has been saved with other bytes, which are kept. |
 | `damaged` | A file no longer holds what was saved. |
-| `full` | The quota, the disk or the server's memory is full. |
+| `full` | The quota, the disk or the server's memory is full. If there's no room for the connection or for its piece, it's closed too, so connect again later. |
 | `down` | The disk failed. The request may or may not have taken effect. |
 
 A matrix may have 16,777,216 rows and columns, a grid 65,536, and an element 1 to 32 bytes. A name is up to 128 letters, digits, `-`, `_` and `.`.

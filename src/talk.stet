@@ -100,6 +100,7 @@ fn send_reply(edit connection: listener.Connection, request_line: [u8], reply: R
 pub fn send_goodbye(socket: net.Conn, reason: listener.EndReason) {
   match reason {
     :too_long => _ = Net.write(socket, "ERR bad\n")
-    :full | :draining | :idle | :stopped(_) | :closed | :aborted => {}
+    :full => _ = Net.write(socket, "ERR full\n")
+    :draining | :idle | :stopped(_) | :closed | :aborted => {}
   }
 }
