@@ -1,10 +1,13 @@
 #!/usr/bin/env python3
-"""Runs the built server with few file descriptors, and connects more workers than fit."""
+"""Runs the built server with few file descriptors or little memory, and connects more workers than
+fit. The rest are told so, and all those that are let in can save at the same moment."""
+import collections
 import os
 import pathlib
 import resource
 import subprocess
 import sys
+import zlib
 
 sys.dont_write_bytecode = True
 sys.path.insert(0, str(pathlib.Path(__file__).resolve().parent.parent / "examples"))
@@ -15,10 +18,10 @@ TOKEN = "a-token-for-this-test-only"
 MOST_WORKERS = 900
 
 
-def start_server(descriptors):
+def start_server(folder, descriptors, memory):
     server = subprocess.Popen(
-        [os.environ["PROGRAM"], "--listen", f"127.0.0.1:{PORT}", "--data", "data"],
-        env={**os.environ, "TOKENS": f"test:{TOKEN}"},
+        [os.environ["PROGRAM"], "--listen", f"127.0.0.1:{PORT}", "--data", folder],
+        env={**os.environ, "TOKENS": f"test:{TOKEN}", "STET_MEMORY": memory},
         stdout=subprocess.PIPE,
         preexec_fn=lambda: resource.setrlimit(resource.RLIMIT_NOFILE, (descriptors, descriptors)),
     )
@@ -37,12 +40,38 @@ def connect_until_full():
     raise AssertionError("the server never filled up")
 
 
-def main():
-    server = start_server(descriptors=1_024)
+def save_at_once(workers, columns):
+    """Each worker holds back its last byte until all of them are ready."""
+    count = len(workers)
+    workers[0].ask(f"BEGIN m 1 1 {count * 512}x{columns} 8 general {count}x1 64x64")
+    body = bytes(512 * columns * 8)
+    for row, worker in enumerate(workers):
+        words = f"PUT m 1 1 {row},0 0 {len(body)}"
+        checksum = zlib.crc32(body, zlib.crc32(words.encode()))
+        worker.socket.sendall(f"{words} {checksum}\n".encode() + body[:-1])
+    for worker in workers:
+        worker.socket.sendall(body[-1:])
+    replies = collections.Counter(worker.replies.readline() for worker in workers)
+    assert replies == {b"OK\n": count}, replies
+    assert workers[0].ask("STATUS m 1 1") == ["sealed"]
+
+
+def check_crowd(folder, descriptors, memory, columns):
+    server = start_server(folder, descriptors, memory)
     try:
-        assert len(connect_until_full()) >= 100
+        workers = connect_until_full()
+        assert len(workers) >= 100
+        save_at_once(workers, columns)
     finally:
         server.kill()
+        server.wait()
+
+
+def main():
+    check_crowd("few-descriptors", descriptors=1_024, memory="2G", columns=128)
+
+    # 128 KB is the largest piece that's read without waiting for its memory to be reserved.
+    check_crowd("little-memory", descriptors=1_024, memory="96M", columns=32)
 
 
 if __name__ == "__main__":
