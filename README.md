@@ -11,6 +11,8 @@ That saves a small matrix from six workers and restarts on two. examples/worker.
 
 `TOKENS` lists `owner:token` pairs, with commas between them. Each owner has their own checkpoints, and may keep `--quota-gib` of elements (1,024 by default). Leave room for two steps, since the old one is kept while the new one arrives. The traffic isn't encrypted, so keep it on the cluster's own network.
 
+For each worker that's connected at once, allow 5 file descriptors (`ulimit -Hn`) and 640 KB of memory.
+
 ## Workers and pieces
 The layout is ScaLAPACK's block-cyclic one, and everything counts from 0. With the grid `PxQ` and blocks of `MxN`, the element (i, j) belongs to the worker `p,q`, where p = i / M mod P and q = j / N mod Q. If your first block isn't on `0,0`, count the workers from the one that has it.
 

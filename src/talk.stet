@@ -17,6 +17,12 @@ pub const options: listener.Options = listener.Options {
   idle_timeout: 5m,
   request_read_timeout: 2m,
   shutdown_timeout: 10s,
+
+  // A save opens its folder, and its file twice.
+  files_per_connection: 3,
+
+  // A piece of up to 128 KB is read with no reservation, and then copied to the file's buffer.
+  memory_per_connection: 320 << 10,
 }
 
 pub fn handle_connection(
