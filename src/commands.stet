@@ -28,6 +28,17 @@ pub fn Session.run(self, request: Request, body: [u8]) -> Reply {
   claim before State.begin(_, key, _, _, limit) { key.0 == @owner and limit == @storage.quota }
   claim before State.add_piece(_, key, _) { key.0 == @owner }
 
+  // What's begun, saved or read is what the request named.
+  claim before State.begin(_, key, version, matrix, _) {
+    request == :begin(Target { name: key.1, version }, matrix)
+  }
+
+  claim before Session.put(_, target, address, bytes) {
+    request is :put(named, at, _) and named == target and at == address and bytes == body
+  }
+
+  claim before Session.get(_, _, target, deal, address) { request == :get(target, deal, address) }
+
   // **A name is dropped only when its owner asks for that.**
   claim before State.drop(_, key) { request is :drop(name) and key == (@owner, name) }
 
@@ -63,6 +74,13 @@ pub fn Session.run(self, request: Request, body: [u8]) -> Reply {
 }
 
 fn Session.find(self, state: State, target: Target) -> Checkpoint {
+  // **Steps are never mixed.** A piece can only go to the name, attempt and step that it's for.
+  spec series = state.series_of((@owner, target.name))
+  claim if succeeds {
+    result.version == target.version
+      and (result == series.sealed or result == series.draft?.checkpoint)
+  }
+
   state.series_of((@owner, target.name)).find(target.version) else fail Rejection.unknown
 }
 

@@ -54,6 +54,15 @@ data Options is cli.Cli {
 }
 
 fn serve(address: net.Address, tokens: config.Tokens, storage: Storage) {
+  // Nor can a request or the sweeper get around those functions, and change a file directly.
+  claim never uses files except [
+    files.read,
+    piece_files.save,
+    piece_files.remove,
+    piece_files.remove_checkpoint,
+    saved_state.Store,
+  ]
+
   has_listened = listener.serve(
     address.host,
     address.port,

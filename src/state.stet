@@ -160,6 +160,12 @@ pub fn State.begin(edit self, key: SeriesKey, version: Version, matrix: Matrix, 
   claim every other: SeriesKey { other == key or @leaves_alone(old self, other) }
   claim if succeeds and (old self).is_valid() { @is_valid() }
 
+  // **A confirmed BEGIN has taken effect, and only a later attempt discards saved work.**
+  claim if succeeds { @series_of(key).find(version)?.matrix == matrix }
+  claim if succeeds and (old self).series_of(key).draft is some(draft) {
+    @series_of(key).draft == draft or version.attempt > draft.checkpoint.version.attempt
+  }
+
   claim before quota.allows(allowed, matrices) {
     allowed == limit
       and any State.matrices_of(_, owner) returned owned { owner == key.0 and owned == matrices }
