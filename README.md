@@ -9,7 +9,7 @@ A TCP server that collects a huge matrix from parallel workers, and hands it bac
 
 That saves a small matrix from six workers and restarts on two. examples/worker.py is also a whole client to copy from.
 
-`TOKENS` lists `owner:token` pairs, with commas between them. Each owner has their own checkpoints, and may keep `--quota-gib` of elements (1,024 by default). Leave room for two steps, since the old one is kept while the new one arrives. The traffic isn't encrypted, so keep it on the cluster's own network.
+`TOKENS` lists `owner:token` pairs, with commas between them. Each owner has their own checkpoints, and may keep `--quota-gib` of elements (1,024 by default). Leave room for two steps, since the old one is kept while the new one arrives. The disk needs room for more, as a replaced step takes a few seconds or longer to remove. The traffic isn't encrypted, so keep it on the cluster's own network.
 
 For each worker that's connected at once, allow 5 file descriptors (`ulimit -Hn`) and 640 KB of memory.
 
@@ -21,7 +21,7 @@ A worker's local array is cut into *pieces* of 512 by 512 elements, or fewer at 
 When a `lower` or `upper` matrix is saved, each column of a piece leaves out the elements that are beyond the whole matrix's diagonal. A piece that's left empty needn't be sent. A piece that's read back is always whole.
 
 ## The protocol
-A request is a line of words with single spaces between them. The reply is a line, `OK …` or `ERR reason`. CHECKPOINT stands for three words, `name attempt step`. Give each start of a job a higher attempt number, such as the scheduler's job id.
+A request is a line of words with single spaces between them. The reply is a line, `OK …` or `ERR reason`. CHECKPOINT stands for three words, `name attempt step`. Give each start of a job a higher attempt number, such as the time at which it started, taken once and shared among its workers. A scheduler's job id won't do if a requeued job keeps it, as in Slurm, since the two runs' pieces would then be mixed.
 
 | Request | Reply | |
 |-|-|-|
@@ -70,14 +70,16 @@ The proofs take the store and the file system to work as they say.
 - These are separate proofs. That they join up, from a PUT's bytes on the wire to a GET's, is only tested.
 
 **Saving and sealing**
-- A piece is recorded only after that same file has been saved, with the request's bytes and for its address. A PUT that has any bytes is confirmed only once the piece is recorded.
+- A piece is recorded only after that same file has been saved, with the request's bytes and for its address, and only toward the name, attempt and step that the request gave.
+- A PUT that has any bytes is confirmed only once the piece is recorded, and only after that request has saved its bytes or compared them with the file. The comparison itself is only tested.
 - A sealed checkpoint has every piece that workers have to send, and an unfinished one doesn't. Each piece is counted once, and toward its own checkpoint, and no two checkpoints share their pieces. So GET never finds that a piece has no record.
 - MISSING works out exactly the unsent pieces, up to its limit. Putting them into words is only tested.
-- A new step or attempt starts with no elements counted, and only a later attempt discards an unfinished one.
+- A BEGIN that's confirmed has begun the checkpoint that it named. A new step or attempt starts with no elements counted, and only a later attempt discards an unfinished one.
 
 **Keeping the sealed checkpoint**
 - No request and no sweep takes a sealed checkpoint away, except to seal a later step in its place, or for its owner's DROP of that name. Nor does one alter or remove the record of a piece that's in use.
-- The sweeper removes a checkpoint's files only after the store has said that no name has it any more. It removes them before it writes to the store, so a full disk can't stop it.
+- The sweeper removes a checkpoint's files only after the store has said that no name has it any more. Each sweep removes files before it writes to the store.
+- The only other file that's removed is a refused upload's, once the store has said that its piece was recorded with other bytes.
 
 **Owners**
 - A request runs only after a token has been accepted, and as that token's owner. Checking the token is only tested.
@@ -97,9 +99,10 @@ What's said of sealing and of owners rests on a fact about the tables, `State.is
 ## What's only tested
 - That valid requests are accepted, and that workers get back the same bits from end to end. That's compared with a plain model on generated layouts, and with the Python client on the built server.
 - The replies to two owners' generated requests, against a model of each owner alone.
-- That a repeated piece with other bytes is refused, wherever they differ.
+- That a repeated piece with other bytes is refused, wherever they differ, and that one with the same bytes mends a damaged file.
 - Races between workers, owners and the sweeper, and that confirmed pieces and the sealed step survive a crash, a power loss or a bad disk at each write.
-- That replaced checkpoints do get swept, and that DROP works on a full disk.
+- That replaced checkpoints and refused uploads do get removed, and that DROP frees a full disk.
+- That all the workers that are let in can save at once, and that the rest are told that the server is full.
 - Tokens, the quota's arithmetic and `--quota-gib`, and that the machine's other users can't read the files.
 
 ## Speed
