@@ -41,19 +41,7 @@ proof fn counts_in_runs(axis: Axis, end: Int) {
         + (end - 1 - next) * axis.strip_count(axis.workers - 1)
     }
 
-  if end > 0 {
-    counts_in_runs(axis, end - 1)
-    has_size_of_run(axis, end - 1)
-  }
-}
-
-proof fn has_size_of_run(axis: Axis, worker: WorkerIndex) {
-  require worker < axis.workers
-
-  claim if worker < next_worker(axis) { axis.local_size(worker) == axis.local_size(0) }
-  claim if worker > next_worker(axis) {
-    axis.local_size(worker) == axis.local_size(axis.workers - 1)
-  }
+  if end > 0 { counts_in_runs(axis, end - 1) }
 }
 
 // This includes the empty pieces of a symmetric matrix, which MISSING has to look through.

@@ -85,6 +85,7 @@ proof fn new_piece_is_valid(
     }
   }
 
+  // No other name has this id, so the new piece isn't one of theirs.
   prove every other: SeriesKey {
     if other != key and before.series.row(other) is some(two) {
       are_apart(series, two) and are_apart(two, series) and not two.uses_id(checkpoint.id)

@@ -212,6 +212,7 @@ proof fn is_zero_when_complete(pieces: Pieces, checkpoint: Checkpoint) {
     }
   }
 
+  // The other way around, each stored element is in one of the pieces.
   if has_every_piece(pieces, checkpoint) {
     prove every column in 0..matrix.layout.columns.size {
       every row in 0..matrix.layout.rows.size { not is_missing(pieces, checkpoint, row, column) }
