@@ -1,16 +1,7 @@
 # Notes
 
 ## Open questions about the spec
-- **What if a step is computed twice?** A job that restarts may reach the same step with slightly different bits. So a checkpoint is named by an *attempt* number as well as a step, and each restart has to use a higher attempt. The server can't tell two runs apart if they use the same numbers.
-- **What if a fast worker begins the next step before a slow one has finished this one?** It's told to wait. Throwing the unfinished step away could mean that no step is ever sealed.
-- **May an earlier step replace a later one?** No, even from a new attempt, since a job that started over by mistake would destroy its own progress. To start over, drop the checkpoint or use another name.
-- **What about a worker that's still reading when the replacement is sealed?** It's told that its checkpoint is gone. It's never given the new step in its place.
-- **Should a step be read back before it replaces the last one?** It isn't. If a confirmed piece's file is damaged or deleted before the last piece is in, MISSING doesn't list it, the step is sealed, and the good one is removed. GET then says `damaged`. Reading it all back would delay each seal, and keeping two sealed steps would take half as much disk again.
-- **Should the quota be a hard limit on disk use?** It counts elements, and not the files' overhead or the steps that are waiting to be removed. So 4 million tiny pieces can take 16 GB under any quota, and a job that seals several steps a second can have a dozen on disk. A hard limit would sometimes have to refuse a BEGIN, or make it wait for the sweeper.
-- **Are 4 million pieces enough?** That's two steps of about 720,000 rows and columns, whatever `--quota-gib` is. The limit could grow with the quota, at a cost in memory and in time to start.
-- **Should an unfinished step be given up without DROP?** Only a higher attempt does that. So after a BEGIN with a far too high attempt, the job has to go on from that number, or use another name.
-- **Does a checkpoint hold several matrices?** No. Each matrix has its own name, and is sealed by itself.
-- **Does "symmetric" cover Hermitian matrices?** No. The mirrored half has the same bits, with no conjugation.
+- **Should an unfinished step be given up without DROP?** The owner has left this for later. Only a higher attempt does that. So after a BEGIN or a BEGINSET with a far too high attempt, the job has to go on from that number, or use another name.
 
 ## Rules that must always hold
 1. Every element of my matrix goes to exactly one restarting worker, whatever the two layouts are.
@@ -20,10 +11,27 @@
 5. My last sealed checkpoint stays available until its replacement is sealed, unless I drop it.
 6. A piece that the server has confirmed survives a crash, and sending it again does no harm.
 7. Nobody else can read or change my checkpoints.
+8. All the matrices of my set come from one attempt and step. None can be read until all are complete, and I keep all of the previous step until then, even through a crash.
+9. A piece counts only toward the matrix that it names, and I never get one matrix's elements for another's.
+10. Every rule that holds for a single matrix holds for each matrix of a set.
 
 ## Other rules
-- An unfinished checkpoint never expires. It counts in full toward the quota until it's sealed, displaced or dropped.
-- An owner may also have at most 2,000 checkpoints and 4 million pieces, counting those that a symmetric matrix leaves empty.
+The owner has settled these:
+- A checkpoint is named by an attempt as well as a step, and each restart has to use a higher attempt. The server can't tell two runs apart if they use the same numbers.
+- A worker that begins the next step before this one is sealed is told `busy`, and has to wait.
+- An earlier step never replaces a later one, even from a new attempt. To start over, drop the checkpoint or use another name.
+- A worker that's still reading when the replacement is sealed is told that its checkpoint is gone. It's never given the new step in its place.
+- A step isn't read back before it's sealed. If a confirmed piece's file is damaged or deleted before the last piece is in, MISSING doesn't list it, the step is sealed, and the good one is removed. GET then says `damaged`.
+- The quota counts elements, and not the files' overhead or the steps that are waiting to be removed. So it isn't a hard limit on disk use.
+- An owner may have at most 4 million pieces, whatever the quota is, counting those that a symmetric matrix leaves empty.
+- The mirrored half of a symmetric matrix has the same bits, with no conjugation.
+
+And these hold too:
+- An unfinished checkpoint never expires. It counts in full toward the quota, with all of its matrices, until it's sealed, displaced or dropped.
+- An owner may have at most 2,000 checkpoints, and each matrix of a set counts as one.
+- A higher attempt discards all of an unfinished set, including its complete matrices.
+- A set of one matrix is still a set, so its matrix is only found by its label. Labels that differ in case are different.
+- A request's line may have 1,024 bytes, and a BEGINSET's 8,192. Only numbers that are padded with zeros can make a valid request longer, and it's then `bad`.
 - The quota isn't a reservation of disk space. A replaced checkpoint's files are removed in the background, starting within a few seconds. Any that can't be removed are logged and tried again, and don't hold up the rest.
 - Dropping a name also forgets its attempts and steps, so stop the job first. Dropping a name that isn't there succeeds.
 - A repeated piece is compared with the saved file, byte for byte, and mends it if it's damaged. Only a 64-bit CRC tells two pieces apart if the file is damaged, or if they arrive at once.
