@@ -11,10 +11,15 @@ import ./model
 
 with scenarios
 
-fn with_server(flags: [Text] = [], scenario: fn()) {
+fn with_server(flags: [Text] = [], files: [(Str, [u8])] = [], scenario: fn()) {
   tokens = "TOKENS=ann:{token_of("ann")},bob:{token_of("bob")}"
   settings: List<Text> = [tokens, "--listen", "127.0.0.1:8090", "--data", "data"]
-  scenarios.run(main, settings: (settings + flags).map(setting => setting[..]), scenario)
+  scenarios.run(
+    main,
+    settings: (settings + flags).map(setting => setting[..]),
+    files: files,
+    scenario,
+  )
 }
 
 fn token_of(owner: Str) -> Text { "0123456789abcdef-{owner}" }
@@ -515,6 +520,25 @@ test "whatever fails, an attempt that was confirmed keeps the one before it out"
     expect get_small("m 1 6") == "abcd"
     save_small("m 2 7", "EFGH")
     expect get_small("m 2 7") == "EFGH"
+  })
+}
+
+// ## Upgrading
+
+// The data folder of the version that had no sets, less its spare room and its secret. In it, the
+// small matrix is sealed as "m 1 6", and "m 1 7" has its first half.
+const version_1_files: [(Str, [u8])] = embed "../test/version-1/"
+
+test "a sealed step and an unfinished one that version 1 saved are both kept" {
+  with_server(files: version_1_files, () => {
+    wait(10s)
+    expect send("LATEST m") == "OK 1 6 2x2 1 general" and get_small("m 1 6") == "abcd"
+    begin_small("m 1 7")
+    expect send("STATUS m 1 7") == "OK saving 2 4" and send("MISSING m 1 7 0,0 0") == "OK"
+    expect put("m 1 7 0,1 0", "CD") == "OK"
+    power_loss()
+    start([])
+    expect send("LATEST m") == "OK 1 7 2x2 1 general" and get_small("m 1 7") == "ABCD"
   })
 }
 
