@@ -10,8 +10,9 @@ import ./piece_files { FileId }
 import ./protocol { PieceAddress, Reply, Request, Target }
 import ./quota { Gibibytes }
 import ./rejection { Rejection }
-import ./series { Checkpoint, CheckpointId, Name, Series, Version }
+import ./series { Series }
 import ./state { database, SeriesKey, State }
+import ./step { Checkpoint, CheckpointId, Members, Name, Step, Version }
 
 const max_listed_pieces = 1_000
 
@@ -29,8 +30,8 @@ pub fn Session.run(self, request: Request, body: [u8]) -> Reply {
   claim before State.add_piece(_, key, _) { key.0 == @owner }
 
   // What's begun, saved or read is what the request named.
-  claim before State.begin(_, key, version, matrix, _) {
-    request == :begin(Target { name: key.1, version }, matrix)
+  claim before State.begin(_, key, version, members, _) {
+    request == :begin(Target { name: key.1, version }, members)
   }
 
   claim before Session.put(_, target, address, bytes) {
@@ -46,9 +47,9 @@ pub fn Session.run(self, request: Request, body: [u8]) -> Reply {
   claim before State.drop(_, _) { saved_state.Tx.allow_when_full called }
 
   match request {
-    :begin(Target { name, version }, matrix) => {
+    :begin(Target { name, version }, members) => {
       database.change(rules.no_caller(), (state, _) => {
-        state.begin((@owner, name), version, matrix, @storage.quota)
+        state.begin((@owner, name), version, members, @storage.quota)
       })
 
       :done
@@ -78,10 +79,11 @@ fn Session.find(self, state: State, target: Target) -> Checkpoint {
   spec series = state.series_of((@owner, target.name))
   claim if succeeds {
     result.version == target.version
-      and (result == series.sealed or result == series.draft?.checkpoint)
+      and (result == series.sealed?.find(none) or result == series.draft?.step.find(none))
   }
 
-  state.series_of((@owner, target.name)).find(target.version) else fail Rejection.unknown
+  step = state.series_of((@owner, target.name)).find(target.version) else fail Rejection.unknown
+  step.find(none) else fail Rejection.unknown
 }
 
 fn find_piece(layout: Layout, address: PieceAddress) -> Piece {
@@ -199,10 +201,10 @@ fn Session.plan_upload(
 
 fn Session.status(self, state: State, target: Target) -> Text {
   series = state.series_of((@owner, target.name))
-  checkpoint = series.find(target.version) else fail Rejection.unknown
+  step = series.find(target.version) else fail Rejection.unknown
   match series.draft {
-    some(draft) if draft.checkpoint == checkpoint =>
-      "saving {draft.saved_elements} {checkpoint.matrix.stored_count()}"
+    some(draft) if draft.step.version == step.version =>
+      "saving {draft.saved_elements.sum()} {step.members.sum(it => it.matrix.stored_count())}"
     else => "sealed"
   }
 }
@@ -271,14 +273,18 @@ fn unsent_pieces(state: State, checkpoint: Checkpoint, from: PieceAddress) -> Li
 
 fn Session.latest(self, state: State, name: Name) -> Text {
   sealed = state.series_of((@owner, name)).sealed else fail Rejection.unknown
-  Checkpoint { version, matrix, .. } = sealed
+  version = sealed.version
+  matrix = sealed.members[0].matrix
   size = "{matrix.layout.rows.size}x{matrix.layout.columns.size}"
   "{version.attempt} {version.step} {size} {matrix.element_size} {matrix.symmetry.name}"
 }
 
 fn Session.find_sealed(self, state: State, target: Target) -> Checkpoint {
   checkpoint = @find(state, target)
-  if state.series_of((@owner, target.name)).sealed != checkpoint { fail Rejection.unsealed }
+  if state.series_of((@owner, target.name)).sealed?.version != target.version {
+    fail Rejection.unsealed
+  }
+
   checkpoint
 }
 
@@ -298,7 +304,7 @@ fn Session.get(self, state: State, target: Target, deal: Deal, address: PieceAdd
   claim before gather.gather(folder, checkpoint, layout, piece, _, _) {
     Layout { rows, columns } = checkpoint.matrix.layout
     folder == @storage.folder
-      and checkpoint == state.series_of((@owner, target.name)).sealed
+      and checkpoint == state.series_of((@owner, target.name)).sealed?.find(none)
       and checkpoint.version == target.version
       and layout.rows == Axis { size: rows.size, block: deal.block.0, workers: deal.grid.0 }
       and layout.columns == Axis { size: columns.size, block: deal.block.1, workers: deal.grid.1 }

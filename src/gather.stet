@@ -6,7 +6,7 @@ import ./elements { Elements }
 import ./layout { Axis, Index, Layout, Offset, Piece, Strip }
 import ./matrix { ElementSize, Matrix }
 import ./piece_files { FileId, Reader }
-import ./series { Checkpoint }
+import ./step { Checkpoint }
 
 // A row or a column of the new piece. `offset` is its place in the saved strip that holds it, and
 // `target` is what it adds to an element's position in the new piece's bytes. For the proof, it

@@ -3,7 +3,7 @@ import ./layout { Deal, Extent, Worker }
 import ./matrix { ElementSize, Symmetry }
 import ./model { Tile }
 import ./piece_files { FileId }
-import ./series { CheckpointId }
+import ./step { CheckpointId }
 
 with Fs, Disk, FileInfo, FileControl = FakeDisk.new()
 
@@ -24,7 +24,7 @@ fn expect_restart(saved: Matrix, deal: Deal) {
     piece_files.save("pieces", file_of(piece), saved.column_sizes(piece), bytes)
   }
 
-  version = series.Version { attempt: 1, step: 1 }
+  version = step.Version { attempt: 1, step: 1 }
   checkpoint = Checkpoint { id: CheckpointId(1), version, matrix: saved }
   layout = saved.dealt_by(deal)
   for tile in model.tiles(layout.rows, layout.columns) {

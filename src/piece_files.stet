@@ -6,7 +6,7 @@
 import crc
 import io
 import ./layout { Offset, Piece }
-import ./series { CheckpointId }
+import ./step { CheckpointId }
 
 const entry_size = 8
 

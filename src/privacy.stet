@@ -12,18 +12,26 @@ spec fn look_the_same(owner: Text, a: State, b: State) -> Bool {
 }
 
 spec fn is_same_series(a: State, in_a: Series, b: State, in_b: Series) -> Bool {
-  is_same_checkpoint(a, in_a.sealed, b, in_b.sealed)
-    and is_same_checkpoint(a, in_a.draft?.checkpoint, b, in_b.draft?.checkpoint)
+  is_same_step(a, in_a.sealed, b, in_b.sealed)
+    and is_same_step(a, in_a.draft?.step, b, in_b.draft?.step)
     and in_a.draft?.saved_elements == in_b.draft?.saved_elements
 }
 
-spec fn is_same_checkpoint(a: State, in_a: Checkpoint?, b: State, in_b: Checkpoint?) -> Bool {
+spec fn is_same_step(a: State, in_a: Step?, b: State, in_b: Step?) -> Bool {
   match (in_a, in_b) {
-    (some(x), some(y)) => x.version == y.version and x.matrix == y.matrix and every piece: Piece {
-      a.file_of(x.id, piece)?.fingerprint == b.file_of(y.id, piece)?.fingerprint
-    }
+    (some(x), some(y)) => x.version == y.version
+      and x.members == y.members
+      and every at in 0..x.members.size {
+        is_same_checkpoint(a, x.checkpoint(at), b, y.checkpoint(at))
+      }
     (none, none) => true
     else => false
+  }
+}
+
+spec fn is_same_checkpoint(a: State, x: Checkpoint, b: State, y: Checkpoint) -> Bool {
+  x.version == y.version and x.matrix == y.matrix and every piece: Piece {
+    a.file_of(x.id, piece)?.fingerprint == b.file_of(y.id, piece)?.fingerprint
   }
 }
 
@@ -31,14 +39,14 @@ spec fn is_same_checkpoint(a: State, in_a: Checkpoint?, b: State, in_b: Checkpoi
 
 // Every way in which the state is changed.
 pub type Change =
-  | begin(SeriesKey, Version, Matrix, Gibibytes)
+  | begin(SeriesKey, Version, Members, Gibibytes)
   | add_piece(SeriesKey, FileId)
   | drop(SeriesKey)
   | sweep(CheckpointId, limit: Int)
 
 fn Change.apply_to(self, edit state: State) {
   match self {
-    :begin(key, version, matrix, quota) => state.begin(key, version, matrix, quota)
+    :begin(key, version, members, quota) => state.begin(key, version, members, quota)
     :add_piece(key, file) => state.add_piece(key, file)
     :drop(key) => state.drop(key)
     :sweep(id, limit) => state.forget_pieces(id, limit)
@@ -146,14 +154,14 @@ pub fn begins_are_the_same(
   edit b: State,
   key: SeriesKey,
   version: Version,
-  matrix: Matrix,
+  members: Members,
   quota: Gibibytes,
 ) -> ProofOnly<Bool> fails nothing {
   claim if (old a).is_valid() and (old b).is_valid() and look_the_same(key.0, old a, old b) {
     result
   }
 
-  change = Change.begin(key, version, matrix, quota)
+  change = Change.begin(key, version, members, quota)
   in_a = change.refusal(edit a)
   in_b = change.refusal(edit b)
   if in_a == :full or in_b == :full { return proof_only(true) }

@@ -5,7 +5,7 @@ import crc
 import ./layout { Deal, Extent, Worker, WorkerCount, WorkerIndex }
 import ./matrix { ElementSize, Matrix, Symmetry }
 import ./rejection { Rejection }
-import ./series { Name, Version }
+import ./step { Members, Name, Version }
 
 // The checkpoint that a request is about.
 pub data Target { name: Name, version: Version }
@@ -18,7 +18,7 @@ type BodySize = Int where 0 <= it <= matrix.max_piece_size
 pub data Body { size: BodySize, checksum: u32 }
 
 pub type Request =
-  | begin(Target, Matrix)
+  | begin(Target, Members)
   | put(Target, PieceAddress, Body)
   | status(Target)
   | missing(Target, from: PieceAddress)
@@ -45,9 +45,9 @@ pub fn parse(line: [u8]) -> Request { try_parse(line) else fail Rejection.bad }
 
 fn try_parse(line: [u8]) -> Request? {
   match (try line.utf8()).split(' ').list()[..] {
-    ["BEGIN", name, attempt, step, size, element_size, symmetry, grid, block] => :begin(
-      try parse_target(name, attempt, step),
-      try parse_matrix(size, element_size, symmetry, try parse_deal(grid, block)),
+    ["BEGIN", name, attempt, number, size, element_size, symmetry, grid, block] => :begin(
+      try parse_target(name, attempt, number),
+      step.single(try parse_matrix(size, element_size, symmetry, try parse_deal(grid, block))),
     )
     ["PUT", name, attempt, step, worker, piece, size, sum] => :put(
       try parse_target(name, attempt, step),

@@ -1,5 +1,7 @@
+import ./step { Member }
+
 test "rows come before columns in each pair" {
-  :begin(Target { name, version }, matrix) =
+  :begin(Target { name, version }, [Member { matrix, .. }]) =
     parse("BEGIN fock 3 7 10x20 16 general 2x3 4x5") else panic("it's a BEGIN")
   expect name == "fock" and version == Version { attempt: 3, step: 7 }
   expect matrix.layout.rows == layout.Axis { size: 10, block: 4, workers: 2 }

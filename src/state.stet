@@ -8,7 +8,8 @@ import ./matrix { Matrix }
 import ./piece_files { FileId }
 import ./quota { Gibibytes }
 import ./rejection { Rejection }
-import ./series { Checkpoint, CheckpointId, Draft, Name, Series, Version }
+import ./series { Series }
+import ./step { Checkpoint, CheckpointId, Draft, Members, Name, Step, Version }
 
 // Each owner of a token has their own names.
 pub type SeriesKey = (Text, Name)
@@ -25,7 +26,9 @@ SeriesIndexes is store.Indexes<SeriesKey, Series> {
       @checkpoint.has(id) == ((old @checkpoint).has(id) or series.uses_id(id))
     }
 
-    for checkpoint in series.checkpoints() { @checkpoint.add_unique(checkpoint.id) }
+    for step in series.steps() {
+      for at in 0..step.members.size { @checkpoint.add_unique(step.checkpoint(at).id) }
+    }
   }
 }
 
@@ -86,15 +89,29 @@ spec fn State.has_sound_series(self) -> Bool {
   }
 }
 
-// **A sealed checkpoint has every one of its pieces.** A draft's count is of its own pieces, each
-// taken once.
+// **Each matrix of a sealed step has every one of its pieces.** Each of a draft's counts is of that
+// matrix's own pieces, each taken once.
 spec fn is_sound(series: Series, pieces: Pieces, next_id: Int) -> Bool {
   (series.sealed is not some(sealed)
-      or (Int(sealed.id) < next_id and has_every_piece(pieces, sealed)))
+      or (Int(sealed.last_id()) < next_id and is_whole(pieces, sealed)))
     and (series.draft is not some(draft)
-      or (Int(draft.checkpoint.id) < next_id
-        and series.sealed?.id != draft.checkpoint.id
-        and draft.missing_elements() == missing_count(pieces, draft.checkpoint)))
+      or (Int(draft.step.last_id()) < next_id
+        and (series.sealed is not some(earlier) or share_no_id(earlier, draft.step))
+        and has_true_counts(pieces, draft)))
+}
+
+spec fn is_whole(pieces: Pieces, step: Step) -> Bool {
+  every at in 0..step.members.size { has_every_piece(pieces, step.checkpoint(at)) }
+}
+
+spec fn has_true_counts(pieces: Pieces, draft: Draft) -> Bool {
+  every at in 0..draft.step.members.size {
+    draft.missing_elements(at) == missing_count(pieces, draft.step.checkpoint(at))
+  }
+}
+
+spec fn share_no_id(one: Step, two: Step) -> Bool {
+  Int(one.last_id()) < Int(two.first_id) or Int(two.last_id()) < Int(one.first_id)
 }
 
 // **No two names share a checkpoint's id,** so none can be given another's pieces.
@@ -109,8 +126,13 @@ spec fn State.has_unique_ids(self) -> Bool {
 }
 
 spec fn are_apart(one: Series, two: Series) -> Bool {
-  (one.sealed is not some(sealed) or not two.uses_id(sealed.id))
-    and (one.draft is not some(draft) or not two.uses_id(draft.checkpoint.id))
+  (one.sealed is not some(sealed) or is_apart_from(sealed, two))
+    and (one.draft is not some(draft) or is_apart_from(draft.step, two))
+}
+
+spec fn is_apart_from(step: Step, series: Series) -> Bool {
+  (series.sealed is not some(sealed) or share_no_id(step, sealed))
+    and (series.draft is not some(draft) or share_no_id(step, draft.step))
 }
 
 // No piece is waiting under an id that's yet to be given out.
@@ -124,18 +146,14 @@ spec fn State.uses_id(self, key: SeriesKey, id: CheckpointId) -> Bool {
   @series.row(key) is some(series) and series.uses_id(id)
 }
 
-// **A checkpoint is sealed when its last piece is in, and not before.**
+// **A step is sealed when the last piece of all of its matrices is in, and not before.**
 pub proof fn is_sealed_when_complete(state: State, key: SeriesKey) {
   require state.is_valid()
 
-  claim if state.series_of(key).sealed is some(sealed) { has_every_piece(state.pieces, sealed) }
-  claim if state.series_of(key).draft is some(draft) {
-    not has_every_piece(state.pieces, draft.checkpoint)
-  }
+  claim if state.series_of(key).sealed is some(sealed) { is_whole(state.pieces, sealed) }
+  claim if state.series_of(key).draft is some(draft) { not is_whole(state.pieces, draft.step) }
 
-  if state.series_of(key).draft is some(draft) {
-    is_zero_when_complete(state.pieces, draft.checkpoint)
-  }
+  if state.series_of(key).draft is some(draft) { is_complete_when_whole(state.pieces, draft) }
 }
 
 // Whether each piece that workers have to send has been recorded for this checkpoint.
@@ -156,14 +174,20 @@ pub spec fn State.leaves_alone(self, before: State, key: SeriesKey) -> Bool {
 
 pub fn State.series_of(self, key: SeriesKey) -> Series { @series.get(key) else Series.new() }
 
-pub fn State.begin(edit self, key: SeriesKey, version: Version, matrix: Matrix, limit: Gibibytes) {
+pub fn State.begin(
+  edit self,
+  key: SeriesKey,
+  version: Version,
+  members: Members,
+  limit: Gibibytes,
+) {
   claim every other: SeriesKey { other == key or @leaves_alone(old self, other) }
   claim if succeeds and (old self).is_valid() { @is_valid() }
 
   // **A confirmed BEGIN has taken effect, and only a later attempt discards saved work.**
-  claim if succeeds { @series_of(key).find(version)?.matrix == matrix }
+  claim if succeeds { @series_of(key).find(version)?.members == members }
   claim if succeeds and (old self).series_of(key).draft is some(draft) {
-    @series_of(key).draft == draft or version.attempt > draft.checkpoint.version.attempt
+    @series_of(key).draft == draft or version.attempt > draft.step.version.attempt
   }
 
   claim before quota.allows(allowed, matrices) {
@@ -172,16 +196,15 @@ pub fn State.begin(edit self, key: SeriesKey, version: Version, matrix: Matrix, 
   }
 
   var series = @series_of(key)
-  id = CheckpointId(@next_id)
-  series.begin(Checkpoint { id, version, matrix })
-  if series.draft?.checkpoint.id != id { return }  // Another worker has begun it already.
+  next = Step { version, members, first_id: CheckpointId(@next_id) }
+  series.begin(next)
+  if series.draft?.step.first_id != next.first_id { return }  // Another worker began it already.
 
   spec before = self
-  @next_id += 1
+  @next_id += members.size
+  spec changed = series
   @series.put(key, series)
-  proof if before.is_valid() {
-    new_draft_is_valid(before, self, key, series, Checkpoint { id, version, matrix })
-  }
+  proof if before.is_valid() { new_draft_is_valid(before, self, key, changed, next) }
 
   // Failing here discards the edits above.
   if not quota.allows(limit, @matrices_of(key.0)) { fail Rejection.full }
@@ -200,7 +223,7 @@ fn State.matrices_of(self, owner: Text) -> List<Matrix> {
     any key: SeriesKey { key.0 == owner and @series.row(key) == series }
   }
 
-  owned.flat_map(series => series.checkpoints()).map(checkpoint => checkpoint.matrix)
+  owned.flat_map(series => series.steps()).flat_map(step => step.members.map(it => it.matrix))
 }
 
 // Returns a piece's file, if it has been saved.
@@ -228,28 +251,33 @@ pub fn State.add_piece(edit self, key: SeriesKey, file: FileId) {
   claim if succeeds { @file_of(file.checkpoint, file.piece) == file }
 
   // A new piece always fits in what's missing, so counting it can't panic.
-  claim before Series.add_elements(series, count) {
+  claim before Series.add_elements(series, at, count) {
     if (old self).is_valid() {
-      series.draft is some(draft) and count <= draft.missing_elements()
+      series.draft is some(draft)
+        and at < draft.step.members.size
+        and count <= draft.missing_elements(at)
     }
   }
 
   if @has_saved(file) { return }
 
   var series = @series_of(key)
-  draft = series.draft?.checkpoint else fail Rejection.unknown
-  if draft.id != file.checkpoint { fail Rejection.unknown }
+  step = series.draft?.step else fail Rejection.unknown
+  at = step.position_of_id(file.checkpoint) else fail Rejection.unknown
+  checkpoint = step.checkpoint(at)
+  matrix = checkpoint.matrix
 
   spec before = self
   @pieces.insert((file.checkpoint, file.piece), SavedPiece { fingerprint: file.fingerprint })
-  proof if before.is_valid() and draft.matrix.layout.has(file.piece) {
-    count_gains_piece(before.pieces, @pieces, draft, file.piece)
+  proof if before.is_valid() and matrix.layout.has(file.piece) {
+    count_gains_piece(before.pieces, @pieces, checkpoint, file.piece)
   }
 
-  series.add_elements(draft.matrix.column_sizes(file.piece).sum() / draft.matrix.element_size)
+  series.add_elements(at, matrix.column_sizes(file.piece).sum() / matrix.element_size)
+  spec changed = series
   @series.put(key, series)
   proof if before.is_valid() {
-    new_piece_is_valid(before, self, key, series, draft, file.piece)
+    new_piece_is_valid(before, self, key, changed, at, file.piece)
   }
 }
 

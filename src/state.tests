@@ -9,11 +9,11 @@ fn only_piece() -> Piece {
   Piece { rows: strip, columns: strip }
 }
 
-fn seal(edit state: State, step: Int) {
+fn seal(edit state: State, number: Int) {
   id = CheckpointId(state.next_id)
   layout = Deal { grid: (1, 1), block: (1, 1) }.layout(1, 1)
   matrix = Matrix { layout, element_size: 8, symmetry: :general }
-  state.begin(key, Version { attempt: 1, step }, matrix, 1)
+  state.begin(key, Version { attempt: 1, step: number }, step.single(matrix), 1)
   state.add_piece(key, FileId { checkpoint: id, piece: only_piece(), fingerprint: 5 })
 }
 

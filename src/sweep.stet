@@ -3,8 +3,8 @@ import tasks
 import server/rules
 import server/saved_state
 import ./piece_files
-import ./series { CheckpointId }
 import ./state { database, State }
+import ./step { CheckpointId }
 
 const interval = 2s
 const rows_per_change = 5_000  // Other writers wait for a change.

@@ -4,17 +4,17 @@ import server/saved_state
 import ./layout { Deal, Piece, Strip }
 import ./matrix { Matrix }
 import ./piece_files { FileId }
-import ./series { Version }
+import ./step { Version }
 
 with Fs, Disk, FileInfo, FileControl = FakeDisk.new(), Env = FakeEnv {}
 
 // Records a checkpoint that has one element for each worker. Its folder is left empty.
-fn seal(name: series.Name, id: CheckpointId, workers: layout.WorkerCount) {
+fn seal(name: step.Name, id: CheckpointId, workers: layout.WorkerCount) {
   layout = Deal { grid: (workers, 1), block: (1, 1) }.layout(workers, 1)
   matrix = Matrix { layout, element_size: 1, symmetry: :general }
   io.make_folders("pieces/{Int(id)}")
   database.change(rules.no_caller(), (state, _) => {
-    state.begin(("ann", name), Version { attempt: 1, step: 1 }, matrix, 1)
+    state.begin(("ann", name), Version { attempt: 1, step: 1 }, step.single(matrix), 1)
     for worker in 0..workers {
       piece = Piece { rows: Strip { worker, number: 0 }, columns: Strip { worker: 0, number: 0 } }
       state.add_piece(("ann", name), FileId { checkpoint: id, piece, fingerprint: 0 })
@@ -65,7 +65,7 @@ test "dropping a large checkpoint frees a full disk" {
       matrix = Matrix { layout, element_size: 1, symmetry: :general }
       for column in 0..400 {
         database.change(rules.no_caller(), (state, _) => {
-          state.begin(("ann", "m"), Version { attempt: 1, step: 1 }, matrix, 1)
+          state.begin(("ann", "m"), Version { attempt: 1, step: 1 }, step.single(matrix), 1)
           columns = Strip { worker: column, number: 0 }
           for row in 0..400 {
             piece = Piece { rows: Strip { worker: row, number: 0 }, columns }
@@ -93,7 +93,7 @@ data Remains { is_dropped: Bool, has_folder: Bool, has_rows: Bool }
 type Several = List<Remains> where it.size <= 6
 
 fn leave(remains: Remains, id: CheckpointId) {
-  name: series.Name = "m{Int(id)}"
+  name: step.Name = "m{Int(id)}"
   seal(name, id, 2)
   if not remains.has_folder { io.remove_tree("pieces/{Int(id)}") }
   if not remains.is_dropped { return }

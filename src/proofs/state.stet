@@ -17,6 +17,34 @@ proof fn checkpoint_is_unaffected(
   claim has_every_piece(after, other) == has_every_piece(before, other)
 }
 
+proof fn others_are_unaffected(before: Pieces, after: Pieces, id: CheckpointId, step: Step) {
+  require differ_only_under(before, after, id)
+
+  claim every at in 0..step.members.size {
+    other = step.checkpoint(at)
+    if other.id != id {
+      missing_count(after, other) == missing_count(before, other)
+        and has_every_piece(after, other) == has_every_piece(before, other)
+    }
+  } by {
+    if step.checkpoint(at).id != id {
+      checkpoint_is_unaffected(before, after, id, step.checkpoint(at))
+    }
+  }
+}
+
+proof fn is_complete_when_whole(pieces: Pieces, draft: Draft) {
+  require has_true_counts(pieces, draft)
+
+  claim draft.is_complete() == is_whole(pieces, draft.step)
+
+  prove every at in 0..draft.step.members.size {
+    (draft.missing_elements(at) == 0) == has_every_piece(pieces, draft.step.checkpoint(at))
+  } by {
+    is_zero_when_complete(pieces, draft.step.checkpoint(at))
+  }
+}
+
 proof fn others_stay_sound(before: Pieces, after: Pieces, id: CheckpointId, next_id: Int) {
   require differ_only_under(before, after, id)
 
@@ -38,17 +66,20 @@ proof fn new_draft_is_valid(
   after: State,
   key: SeriesKey,
   series: Series,
-  next: Checkpoint,
+  next: Step,
 ) {
   require before.is_valid(), after.replaces_series(before, key, series)
   require identical(after.pieces, before.pieces)
-  require Int(next.id) == before.next_id, after.next_id == before.next_id + 1
-  require series.sealed == before.series.row(key)?.sealed,
-    series.draft == Draft { checkpoint: next }
+  require Int(next.first_id) == before.next_id, after.next_id == before.next_id + next.members.size
+  require series.sealed == before.series.row(key)?.sealed, series.draft == Draft.new(next)
 
   claim after.is_valid()
 
-  all_start_missing(after.pieces, next)
+  prove every at in 0..next.members.size {
+    missing_count(after.pieces, next.checkpoint(at)) == next.members[at].matrix.stored_count()
+  } by {
+    all_start_missing(after.pieces, next.checkpoint(at))
+  }
 }
 
 proof fn new_piece_is_valid(
@@ -56,41 +87,44 @@ proof fn new_piece_is_valid(
   after: State,
   key: SeriesKey,
   series: Series,
-  checkpoint: Checkpoint,
+  at: Size,
   piece: Piece,
 ) {
   require before.is_valid(), after.replaces_series(before, key, series)
   require after.next_id == before.next_id
-  require adds_piece(before.pieces, after.pieces, checkpoint, piece)
-  require differ_only_under(before.pieces, after.pieces, checkpoint.id)
   require before.series.row(key) is some(was)
     and was.draft is some(draft)
-    and draft.checkpoint == checkpoint
-    and if checkpoint.matrix.stored_in(piece) == draft.missing_elements() {
-      series.sealed == checkpoint and series.draft is none
-    } else {
-      series.sealed == was.sealed
-        and series.draft is some(now)
-        and now.checkpoint == checkpoint
-        and now.saved_elements == draft.saved_elements + checkpoint.matrix.stored_in(piece)
-    }
+    and at < draft.step.members.size
+    and adds_piece(before.pieces, after.pieces, draft.step.checkpoint(at), piece)
+    and differ_only_under(before.pieces, after.pieces, draft.step.checkpoint(at).id)
+    and series.adds_to(was, at, draft.step.members[at].matrix.stored_in(piece))
 
   claim after.is_valid()
 
-  count_gains_piece(before.pieces, after.pieces, checkpoint, piece)
-  is_zero_when_complete(after.pieces, checkpoint)
-  if before.series.row(key) is some(was) {
+  if before.series.row(key) is some(was) and was.draft is some(draft) {
+    checkpoint = draft.step.checkpoint(at)
+    count_gains_piece(before.pieces, after.pieces, checkpoint, piece)
+    others_are_unaffected(before.pieces, after.pieces, checkpoint.id, draft.step)
     if was.sealed is some(sealed) {
-      checkpoint_is_unaffected(before.pieces, after.pieces, checkpoint.id, sealed)
+      others_are_unaffected(before.pieces, after.pieces, checkpoint.id, sealed)
     }
-  }
 
-  // No other name has this id, so the new piece isn't one of theirs.
-  prove every other: SeriesKey {
-    if other != key and before.series.row(other) is some(two) {
-      are_apart(series, two) and are_apart(two, series) and not two.uses_id(checkpoint.id)
+    prove every other in 0..draft.step.members.size {
+      (missing_count(after.pieces, draft.step.checkpoint(other)) == 0)
+        == has_every_piece(after.pieces, draft.step.checkpoint(other))
+    } by {
+      is_zero_when_complete(after.pieces, draft.step.checkpoint(other))
     }
-  }
 
-  others_stay_sound(before.pieces, after.pieces, checkpoint.id, after.next_id)
+    prove is_sound(series, after.pieces, after.next_id)
+
+    // No other name has this id, so the new piece isn't one of theirs.
+    prove every other: SeriesKey {
+      if other != key and before.series.row(other) is some(two) {
+        are_apart(series, two) and are_apart(two, series) and not two.uses_id(checkpoint.id)
+      }
+    }
+
+    others_stay_sound(before.pieces, after.pieces, checkpoint.id, after.next_id)
+  }
 }

@@ -1,0 +1,83 @@
+// One step of a calculation: a single matrix, or a set of them that's sealed together.
+must not panic
+
+import ./matrix { Matrix }
+
+const max_members = 64
+
+pub type Name = Text where is_name(it)
+pub type Label = Text where is_name(it) and it.size <= 32
+
+fn is_name(text: Str) -> Bool {
+  1 <= text.size <= 128
+    and text.bytes.all(c => c is 'a'..='z' | 'A'..='Z' | '0'..='9' | '-' | '_' | '.')
+}
+
+// Each start of a job is an attempt, and has a higher number than the one before.
+pub data Version { attempt: Int, step: Int }
+
+// The server's own number for a checkpoint, which is never used again.
+pub type CheckpointId = distinct Int
+
+// One matrix of one step. Its pieces and their files are kept under its id.
+pub data Checkpoint { id: CheckpointId, version: Version, matrix: Matrix }
+
+// Each matrix of a set has a label, and a single matrix has none.
+pub data Member { label: Label?, matrix: Matrix }
+
+// They're in order of label, so two lists of the same matrices are equal.
+pub type Members = List<Member> where 1 <= it.size <= max_members and has_rising_labels(it)
+
+fn has_rising_labels(members: [Member]) -> Bool {
+  every at in 1..members.size {
+    members[at - 1].label is some(earlier) and members[at].label is some(later) and earlier < later
+  }
+}
+
+pub fn single(matrix: Matrix) -> Members { [Member { label: none, matrix }] }
+
+// Each member is saved as a checkpoint of its own, and their ids count up from `first_id`.
+pub data Step { version: Version, members: Members, first_id: CheckpointId }
+  where Int(first_id) <= Int.max_value() - (members.size - 1)
+
+pub fn Step.checkpoint(self, at: Size) -> Checkpoint {
+  require at < @members.size
+
+  id = CheckpointId(Int(@first_id) + at)
+  Checkpoint { id, version: @version, matrix: @members[at].matrix }
+}
+
+pub fn Step.last_id(self) -> CheckpointId { CheckpointId(Int(@first_id) + (@members.size - 1)) }
+
+pub fn Step.uses_id(self, id: CheckpointId) -> Bool { Int(@first_id) <= Int(id) <= Int(@last_id()) }
+
+pub spec fn Step.has_matrix(self, matrix: Matrix) -> Bool {
+  @members.any(member => member.matrix == matrix)
+}
+
+pub fn Step.position_of_id(self, id: CheckpointId) -> Size? {
+  if @uses_id(id) { Int(id) - Int(@first_id) } else { none }
+}
+
+// Returns the member with this label, or the single matrix if there's no label.
+pub fn Step.find(self, label: Label?) -> Checkpoint? {
+  @checkpoint(try @members.find_where(member => member.label == label))
+}
+
+// A step that's being saved, with a count for each of its members.
+pub data Draft { step: Step, saved_elements: List<Size> }
+  where saved_elements.size == step.members.size
+
+pub fn Draft.new(take step: Step) -> Draft {
+  Draft { saved_elements: List.filled(step.members.size, 0), step }
+}
+
+pub fn Draft.missing_elements(self, at: Size) -> Int {
+  require at < @step.members.size
+
+  @step.members[at].matrix.stored_count() - @saved_elements[at]
+}
+
+pub fn Draft.is_complete(self) -> Bool {
+  every at in 0..@step.members.size { @missing_elements(at) == 0 }
+}
