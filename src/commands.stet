@@ -12,7 +12,7 @@ import ./quota { Gibibytes }
 import ./rejection { Rejection }
 import ./series { Series }
 import ./state { database, SeriesKey, State }
-import ./step { Checkpoint, CheckpointId, Members, Name, Step, Version }
+import ./step { Checkpoint, CheckpointId, Member, Members, Name, Step, Version }
 
 const max_listed_pieces = 1_000
 
@@ -31,7 +31,7 @@ pub fn Session.run(self, request: Request, body: [u8]) -> Reply {
 
   // What's begun, saved or read is what the request named.
   claim before State.begin(_, key, version, members, _) {
-    request == :begin(Target { name: key.1, version }, members)
+    request == :begin(key.1, version, members)
   }
 
   claim before Session.put(_, target, address, bytes) {
@@ -47,7 +47,7 @@ pub fn Session.run(self, request: Request, body: [u8]) -> Reply {
   claim before State.drop(_, _) { saved_state.Tx.allow_when_full called }
 
   match request {
-    :begin(Target { name, version }, members) => {
+    :begin(name, version, members) => {
       database.change(rules.no_caller(), (state, _) => {
         state.begin((@owner, name), version, members, @storage.quota)
       })
@@ -75,15 +75,17 @@ pub fn Session.run(self, request: Request, body: [u8]) -> Reply {
 }
 
 fn Session.find(self, state: State, target: Target) -> Checkpoint {
-  // **Steps are never mixed.** A piece can only go to the name, attempt and step that it's for.
+  // **Steps and matrices are never mixed.** A piece can only go to the name, attempt, step and
+  // label that it's for.
   spec series = state.series_of((@owner, target.name))
   claim if succeeds {
     result.version == target.version
-      and (result == series.sealed?.find(none) or result == series.draft?.step.find(none))
+      and (result == series.sealed?.find(target.label)
+        or result == series.draft?.step.find(target.label))
   }
 
   step = state.series_of((@owner, target.name)).find(target.version) else fail Rejection.unknown
-  step.find(none) else fail Rejection.unknown
+  step.find(target.label) else fail Rejection.unknown
 }
 
 fn find_piece(layout: Layout, address: PieceAddress) -> Piece {
@@ -202,9 +204,19 @@ fn Session.plan_upload(
 fn Session.status(self, state: State, target: Target) -> Text {
   series = state.series_of((@owner, target.name))
   step = series.find(target.version) else fail Rejection.unknown
+
+  // With no label, it's about the whole step.
+  var start = 0, end = step.members.size
+  if target.label is not none {
+    start = step.position_of(target.label) else fail Rejection.unknown
+    end = start + 1
+  }
+
   match series.draft {
-    some(draft) if draft.step.version == step.version =>
-      "saving {draft.saved_elements.sum()} {step.members.sum(it => it.matrix.stored_count())}"
+    some(draft) if draft.step.version == step.version => {
+      total = step.members[start..end].sum(member => member.matrix.stored_count())
+      "saving {draft.saved_elements[start..end].sum()} {total}"
+    }
     else => "sealed"
   }
 }
@@ -273,10 +285,14 @@ fn unsent_pieces(state: State, checkpoint: Checkpoint, from: PieceAddress) -> Li
 
 fn Session.latest(self, state: State, name: Name) -> Text {
   sealed = state.series_of((@owner, name)).sealed else fail Rejection.unknown
-  version = sealed.version
-  matrix = sealed.members[0].matrix
-  size = "{matrix.layout.rows.size}x{matrix.layout.columns.size}"
-  "{version.attempt} {version.step} {size} {matrix.element_size} {matrix.symmetry.name}"
+  shapes = sealed.members.map(member => describe(member)).join(" ")
+  "{sealed.version.attempt} {sealed.version.step} {shapes}"
+}
+
+fn describe(member: Member) -> Text {
+  Matrix { layout, element_size, symmetry } = member.matrix
+  shape = "{layout.rows.size}x{layout.columns.size} {element_size} {symmetry.name}"
+  if member.label is some(label) { "{label} {shape}" } else { shape }
 }
 
 fn Session.find_sealed(self, state: State, target: Target) -> Checkpoint {
@@ -304,7 +320,7 @@ fn Session.get(self, state: State, target: Target, deal: Deal, address: PieceAdd
   claim before gather.gather(folder, checkpoint, layout, piece, _, _) {
     Layout { rows, columns } = checkpoint.matrix.layout
     folder == @storage.folder
-      and checkpoint == state.series_of((@owner, target.name)).sealed?.find(none)
+      and checkpoint == state.series_of((@owner, target.name)).sealed?.find(target.label)
       and checkpoint.version == target.version
       and layout.rows == Axis { size: rows.size, block: deal.block.0, workers: deal.grid.0 }
       and layout.columns == Axis { size: columns.size, block: deal.block.1, workers: deal.grid.1 }

@@ -3,7 +3,7 @@ import crc
 import io
 import tasks
 import server/scenarios {
-  close, power_loss, remove_file, set_disk_fault, start, wait, write_bytes, write_file,
+  close, kill, power_loss, remove_file, set_disk_fault, start, wait, write_bytes, write_file,
 }
 import ./layout { Deal }
 import ./matrix { Matrix, Symmetry }
@@ -520,6 +520,172 @@ test "whatever fails, an attempt that was confirmed keeps the one before it out"
     expect get_small("m 1 6") == "abcd"
     save_small("m 2 7", "EFGH")
     expect get_small("m 2 7") == "EFGH"
+  })
+}
+
+// ## Sets
+
+const fock = "fock 2x2 1 lower 1x2 1x1"
+const density = "density 1x2 2 general 1x1 1x1"
+const one_byte = "1x1 1 general 1x1 1x1"
+
+// Each of these six goes on from where the one before it left the server.
+
+fn complete_one_matrix_of_two() {
+  expect send("BEGINSET job 1 6 {fock} {density}") == "OK"
+  expect send("STATUS job 1 6") == "OK saving 0 5"
+  expect put("job/fock 1 6 0,0 0", "ab") == "OK" and put("job/fock 1 6 0,1 0", "c") == "OK"
+  expect send("STATUS job/fock 1 6") == "OK saving 3 3"
+  expect send("STATUS job/density 1 6") == "OK saving 0 2"
+  expect send("STATUS job 1 6") == "OK saving 3 5"
+  expect get_small("job/fock 1 6") == "ERR unsealed"
+  expect send("SHARE job/fock 1 6 1x1 1x1 0,0") == "ERR unsealed"
+  expect send("LATEST job") == "ERR unknown"
+}
+
+fn expect_step_6() {
+  expect send("STATUS job/fock 1 6") == "OK sealed" and send("STATUS job 1 6") == "OK sealed"
+  expect send("LATEST job") == "OK 1 6 density 1x2 2 general fock 2x2 1 lower"
+  expect get_small("job/fock 1 6") == "abbc"
+  expect send("SHARE job/density 1 6 1x2 1x1 0,1") == "OK 1x1 1"
+  expect get("job/density 1 6 1x2 1x1 0,1 0") == "yz"
+}
+
+fn seal_the_set() {
+  expect put("job/density 1 6 0,0 0", "wxyz") == "OK"
+  expect_step_6()
+}
+
+fn crash_between_two_matrices() {
+  expect send("BEGINSET job 1 7 {fock} {density}") == "OK"
+  expect put("job/fock 1 7 0,0 0", "AB") == "OK" and put("job/fock 1 7 0,1 0", "C") == "OK"
+  kill()
+  start([])
+  expect_step_6()
+  expect send("MISSING job/fock 1 7 0,0 0") == "OK"
+  expect send("MISSING job/density 1 7 0,0 0") == "OK 0"
+  expect send("BEGINSET job 1 8 {fock} {density}") == "ERR busy"
+  expect send("BEGINSET job 2 7 {density} {fock}") == "OK"
+  expect send("STATUS job 2 7") == "OK saving 0 5"
+  expect put("job/density 1 7 0,0 0", "WXYZ") == "ERR unknown"
+}
+
+fn send_what_does_not_fit_the_set() {
+  expect send("BEGINSET job 2 7 {fock} {density}") == "OK"
+  expect send("BEGINSET job 2 7 {fock}") == "ERR mismatch"
+  expect send("BEGIN job 2 7 2x2 1 lower 1x2 1x1") == "ERR mismatch"
+  expect send("MISSING job 2 7 0,0 0") == "ERR unknown"
+  expect send("STATUS job/overlap 2 7") == "ERR unknown"
+  expect send("BEGINSET job 3 7") == "ERR bad"
+  expect send("BEGINSET job 3 7 {fock} {fock}") == "ERR bad"
+  expect send("LATEST job/fock") == "ERR bad" and send("DROP job/fock") == "ERR bad"
+  expect send("STATUS job 2 7") == "OK saving 0 5"
+  expect_step_6()
+}
+
+fn go_back_to_a_single_matrix() {
+  expect send("BEGIN job 3 7 {one_byte}") == "OK" and put("job 3 7 0,0 0", "q") == "OK"
+  expect send("LATEST job") == "OK 3 7 1x1 1 general"
+  expect send("STATUS job/fock 1 6") == "ERR unknown"
+  expect send("STATUS job/fock 3 7") == "ERR unknown"
+  wait(10s)
+  expect scenarios.stored_rows("pieces").size == 1
+  expect not has_file(small_file(1, 0, "wxyz"))
+  expect not has_file(small_file(2, 0, "ab")) and not has_file(small_file(4, 0, "AB"))
+}
+
+fn save_two_of_one_shape_and_drop_them() {
+  expect send("BEGINSET job 3 8 a {one_byte} B {one_byte}") == "OK"
+  expect put("job/a 3 8 0,0 0", "q") == "OK" and send("MISSING job/B 3 8 0,0 0") == "OK 0"
+  expect put("job/B 3 8 0,0 0", "r") == "OK"
+  expect send("LATEST job") == "OK 3 8 B 1x1 1 general a 1x1 1 general"
+  expect get_small("job/a 3 8") == "q" and get_small("job/B 3 8") == "r"
+  expect send("STATUS job/a 3 8", "bob") == "ERR unknown"
+  expect send("DROP job") == "OK" and send("STATUS job/a 3 8") == "ERR unknown"
+}
+
+test "a set is sealed, kept through a crash, replaced and dropped as a whole" {
+  with_server(() => {
+    complete_one_matrix_of_two()
+    seal_the_set()
+    expect has_file(small_file(1, 0, "wxyz")) and has_file(small_file(2, 0, "ab"))
+    crash_between_two_matrices()
+    send_what_does_not_fit_the_set()
+    go_back_to_a_single_matrix()
+    save_two_of_one_shape_and_drop_them()
+  })
+}
+
+test "a set of one matrix isn't a single matrix, and neither answers for the other" {
+  with_server(() => {
+    expect send("BEGIN single 1 1 {one_byte}") == "OK"
+    expect send("BEGINSET set 1 1 a {one_byte}") == "OK"
+    if each(true, false) {
+      expect put("single 1 1 0,0 0", "q") == "OK" and put("set/a 1 1 0,0 0", "q") == "OK"
+    }
+
+    expect send("BEGINSET single 1 1 a {one_byte}") == "ERR mismatch"
+    expect send("BEGIN set 1 1 {one_byte}") == "ERR mismatch"
+    expect send("BEGINSET set 1 1 A {one_byte}") == "ERR mismatch"
+    expect send("BEGINSET set 1 1 a 1x1 1 general 1x1 1x2") == "ERR mismatch"
+    for name in ["single/a", "set", "set/A"] {
+      expect send("MISSING {name} 1 1 0,0 0") == "ERR unknown"
+      expect put("{name} 1 1 0,0 0", "q") == "ERR unknown"
+      expect send("SHARE {name} 1 1 1x1 1x1 0,0") == "ERR unknown"
+      expect get_small("{name} 1 1") == "ERR unknown"
+    }
+  })
+}
+
+test "a piece is refused if its label changed on the way" {
+  with_server(() => {
+    expect send("BEGINSET job 1 1 a {one_byte} b {one_byte}") == "OK"
+    sum = crc.crc32(0, "PUT job/a 1 1 0,0 0 1q")
+    expect exchange("PUT job/b 1 1 0,0 0 1 {sum}\nq") == "ERR checksum\n"
+    expect send("STATUS job 1 1") == "OK saving 0 2"
+  })
+}
+
+test "a set that would pass its owner's quota is refused, and displaces nothing" {
+  with_server(["--quota-gib", "1"], () => {
+    halves = "a 8192x8192 8 general 1x1 64x64 b 8192x8192 8 general 1x1 64x64"
+    expect send("BEGINSET big 1 1 {halves}") == "OK"
+    expect send("BEGINSET big 2 1 {halves} c {one_byte}") == "ERR full"
+    expect send("STATUS big 1 1") == "OK saving 0 134217728"
+    expect send("BEGINSET big 2 1 {halves}") == "OK"
+  })
+}
+
+test "the pieces of all of a set's matrices count toward the quota" {
+  with_server(() => {
+    two_million = "2000x1000 1 general 2000x1000 1x1"
+    expect send("BEGINSET job 1 1 a {two_million} b {two_million} c {one_byte}") == "ERR full"
+    expect send("BEGINSET job 1 1 a {two_million} b {two_million}") == "OK"
+  })
+}
+
+// The name and the labels are as long as they can be.
+fn wide_set(name: Int, count: Int, matrix: Str, version: Str = "1 1") -> Text {
+  members = List.filled_by(count, label => "{label.zero_pad(32)} {matrix}")
+  "BEGINSET {"{name}".pad_start(128, 'n')} {version} {members.join(" ")}"
+}
+
+test "a set has up to 64 matrices, and each is one of the owner's 2,000 checkpoints" {
+  with_server(() => {
+    matrix = "1x1 1 general 65536x65536 16777216x16777216"
+    expect send(wide_set(0, 64, matrix)) == "OK" and send(wide_set(0, 65, matrix)) == "ERR bad"
+    for name in 1..=30 { expect send(wide_set(name, 64, matrix)) == "OK" }
+    expect send(wide_set(31, 17, matrix)) == "ERR full" and send(wide_set(31, 16, matrix)) == "OK"
+  })
+}
+
+test "the longest BEGINSET is understood, and other lines have their old limit" {
+  with_server(() => {
+    largest = "16777216x16777216 32 general 65536x65536 16777216x16777216"
+    longest = wide_set(0, 64, largest, "{Int.max_value()} {Int.max_value()}")
+    expect longest.size == 6_065 and send(longest) == "ERR full"
+    expect send("BEGINSET job 1 {"0".repeat(8_192)} a {one_byte}") == "ERR bad"
+    expect send("BEGIN job 1 {"0".repeat(1_024)} {one_byte}") == "ERR bad"
   })
 }
 

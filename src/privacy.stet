@@ -98,7 +98,7 @@ fn Session.outcome(self, state: State, request: Request, body: [u8]) -> Outcome 
       some(upload) => :saves(upload.file.piece, upload.column_sizes, upload.is_repeat)
       none => :replied(:done)
     }
-    :begin(_, _) | :drop(_) => :writes
+    :begin(_, _, _) | :drop(_) => :writes
   } catch reason {
     :refused(reason)
   }

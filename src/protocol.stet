@@ -5,10 +5,12 @@ import crc
 import ./layout { Deal, Extent, Worker, WorkerCount, WorkerIndex }
 import ./matrix { ElementSize, Matrix, Symmetry }
 import ./rejection { Rejection }
-import ./step { Members, Name, Version }
+import ./step { Label, Member, Members, Name, Version }
 
-// The checkpoint that a request is about.
-pub data Target { name: Name, version: Version }
+const words_per_member = 6
+
+// What a request is about. A label picks one matrix of a set.
+pub data Target { name: Name, label: Label?, version: Version }
 
 pub data PieceAddress { worker: Worker, number: Int } where number >= 0
 
@@ -18,7 +20,7 @@ type BodySize = Int where 0 <= it <= matrix.max_piece_size
 pub data Body { size: BodySize, checksum: u32 }
 
 pub type Request =
-  | begin(Target, Members)
+  | begin(Name, Version, Members)
   | put(Target, PieceAddress, Body)
   | status(Target)
   | missing(Target, from: PieceAddress)
@@ -44,11 +46,15 @@ pub fn parse_token(line: [u8]) -> Text? { try (try line.utf8()).strip_prefix("AU
 pub fn parse(line: [u8]) -> Request { try_parse(line) else fail Rejection.bad }
 
 fn try_parse(line: [u8]) -> Request? {
-  match (try line.utf8()).split(' ').list()[..] {
-    ["BEGIN", name, attempt, number, size, element_size, symmetry, grid, block] => :begin(
-      try parse_target(name, attempt, number),
-      step.single(try parse_matrix(size, element_size, symmetry, try parse_deal(grid, block))),
+  words = (try line.utf8()).split(' ').list()
+  match words[..] {
+    ["BEGIN", name, attempt, step, ..] => :begin(
+      try Name.of(name),
+      try parse_version(attempt, step),
+      [Member { label: none, matrix: try parse_matrix(words[4..]) }],
     )
+    ["BEGINSET", name, attempt, step, ..] =>
+      :begin(try Name.of(name), try parse_version(attempt, step), try parse_set(words[4..]))
     ["PUT", name, attempt, step, worker, piece, size, sum] => :put(
       try parse_target(name, attempt, step),
       try parse_address(worker, piece),
@@ -73,9 +79,14 @@ fn try_parse(line: [u8]) -> Request? {
   }
 }
 
-fn parse_target(name: Str, attempt: Str, step: Str) -> Target? {
-  version = Version { attempt: try attempt.parse_digits(10), step: try step.parse_digits(10) }
-  Target { name: try Name.of(name), version }
+fn parse_target(word: Str, attempt: Str, step: Str) -> Target? {
+  (name, suffix) = word.cut('/')
+  label: Label? = if suffix is some(text) { try Label.of(text) } else { none }
+  Target { name: try Name.of(name), label, version: try parse_version(attempt, step) }
+}
+
+fn parse_version(attempt: Str, step: Str) -> Version? {
+  Version { attempt: try attempt.parse_digits(10), step: try step.parse_digits(10) }
 }
 
 fn parse_worker(word: Str) -> Worker? {
@@ -94,7 +105,20 @@ fn parse_body(size: Str, sum: Str) -> Body? {
   }
 }
 
-fn parse_matrix(size: Str, element_size: Str, symmetry_name: Str, deal: Deal) -> Matrix? {
+fn parse_set(words: [Str]) -> Members? {
+  var labeled = List<(Label, Matrix)>()
+  for group in words.chunks(words_per_member) {
+    labeled.push((try Label.of(group[0]), try parse_matrix(group[1..])))
+  }
+
+  labeled.sort_by(((label, _)) => label)
+  members = labeled.map(((label, matrix)) => Member { label, matrix })
+  Members.of(members)  // This is none if there are too few or too many, or a label is repeated.
+}
+
+fn parse_matrix(words: [Str]) -> Matrix? {
+  [size, element_size, symmetry_name, grid, block] = words else return none
+  deal = try parse_deal(grid, block)
   (rows, columns) = try parse_extents(size)
   symmetry = try Symmetry.from_name(symmetry_name)
   if symmetry is not :general and rows != columns { return none }

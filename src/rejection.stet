@@ -1,10 +1,10 @@
 // Why a request was rejected. The client gets "ERR" and the case's name.
 pub type Rejection =
   | bad       // The line isn't a valid request.
-  | mismatch  // That attempt at that step was begun with another matrix or layout.
+  | mismatch  // That attempt at that step was begun with other matrices or layouts.
   | stale     // A later attempt or step has been begun.
   | busy      // An earlier step of this attempt is still being saved.
-  | unknown   // There's no such checkpoint. It may have been replaced or dropped.
+  | unknown   // There's no such checkpoint or label. It may have been replaced or dropped.
   | unsealed  // The checkpoint isn't complete, so it can't be read.
   | outside   // The layout has no such worker or piece.
   | checksum  // The request or its bytes changed on the way.

@@ -59,10 +59,12 @@ pub fn Step.position_of_id(self, id: CheckpointId) -> Size? {
   if @uses_id(id) { Int(id) - Int(@first_id) } else { none }
 }
 
-// Returns the member with this label, or the single matrix if there's no label.
-pub fn Step.find(self, label: Label?) -> Checkpoint? {
-  @checkpoint(try @members.find_where(member => member.label == label))
+// Finds the member with this label, or the single matrix if there's no label.
+pub fn Step.position_of(self, label: Label?) -> Size? {
+  @members.find_where(member => member.label == label)
 }
+
+pub fn Step.find(self, label: Label?) -> Checkpoint? { @checkpoint(try @position_of(label)) }
 
 // A step that's being saved, with a count for each of its members.
 pub data Draft { step: Step, saved_elements: List<Size> }

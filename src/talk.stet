@@ -12,6 +12,7 @@ import ./protocol { Reply, Request }
 import ./rejection { Rejection }
 
 const max_line_size = 1_024
+const max_set_line_size = 8_192  // With every word at its longest, a BEGINSET takes 6,065.
 
 pub const options: listener.Options = listener.Options {
   idle_timeout: 5m,
@@ -44,7 +45,7 @@ pub fn handle_connection(
 
   loop {
     connection.mark_idle()  // A shutdown doesn't wait for a connection that is between requests.
-    line = connection.read_line(max_line_size)
+    line = read_request_line(edit connection)
 
     // After a bad line, there's no telling where the next request begins.
     request = protocol.parse(line) catch _ { return connection.send("ERR bad\n") }
@@ -57,6 +58,13 @@ pub fn handle_connection(
     }
 
     send_reply(edit connection, line, reply)
+  }
+}
+
+fn read_request_line(edit connection: listener.Connection) -> List<u8> {
+  connection.read_line(max_line_size) catch :too_long {
+    if not connection.buffered().starts_with("BEGINSET ") { fail listener.EndReason.too_long }
+    connection.read_line(max_set_line_size)
   }
 }
 
