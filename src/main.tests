@@ -71,8 +71,10 @@ fn put(piece: Str, bytes: [u8], owner: Str = "ann") -> Text {
   exchange(request, owner).utf8_lossy().trim_end()
 }
 
-// Begins a matrix of 2x2 letters. The workers 0,0 and 0,1 each hold one column, in one piece.
-fn begin_small(target: Str) { expect send("BEGIN {target} 2x2 1 general 1x2 1x1") == "OK" }
+// A matrix of 2x2 letters. The workers 0,0 and 0,1 each hold one column, in one piece.
+const small_matrix = "2x2 1 general 1x2 1x1"
+
+fn begin_small(target: Str) { expect send("BEGIN {target} {small_matrix}") == "OK" }
 
 test "a checkpoint is sealed by its last piece, and a repeat isn't counted twice" {
   with_server(() => {
@@ -689,6 +691,116 @@ test "the longest BEGINSET is understood, and other lines have their old limit" 
   })
 }
 
+// Begins a set of two small matrices, "a" and "b".
+fn begin_pair(version: Str) -> Text {
+  send("BEGINSET job {version} a {small_matrix} b {small_matrix}")
+}
+
+// Sends each worker's column of "a" and then of "b", or as many of those as there are letters for.
+fn save_pair(version: Str, letters: Str) {
+  expect begin_pair(version) == "OK"
+  for at, column in letters.bytes.chunks(2) {
+    expect put("job/{["a", "b"][at / 2]} {version} 0,{at % 2} 0", column) == "OK"
+  }
+}
+
+fn get_pair(version: Str) -> Text { get_small("job/a {version}") + get_small("job/b {version}") }
+
+test "workers that begin a set and send all of its pieces at once each fill their own place" {
+  with_server(() => {
+    pieces: List<(Text, Int)> = [("a", 0), ("a", 1), ("b", 0), ("b", 1), ("b", 1)]
+    replies = simulate(only: [], () => tasks.map(pieces, ((label, worker)) => [
+      begin_pair("1 7"),
+      put("job/{label} 1 7 0,{worker} 0", "{label}{worker}"),
+    ]))
+    expect replies.all(both => both == ["OK", "OK"])
+    expect get_pair("1 7") == "a0a1b0b1"
+  })
+}
+
+test "a reader never finds one matrix of a set replaced before the other" {
+  with_server(() => {
+    save_pair("1 6", "abcdefgh")
+    save_pair("1 7", "ABCDEF")
+    (old_step, new_step, _) = simulate(
+      only: [],
+      () => tasks.all(
+        () => get_pair("1 6"),
+        () => get_pair("1 7"),
+        () => put("job/b 1 7 0,1 0", "GH"),
+      ),
+    )
+
+    // "a" is read first, so the seal may come before both reads, between them or after them.
+    expect old_step is "ERR unknownERR unknown" | "abcdERR unknown" | "abcdefgh"
+    expect new_step is "ABCDEFGH" | "ERR unsealedEFGH" | "ERR unsealedERR unsealed"
+    expect get_pair("1 7") == "ABCDEFGH"
+  })
+}
+
+test "a set's last piece that's being written when a new attempt begins seals nothing" {
+  with_server(() => {
+    save_pair("1 6", "abcdefgh")
+    save_pair("1 7", "ABCDEF")
+    set_disk_fault(:slow(1s))
+    replies = tasks.all(
+      () => put("job/b 1 7 0,1 0", "GH"),
+      () => {
+        wait(100ms)
+        begin_pair("2 7")
+      },
+    )
+    set_disk_fault(:ok)
+    expect replies == ("ERR unknown", "OK") and send("STATUS job 2 7") == "OK saving 0 8"
+    wait(10s)
+    expect get_pair("1 6") == "abcdefgh" and not has_file(small_file(3, 0, "AB"))
+  })
+}
+
+test "a complete matrix of an unfinished set is kept, and its pieces can be sent again" {
+  with_server(() => {
+    save_pair("1 7", "ABCD")
+    wait(10s)
+    remove_file(small_file(1, 0, "AB"))
+    expect put("job/a 1 7 0,0 0", "XY") == "ERR conflict" and put("job/a 1 7 0,0 0", "AB") == "OK"
+    expect send("STATUS job 1 7") == "OK saving 4 8"
+    expect put("job/b 1 7 0,0 0", "AB") == "OK" and put("job/b 1 7 0,1 0", "GH") == "OK"
+    expect get_pair("1 7") == "ABCDABGH"
+  })
+}
+
+test "whatever fails, all of a set's matrices can be read from one step" {
+  set_time_limit(120s)
+  with_server(() => {
+    save_pair("1 6", "abcdefgh")
+    save_pair("1 7", "AB")
+    expect put("job/b 1 7 0,0 0", "EF") == "OK"
+    last_pieces: List<(Text, Text)> = [("job/a 1 7 0,1 0", "CD"), ("job/b 1 7 0,1 0", "GH")]
+    replies = simulate(() => {
+      sent = tasks.map(last_pieces, ((piece, letters)) => put(piece, letters))
+      wait(3s)  // Step 6 is swept in this time.
+      sent
+    })
+
+    is_saved = last_pieces.map(((piece, _)) => send("MISSING {piece}") == "OK")
+    for at, reply in replies { expect reply != "OK" or is_saved[at] }
+    if is_saved == [true, true] {
+      expect send("LATEST job") == "OK 1 7 a 2x2 1 general b 2x2 1 general"
+      expect get_pair("1 7") == "ABCDEFGH"
+    } else {
+      expect send("LATEST job") == "OK 1 6 a 2x2 1 general b 2x2 1 general"
+      expect get_pair("1 6") == "abcdefgh" and get_pair("1 7") == "ERR unsealedERR unsealed"
+    }
+
+    save_pair("1 7", "ABCDEFGH")
+    power_loss()
+    start([])
+    wait(10s)
+    expect get_pair("1 7") == "ABCDEFGH" and scenarios.stored_rows("pieces").size == 4
+    expect not has_file(small_file(1, 0, "ab")) and not has_file(small_file(2, 0, "ef"))
+  })
+}
+
 // ## Upgrading
 
 // The data folder of the version that had no sets, less its spare room and its secret. In it, the
@@ -705,6 +817,18 @@ test "a sealed step and an unfinished one that version 1 saved are both kept" {
     power_loss()
     start([])
     expect send("LATEST m") == "OK 1 7 2x2 1 general" and get_small("m 1 7") == "ABCD"
+  })
+}
+
+test "a set replaces what version 1 saved, once it's complete" {
+  with_server(files: version_1_files, () => {
+    expect send("BEGINSET m 1 7 a {small_matrix}") == "ERR mismatch"
+    expect send("BEGINSET m 2 7 a {one_byte} b {one_byte}") == "OK"
+    expect put("m/a 2 7 0,0 0", "q") == "OK" and get_small("m 1 6") == "abcd"
+    expect put("m/b 2 7 0,0 0", "r") == "OK"
+    wait(10s)
+    expect get_small("m/a 2 7") == "q" and get_small("m/b 2 7") == "r"
+    expect not has_file(small_file(1, 0, "ab")) and not has_file(small_file(2, 0, "AB"))
   })
 }
 
