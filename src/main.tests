@@ -838,27 +838,45 @@ type Owner = ann | bob
 type OneToThree = Int where 1 <= it <= 3
 type Half = Int where 0 <= it <= 1
 
-// Each is about the small matrix, under the name "m". `save` begins it and sends both halves.
+// What a step is made of. Each of its matrices is the small one.
+type Form = single | set_of_b | set_of_a_and_b
+
+fn Form.names(self) -> List<Text> {
+  match self {
+    :single => ["m"]
+    :set_of_b => ["m/b"]
+    :set_of_a_and_b => ["m/a", "m/b"]
+  }
+}
+
+// Each is about the name "m". `save` begins a step and sends all of it, and `fill` begins it and
+// sends just its first matrix or its last. `put` is for the first matrix of its form.
 type Action =
-  | begin(Owner, attempt: OneToThree, step: OneToThree)
-  | put(Owner, attempt: OneToThree, step: OneToThree, Half, is_altered: Bool)
-  | save(Owner, attempt: OneToThree, step: OneToThree)
+  | begin(Owner, attempt: OneToThree, step: OneToThree, Form)
+  | put(Owner, attempt: OneToThree, step: OneToThree, Form, Half, is_altered: Bool)
+  | fill(Owner, attempt: OneToThree, step: OneToThree, Form, is_first: Bool)
+  | save(Owner, attempt: OneToThree, step: OneToThree, Form)
   | drop(Owner)
   | lose_power
   | let_it_sweep
 
 type Actions = List<Action> where it.size <= 10
 
-data ModelCheckpoint { attempt: Int, step: Int, halves: [Text?; 2] = [none, none] }
+data ModelStep { attempt: Int, step: Int, form: Form, halves: Map<(Text, Int), Text> = Map() }
 
-fn ModelCheckpoint.target(self) -> Text { "m {@attempt} {@step}" }
+fn ModelStep.version(self) -> Text { "{@attempt} {@step}" }
 
 // One owner's name, as README.md describes it. It knows nothing of the other owner.
-data ModelName { sealed: ModelCheckpoint? = none, draft: ModelCheckpoint? = none }
+data ModelName { owner: Owner, sealed: ModelStep? = none, draft: ModelStep? = none }
 
-fn ModelName.begin(edit self, attempt: Int, step: Int) -> Text {
-  next = ModelCheckpoint { attempt, step }
-  if next.target() == @sealed?.target() or next.target() == @draft?.target() { return "OK" }
+fn ModelName.begin(edit self, next: ModelStep) -> Text {
+  for known in [@sealed, @draft] {
+    if known?.version() == next.version() {
+      return if known?.form == next.form { "OK" } else { "ERR mismatch" }
+    }
+  }
+
+  ModelStep { attempt, step, .. } = next
   if @sealed is some(sealed) and (step <= sealed.step or attempt < sealed.attempt) {
     return "ERR stale"
   }
@@ -871,77 +889,115 @@ fn ModelName.begin(edit self, attempt: Int, step: Int) -> Text {
   "OK"
 }
 
-fn ModelName.put(edit self, target: Text, half: Half, letters: Text) -> Text {
-  if @sealed is some(sealed) and sealed.target() == target {
-    return if sealed.halves[half] == letters { "OK" } else { "ERR conflict" }
+fn ModelName.put(edit self, version: Text, matrix: Text, half: Int, letters: Text) -> Text {
+  if @sealed is some(sealed) and sealed.version() == version {
+    saved = sealed.halves.get((matrix, half)) else return "ERR unknown"
+    return if saved == letters { "OK" } else { "ERR conflict" }
   }
 
   var draft = copy @draft else return "ERR unknown"
-  if draft.target() != target { return "ERR unknown" }
-  if draft.halves[half] is some(saved) and saved != letters { return "ERR conflict" }
-  draft.halves[half] = letters
-  if draft.halves.has(none) { @draft = draft } else { self = ModelName { sealed: draft } }
+  if draft.version() != version or not draft.form.names().has(matrix) { return "ERR unknown" }
+  if draft.halves.get((matrix, half)) is some(saved) and saved != letters { return "ERR conflict" }
+  draft.halves[(matrix, half)] = letters
+  if draft.halves.size < 2 * draft.form.names().size {
+    @draft = draft
+  } else {
+    self = ModelName { owner: @owner, sealed: draft }
+  }
+
   "OK"
 }
 
-fn begin_in_both(edit name: ModelName, owner: Owner, attempt: Int, step: Int) {
-  reply = send("BEGIN m {attempt} {step} 2x2 1 general 1x2 1x1", owner.name)
-  expect reply == name.begin(attempt, step)
+// Puts each matrix's label, if it has one, before these words.
+fn for_each_matrix(form: Form, words: Str) -> Text {
+  if form is :single { return words }
+  form.names().map(name => "{name.trim_prefix("m/")} {words}").join(" ")
 }
 
-// The letters differ by owner, attempt, step and half, so a mixture would show.
-fn put_in_both(
-  edit name: ModelName,
-  owner: Owner,
-  attempt: Int,
-  step: Int,
-  half: Half,
-  is_altered: Bool,
-) {
-  first = 'a' + u8(Int(owner) * 4 + half * 2 + Int(is_altered))
-  letters = "{Char(first)}{Char('A' + u8(attempt * 3 + step))}"
-  reply = put("m {attempt} {step} 0,{half} 0", letters, owner.name)
-  expect reply == name.put("m {attempt} {step}", half, letters)
+fn begin_in_both(edit name: ModelName, next: ModelStep) {
+  command = if next.form is :single { "BEGIN" } else { "BEGINSET" }
+  line = "{command} m {next.version()} {for_each_matrix(next.form, small_matrix)}"
+  reply = send(line, name.owner.name)
+  expect reply == name.begin(next)
 }
 
-fn expect_same(name: ModelName, owner: Str) {
-  if name.sealed is some(sealed) {
-    expect send("LATEST m", owner) == "OK {sealed.attempt} {sealed.step} 2x2 1 general"
-    expect send("STATUS {sealed.target()}", owner) == "OK sealed"
-    expect get("{sealed.target()} 1x1 1x1 0,0 0", owner)
-      == sealed.halves.filter_map(half => half).join("")
-  } else {
-    expect send("LATEST m", owner) == "ERR unknown"
-  }
+// The letters differ by owner, attempt, step, matrix and half, so a mixture would show.
+fn put_in_both(edit name: ModelName, to: ModelStep, matrix: Text, half: Int, is_altered: Bool) {
+  first = 'a' + u8(Int(name.owner) * 8 + Int(matrix == "m/b") * 4 + half * 2 + Int(is_altered))
+  letters = "{Char(first)}{Char('A' + u8(to.attempt * 3 + to.step))}"
+  reply = put("{matrix} {to.version()} 0,{half} 0", letters, name.owner.name)
+  expect reply == name.put(to.version(), matrix, half, letters)
+}
 
-  draft = name.draft else return
-  saved = 2 * draft.halves.count(half => half is not none)
-  expect send("STATUS {draft.target()}", owner) == "OK saving {saved} 4"
-  expect get("{draft.target()} 1x1 1x1 0,0 0", owner) == "ERR unsealed"
-  for half, letters in draft.halves {
-    expect send("MISSING {draft.target()} 0,{half} 0", owner)
-      == if letters is none { "OK 0" } else { "OK" }
+fn fill_in_both(edit name: ModelName, to: ModelStep, matrix: Text) {
+  for half in 0..2 { put_in_both(edit name, to, matrix, half, false) }
+}
+
+fn expect_sealed(sealed: ModelStep, owner: Str) {
+  version = sealed.version()
+  expect send("LATEST m", owner) == "OK {version} {for_each_matrix(sealed.form, "2x2 1 general")}"
+  expect send("STATUS m {version}", owner) == "OK sealed"
+  for matrix in ["m", "m/a", "m/b"] {
+    halves = [0, 1].filter_map(half => copy sealed.halves.get((matrix, half)))
+    expect get("{matrix} {version} 1x1 1x1 0,0 0", owner)
+      == if halves.is_empty() { "ERR unknown" } else { halves.join("") }
   }
 }
 
-test "two owners who use one name each get what they would get alone" (actions: Actions) {
-  set_time_limit(120s)
+fn expect_unfinished(draft: ModelStep, owner: Str) {
+  version = draft.version()
+  expect send("STATUS m {version}", owner)
+    == "OK saving {2 * draft.halves.size} {4 * draft.form.names().size}"
+  for matrix in draft.form.names() {
+    is_saved = [0, 1].map(half => draft.halves.has((matrix, half)))
+    expect send("STATUS {matrix} {version}", owner) == "OK saving {2 * is_saved.count(it => it)} 4"
+    expect get("{matrix} {version} 1x1 1x1 0,0 0", owner) == "ERR unsealed"
+    for half in 0..2 {
+      expect send("MISSING {matrix} {version} 0,{half} 0", owner)
+        == if is_saved[half] { "OK" } else { "OK 0" }
+    }
+  }
+}
+
+fn expect_same(name: ModelName) {
+  match name.sealed {
+    some(sealed) => expect_sealed(sealed, name.owner.name)
+    none => { expect send("LATEST m", name.owner.name) == "ERR unknown" }
+  }
+
+  if name.draft is some(draft) { expect_unfinished(draft, name.owner.name) }
+}
+
+// `form_of` chooses the form that's really used for each one that an action has.
+fn compare_with_model(actions: [Action], form_of: pure fn(Form) -> Form) {
   with_server(() => {
-    var names = [ModelName {}, ModelName {}]
+    var names = Owner.all.map(owner => ModelName { owner })
     for action in actions {
       match action {
-        :begin(owner, attempt, step) => begin_in_both(edit names[Int(owner)], owner, attempt, step)
-        :put(owner, attempt, step, half, is_altered) =>
-          put_in_both(edit names[Int(owner)], owner, attempt, step, half, is_altered)
-        :save(owner, attempt, step) => {
-          begin_in_both(edit names[Int(owner)], owner, attempt, step)
-          for half in 0..2 {
-            put_in_both(edit names[Int(owner)], owner, attempt, step, half, false)
-          }
+        :begin(owner, attempt, step, form) =>
+          begin_in_both(edit names[Int(owner)], ModelStep { attempt, step, form: form_of(form) })
+        :put(owner, attempt, step, form, half, is_altered) => {
+          to = ModelStep { attempt, step, form: form_of(form) }
+          put_in_both(edit names[Int(owner)], to, to.form.names()[0], half, is_altered)
+        }
+        :fill(owner, attempt, step, form, is_first) => {
+          to = ModelStep { attempt, step, form: form_of(form) }
+          matrices = to.form.names()
+          begin_in_both(edit names[Int(owner)], to)
+          fill_in_both(
+            edit names[Int(owner)],
+            to,
+            matrices[if is_first { 0 } else { matrices.size - 1 }],
+          )
+        }
+        :save(owner, attempt, step, form) => {
+          to = ModelStep { attempt, step, form: form_of(form) }
+          begin_in_both(edit names[Int(owner)], to)
+          for matrix in to.form.names() { fill_in_both(edit names[Int(owner)], to, matrix) }
         }
         :drop(owner) => {
           expect send("DROP m", owner.name) == "OK"
-          names[Int(owner)] = ModelName {}
+          names[Int(owner)] = ModelName { owner }
         }
         :lose_power => {
           power_loss()
@@ -950,9 +1006,19 @@ test "two owners who use one name each get what they would get alone" (actions: 
         :let_it_sweep => wait(3s)
       }
 
-      for owner in Owner.all { expect_same(names[Int(owner)], owner.name) }
+      for name in names { expect_same(name) }
     }
   })
+}
+
+test "two owners who use one name each get what they would get alone" (actions: Actions) {
+  set_time_limit(120s)
+  compare_with_model(actions, _ => :single)
+}
+
+test "so they do when the name goes from a single matrix to sets and back" (actions: Actions) {
+  set_time_limit(120s)
+  compare_with_model(actions, form => form)
 }
 
 type Tenths = Int where 0 <= it <= 9
