@@ -1,6 +1,7 @@
 """A worker's side of the protocol, in plain Python.
 
-Run it to see six workers save a symmetric matrix, and two restart from it:
+Run it to see six workers save a symmetric matrix and two restart from it, and then the same for a
+set of two matrices:
 
     python3 examples/worker.py PORT TOKEN
 """
@@ -77,8 +78,13 @@ class Connection:
             yield body
 
 
-def demo(port, token):
-    server = Connection(port, token)
+def print_rows(rows, body):
+    values = [value for (value,) in struct.iter_unpack("d", body)]
+    for offset, row in enumerate(rows):
+        print(f"  row {row}:", *(f"{value:2.0f}" for value in values[offset :: len(rows)]))
+
+
+def demo_single(server):
     size = (5, 5)
 
     server.ask("BEGIN demo 1 7 5x5 8 lower 2x3 1x1")
@@ -96,11 +102,48 @@ def demo(port, token):
     for worker in [(0, 0), (1, 0)]:
         [(rows, _)] = pieces(size, (2, 1), (2, 2), worker)
         [body] = server.load(f"demo {attempt} {step}", (2, 1), (2, 2), worker)
-        values = [value for (value,) in struct.iter_unpack("d", body)]
         print("restarting worker", pair(worker, ","))
-        for offset, row in enumerate(rows):
-            print(f"  row {row}:", *(f"{value:2.0f}" for value in values[offset :: len(rows)]))
+        print_rows(rows, body)
+
+
+def demo_set(server):
+    grid, block = (2, 3), (1, 1)
+
+    # Each label's size, its symmetry, and the value of its first element.
+    matrices = {"fock": ((4, 4), "lower", 100), "orbitals": ((4, 3), "general", 200)}
+    members = [
+        f"{label} {pair(size)} 8 {symmetry} {pair(grid)} {pair(block)}"
+        for label, (size, symmetry, _) in matrices.items()
+    ]
+    server.ask(f"BEGINSET job 1 7 {' '.join(members)}")
+    for label, (size, symmetry, first) in matrices.items():
+        for worker in [(row, column) for row in range(2) for column in range(3)]:
+
+            def read_piece(number):
+                rows, columns = pieces(size, grid, block, worker)[number]
+                values = [
+                    first + 10 * row + column
+                    for column in columns
+                    for row in rows
+                    if symmetry == "general" or row >= column
+                ]
+                return struct.pack(f"{len(values)}d", *values)
+
+            server.save(f"job/{label} 1 7", worker, read_piece)
+        print("after", label, *server.ask("STATUS job 1 7"))
+
+    # One LATEST gives the step for all of the matrices, and then four words for each.
+    attempt, step, *words = server.ask("LATEST job")
+    for label, shape in zip(words[0::4], words[1::4]):
+        size = tuple(map(int, shape.split("x")))
+        for worker in [(0, 0), (1, 0)]:
+            [(rows, _)] = pieces(size, (2, 1), (2, 2), worker)
+            [body] = server.load(f"job/{label} {attempt} {step}", (2, 1), (2, 2), worker)
+            print(label, "on restarting worker", pair(worker, ","))
+            print_rows(rows, body)
 
 
 if __name__ == "__main__":
-    demo(int(sys.argv[1]), sys.argv[2])
+    connection = Connection(int(sys.argv[1]), sys.argv[2])
+    demo_single(connection)
+    demo_set(connection)

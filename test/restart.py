@@ -25,6 +25,10 @@ N = int(sys.argv[1]) if len(sys.argv) > 1 else 4_500
 SKEW = 37
 BITS = array.array("Q", random.Random(1).randbytes(8 * (SKEW + 1) * N))
 
+# A set has as many matrices as it can, with the longest name and labels.
+SET = "s" * 128
+LABELS = [f"{number:032}" for number in range(64)]
+
 
 def runs(indexes):
     """Splits indexes into ranges of consecutive ones."""
@@ -57,6 +61,28 @@ def load(step, grid, block, worker):
         assert body == piece_bytes(*piece, True), f"worker {worker} got the wrong bytes"
 
 
+def member_bytes(label, step):
+    return random.Random(f"{label} {step}").randbytes(512 * 512 * (1 + int(label) % 8))
+
+
+def save_member(step, label):
+    """Each worker lists the set's matrices in an order of its own."""
+    members = [f"{each} 512x512 {1 + int(each) % 8} general 1x1 64x64" for each in LABELS]
+    random.Random(label).shuffle(members)
+    server = Connection(PORT, TOKEN)
+    server.ask(f"BEGINSET {SET} 1 {step} {' '.join(members)}")
+    server.save(f"{SET}/{label} 1 {step}", (0, 0), lambda _: member_bytes(label, step))
+
+
+def check_set(step):
+    server = Connection(PORT, TOKEN)
+    latest = server.ask(f"LATEST {SET}")
+    assert latest[:2] == ["1", str(step)] and latest[2::4] == LABELS
+    for label in LABELS:
+        bodies = server.load(f"{SET}/{label} 1 {step}", (1, 1), (7, 7), (0, 0))
+        assert list(bodies) == [member_bytes(label, step)], f"{label} got the wrong bytes"
+
+
 def start_workers(pool, work, step, grid, block):
     workers = itertools.product(range(grid[0]), range(grid[1]))
     return [pool.submit(work, step, grid, block, worker) for worker in workers]
@@ -87,7 +113,11 @@ def check_largest_piece():
 
 def check_demo():
     command = [sys.executable, EXAMPLES / "worker.py", str(PORT), TOKEN]
-    assert "  row 2: 20 21 22 32 42\n" in subprocess.check_output(command, text=True)
+    output = subprocess.check_output(command, text=True)
+    assert "  row 2: 20 21 22 32 42\n" in output
+    assert "after fock saving 10 22\nafter orbitals sealed\n" in output
+    assert "fock on restarting worker 1,0\n  row 2: 120 121 122 132\n" in output
+    assert "orbitals on restarting worker 1,0\n  row 2: 220 221 222\n" in output
 
 
 def check_private_files():
@@ -102,6 +132,8 @@ def main():
     try:
         with concurrent.futures.ProcessPoolExecutor(8) as pool:
             run_workers(pool, save, 6, (2, 3), (64, 64))
+            list(pool.map(save_member, itertools.repeat(6), LABELS))
+            list(pool.map(save_member, itertools.repeat(7), LABELS[:-1]))
 
             # The last worker of step 7 doesn't start, so that step can't be sealed before the kill.
             workers = list(itertools.product(range(4), range(4)))[:-1]
@@ -115,6 +147,10 @@ def main():
             assert Connection(PORT, TOKEN).ask("MISSING fock 1 7 0,0 0") == []
             assert Connection(PORT, TOKEN).ask("LATEST fock")[:2] == ["1", "6"]
             run_workers(pool, load, 6, (5, 1), (48, 48))
+
+            check_set(6)
+            save_member(7, LABELS[-1])
+            check_set(7)
 
             run_workers(pool, save, 7, (4, 4), (100, 100))
             assert Connection(PORT, TOKEN).ask("LATEST fock")[:2] == ["1", "7"]
