@@ -48,6 +48,16 @@ pub fn Series.steps(self) -> List<Step> {
   all
 }
 
+pub fn Series.add_matrices(self, edit matrices: List<Matrix>) {
+  if @sealed is some(sealed) {
+    for member in sealed.members { matrices.push(member.matrix) }
+  }
+
+  if @draft is some(draft) {
+    for member in draft.step.members { matrices.push(member.matrix) }
+  }
+}
+
 pub spec fn Series.uses_id(self, id: CheckpointId) -> Bool {
   (@sealed is some(sealed) and sealed.uses_id(id))
     or (@draft is some(draft) and draft.step.uses_id(id))

@@ -218,12 +218,10 @@ fn State.matrices_of(self, owner: Text) -> List<Matrix> {
     }
   }
 
-  owned = @series.all().under(owner).values()
-  prove every series in owned {
-    any key: SeriesKey { key.0 == owner and @series.row(key) == series }
-  }
-
-  owned.flat_map(series => series.steps()).flat_map(step => step.members.map(it => it.matrix))
+  // The rows are read in place, since copying each would slow BEGIN down.
+  var matrices = List<Matrix>()
+  for row in @series.all().under(owner) { row.read(series => series.add_matrices(edit matrices)) }
+  matrices
 }
 
 // Returns a piece's file, if it has been saved.
