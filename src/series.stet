@@ -37,18 +37,9 @@ pub Series is store.Row {
 
 pub fn Series.new() -> Series { Series {} }
 
-pub fn Series.steps(self) -> List<Step> {
-  claim every step: Step {
-    result.has(step) == (step == @sealed or step == @draft?.step)
-  }
-
-  var all = List<Step>()
-  if @sealed is some(sealed) { all.push(sealed) }
-  if @draft is some(draft) { all.push(draft.step) }
-  all
-}
-
 pub fn Series.add_matrices(self, edit matrices: List<Matrix>) {
+  claim every matrix in matrices { (old matrices).has(matrix) or @has_matrix(matrix) }
+
   if @sealed is some(sealed) {
     for member in sealed.members { matrices.push(member.matrix) }
   }

@@ -26,9 +26,22 @@ SeriesIndexes is store.Indexes<SeriesKey, Series> {
       @checkpoint.has(id) == ((old @checkpoint).has(id) or series.uses_id(id))
     }
 
-    for step in series.steps() {
-      for at in 0..step.members.size { @checkpoint.add_unique(step.checkpoint(at).id) }
+    if series.sealed is some(sealed) { @add_ids(sealed) }
+    if series.draft is some(draft) { @add_ids(draft.step) }
+  }
+}
+
+fn SeriesIndexes.add_ids(edit self, step: Step) {
+  claim every id: CheckpointId {
+    @checkpoint.has(id) == ((old @checkpoint).has(id) or step.uses_id(id))
+  }
+
+  for at in 0..step.members.size {
+    invariant every id: CheckpointId {
+      @checkpoint.has(id) == ((old @checkpoint).has(id) or 0 <= Int(id) - Int(step.first_id) < at)
     }
+
+    @checkpoint.add_unique(step.checkpoint(at).id)
   }
 }
 
@@ -210,17 +223,24 @@ pub fn State.begin(
   if not quota.allows(limit, @matrices_of(key.0)) { fail Rejection.full }
 }
 
+spec fn State.has_matrix(self, owner: Text, matrix: Matrix) -> Bool {
+  any key: SeriesKey {
+    key.0 == owner and @series.row(key) is some(series) and series.has_matrix(matrix)
+  }
+}
+
 fn State.matrices_of(self, owner: Text) -> List<Matrix> {
   // Nobody else's checkpoints count toward the quota, or a refusal could give them away.
-  claim every matrix in result {
-    any key: SeriesKey {
-      key.0 == owner and @series.row(key) is some(series) and series.has_matrix(matrix)
-    }
-  }
+  claim every matrix in result { @has_matrix(owner, matrix) }
 
   // The rows are read in place, since copying each would slow BEGIN down.
   var matrices = List<Matrix>()
-  for row in @series.all().under(owner) { row.read(series => series.add_matrices(edit matrices)) }
+  for row in @series.all().under(owner) {
+    invariant every matrix in matrices { @has_matrix(owner, matrix) }
+
+    row.read(series => series.add_matrices(edit matrices))
+  }
+
   matrices
 }
 
