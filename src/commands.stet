@@ -88,6 +88,24 @@ fn Session.find(self, state: State, target: Target) -> Checkpoint {
   step.find(target.label) else fail Rejection.unknown
 }
 
+// **I never get one matrix's elements for another's.** Pieces are recorded and read by id, and two
+// requests only find the same id if they have the same owner, name, label, attempt and step.
+pub proof fn matrices_are_never_confused(
+  state: State,
+  one: Session,
+  first: Target,
+  other: Session,
+  second: Target,
+) {
+  require state.is_valid()
+
+  claim if one.find(state, first) returns a
+      and other.find(state, second) returns b
+      and a.id == b.id {
+    one.owner == other.owner and first == second
+  }
+}
+
 fn find_piece(layout: Layout, address: PieceAddress) -> Piece {
   layout.piece(address.worker, address.number) else fail Rejection.outside
 }
@@ -296,6 +314,13 @@ fn describe(member: Member) -> Text {
 }
 
 fn Session.find_sealed(self, state: State, target: Target) -> Checkpoint {
+  // **No matrix can be read until all those of its step are complete.**
+  claim if succeeds and state.is_valid() {
+    state.series_of((@owner, target.name)).find(target.version) is some(step)
+      and step.find(target.label) == result
+      and state.has_all_of(step)
+  }
+
   checkpoint = @find(state, target)
   if state.series_of((@owner, target.name)).sealed?.version != target.version {
     fail Rejection.unsealed

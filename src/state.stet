@@ -169,6 +169,8 @@ pub proof fn is_sealed_when_complete(state: State, key: SeriesKey) {
   if state.series_of(key).draft is some(draft) { is_complete_when_whole(state.pieces, draft) }
 }
 
+pub spec fn State.has_all_of(self, step: Step) -> Bool { is_whole(@pieces, step) }
+
 // Whether each piece that workers have to send has been recorded for this checkpoint.
 spec fn has_every_piece(pieces: Pieces, checkpoint: Checkpoint) -> Bool {
   every piece: Piece {
@@ -267,6 +269,9 @@ pub fn State.add_piece(edit self, key: SeriesKey, file: FileId) {
 
   claim if succeeds and (old self).is_valid() { @is_valid() }
   claim if succeeds { @file_of(file.checkpoint, file.piece) == file }
+
+  // **No other matrix gains a piece,** even in the same set.
+  claim differ_only_under((old self).pieces, @pieces, file.checkpoint)
 
   // A new piece always fits in what's missing, so counting it can't panic.
   claim before Series.add_elements(series, at, count) {

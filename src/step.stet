@@ -61,10 +61,42 @@ pub fn Step.position_of_id(self, id: CheckpointId) -> Size? {
 
 // Finds the member with this label, or the single matrix if there's no label.
 pub fn Step.position_of(self, label: Label?) -> Size? {
+  claim if result is some(at) { at < @members.size and @members[at].label == label }
+  claim (result is none) == every member in @members { member.label != label }
+
   @members.find_where(member => member.label == label)
 }
 
-pub fn Step.find(self, label: Label?) -> Checkpoint? { @checkpoint(try @position_of(label)) }
+pub fn Step.find(self, label: Label?) -> Checkpoint? {
+  claim if result is some(found) {
+    found.version == @version
+      and @uses_id(found.id)
+      and @members[Int(found.id) - Int(@first_id)] == Member { label, matrix: found.matrix }
+  }
+
+  @checkpoint(try @position_of(label))
+}
+
+// **Every matrix of a step is found by its own label,** so none is hidden behind another.
+pub proof fn finds_each_member(step: Step, at: Size) {
+  require at < step.members.size
+
+  claim step.find(step.members[at].label) == step.checkpoint(at)
+
+  prove every before in 0..at { step.members[before].label != step.members[at].label } by {
+    labels_rise(step.members, before, at)
+  }
+}
+
+proof fn labels_rise(members: Members, before: Size, at: Size) {
+  require before < at < members.size
+
+  claim members[before].label is some(earlier)
+    and members[at].label is some(later)
+    and earlier < later
+
+  if before < at - 1 { labels_rise(members, before, at - 1) }
+}
 
 // A step that's being saved, with a count for each of its members.
 pub data Draft { step: Step, saved_elements: List<Size> }
