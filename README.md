@@ -1,13 +1,13 @@
 # Checkpoint for Any Worker Count
 
-A TCP server that collects a huge matrix from parallel workers, and hands it back divided for a different number of workers. Pieces carry checksums and may come in any order, and a transfer resumes after a crash on either side. Of a symmetric matrix it stores one triangle, and supplies the other.
+A TCP server that collects a huge matrix from parallel workers, and hands it back divided for a different number of workers. Pieces carry checksums and may come in any order, and a transfer resumes after a crash on either side. Of a symmetric matrix it stores one triangle, and supplies the other. Several matrices can be sealed together as one step.
 
     stet build
     TOKEN=$(python3 -c 'import secrets; print(secrets.token_hex(16))')
     TOKENS=me:$TOKEN tmp/main --listen 127.0.0.1:9000 --data data &
     sleep 1; python3 examples/worker.py 9000 $TOKEN
 
-That saves a small matrix from six workers and restarts on two. examples/worker.py is also a whole client to copy from.
+That saves a small matrix from six workers and restarts on two, and then does the same with a set of two matrices. examples/worker.py is also a whole client to copy from.
 
 `TOKENS` lists `owner:token` pairs, with commas between them. Each owner has their own checkpoints, and may keep `--quota-gib` of elements (1,024 by default). Leave room for two steps, since the old one is kept while the new one arrives. The disk needs room for more, as a replaced step takes a few seconds or longer to remove. The traffic isn't encrypted, so keep it on the cluster's own network.
 
@@ -27,10 +27,11 @@ A request is a line of words with single spaces between them. The reply is a lin
 |-|-|-|
 | `AUTH token` | `OK` | Comes first on each connection. |
 | `BEGIN CHECKPOINT ROWSxCOLUMNS element_bytes symmetry PxQ MxN` | `OK` | Any or all of the workers send it. The symmetry is `general`, `lower` or `upper`. |
+| `BEGINSET CHECKPOINT label ROWSxCOLUMNS element_bytes symmetry PxQ MxN …` | `OK` | The same for a set of 1 to 64 matrices, each with a label of its own, in any order. |
 | `MISSING CHECKPOINT p,q from` | `OK piece …` | The worker's unsent pieces from that number on, 1,000 at most. |
 | `PUT CHECKPOINT p,q piece size crc`, then the bytes | `OK` | The piece is on disk. The last one seals the checkpoint. |
 | `STATUS CHECKPOINT` | `OK saving saved total` or `OK sealed` | The counts are of elements. |
-| `LATEST name` | `OK attempt step ROWSxCOLUMNS element_bytes symmetry` | The sealed checkpoint. |
+| `LATEST name` | `OK attempt step ROWSxCOLUMNS element_bytes symmetry` | The sealed checkpoint. For a set, the last three words come once for each matrix, after its label, in byte order of labels. |
 | `SHARE CHECKPOINT PxQ MxN p,q` | `OK ROWSxCOLUMNS pieces` | A worker's local array under a new layout. |
 | `GET CHECKPOINT PxQ MxN p,q piece` | `OK size crc`, then the bytes | One piece of that array. |
 | `DROP name` | `OK` | Deletes all that's saved under the name. |
@@ -39,14 +40,22 @@ A request is a line of words with single spaces between them. The reply is a lin
 
 If a reply is lost, send the request again. To restart, have one worker ask for `LATEST` and tell the others, so that they all use the same checkpoint and layout.
 
+### Sets
+If a restart needs several matrices from the same step, begin them with one BEGINSET. MISSING, PUT, SHARE and GET then take `name/label` in place of the name, and work on that matrix as on a single one. Each has its own shape and layout, and may be read under any other.
+
+The last piece of the whole set seals all of its matrices at once. Until then none can be read, and the previous step stays whole. The new step then replaces all of the previous one, so a matrix that it lacks is gone. Labels and shapes may change from step to step, and a name may go from a single matrix to a set, or back.
+
+`STATUS` counts the whole set, or with `name/label` that matrix alone. Either way it says `saving` until the set is sealed, even if the two counts are equal. BEGIN, BEGINSET, LATEST and DROP take no label on the name. All of a set counts toward the quota from its BEGINSET on.
+
+### Errors and limits
 | Reason | Meaning |
 |-|-|
 | `denied`, `bad` | A wrong token, or a line that isn't a valid request. The connection is closed. |
-| `mismatch` | That checkpoint was begun with another matrix or layout. |
+| `mismatch` | That checkpoint was begun with other matrices, labels or layouts. |
 | `stale` | That step is no later than the sealed one, or a later attempt or step has been begun. |
 | `busy` | An earlier step of this attempt isn't sealed yet. Wait, or give it up by using a higher attempt. |
-| `unknown` | There's no such checkpoint. It may have been replaced or dropped. |
-| `unsealed` | It can't be read yet. |
+| `unknown` | There's no such checkpoint. It may have been replaced or dropped. Or the step has no such label, or is a set and the request needs a label. |
+| `unsealed` | It can't be read yet, as it or another matrix of its set is incomplete. |
 | `outside` | The layout has no such worker or piece. |
 | `checksum`, `size` | The piece doesn't match its checksum, or isn't the size that the layout gives it. |
 | `conflict` | The piece has been saved with other bytes, which are kept. |
@@ -54,10 +63,13 @@ If a reply is lost, send the request again. To restart, have one worker ask for 
 | `full` | The quota, the disk or the server's memory is full. If there's no room for the connection or for its piece, it's closed too, so connect again later. |
 | `down` | The disk failed. The request may or may not have taken effect. |
 
-A matrix may have 16,777,216 rows and columns, a grid 65,536, and an element 1 to 32 bytes. A name is up to 128 letters, digits, `-`, `_` and `.`.
+A matrix may have 16,777,216 rows and columns, a grid 65,536, and an element 1 to 32 bytes. A name is up to 128 letters, digits, `-`, `_` and `.`, and a label is up to 32 of them.
+
+## Upgrading
+Checkpoints that were saved before there were sets, sealed or unfinished, are kept as single matrices. The older version won't open the data folder afterward, so copy it first if you may want to go back.
 
 ## What's proved
-The proofs take the store and the file system to work as they say.
+The proofs take the store and the file system to work as they say. What they say of a checkpoint holds for each matrix of a set.
 
 **Layouts**
 - Under any layout, each row and each column has exactly one place among the workers' pieces, and it's where the block-cyclic definition puts it. Each piece has exactly one worker and number.
@@ -70,11 +82,16 @@ The proofs take the store and the file system to work as they say.
 - These are separate proofs. That they join up, from a PUT's bytes on the wire to a GET's, is only tested.
 
 **Saving and sealing**
-- A piece is recorded only after that same file has been saved, with the request's bytes and for its address, and only toward the name, attempt and step that the request gave.
+- A piece is recorded only after that same file has been saved, with the request's bytes and for its address, and only toward the name, label, attempt and step that the request gave.
 - A PUT that has any bytes is confirmed only once the piece is recorded, and only after that request has saved its bytes or compared them with the file. The comparison itself is only tested.
 - A sealed checkpoint has every piece that workers have to send, and an unfinished one doesn't. Each piece is counted once, and toward its own checkpoint, and no two checkpoints share their pieces. So GET never finds that a piece has no record.
 - MISSING works out exactly the unsent pieces, up to its limit. Putting them into words is only tested.
-- A BEGIN that's confirmed has begun the checkpoint that it named. A new step or attempt starts with no elements counted, and only a later attempt discards an unfinished one.
+- A BEGIN or a BEGINSET that's confirmed has begun the matrices that it named. A new step or attempt starts with no elements counted, and only a later attempt discards an unfinished one.
+
+**Sets**
+- A step is sealed when the last piece of all of its matrices is in, and not before. SHARE and GET refuse each matrix until then. What's said below of keeping a sealed checkpoint is said of the whole set.
+- Each matrix of a step is found by its own label, and has the step's attempt and number. Two requests reach the same pieces only if they have the same owner, name, label, attempt and step.
+- A new piece changes no other matrix's pieces or count. What STATUS and LATEST say of a set is only tested.
 
 **Keeping the sealed checkpoint**
 - No request and no sweep takes a sealed checkpoint away, except to seal a later step in its place, or for its owner's DROP of that name. Nor does one alter or remove the record of a piece that's in use.
@@ -84,7 +101,7 @@ The proofs take the store and the file system to work as they say.
 **Owners**
 - A request runs only after a token has been accepted, and as that token's owner. Checking the token is only tested.
 - Neither another owner's request nor the sweeper changes an owner's stored checkpoints.
-- The replies to STATUS, MISSING, LATEST and SHARE depend only on the owner's own checkpoints, and so do their refusals. So does whether a PUT or a GET is refused before it uses a file, and whether a BEGIN is, apart from the quota. Of the quota, it's proved only that no other owner's checkpoint counts toward it.
+- The replies to STATUS, MISSING, LATEST and SHARE depend only on the owner's own checkpoints, and so do their refusals. So does whether a PUT or a GET is refused before it uses a file, and whether a BEGIN or a BEGINSET is, apart from the quota. Of the quota, it's proved only that no other owner's checkpoint counts toward it.
 - That leaves out how long a reply takes, a PUT or a GET that's overtaken by another request, and `full` or `down` from the disk and the memory, which all owners share.
 
 **Parsing**
@@ -98,12 +115,13 @@ What's said of sealing and of owners rests on a fact about the tables, `State.is
 
 ## What's only tested
 - That valid requests are accepted, and that workers get back the same bits from end to end. That's compared with a plain model on generated layouts, and with the Python client on the built server.
-- The replies to two owners' generated requests, against a model of each owner alone.
+- The replies to two owners' generated requests, for single matrices and sets, against a model of each owner alone.
 - That a repeated piece with other bytes is refused, wherever they differ, and that one with the same bytes mends a damaged file.
-- Races between workers, owners and the sweeper, and that confirmed pieces and the sealed step survive a crash, a power loss or a bad disk at each write.
+- Races between workers, owners and the sweeper, and that confirmed pieces and the sealed step, with all of its matrices, survive a crash, a power loss or a bad disk at each write.
 - That replaced checkpoints and refused uploads do get removed, and that DROP frees a full disk.
 - That all the workers that are let in can save at once, and that the rest are told that the server is full.
-- Tokens, the quota's arithmetic and `--quota-gib`, and that the machine's other users can't read the files.
+- That a sealed and an unfinished checkpoint from before there were sets can be read and finished.
+- Tokens, the quota's arithmetic, that all of a set counts toward it, `--quota-gib`, and that the machine's other users can't read the files.
 
 ## Speed
 On four cores shared with the clients, 64 workers saved a symmetric matrix of 50,000 rows of doubles (10 GB) in 12 s. Then 35 workers read it back whole (20 GB) in 41 s, and the server's memory stayed under 200 MB. Blocks of a single element on a large grid are much slower to read, since each piece is then gathered from many files.
