@@ -83,19 +83,7 @@ pub proof fn finds_each_member(step: Step, at: Size) {
 
   claim step.find(step.members[at].label) == step.checkpoint(at)
 
-  prove every before in 0..at { step.members[before].label != step.members[at].label } by {
-    labels_rise(step.members, before, at)
-  }
-}
-
-proof fn labels_rise(members: Members, before: Size, at: Size) {
-  require before < at < members.size
-
-  claim members[before].label is some(earlier)
-    and members[at].label is some(later)
-    and earlier < later
-
-  if before < at - 1 { labels_rise(members, before, at - 1) }
+  prove every before in 0..at { step.members[before].label != step.members[at].label }
 }
 
 // A step that's being saved, with a count for each of its members.

@@ -5,18 +5,6 @@ spec fn differ_only_under(before: Pieces, after: Pieces, id: CheckpointId) -> Bo
   every key: (CheckpointId, Piece) { key.0 == id or after.row(key) == before.row(key) }
 }
 
-proof fn checkpoint_is_unaffected(
-  before: Pieces,
-  after: Pieces,
-  id: CheckpointId,
-  other: Checkpoint,
-) {
-  require differ_only_under(before, after, id), other.id != id
-
-  claim missing_count(after, other) == missing_count(before, other)
-  claim has_every_piece(after, other) == has_every_piece(before, other)
-}
-
 proof fn others_are_unaffected(before: Pieces, after: Pieces, id: CheckpointId, step: Step) {
   require differ_only_under(before, after, id)
 
@@ -25,10 +13,6 @@ proof fn others_are_unaffected(before: Pieces, after: Pieces, id: CheckpointId, 
     if other.id != id {
       missing_count(after, other) == missing_count(before, other)
         and has_every_piece(after, other) == has_every_piece(before, other)
-    }
-  } by {
-    if step.checkpoint(at).id != id {
-      checkpoint_is_unaffected(before, after, id, step.checkpoint(at))
     }
   }
 }
