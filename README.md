@@ -66,7 +66,7 @@ The last piece of the whole set seals all of its matrices at once. Until then no
 A matrix may have 16,777,216 rows and columns, a grid 65,536, and an element 1 to 32 bytes. A name is up to 128 letters, digits, `-`, `_` and `.`, and a label is up to 32 of them.
 
 ## Upgrading
-Checkpoints that were saved before there were sets, sealed or unfinished, are kept as single matrices. The older version won't open the data folder afterward, so copy it first if you may want to go back.
+Checkpoints that were saved before there were sets, sealed or unfinished, are kept as single matrices. The older version won't open a data folder once this one has saved a checkpoint in it, so copy it first if you may want to go back.
 
 ## What's proved
 The proofs take the store and the file system to work as they say. What they say of a checkpoint holds for each matrix of a set.
