@@ -1,7 +1,8 @@
 # Notes
 
 ## Open questions about the spec
-- **Should an unfinished step be given up without DROP?** The owner has left this for later. Only a higher attempt does that. So after a BEGIN or a BEGINSET with a far too high attempt, the job has to go on from that number, or use another name.
+- **May a step that was given up be begun again with the same attempt?** The ticket doesn't say. It's `stale`, as a displaced step is. Otherwise a slow worker's BEGIN would bring it back and make the job `busy`, and a late piece of the first try could be sealed into the second, against rule 3. To save that step after all, use another attempt.
+- **Should there be a limit on the steps that are remembered as given up?** There's none, and they don't count toward the quota. Each is kept in its name's row until the sealed step makes it `stale` anyway, or the name is dropped.
 
 ## Rules that must always hold
 1. Every element of my matrix goes to exactly one restarting worker, whatever the two layouts are.
@@ -14,11 +15,15 @@
 8. All the matrices of my set come from one attempt and step. None can be read until all are complete, and I keep all of the previous step until then, even through a crash.
 9. A piece counts only toward the matrix that it names, and I never get one matrix's elements for another's.
 10. Every rule that holds for a single matrix holds for each matrix of a set.
+11. ABANDON discards only the unfinished step that I named. My sealed step, my other names and other owners' checkpoints stay as they were.
+12. If ABANDON and the step's last piece arrive together, just one of them takes effect, and their replies say which.
+13. A confirmed ABANDON survives a crash.
 
 ## Other rules
 The owner has settled these:
 - A checkpoint is named by an attempt as well as a step, and each restart has to use a higher attempt. The server can't tell two runs apart if they use the same numbers.
-- A worker that begins the next step before this one is sealed is told `busy`, and has to wait.
+- A worker that begins the next step before this one is sealed is told `busy`, and has to wait, or give this one up with ABANDON.
+- Any worker may give up an unfinished step. It stops counting toward the quota at once, and no longer keeps out a later step or a lower attempt.
 - An earlier step never replaces a later one, even from a new attempt. To start over, drop the checkpoint or use another name.
 - A worker that's still reading when the replacement is sealed is told that its checkpoint is gone. It's never given the new step in its place.
 - A step isn't read back before it's sealed. If a confirmed piece's file is damaged or deleted before the last piece is in, MISSING doesn't list it, the step is sealed, and the good one is removed. GET then says `damaged`.
@@ -27,13 +32,16 @@ The owner has settled these:
 - The mirrored half of a symmetric matrix has the same bits, with no conjugation.
 
 And these hold too:
-- An unfinished checkpoint never expires. It counts in full toward the quota, with all of its matrices, until it's sealed, displaced or dropped.
+- An unfinished checkpoint never expires. It counts in full toward the quota, with all of its matrices, until it's sealed, displaced, given up or dropped.
 - An owner may have at most 2,000 checkpoints, and each matrix of a set counts as one.
-- A higher attempt discards all of an unfinished set, including its complete matrices.
+- A higher attempt discards all of an unfinished set, including its complete matrices, and so does ABANDON.
+- ABANDON doesn't bring back a step that the abandoned one displaced. That may be begun again, and starts with no pieces.
+- After an ABANDON, only the sealed step keeps lower attempts out. So workers of an earlier run that are still alive can begin a step again, until the current run begins its next.
+- ABANDON works on a full disk, as DROP does.
 - A set of one matrix is still a set, so its matrix is only found by its label. Labels that differ in case are different.
 - A request's line may have 1,024 bytes, and a BEGINSET's 8,192. Only numbers that are padded with zeros can make a valid request longer, and it's then `bad`.
-- The quota isn't a reservation of disk space. A replaced checkpoint's files are removed in the background, starting within a few seconds. Any that can't be removed are logged and tried again, and don't hold up the rest.
-- Dropping a name also forgets its attempts and steps, so stop the job first. Dropping a name that isn't there succeeds.
+- The quota isn't a reservation of disk space. A replaced or abandoned checkpoint's files are removed in the background, starting within a few seconds. Any that can't be removed are logged and tried again, and don't hold up the rest.
+- Dropping a name also forgets its attempts and steps, including those that were given up, so stop the job first. Dropping a name that isn't there succeeds.
 - A repeated piece is compared with the saved file, byte for byte, and mends it if it's damaged. Only a 64-bit CRC tells two pieces apart if the file is damaged, or if they arrive at once.
 - A connection is closed after 5 idle minutes, or if a request takes over 2 minutes to arrive. Nothing is lost, since a connection holds only its sign-in.
 - If the store's files are missing, the server starts with no checkpoints, unless `DATA_THERE=1` is set. The `pieces` folder is of no use without them, and can't be a symbolic link.
