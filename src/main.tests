@@ -832,6 +832,21 @@ test "a set replaces what version 1 saved, once it's complete" {
   })
 }
 
+// The same, from the version that had sets and no ABANDON. A pair of small matrices is sealed as
+// "job 1 6", and "job 1 7" has the first half of its first.
+const version_2_files: [(Str, [u8])] = embed "../test/version-2/"
+
+test "a sealed set and an unfinished one that version 2 saved are both kept" {
+  with_server(files: version_2_files, () => {
+    wait(10s)
+    expect get_pair("1 6") == "abcdefgh" and send("STATUS job 1 7") == "OK saving 2 8"
+    save_pair("1 7", "ABCDEFGH")
+    power_loss()
+    start([])
+    expect get_pair("1 7") == "ABCDEFGH"
+  })
+}
+
 // ## Against a model
 
 type Owner = ann | bob

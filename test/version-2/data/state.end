@@ -1,0 +1,2 @@
+
+1600224177 3272 11 2 1800
