@@ -63,6 +63,14 @@ pub fn Session.run(self, request: Request, body: [u8]) -> Reply {
     :latest(name) => :words(@latest(database.state(), name))
     :share(target, deal, worker) => :words(@share(database.state(), target, deal, worker))
     :get(target, deal, address) => :piece(@get(database.state(), target, deal, address))
+    :abandon(name, version) => {
+      database.change(rules.no_caller(), (state, tx) => {
+        tx.allow_when_full()
+        state.abandon((@owner, name), version)
+      })
+
+      :done
+    }
     :drop(name) => {
       database.change(rules.no_caller(), (state, tx) => {
         tx.allow_when_full()

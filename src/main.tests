@@ -801,6 +801,121 @@ test "whatever fails, all of a set's matrices can be read from one step" {
   })
 }
 
+// ## Giving up a step
+
+// The workers 0,0 and 0,1 each hold one letter.
+const two_bytes = "1x2 1 general 1x2 1x1"
+
+fn put_both(target: Str, letters: Str) {
+  expect put("{target} 0,0 0", letters[..1]) == "OK" and put("{target} 0,1 0", letters[1..]) == "OK"
+}
+
+// Each of these six goes on from where the one before it left the server.
+
+fn give_up_a_half_saved_step() {
+  expect send("BEGIN job 1 6 {two_bytes}") == "OK"
+  put_both("job 1 6", "ab")
+  expect send("BEGIN job 1 7 {two_bytes}") == "OK" and put("job 1 7 0,0 0", "A") == "OK"
+  expect send("BEGIN job 1 8 {two_bytes}") == "ERR busy" and has_file(small_file(2, 0, "A"))
+  expect send("ABANDON job 1 7") == "OK"
+  expect send("STATUS job 1 7") == "ERR unknown" and send("MISSING job 1 7 0,1 0") == "ERR unknown"
+  expect put("job 1 7 0,1 0", "B") == "ERR unknown" and put("job 1 7 0,0 0", "A") == "ERR unknown"
+  expect send("SHARE job 1 7 1x1 1x1 0,0") == "ERR unknown"
+  expect get_small("job 1 7") == "ERR unknown"
+  expect send("LATEST job") == "OK 1 6 1x2 1 general" and get_small("job 1 6") == "ab"
+  wait(10s)
+  expect not has_file(small_file(2, 0, "A")) and scenarios.stored_rows("pieces").size == 2
+}
+
+fn go_on_after_a_crash() {
+  kill()
+  start([])
+  expect send("STATUS job 1 7") == "ERR unknown" and send("ABANDON job 1 7") == "ERR unknown"
+  expect send("BEGIN job 1 8 {two_bytes}") == "OK" and send("STATUS job 1 8") == "OK saving 0 2"
+}
+
+fn name_what_cannot_be_given_up() {
+  expect send("ABANDON job 1 6") == "ERR sealed"
+  for other in ["job 1 9", "job 2 8", "other 1 8", "job 2 6"] {
+    expect send("ABANDON {other}") == "ERR unknown"
+  }
+
+  expect send("ABANDON job 1 8", "bob") == "ERR unknown"
+  expect send("ABANDON job 1 6", "bob") == "ERR unknown"
+  expect send("ABANDON job") == "ERR bad" and send("ABANDON job/fock 1 8") == "ERR bad"
+  expect send("STATUS job 1 8") == "OK saving 0 2" and scenarios.stored_rows("series").size == 1
+  put_both("job 1 8", "cd")
+  expect send("ABANDON job 1 8") == "ERR sealed" and get_small("job 1 8") == "cd"
+}
+
+fn take_back_a_mistyped_attempt() {
+  expect send("BEGIN job 900 9 {two_bytes}") == "OK"
+  expect send("BEGIN job 1 9 {two_bytes}") == "ERR stale"
+  expect send("ABANDON job 900 9") == "OK" and send("BEGIN job 1 9 {two_bytes}") == "OK"
+  put_both("job 1 9", "ef")
+  expect send("LATEST job") == "OK 1 9 1x2 1 general"
+}
+
+fn give_up_a_set() {
+  expect send("BEGINSET job 1 10 fock {two_bytes} density {two_bytes}") == "OK"
+  put_both("job/fock 1 10", "gh")
+  expect send("ABANDON job 1 10") == "OK" and send("STATUS job/fock 1 10") == "ERR unknown"
+  expect send("LATEST job") == "OK 1 9 1x2 1 general"
+  expect send("BEGINSET job 2 10 fock {two_bytes} density {two_bytes}") == "OK"
+  expect send("MISSING job/fock 2 10 0,0 0") == "OK 0"
+}
+
+fn give_up_a_first_step() {
+  expect send("BEGIN new 1 1 {two_bytes}") == "OK" and send("ABANDON new 1 1") == "OK"
+  expect send("LATEST new") == "ERR unknown" and send("BEGIN new 1 2 {two_bytes}") == "OK"
+  expect send("STATUS job 2 10") == "OK saving 0 4"
+}
+
+test "a job gives up unfinished steps and goes on, and keeps its sealed one" {
+  with_server(() => {
+    give_up_a_half_saved_step()
+    go_on_after_a_crash()
+    name_what_cannot_be_given_up()
+    take_back_a_mistyped_attempt()
+    give_up_a_set()
+    give_up_a_first_step()
+    wait(10s)
+    expect get_small("job 1 9") == "ef" and scenarios.stored_rows("pieces").size == 2
+  })
+}
+
+test "a step that's given up stops counting toward the quota at once" {
+  with_server(["--quota-gib", "1"], () => {
+    expect send("BEGINSET small 1 1 a {one_byte} b {one_byte}") == "OK"
+    expect put("small/a 1 1 0,0 0", "q") == "OK" and put("small/b 1 1 0,0 0", "r") == "OK"
+    expect send("BEGIN big 1 1 32767x32769 1 general 1x1 64x64") == "ERR full"
+    expect send("BEGIN big 1 2 486737x2206 1 general 1x1 64x64") == "OK"
+    expect send("BEGIN other 1 1 {two_bytes}") == "ERR full"
+    expect send("ABANDON big 1 2") == "OK" and send("BEGIN other 1 1 {two_bytes}") == "OK"
+  })
+}
+
+test "the connection stays open when ABANDON is refused" {
+  with_server(() => {
+    save_small("m 1 6", "abcd")
+    expect exchange("ABANDON m 1 6\nABANDON m 1 7\nSTATUS m 1 6\n")
+      == "ERR sealed\nERR unknown\nOK sealed\n"
+  })
+}
+
+test "on a full disk, a step can still be given up, and its files are swept" {
+  with_server(() => {
+    save_small("m 1 6", "abcd")
+    begin_small("m 1 7")
+    expect put("m 1 7 0,0 0", "AB") == "OK"
+    scenarios.main_host().edit_disk((edit disk) => disk.free_bytes = 0)
+    expect send("BEGIN other 1 1 {one_byte}") == "ERR full"
+    expect send("ABANDON m 1 7") == "OK"
+    wait(10s)
+    expect not has_file(small_file(2, 0, "AB")) and get_small("m 1 6") == "abcd"
+  })
+}
+
 // ## Upgrading
 
 // The data folder of the version that had no sets, less its spare room and its secret. In it, the

@@ -41,6 +41,7 @@ spec fn is_same_checkpoint(a: State, x: Checkpoint, b: State, y: Checkpoint) -> 
 pub type Change =
   | begin(SeriesKey, Version, Members, Gibibytes)
   | add_piece(SeriesKey, FileId)
+  | abandon(SeriesKey, Version)
   | drop(SeriesKey)
   | sweep(CheckpointId, limit: Int)
 
@@ -48,6 +49,7 @@ fn Change.apply_to(self, edit state: State) {
   match self {
     :begin(key, version, members, quota) => state.begin(key, version, members, quota)
     :add_piece(key, file) => state.add_piece(key, file)
+    :abandon(key, version) => state.abandon(key, version)
     :drop(key) => state.drop(key)
     :sweep(id, limit) => state.forget_pieces(id, limit)
   }
@@ -65,7 +67,7 @@ pub fn others_change_nothing(edit state: State, owner: Text, change: Change) -> 
   claim if (old state).is_valid() { result }
 
   match change {
-    :begin(key, _, _, _) | :add_piece(key, _) | :drop(key) => if key.0 == owner {
+    :begin(key, _, _, _) | :add_piece(key, _) | :abandon(key, _) | :drop(key) => if key.0 == owner {
       return proof_only(true)
     }
     :sweep(_, _) => {}
@@ -98,7 +100,7 @@ fn Session.outcome(self, state: State, request: Request, body: [u8]) -> Outcome 
       some(upload) => :saves(upload.file.piece, upload.column_sizes, upload.is_repeat)
       none => :replied(:done)
     }
-    :begin(_, _, _) | :drop(_) => :writes
+    :begin(_, _, _) | :abandon(_, _) | :drop(_) => :writes
   } catch reason {
     :refused(reason)
   }

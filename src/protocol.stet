@@ -27,6 +27,7 @@ pub type Request =
   | latest(Name)
   | share(Target, Deal, Worker)
   | get(Target, Deal, PieceAddress)
+  | abandon(Name, Version)
   | drop(Name)
 
 // What follows the "OK".
@@ -74,6 +75,8 @@ fn try_parse(line: [u8]) -> Request? {
       try parse_deal(grid, block),
       try parse_address(worker, piece),
     )
+    ["ABANDON", name, attempt, step] =>
+      :abandon(try Name.of(name), try parse_version(attempt, step))
     ["DROP", name] => :drop(try Name.of(name))
     else => none
   }

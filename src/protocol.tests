@@ -50,6 +50,11 @@ test "a request that's malformed or out of range is rejected" {
     "STATUS a/{"x".repeat(33)} 1 1",
     "LATEST a/b",
     "DROP a/b",
+    "ABANDON a",
+    "ABANDON a 1",
+    "ABANDON a 1 -1",
+    "ABANDON a 1 1 1",
+    "ABANDON a/b 1 1",
     "PUT a 1 1 0,0 0 8388609 0",
     "PUT a 1 1 0,0 0 8 4294967296",
     "PUT a 1 1 0,65536 0 8 0",

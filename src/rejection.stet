@@ -4,8 +4,9 @@ pub type Rejection =
   | mismatch  // That attempt at that step was begun with other matrices or layouts.
   | stale     // A later attempt or step has been begun.
   | busy      // An earlier step of this attempt is still being saved.
-  | unknown   // There's no such checkpoint or label. It may have been replaced or dropped.
+  | unknown   // There's no such checkpoint or label. It may have been replaced or discarded.
   | unsealed  // The checkpoint isn't complete, so it can't be read.
+  | sealed    // The step is complete, so it can't be given up.
   | outside   // The layout has no such worker or piece.
   | checksum  // The request or its bytes changed on the way.
   | size      // That isn't the piece's size.

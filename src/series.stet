@@ -117,6 +117,13 @@ pub fn Series.begin(edit self, next: Step) {
   @draft = Draft.new(next)
 }
 
+// Discards the draft, if it has this version.
+pub fn Series.abandon(edit self, version: Version) {
+  if @sealed?.version == version { fail Rejection.sealed }
+  if @draft?.step.version != version { fail Rejection.unknown }
+  @draft = none
+}
+
 // **A step is sealed when no element of any of its matrices is missing, and not before.** Until
 // then, new elements count only toward their own matrix.
 pub spec fn Series.adds_to(self, was: Series, at: Int, count: Int) -> Bool {

@@ -261,7 +261,7 @@ pub fn State.has_saved(self, file: FileId) -> Bool {
 }
 
 // Records a piece whose file is on disk. While that was being written, another upload may have
-// saved the same piece, or a new attempt may have displaced its checkpoint.
+// saved the same piece, or its step may have been displaced or given up.
 pub fn State.add_piece(edit self, key: SeriesKey, file: FileId) {
   claim if (old self).is_valid() {
     every other: SeriesKey { other == key or @leaves_alone(old self, other) }
@@ -304,6 +304,13 @@ pub fn State.add_piece(edit self, key: SeriesKey, file: FileId) {
   }
 }
 
+// The step's ids are retired by this, so the sweeper frees its pieces.
+pub fn State.abandon(edit self, key: SeriesKey, version: Version) {
+  var series = @series_of(key)
+  series.abandon(version)
+  @series.put(key, series)
+}
+
 pub fn State.drop(edit self, key: SeriesKey) {
   claim every other: SeriesKey { other == key or @leaves_alone(old self, other) }
   claim @series.row(key) is none
@@ -312,7 +319,7 @@ pub fn State.drop(edit self, key: SeriesKey) {
   @series.remove(key)
 }
 
-// Returns whether a checkpoint has been replaced or dropped, which is final.
+// Returns whether a checkpoint has been replaced, given up or dropped, which is final.
 pub fn State.is_retired(self, id: CheckpointId) -> Bool {
   claim result == (Int(id) < @next_id and every key: SeriesKey { not @uses_id(key, id) })
 

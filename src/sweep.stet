@@ -1,4 +1,4 @@
-// Frees the space of checkpoints that have been replaced or dropped.
+// Frees the space of checkpoints that have been replaced, given up or dropped.
 import tasks
 import server/rules
 import server/saved_state
