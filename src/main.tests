@@ -895,6 +895,42 @@ test "a step that's given up stops counting toward the quota at once" {
   })
 }
 
+test "a slow worker can't bring back a step that was given up, or mix it into a second try" {
+  with_server(() => {
+    begin_small("m 1 7")
+    expect put("m 1 7 0,0 0", "ab") == "OK" and send("ABANDON m 1 7") == "OK"
+    power_loss()
+    start([])
+    expect send("BEGIN m 1 7 {small_matrix}") == "ERR stale"
+    expect send("BEGINSET m 1 7 a {small_matrix}") == "ERR stale"
+    expect put("m 1 7 0,0 0", "ab") == "ERR unknown"
+
+    // Giving up other steps doesn't make the server forget it.
+    for version in ["1 8", "900 7"] {
+      begin_small("m {version}")
+      expect send("ABANDON m {version}") == "OK"
+    }
+
+    expect send("BEGIN m 1 7 {small_matrix}") == "ERR stale"
+    expect send("BEGIN m 1 7 {small_matrix}", "bob") == "OK"
+    expect send("DROP m") == "OK" and send("BEGIN m 1 7 {small_matrix}") == "OK"
+  })
+}
+
+test "a job can save the step that a mistyped attempt displaced, from its start" {
+  with_server(() => {
+    begin_small("m 1 7")
+    expect put("m 1 7 0,0 0", "AB") == "OK"
+    begin_small("m 900 7")
+    expect send("ABANDON m 900 7") == "OK" and send("STATUS m 1 7") == "ERR unknown"
+    begin_small("m 1 7")
+    expect send("STATUS m 1 7") == "OK saving 0 4"
+    save_small("m 1 7", "ABCD")
+    wait(10s)
+    expect get_small("m 1 7") == "ABCD"
+  })
+}
+
 test "the connection stays open when ABANDON is refused" {
   with_server(() => {
     save_small("m 1 6", "abcd")
@@ -950,6 +986,17 @@ test "a set replaces what version 1 saved, once it's complete" {
 // The same, from the version that had sets and no ABANDON. A pair of small matrices is sealed as
 // "job 1 6", and "job 1 7" has the first half of its first.
 const version_2_files: [(Str, [u8])] = embed "../test/version-2/"
+
+test "an unfinished set that version 2 saved can be given up" {
+  with_server(files: version_2_files, () => {
+    expect send("ABANDON job 1 7") == "OK"
+    power_loss()
+    start([])
+    wait(10s)
+    expect begin_pair("1 7") == "ERR stale" and begin_pair("1 8") == "OK"
+    expect get_pair("1 6") == "abcdefgh" and not has_file(small_file(3, 0, "AB"))
+  })
+}
 
 test "a sealed set and an unfinished one that version 2 saved are both kept" {
   with_server(files: version_2_files, () => {

@@ -6,7 +6,14 @@ import ./matrix { Matrix }
 import ./rejection { Rejection }
 import ./step { Checkpoint, CheckpointId, Draft, Step, Version }
 
-pub type Series { pub readonly sealed: Step? = none, pub readonly draft: Draft? = none }
+pub type Series {
+  pub readonly sealed: Step? = none,
+  pub readonly draft: Draft? = none,
+
+  // The steps that were given up, apart from those that the sealed one keeps out anyway. If one
+  // could be begun again, a slow worker would bring it back, or mix its pieces into a second try.
+  pub readonly abandoned: List<Version> = [],
+}
   // A draft is never complete, and never behind what it would replace.
   claim if @draft is some(draft) { not draft.is_complete() }
   claim if @draft is some(draft) and @sealed is some(sealed) {
@@ -71,11 +78,14 @@ pub fn Series.find(self, version: Version) -> Step? {
   if @draft?.step.version == version { @draft?.step } else { none }
 }
 
+fn can_replace(next: Version, sealed: Step) -> Bool {
+  next.step > sealed.version.step and next.attempt >= sealed.version.attempt
+}
+
 // Returns why a version that's new to this series can't be begun.
 fn Series.obstacle(self, next: Version) -> Rejection? {
-  if @sealed is some(sealed) {
-    if next.step <= sealed.version.step or next.attempt < sealed.version.attempt { return :stale }
-  }
+  if @sealed is some(sealed) and not can_replace(next, sealed) { return :stale }
+  if @abandoned.has(next) { return :stale }
 
   unfinished = (try @draft).step.version
   if next.attempt > unfinished.attempt { return none }
@@ -122,6 +132,7 @@ pub fn Series.abandon(edit self, version: Version) {
   if @sealed?.version == version { fail Rejection.sealed }
   if @draft?.step.version != version { fail Rejection.unknown }
   @draft = none
+  @abandoned.push(version)
 }
 
 // **A step is sealed when no element of any of its matrices is missing, and not before.** Until
@@ -152,7 +163,12 @@ pub fn Series.add_elements(edit self, at: Size, count: Size) {
 
   var draft = copy @draft else panic("there's a draft")
   draft.saved_elements[at] += count
-  if draft.is_complete() { self = Series { sealed: draft.step } } else { @draft = draft }
+  if draft.is_complete() {
+    abandoned = @abandoned.filter(version => can_replace(version, draft.step))
+    self = Series { sealed: draft.step, draft: none, abandoned }
+  } else {
+    @draft = draft
+  }
 }
 
 // ## Rows that were saved when a step was always a single matrix

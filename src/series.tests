@@ -59,3 +59,20 @@ test "a restarted job can save a step that's earlier than the unfinished one" {
   expect series.draft == Draft { step: step_at(2, 7), saved_elements: [0] }
   expect series.find(Version { attempt: 1, step: 9 }) is none
 }
+
+fn give_up(edit series: Series, step: Step) {
+  series.begin(step)
+  series.abandon(step.version)
+}
+
+test "a step that was given up is remembered until the sealed one keeps it out" {
+  var series = sealed_at(1, 6)
+  given_up = [step_at(1, 7), step_at(1, 9), step_at(2, 7), step_at(2, 9), step_at(900, 8)]
+  for step in given_up { give_up(edit series, step) }
+
+  // A mistaken step or attempt doesn't keep out the lower ones.
+  series.begin(step_at(2, 8))
+  series.add_elements(0, 4)
+  expect series.sealed == step_at(2, 8) and series.abandoned == [Version { attempt: 2, step: 9 }]
+  for step in given_up { expect series.begin(step) fails :stale }
+}
