@@ -952,6 +952,120 @@ test "on a full disk, a step can still be given up, and its files are swept" {
   })
 }
 
+// Leaves step 7 one piece short of replacing step 6.
+fn save_all_but_the_last_piece() {
+  save_pair("1 6", "abcdefgh")
+  save_pair("1 7", "ABCDEF")
+}
+
+fn put_last_piece() -> Text { put("job/b 1 7 0,1 0", "GH") }
+
+fn expect_step_7_sealed() {
+  expect get_pair("1 7") == "ABCDEFGH" and send("STATUS job 1 6") == "ERR unknown"
+}
+
+fn expect_step_7_given_up() {
+  expect get_pair("1 6") == "abcdefgh" and begin_pair("1 7") == "ERR stale"
+  expect send("STATUS job 1 7") == "ERR unknown"
+  expect not has_file(small_file(3, 0, "AB")) and not has_file(small_file(4, 1, "GH"))
+}
+
+test "of ABANDON and the last piece, just one takes effect, however they overlap" {
+  set_time_limit(120s)
+  delay = 250ms * each(0..=16)
+  with_server(() => {
+    save_all_but_the_last_piece()
+    set_disk_fault(:slow(1s))
+    replies = tasks.all(
+      () => put_last_piece(),
+      () => {
+        wait(delay)
+        send("ABANDON job 1 7")
+      },
+    )
+    set_disk_fault(:ok)
+    wait(10s)
+
+    // The delays reach from before the piece is written until after it's recorded.
+    if delay == 0s { expect replies.1 == "OK" }
+    if delay == 4s { expect replies.0 == "OK" }
+    if replies.0 == "OK" {
+      expect replies.1 == "ERR sealed"
+      expect_step_7_sealed()
+    } else {
+      expect replies == ("ERR unknown", "OK")
+      expect_step_7_given_up()
+    }
+  })
+}
+
+// Each worker would act on its reply, so that mustn't tell of a change that isn't on disk yet.
+test "what a refused ABANDON says of the step is still true after a power failure" {
+  set_time_limit(120s)
+  delay = 500ms * each(1..=8)
+  is_after_last_piece = each(true, false)
+  with_server(() => {
+    save_all_but_the_last_piece()
+    set_disk_fault(:slow(1s))
+    (_, reply) = tasks.all(
+      () => if is_after_last_piece { put_last_piece() } else { send("ABANDON job 1 7") },
+      () => {
+        wait(delay)
+        answer = send("ABANDON job 1 7")
+        power_loss()
+        answer
+      },
+    )
+    set_disk_fault(:ok)
+    start([])
+    wait(10s)
+    expect reply is "OK" | "ERR sealed" | "ERR unknown"
+    if reply == "ERR sealed" { expect_step_7_sealed() } else { expect_step_7_given_up() }
+  })
+}
+
+test "workers that all give up a step and begin the next at once give up only that step" {
+  with_server(() => {
+    save_small("m 1 6", "abcd")
+    begin_small("m 1 7")
+    replies = simulate(only: [], () => tasks.map_index(2, worker => [
+      send("ABANDON m 1 7"),
+      send("BEGIN m 1 8 {small_matrix}"),
+      put("m 1 8 0,{worker} 0", ["AB", "CD"][worker]),
+    ]))
+    expect replies.sorted() == [["ERR unknown", "OK", "OK"], ["OK", "OK", "OK"]]
+    expect get_small("m 1 8") == "ABCD"
+  })
+}
+
+test "whatever fails, ABANDON and the last piece each keep to what they replied" {
+  set_time_limit(120s)
+  with_server(() => {
+    save_all_but_the_last_piece()
+    (to_put, to_abandon) = simulate(() => {
+      sent = tasks.all(() => put_last_piece(), () => send("ABANDON job 1 7"))
+      wait(3s)  // One of the steps is swept in this time.
+      sent
+    })
+
+    power_loss()
+    start([])
+    wait(10s)
+    status = send("STATUS job 1 7")
+    if to_put == "OK" or to_abandon == "ERR sealed" { expect status == "OK sealed" }
+    if to_abandon == "OK" or to_put == "ERR unknown" { expect status == "ERR unknown" }
+    match status {
+      "OK sealed" => expect_step_7_sealed()
+      "ERR unknown" => expect_step_7_given_up()
+      else => {
+        expect status == "OK saving 6 8" and get_pair("1 6") == "abcdefgh"
+        expect put_last_piece() == "OK"
+        expect_step_7_sealed()
+      }
+    }
+  })
+}
+
 // ## Upgrading
 
 // The data folder of the version that had no sets, less its spare room and its secret. In it, the
