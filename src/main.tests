@@ -1141,12 +1141,15 @@ fn Form.names(self) -> List<Text> {
 }
 
 // Each is about the name "m". `save` begins a step and sends all of it, and `fill` begins it and
-// sends just its first matrix or its last. `put` is for the first matrix of its form.
+// sends just its first matrix or its last. `put` is for the first matrix of its form. A drawn
+// version is seldom the unfinished one, so `abandon_draft` names whichever that is.
 type Action =
   | begin(Owner, attempt: OneToThree, step: OneToThree, Form)
   | put(Owner, attempt: OneToThree, step: OneToThree, Form, Half, is_altered: Bool)
   | fill(Owner, attempt: OneToThree, step: OneToThree, Form, is_first: Bool)
   | save(Owner, attempt: OneToThree, step: OneToThree, Form)
+  | abandon(Owner, attempt: OneToThree, step: OneToThree)
+  | abandon_draft(Owner)
   | drop(Owner)
   | lose_power
   | let_it_sweep
@@ -1158,7 +1161,12 @@ data ModelStep { attempt: Int, step: Int, form: Form, halves: Map<(Text, Int), T
 fn ModelStep.version(self) -> Text { "{@attempt} {@step}" }
 
 // One owner's name, as README.md describes it. It knows nothing of the other owner.
-data ModelName { owner: Owner, sealed: ModelStep? = none, draft: ModelStep? = none }
+data ModelName {
+  owner: Owner,
+  sealed: ModelStep? = none,
+  draft: ModelStep? = none,
+  given_up: Set<Text> = Set(),
+}
 
 fn ModelName.begin(edit self, next: ModelStep) -> Text {
   for known in [@sealed, @draft] {
@@ -1166,6 +1174,8 @@ fn ModelName.begin(edit self, next: ModelStep) -> Text {
       return if known?.form == next.form { "OK" } else { "ERR mismatch" }
     }
   }
+
+  if @given_up.has(next.version()) { return "ERR stale" }
 
   ModelStep { attempt, step, .. } = next
   if @sealed is some(sealed) and (step <= sealed.step or attempt < sealed.attempt) {
@@ -1193,10 +1203,21 @@ fn ModelName.put(edit self, version: Text, matrix: Text, half: Int, letters: Tex
   if draft.halves.size < 2 * draft.form.names().size {
     @draft = draft
   } else {
-    self = ModelName { owner: @owner, sealed: draft }
+    @sealed = draft
+    @draft = none
   }
 
   "OK"
+}
+
+fn ModelName.abandon(edit self, version: Text) -> Text {
+  if @draft?.version() == version {
+    @draft = none
+    @given_up.add(version)
+    return "OK"
+  }
+
+  if @sealed?.version() == version { "ERR sealed" } else { "ERR unknown" }
 }
 
 // Puts each matrix's label, if it has one, before these words.
@@ -1222,6 +1243,11 @@ fn put_in_both(edit name: ModelName, to: ModelStep, matrix: Text, half: Int, is_
 
 fn fill_in_both(edit name: ModelName, to: ModelStep, matrix: Text) {
   for half in 0..2 { put_in_both(edit name, to, matrix, half, false) }
+}
+
+fn abandon_in_both(edit name: ModelName, version: Text) {
+  reply = send("ABANDON m {version}", name.owner.name)
+  expect reply == name.abandon(version)
 }
 
 fn expect_sealed(sealed: ModelStep, owner: Str) {
@@ -1257,6 +1283,9 @@ fn expect_same(name: ModelName) {
   }
 
   if name.draft is some(draft) { expect_unfinished(draft, name.owner.name) }
+  for version in name.given_up {
+    expect send("STATUS m {version}", name.owner.name) == "ERR unknown"
+  }
 }
 
 // `form_of` chooses the form that's really used for each one that an action has.
@@ -1285,6 +1314,11 @@ fn compare_with_model(actions: [Action], form_of: pure fn(Form) -> Form) {
           to = ModelStep { attempt, step, form: form_of(form) }
           begin_in_both(edit names[Int(owner)], to)
           for matrix in to.form.names() { fill_in_both(edit names[Int(owner)], to, matrix) }
+        }
+        :abandon(owner, attempt, step) =>
+          abandon_in_both(edit names[Int(owner)], "{attempt} {step}")
+        :abandon_draft(owner) => if names[Int(owner)].draft?.version() is some(version) {
+          abandon_in_both(edit names[Int(owner)], version)
         }
         :drop(owner) => {
           expect send("DROP m", owner.name) == "OK"
