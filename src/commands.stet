@@ -43,7 +43,17 @@ pub fn Session.run(self, request: Request, body: [u8]) -> Reply {
   // **A name is dropped only when its owner asks for that.**
   claim before State.drop(_, key) { request is :drop(name) and key == (@owner, name) }
 
-  // Dropping is how an owner frees space, so it mustn't be refused for the lack of it.
+  // **A step is given up only when its owner names it,** and that's saved before it's confirmed.
+  claim before State.abandon(_, key, version) {
+    key.0 == @owner and request == :abandon(key.1, version)
+  }
+
+  claim if succeeds and request is :abandon(_, _) {
+    State.abandon returned _ and saved_state.Database.change returned _
+  }
+
+  // These are how an owner frees space, so they mustn't be refused for the lack of it.
+  claim before State.abandon(_, _, _) { saved_state.Tx.allow_when_full called }
   claim before State.drop(_, _) { saved_state.Tx.allow_when_full called }
 
   match request {
@@ -112,6 +122,24 @@ pub proof fn matrices_are_never_confused(
       and a.id == b.id {
     one.owner == other.owner and first == second
   }
+}
+
+// **A step that was given up stays gone until its name is dropped.** So no slow worker can make it
+// the draft again, and no piece can seal it. Nothing calls this.
+pub fn stays_gone(edit state: State, key: SeriesKey, version: Version, change: Change) {
+  claim if succeeds and (old state).series_of(key).is_gone(version) and change != :drop(key) {
+    state.series_of(key).is_gone(version)
+  }
+
+  change.apply_to(edit state)
+}
+
+// Nor can a request find it.
+pub proof fn gone_is_unknown(state: State, session: Session, target: Target) {
+  require state.series_of((session.owner, target.name)).is_gone(target.version)
+
+  claim session.find(state, target) fails Rejection.unknown
+  claim session.status(state, target) fails Rejection.unknown
 }
 
 fn find_piece(layout: Layout, address: PieceAddress) -> Piece {

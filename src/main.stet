@@ -12,6 +12,7 @@ import server/saved_state
 import server/store
 import ./commands { Storage }
 import ./quota { Gibibytes }
+import ./series
 import ./state { database }
 import ./sweep
 import ./talk
@@ -22,7 +23,9 @@ claim before state.State.add_piece(_, _, file) inside commands.Session.put {
   piece_files.save(id: file) returned _
 }
 
-// Only a request can drop a name, and `Session.run` claims which.
+// Only a request can drop a name or give up a step, and `Session.run` claims which.
+claim never uses series.Series.abandon except [state.State.abandon]
+claim never uses state.State.abandon except [commands.Session.run]
 claim never uses state.State.drop except [commands.Session.run]
 
 // **Nothing else removes a name's row,** since `forget_pieces` claims that it leaves those alone.

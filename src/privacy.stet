@@ -15,6 +15,7 @@ spec fn is_same_series(a: State, in_a: Series, b: State, in_b: Series) -> Bool {
   is_same_step(a, in_a.sealed, b, in_b.sealed)
     and is_same_step(a, in_a.draft?.step, b, in_b.draft?.step)
     and in_a.draft?.saved_elements == in_b.draft?.saved_elements
+    and in_a.abandoned == in_b.abandoned
 }
 
 spec fn is_same_step(a: State, in_a: Step?, b: State, in_b: Step?) -> Bool {
@@ -168,4 +169,19 @@ pub fn begins_are_the_same(
   in_b = change.refusal(edit b)
   if in_a == :full or in_b == :full { return proof_only(true) }
   proof_only(in_a == in_b and (in_a is not none or look_the_same(key.0, a, b)))
+}
+
+// **An ABANDON gets the same reply in both,** and they go on looking the same.
+pub fn abandons_are_the_same(
+  edit a: State,
+  edit b: State,
+  key: SeriesKey,
+  version: Version,
+) -> ProofOnly<Bool> fails nothing {
+  claim if look_the_same(key.0, old a, old b) { result }
+
+  change = Change.abandon(key, version)
+  in_a = change.refusal(edit a)
+  in_b = change.refusal(edit b)
+  proof_only(in_a == in_b and look_the_same(key.0, a, b))
 }

@@ -28,6 +28,13 @@ pub type Series {
     }
   }
 
+  // **A step that's gone for good never comes back,** whatever is begun, sealed or given up later.
+  claim every method {
+    every version: Version {
+      if (old self).is_gone(version) { @is_gone(version) }
+    }
+  }
+
 pub Series is store.Row {
   version = 2
 
@@ -66,6 +73,15 @@ pub spec fn Series.has_matrix(self, matrix: Matrix) -> Bool {
     or (@draft is some(draft) and draft.step.has_matrix(matrix))
 }
 
+// Whether this version isn't there, and can't be begun.
+pub spec fn Series.is_gone(self, version: Version) -> Bool {
+  is_behind = @sealed is some(sealed)
+    and (version.step <= sealed.version.step or version.attempt < sealed.version.attempt)
+  @sealed?.version != version
+    and @draft?.step.version != version
+    and (is_behind or @abandoned.has(version))
+}
+
 // Returns the sealed step or the draft, if it has this version.
 pub fn Series.find(self, version: Version) -> Step? {
   claim if result is some(found) {
@@ -96,7 +112,7 @@ fn Series.obstacle(self, next: Version) -> Rejection? {
 pub fn Series.begin(edit self, next: Step) {
   spec is_repeat = old @find(next.version) is not none
 
-  claim @sealed == old @sealed
+  claim @sealed == old @sealed and @abandoned == old @abandoned
   claim if fails or is_repeat { @draft == old @draft }
   claim if is_repeat {
     succeeds == (old @find(next.version)?.members == next.members)
@@ -116,7 +132,12 @@ pub fn Series.begin(edit self, next: Step) {
     or (next.version.step > sealed.version.step and next.version.attempt >= sealed.version.attempt)
   spec displaces_draft =
     old @draft is not some(draft) or next.version.attempt > draft.step.version.attempt
-  claim if not is_repeat { succeeds == (follows_sealed and displaces_draft) }
+  spec was_given_up = (old @abandoned).has(next.version)
+  claim if not is_repeat {
+    succeeds == (follows_sealed and displaces_draft and not was_given_up)
+  }
+
+  claim if (old self).is_gone(next.version) { fails Rejection.stale }
 
   if @find(next.version) is some(known) {
     if known.members != next.members { fail Rejection.mismatch }
@@ -129,6 +150,16 @@ pub fn Series.begin(edit self, next: Step) {
 
 // Discards the draft, if it has this version.
 pub fn Series.abandon(edit self, version: Version) {
+  claim succeeds == (old @draft?.step.version == version)
+  claim if old @sealed?.version == version { fails Rejection.sealed }
+  claim if old @find(version) is none { fails Rejection.unknown }
+  claim if fails { self == old self }
+
+  // **The sealed step stays,** and only the named one is kept out from now on.
+  claim @sealed == old @sealed
+  claim if succeeds { @draft is none and @is_gone(version) }
+  claim if succeeds { @abandoned == old @abandoned + [version] }
+
   if @sealed?.version == version { fail Rejection.sealed }
   if @draft?.step.version != version { fail Rejection.unknown }
   @draft = none
@@ -160,6 +191,7 @@ pub fn Series.add_elements(edit self, at: Size, count: Size) {
     and count <= draft.missing_elements(at)
 
   claim @adds_to(old self, at, count)
+  claim every version in @abandoned { (old @abandoned).has(version) }
 
   var draft = copy @draft else panic("there's a draft")
   draft.saved_elements[at] += count

@@ -306,6 +306,28 @@ pub fn State.add_piece(edit self, key: SeriesKey, file: FileId) {
 
 // The step's ids are retired by this, so the sweeper frees its pieces.
 pub fn State.abandon(edit self, key: SeriesKey, version: Version) {
+  spec was = (old self).series_of(key)
+
+  // **Only the named, unfinished step is discarded.**
+  claim every other: SeriesKey { other == key or @leaves_alone(old self, other) }
+  claim @series_of(key).sealed == was.sealed and identical(@pieces, (old self).pieces)
+  claim succeeds == (was.draft?.step.version == version)
+  claim if fails { identical(self, old self) }
+  claim if succeeds and (old self).is_valid() { @is_valid() }
+
+  // **It's out of the job's way, and may be swept.**
+  claim if succeeds {
+    @series_of(key).draft is none and @series_of(key).is_gone(version)
+  }
+
+  claim if succeeds and (old self).is_valid() and was.draft is some(draft) {
+    every id: CheckpointId {
+      if draft.step.uses_id(id) {
+        every any_key: SeriesKey { not @uses_id(any_key, id) }
+      }
+    }
+  }
+
   var series = @series_of(key)
   series.abandon(version)
   @series.put(key, series)
