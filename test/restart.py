@@ -14,7 +14,7 @@ import time
 sys.dont_write_bytecode = True
 EXAMPLES = pathlib.Path(__file__).resolve().parent.parent / "examples"
 sys.path.insert(0, str(EXAMPLES))
-from worker import Connection, pair, pieces
+from worker import Connection, Refused, pair, pieces
 
 PORT = int(os.environ["PORT"])
 TOKEN = "a-token-for-this-test-only"
@@ -111,6 +111,40 @@ def check_largest_piece():
     assert list(server.load("wide 1 1", (1, 1), (7, 7), (0, 0))) == [body]
 
 
+def reply_to(request):
+    try:
+        request()
+        return "OK"
+    except Refused as refusal:
+        return refusal.args[0]
+
+
+def check_abandon_races():
+    """The server's cores take ABANDON and the last piece at about the same time."""
+    worker, other = Connection(PORT, TOKEN), Connection(PORT, TOKEN)
+
+    def abandon(checkpoint):
+        time.sleep(random.uniform(0, 0.005))
+        other.ask(f"ABANDON {checkpoint}")
+
+    with concurrent.futures.ThreadPoolExecutor(1) as pool:
+        for step in range(200):
+            checkpoint = f"race 1 {step}"
+            worker.ask(f"BEGIN {checkpoint} 1x1 1 general 1x1 1x1")
+            to_abandon = pool.submit(reply_to, lambda: abandon(checkpoint))
+            to_put = reply_to(lambda: worker.save(checkpoint, (0, 0), lambda _: b"a"))
+            to_status = reply_to(lambda: worker.ask(f"STATUS {checkpoint}"))
+            replies = to_put, to_abandon.result(), to_status
+            assert replies in [("OK", "sealed", "OK"), ("unknown", "OK", "unknown")], replies
+
+
+def check_swept(folder_count):
+    deadline = time.monotonic() + 30
+    while len(os.listdir("data/pieces")) != folder_count:
+        assert time.monotonic() < deadline, "the abandoned set's files are still there"
+        time.sleep(0.1)
+
+
 def check_demo():
     command = [sys.executable, EXAMPLES / "worker.py", str(PORT), TOKEN]
     output = subprocess.check_output(command, text=True)
@@ -156,6 +190,18 @@ def main():
             assert Connection(PORT, TOKEN).ask("LATEST fock")[:2] == ["1", "7"]
             run_workers(pool, load, 7, (11, 13), (64, 32))
 
+            # The largest set is given up, and the server is killed before it can sweep that.
+            list(pool.map(save_member, itertools.repeat(8), LABELS[:-1]))
+            Connection(PORT, TOKEN).ask(f"ABANDON {SET} 1 8")
+            server.kill()
+            server.wait()
+
+            server = start_server()
+            assert reply_to(lambda: save_member(8, LABELS[-1])) == "stale"
+            check_swept(1 + len(LABELS))
+            check_set(7)
+
+        check_abandon_races()
         check_largest_piece()
         check_demo()
         server.terminate()
