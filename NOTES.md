@@ -2,7 +2,7 @@
 
 ## Open questions about the spec
 - **May a step that was given up be begun again with the same attempt?** The ticket doesn't say. It's `stale`, as a displaced step is. Otherwise a slow worker's BEGIN would bring it back and make the job `busy`, and a late piece of the first try could be sealed into the second, against rule 3. To save that step after all, use another attempt.
-- **Should there be a limit on the steps that are remembered as given up?** There's none, and they don't count toward the quota. Each is kept in its name's row until the sealed step makes it `stale` anyway, or the name is dropped.
+- **Should there be a limit on the steps that are remembered as given up?** There's none, and they don't count toward the quota. Each is kept in its name's row until the sealed step makes it `stale` anyway, or the name is dropped. So an owner who gives up thousands slows the writes down: 10,000 under one name doubled the time of its PUTs, and 20,000 names added a millisecond to that owner's BEGINs, which other writers wait for.
 
 ## Rules that must always hold
 1. Every element of my matrix goes to exactly one restarting worker, whatever the two layouts are.

@@ -34,6 +34,7 @@ A request is a line of words with single spaces between them. The reply is a lin
 | `LATEST name` | `OK attempt step ROWSxCOLUMNS element_bytes symmetry` | The sealed checkpoint. For a set, the last three words come once for each matrix, after its label, in byte order of labels. |
 | `SHARE CHECKPOINT PxQ MxN p,q` | `OK ROWSxCOLUMNS pieces` | A worker's local array under a new layout. |
 | `GET CHECKPOINT PxQ MxN p,q piece` | `OK size crc`, then the bytes | One piece of that array. |
+| `ABANDON CHECKPOINT` | `OK` | Gives up that unfinished step, whether it's a single matrix or a whole set. |
 | `DROP name` | `OK` | Deletes all that's saved under the name. |
 
 `crc` is zlib's CRC-32, in decimal, of the request's words followed by the piece's bytes. For PUT the words end with `size`, and for GET with `piece`, with no space or newline after them.
@@ -45,17 +46,25 @@ If a restart needs several matrices from the same step, begin them with one BEGI
 
 The last piece of the whole set seals all of its matrices at once. Until then none can be read, and the previous step stays whole. The new step then replaces all of the previous one, so a matrix that it lacks is gone. Labels and shapes may change from step to step, and a name may go from a single matrix to a set, or back.
 
-`STATUS` counts the whole set, or with `name/label` that matrix alone. Either way it says `saving` until the set is sealed, even if the two counts are equal. BEGIN, BEGINSET, LATEST and DROP take no label on the name. All of a set counts toward the quota from its BEGINSET on.
+`STATUS` counts the whole set, or with `name/label` that matrix alone. Either way it says `saving` until the set is sealed, even if the two counts are equal. BEGIN, BEGINSET, LATEST, ABANDON and DROP take no label on the name. All of a set counts toward the quota from its BEGINSET on.
+
+### Giving up a step
+If a save goes wrong halfway, any worker may send ABANDON. The step stops counting toward the quota at once, its space is soon freed, and STATUS, MISSING, PUT, SHARE and GET say `unknown` for it. The sealed step stays. The job can go on to a later step with the same attempt, or with its own lower attempt if the step had a mistaken one.
+
+A BEGIN or a BEGINSET with the very same attempt and step is `stale` from then on, so that a slow worker can't bring the step back. To save that step after all, use a higher attempt.
+
+If ABANDON and the last piece arrive together, either the PUT gets `OK` and ABANDON gets `sealed`, or ABANDON gets `OK` and the PUT gets `unknown`. A second ABANDON gets `unknown`, so expect that if several workers send it, or if you repeat it after a lost reply.
 
 ### Errors and limits
 | Reason | Meaning |
 |-|-|
 | `denied`, `bad` | A wrong token, or a line that isn't a valid request. The connection is closed. |
 | `mismatch` | That checkpoint was begun with other matrices, labels or layouts. |
-| `stale` | That step is no later than the sealed one, or a later attempt or step has been begun. |
-| `busy` | An earlier step of this attempt isn't sealed yet. Wait, or give it up by using a higher attempt. |
-| `unknown` | There's no such checkpoint. It may have been replaced or dropped. Or the step has no such label, or is a set and the request needs a label. |
+| `stale` | That step is no later than the sealed one, or it has been given up, or a later attempt or step has been begun. |
+| `busy` | An earlier step of this attempt isn't sealed yet. Wait, or give it up with ABANDON or a higher attempt. |
+| `unknown` | There's no such checkpoint. It may have been replaced, given up or dropped. Or the step has no such label, or is a set and the request needs a label. |
 | `unsealed` | It can't be read yet, as it or another matrix of its set is incomplete. |
+| `sealed` | The step is complete, so it can't be given up. |
 | `outside` | The layout has no such worker or piece. |
 | `checksum`, `size` | The piece doesn't match its checksum, or isn't the size that the layout gives it. |
 | `conflict` | The piece has been saved with other bytes, which are kept. |
@@ -67,6 +76,8 @@ A matrix may have 16,777,216 rows and columns, a grid 65,536, and an element 1 t
 
 ## Upgrading
 Checkpoints that were saved before there were sets, sealed or unfinished, are kept as single matrices. The older version won't open a data folder once this one has saved a checkpoint in it, so copy it first if you may want to go back.
+
+Checkpoints that were saved before there was ABANDON are kept too, and the unfinished ones can be given up. That version won't open a data folder once a step has been given up in it.
 
 ## What's proved
 The proofs take the store and the file system to work as they say. What they say of a checkpoint holds for each matrix of a set.
@@ -86,12 +97,18 @@ The proofs take the store and the file system to work as they say. What they say
 - A PUT that has any bytes is confirmed only once the piece is recorded, and only after that request has saved its bytes or compared them with the file. The comparison itself is only tested.
 - A sealed checkpoint has every piece that workers have to send, and an unfinished one doesn't. Each piece is counted once, and toward its own checkpoint, and no two checkpoints share their pieces. So GET never finds that a piece has no record.
 - MISSING works out exactly the unsent pieces, up to its limit. Putting them into words is only tested.
-- A BEGIN or a BEGINSET that's confirmed has begun the matrices that it named. A new step or attempt starts with no elements counted, and only a later attempt discards an unfinished one.
+- A BEGIN or a BEGINSET that's confirmed has begun the matrices that it named. A new step or attempt starts with no elements counted, and discards an unfinished one only if its attempt is later.
 
 **Sets**
 - A step is sealed when the last piece of all of its matrices is in, and not before. SHARE and GET refuse each matrix until then. What's said below of keeping a sealed checkpoint is said of the whole set.
 - Each matrix of a step is found by its own label, and has the step's attempt and number. Two requests reach the same pieces only if they have the same owner, name, label, attempt and step.
 - A new piece changes no other matrix's pieces or count. What STATUS and LATEST say of a set is only tested.
+
+**Giving up a step**
+- ABANDON discards a step only if it's the unfinished one with the owner, name, attempt and step that the request gave. That name's sealed step, every other name and all of their pieces stay as they were. It's confirmed only after the store has saved it.
+- Naming the sealed step is refused as `sealed`, and any other that isn't there as `unknown`. Those refusals change nothing.
+- Until its name is dropped, a step that was given up can't be begun again or sealed, and a request that looks it up is told `unknown`. Giving it up keeps no other attempt or step from being begun.
+- That it stops counting toward the quota, that its files are removed, and the replies when it races with a PUT are only tested.
 
 **Keeping the sealed checkpoint**
 - No request and no sweep takes a sealed checkpoint away, except to seal a later step in its place, or for its owner's DROP of that name. Nor does one alter or remove the record of a piece that's in use.
@@ -101,7 +118,7 @@ The proofs take the store and the file system to work as they say. What they say
 **Owners**
 - A request runs only after a token has been accepted, and as that token's owner. Checking the token is only tested.
 - Neither another owner's request nor the sweeper changes an owner's stored checkpoints.
-- The replies to STATUS, MISSING, LATEST and SHARE depend only on the owner's own checkpoints, and so do their refusals. So does whether a PUT or a GET is refused before it uses a file, and whether a BEGIN or a BEGINSET is, apart from the quota. Of the quota, it's proved only that no other owner's checkpoint counts toward it.
+- The replies to STATUS, MISSING, LATEST and SHARE depend only on the owner's own checkpoints, and so do their refusals. So does whether a PUT or a GET is refused before it uses a file, whether an ABANDON is refused, and whether a BEGIN or a BEGINSET is, apart from the quota. Of the quota, it's proved only that no other owner's checkpoint counts toward it.
 - That leaves out how long a reply takes, a PUT or a GET that's overtaken by another request, and `full` or `down` from the disk and the memory, which all owners share.
 
 **Parsing**
@@ -118,9 +135,10 @@ What's said of sealing and of owners rests on a fact about the tables, `State.is
 - The replies to two owners' generated requests, for single matrices and sets, against a model of each owner alone.
 - That a repeated piece with other bytes is refused, wherever they differ, and that one with the same bytes mends a damaged file.
 - Races between workers, owners and the sweeper, and that confirmed pieces and the sealed step, with all of its matrices, survive a crash, a power loss or a bad disk at each write.
-- That replaced checkpoints and refused uploads do get removed, and that DROP frees a full disk.
+- That just one of ABANDON and the last piece takes effect, and that what ABANDON replied is still true after a crash or a power loss.
+- That replaced and abandoned checkpoints and refused uploads do get removed, and that DROP and ABANDON free a full disk.
 - That all the workers that are let in can save at once, and that the rest are told that the server is full.
-- That a sealed and an unfinished checkpoint from before there were sets can be read and finished.
+- That a sealed and an unfinished checkpoint from before there were sets, or before ABANDON, can be read and finished.
 - Tokens, the quota's arithmetic, that all of a set counts toward it, `--quota-gib`, and that the machine's other users can't read the files.
 
 ## Speed
