@@ -312,7 +312,10 @@ pub fn State.abandon(edit self, key: SeriesKey, version: Version) {
   claim every other: SeriesKey { other == key or @leaves_alone(old self, other) }
   claim @series_of(key).sealed == was.sealed and identical(@pieces, (old self).pieces)
   claim succeeds == (was.draft?.step.version == version)
+  claim if was.sealed?.version == version { fails Rejection.sealed }
+  claim if was.find(version) is none { fails Rejection.unknown }
   claim if fails { identical(self, old self) }
+  claim if succeeds { @series_of(key).abandoned == was.abandoned + [version] }
   claim if succeeds and (old self).is_valid() { @is_valid() }
 
   // **It's out of the job's way, and may be swept.**
