@@ -80,51 +80,58 @@ Checkpoints that were saved before there were sets, sealed or unfinished, are ke
 Checkpoints that were saved before there was ABANDON are kept too, and the unfinished ones can be given up. That version won't open a data folder once a step has been given up in it.
 
 ## What's proved
-The proofs take the store and the file system to work as they say. What they say of a checkpoint holds for each matrix of a set.
+The server keeps each piece's bytes in a file, and a *record* in its store that the piece has been saved. What's said here of a checkpoint holds for each matrix of a set.
+
+These gaps apply throughout:
+- The proofs assume that the store and the file system work as they say, and that nothing else changes the data folder. So stop the server before you move or replace that folder.
+- The stored records are proved to be consistent when they're new and after each change. That isn't checked when a store is opened or upgraded.
+- The proofs cover the code that decides each request. That its answer or refusal reaches the worker as the right `OK` or `ERR` is only tested.
+- Turning a checkpoint and a piece into the right folder and file name is only tested.
 
 **Layouts**
 - Under any layout, each row and each column has exactly one place among the workers' pieces, and it's where the block-cyclic definition puts it. Each piece has exactly one worker and number.
-- Of each mirrored pair of elements exactly one is stored, and the rows that a piece's column is worked out to have are exactly the stored ones.
+- Of each mirrored pair of elements exactly one is stored, and a worker is expected to send exactly the stored elements of each piece.
+- The size and the number of pieces that SHARE reports are only tested.
 
 **Bit for bit**
 - If the columns that GET reads hold what was sent, then every element of the piece that it builds has the bits that were sent for it, or for its mirror. That holds for any two layouts.
 - GET builds that piece from the sealed checkpoint that was named, under the layout that was asked for, and opens only the files that were recorded for that checkpoint.
-- A column that's read from a file is the one that was saved, if the file holds its entries and then the piece's bytes. That saving writes just those is only tested.
+- If a piece's file was written correctly and hasn't changed, a column that's read from it is the one that was saved. Writing it correctly is only tested.
 - These are separate proofs. That they join up, from a PUT's bytes on the wire to a GET's, is only tested.
 
 **Saving and sealing**
-- A piece is recorded only after that same file has been saved, with the request's bytes and for its address, and only toward the name, label, attempt and step that the request gave.
-- A PUT that has any bytes is confirmed only once the piece is recorded, and only after that request has saved its bytes or compared them with the file. The comparison itself is only tested.
-- A sealed checkpoint has every piece that workers have to send, and an unfinished one doesn't. Each piece is counted once, and toward its own checkpoint, and no two checkpoints share their pieces. So GET never finds that a piece has no record.
-- MISSING works out exactly the unsent pieces, up to its limit. Putting them into words is only tested.
-- A BEGIN or a BEGINSET that's confirmed has begun the matrices that it named. A new step or attempt starts with no elements counted, and discards an unfinished one only if its attempt is later.
+- A piece is recorded only after its file has been saved with the request's bytes, and only toward the name, label, attempt, step, worker and number that the request gave.
+- A PUT that has any bytes succeeds only once the piece is recorded, and only after that request has saved its bytes or compared them with the file. The comparison itself is only tested.
+- A sealed checkpoint has a record of every piece that workers have to send, and an unfinished step lacks at least one. Each piece is counted once, and no two checkpoints share a piece. The files aren't read again before sealing, so GET may still find one `damaged`.
+- MISSING works out exactly the pieces that have no record, up to its limit. What STATUS and LATEST say is only tested.
+- A BEGIN or a BEGINSET that succeeds has begun the matrices that it named. A new step or attempt starts with no elements counted, and discards an unfinished one only if its attempt is later.
 
 **Sets**
-- A step is sealed when the last piece of all of its matrices is in, and not before. SHARE and GET refuse each matrix until then. What's said below of keeping a sealed checkpoint is said of the whole set.
+- A step is sealed when the last piece of all of its matrices is in, and not before. GET refuses each matrix until then. That SHARE does too is only tested.
 - Each matrix of a step is found by its own label, and has the step's attempt and number. Two requests reach the same pieces only if they have the same owner, name, label, attempt and step.
-- A new piece changes no other matrix's pieces or count. What STATUS and LATEST say of a set is only tested.
+- A new piece changes no other matrix's pieces or count.
 
 **Giving up a step**
-- ABANDON discards a step only if it's the unfinished one with the owner, name, attempt and step that the request gave. That name's sealed step, every other name and all of their pieces stay as they were. It's confirmed only after the store has saved it.
+- ABANDON discards a step only if it's the unfinished one with the owner, name, attempt and step that the request gave. That name's sealed step, every other name and all of their pieces stay as they were. It succeeds only after the store has saved it.
 - Naming the sealed step is refused as `sealed`, and any other that isn't there as `unknown`. Those refusals change nothing.
-- Until its name is dropped, a step that was given up can't be begun again or sealed, and a request that looks it up is told `unknown`. Giving it up keeps no other attempt or step from being begun.
+- Until its name is dropped, a step that was given up can't be begun again or sealed, and looking it up gives `unknown`. Giving it up keeps no other attempt or step from being begun.
 - That it stops counting toward the quota, that its files are removed, and the replies when it races with a PUT are only tested.
 
 **Keeping the sealed checkpoint**
-- No request and no sweep takes a sealed checkpoint away, except to seal a later step in its place, or for its owner's DROP of that name. Nor does one alter or remove the record of a piece that's in use.
-- The sweeper removes a checkpoint's files only after the store has said that no name has it any more. Each sweep removes files before it writes to the store.
+- A sealed step, with all of its matrices, is taken away only when a later step is sealed in its place, or when its owner drops that name. Until then, the records of its pieces never change, and the same goes for a step that's being saved.
+- The sweeper, which frees space in the background, removes a checkpoint's files only after the store has said that no name has it any more. It does that before it writes to the store, which a full disk might refuse.
 - The only other file that's removed is a refused upload's, once the store has said that its piece was recorded with other bytes.
 
 **Owners**
 - A request runs only after a token has been accepted, and as that token's owner. Checking the token is only tested.
-- Neither another owner's request nor the sweeper changes an owner's stored checkpoints.
-- The replies to STATUS, MISSING, LATEST and SHARE depend only on the owner's own checkpoints, and so do their refusals. So does whether a PUT or a GET is refused before it uses a file, whether an ABANDON is refused, and whether a BEGIN or a BEGINSET is, apart from the quota. Of the quota, it's proved only that no other owner's checkpoint counts toward it.
+- Neither another owner's request nor the sweeper changes the records of an owner's checkpoints.
+- The answers to STATUS, MISSING, LATEST and SHARE depend only on the owner's own checkpoints.
+- So does whether an ABANDON is refused, and whether a PUT or a GET is refused before it uses a file.
+- So does whether a BEGIN or a BEGINSET is refused, apart from the quota. Of the quota, it's proved only that no other owner's checkpoint counts toward it.
 - That leaves out how long a reply takes, a PUT or a GET that's overtaken by another request, and `full` or `down` from the disk and the memory, which all owners share.
 
 **Parsing**
 - No line can make the parser panic. What it makes of a line is only tested.
-
-What's said of sealing and of owners rests on a fact about the tables, `State.is_valid`. It's proved of a new store and after each change, and isn't checked when a store is opened.
 
 ## What's checked as it runs
 - Each piece's checksum is checked as it arrives, and each column's as it's read from disk.
