@@ -38,3 +38,37 @@ Already settled, and as NOTES.md says: if a confirmed piece's file is deleted be
 - A data folder given by a link or a relative path, a second server on it, each of the store's main files removed or with a bit flipped, and ABANDON on both older versions' data.
 
 A full disk and a real power loss weren't tried.
+
+## 2027-01-07, a second review, of commit 8cece2b
+The code hasn't changed since the review above, so its two bugs stand. This one looked where that didn't, again on the built server. A full, slow or failing disk was imitated by failing or delaying the server's own system calls. For a full one, a write got ENOSPC if it needed a new block past a limit.
+
+### Bugs
+
+**1. If the server is killed during a save and restarts on a full disk, ABANDON and DROP are refused.** No request can then free any space, so no owner can save until someone frees some by hand.
+- *Input.* Seal `old 1 1` as `200x200 1 general 200x200 1x1`, so that the store has 40,000 pieces, and seal `j 1 1`. Leave 32 MiB for the store and any new pieces. After `BEGIN j 1 2 8192x51200 1 general 16x1 64x64`, 16 workers send their pieces. At the first `ERR full`, kill the server. Start it again, and send `ABANDON j 1 2`.
+- *Right answer.* `OK`, and the step's files are removed. NOTES.md says "ABANDON works on a full disk, as DROP does", and README.md calls that tested. It does work if there's no restart.
+- *What it did.* ABANDON and DROP got `ERR full`, three times out of three, and again after another restart. The log says that nothing can be written until 1 MB is freed, while the 1.3 MB that the store keeps in `state.room` stayed unused. The sealed step could still be read, and ABANDON worked 8 s after I added space.
+- *Other ways in.* It's the same if the kill comes earlier in the save, and something else then fills the disk. With a new store, it also happened after a clean stop, when BEGINs had taken the disk's last block, though not in most such runs.
+
+**2. While a large checkpoint is being removed, nothing that's given up after it is freed, even another owner's step.** Unlike bug 2 above, this happens on an idle server.
+- *Input.* One owner seals `big 1 1` as `512x512 1 general 512x512 1x1`, and sends `DROP big`. That's 262,144 pieces, as many as in 512 GiB of doubles, which is half the default quota. After 2.5 s, another owner sends `BEGIN j 1 2 M`, PUTs one byte, and sends `ABANDON j 1 2`.
+- *Right answer.* That one file is gone in about 2 s, as it is at other times. NOTES.md says that removal starts "within a few seconds", and the ticket that the space is "soon freed".
+- *What it did.* The file stayed for 27 s, until all of `big` was gone. With `2000x2000` for the size and the grid, which is the most pieces allowed, it stayed for 8 minutes.
+
+### For the owner to decide
+1. **Should a restarted job be able to clear its old unfinished step from a full disk?** Once the store can't grow, `BEGIN j 2 2 M` gets `full`, although it would discard the `j 1 2` that filled the disk. ABANDON works, but needs the old attempt and step, and no request tells them. A job that uses its start time as the attempt, as README.md suggests, has to have kept that, or else DROP its good step too.
+2. **Is a way needed to back up a running server?** Its log asks for a backup, and README.md doesn't say how to make one. I copied the store and `pieces` one after the other, with a step sealed and swept in between. In either order, the copy started, LATEST named a step, and GET said `damaged`. With `pieces` copied first, the copy had the whole of the earlier step, and starting on it deleted that.
+3. **Is 2 minutes enough for a piece?** NOTES.md names this limit. A piece of 4 MiB that came steadily at 32 KB/s was cut off at 120 s, with no reply and nothing logged, so it could never be saved at that rate. That's about each worker's share if 3,900 send at once over one gigabit link. I tried only a single slow worker.
+4. **Should the server refuse to start if `pieces` is a symbolic link?** NOTES.md rules that out, but it's the obvious way to move the pieces to a larger disk. The server starts and accepts BEGIN, and then each PUT and GET says `down`. The log gives the reason, and nothing is lost.
+
+### Tried, with nothing found
+- A full disk or a used-up disk quota with no restart, and ABANDON while 16 workers keep retrying on it. It did get `full` if the disk had under 21 MB free from the start, which the log warns of, or was already 4 MiB over its quota.
+- EIO at each write, sync and rename of a save and an ABANDON, once or from then on, and then a kill. A sync that hangs for 130 s, with ABANDON racing it. A limit on file size.
+- 4 million pieces in one step. It took 13 minutes to save, in 135 MB of memory, and the server restarted in 3 s. Also 776,000 pieces with `STET_MEMORY=64M`.
+- 3,600 readers at once on a 4.8 GB matrix, and a GET that opens 262,144 files, which delayed other callers by 6 ms at most.
+- 1,372 rounds of DROP and a new save under the same numbers, with six readers and 22 clean restarts. No piece was mixed.
+- 9,000 requests sent without waiting, pieces that look like requests, CRLF, a BEGINSET sent a byte at a time, and a DROP, an ABANDON and a PUT that were cut short.
+- Going back to builds of both older versions, after six kinds of change. Each kept the data or refused to start, as README.md says.
+- Data folders with odd names, such as `.`, a newline or bytes that aren't UTF-8, and empty or malformed `TOKENS`.
+
+A real full disk and a real power loss weren't tried. A trace of one PUT shows its file, its folder and its record each synced before the `OK`.
