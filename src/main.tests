@@ -1,5 +1,6 @@
 // These tests run the real main on a simulated network, disk and clock.
 import crc
+import file_details
 import io
 import tasks
 import server/scenarios {
@@ -1063,6 +1064,99 @@ test "whatever fails, ABANDON and the last piece each keep to what they replied"
         expect_step_7_sealed()
       }
     }
+  })
+}
+
+// ## Moving the data folder
+
+fn seal_both(target: Str, letters: Str) {
+  expect send("BEGIN {target} {two_bytes}") == "OK"
+  put_both(target, letters)
+}
+
+// Does something to the server's disk, as its operator would.
+fn by_hand(work: fn() fails io.Error) {
+  scenarios.main_host().run_function(() => work() catch e { panic("it can't be done: {e}") })
+}
+
+fn move(from: Path, to: Path) { by_hand(() => io.rename(from, to)) }
+
+// The files below a folder, by their names in it.
+fn files_in(folder: Str) -> Map<Text, List<u8>> {
+  scenarios.main_host().edit_disk((edit disk) => {
+    var found = Map<Text, List<u8>>()
+    for path, bytes in disk.files {
+      if path.strip_prefix("{folder}/") is some(name) { found[name] = bytes }
+    }
+
+    found
+  })
+}
+
+// Seals "job 1 1" as "ab", and copies the stopped server's folder to "copy".
+fn seal_and_keep_a_copy(folder: Str) {
+  seal_both("job 1 1", "ab")
+  scenarios.send_sigterm()
+  for name, bytes in files_in(folder) { write_file("copy/{name}", bytes) }
+  start([])
+}
+
+fn start_on(folder: Str) { start(["--listen", "127.0.0.1:8090", "--data", folder]) }
+
+fn point_link_at(folder: Path) {
+  by_hand(() => {
+    io.remove("link")
+    file_details.make_symlink(folder, "link")
+  })
+}
+
+test "a copy that's put in the running server's place keeps its sealed checkpoint" {
+  with_server(() => {
+    seal_and_keep_a_copy("data")
+    seal_both("job 1 2", "cd")
+    wait(3s)
+    move("data", "moved")
+    move("copy", "data")
+    wait(3s)
+    start([])
+    expect send("LATEST job") == "OK 1 1 1x2 1 general" and get_small("job 1 1") == "ab"
+    start_on("moved")
+    expect get_small("job 1 2") == "cd"
+  })
+}
+
+test "so it does if the data folder is given by a link, and that's pointed at the copy" {
+  with_server(() => {
+    point_link_at("data")
+    start_on("link")
+    seal_and_keep_a_copy("data")
+    seal_both("job 1 2", "cd")
+    wait(3s)
+    point_link_at("copy")
+    wait(3s)
+    start([])
+    expect send("LATEST job") == "OK 1 1 1x2 1 general" and get_small("job 1 1") == "ab"
+    start_on("data")
+    expect get_small("job 1 2") == "cd"
+  })
+}
+
+test "if the data folder is renamed during a save, it keeps a whole step" {
+  with_server(() => {
+    seal_both("job 1 1", "ab")
+    expect send("BEGIN job 1 2 {two_bytes}") == "OK" and put("job 1 2 0,0 0", "c") == "OK"
+    move("data", "moved")
+    reply = put("job 1 2 0,1 0", "d")
+    wait(3s)
+    start_on("moved")
+    expect reply is "OK" | "ERR down"
+    if reply == "OK" or send("LATEST job") == "OK 1 2 1x2 1 general" {
+      expect get_small("job 1 2") == "cd"
+    } else {
+      expect send("LATEST job") == "OK 1 1 1x2 1 general" and get_small("job 1 1") == "ab"
+    }
+
+    by_hand(() => { expect not io.exists("data") })
   })
 }
 
