@@ -1160,6 +1160,71 @@ test "if the data folder is renamed during a save, it keeps a whole step" {
   })
 }
 
+// `contents` leaves the folder where it is, and exchanges all that's in it.
+type Swap = folder | link | contents
+
+// Returns where the server's own files are afterwards, and where the copy's are.
+fn Swap.carry_out(self) -> (Text, Text) {
+  match self {
+    :folder => {
+      move("data", "moved")
+      move("copy", "data")
+    }
+    :link => {
+      point_link_at("copy")
+      return ("data", "copy")
+    }
+    :contents => by_hand(() => {
+      io.make_folders("moved")
+      for name in io.list_names("data") { io.rename("data/{name}", "moved/{name}") }
+      for name in io.list_names("copy") { io.rename("copy/{name}", "data/{name}") }
+    })
+  }
+
+  ("moved", "data")
+}
+
+// Each is about "job". `save` sends both pieces of a step, and `save_half` just the first.
+type Work = save(OneToThree) | save_half(OneToThree) | abandon(OneToThree) | drop | pause
+type SomeWork = List<Work> where it.size <= 4
+
+// Any of the requests may be refused.
+fn Work.attempt(self) {
+  match self {
+    :save(step) | :save_half(step) => {
+      _ = send("BEGIN job 1 {step} {two_bytes}")
+      _ = put("job 1 {step} 0,0 0", "a")
+      if self is :save(_) { _ = put("job 1 {step} 0,1 0", "b") }
+    }
+    :abandon(step) => _ = send("ABANDON job 1 {step}")
+    :drop => _ = send("DROP job")
+    :pause => wait(3s)
+  }
+}
+
+test "whenever another folder takes its place, the server changes only its own" (
+  before: SomeWork,
+  swap: Swap,
+  after: SomeWork,
+) {
+  set_time_limit(120s)
+  with_server(() => {
+    point_link_at("data")
+    start_on("link")
+    seal_and_keep_a_copy("data")
+    copied = files_in("copy")
+    for work in before { work.attempt() }
+    (own, other) = swap.carry_out()
+    for work in after { work.attempt() }
+    wait(3s)
+    start_on(own)
+    expect files_in(other) == copied
+    if send("LATEST job").words().list() is ["OK", attempt, step, ..] {
+      expect get_small("job {attempt} {step}") == "ab"
+    }
+  })
+}
+
 // ## Upgrading
 
 // The data folder of the version that had no sets, less its spare room and its secret. In it, the
