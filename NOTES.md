@@ -18,6 +18,7 @@
 11. ABANDON discards only the unfinished step that I named. My sealed step, my other names and other owners' checkpoints stay as they were.
 12. If ABANDON and the step's last piece arrive together, just one of them takes effect, and their replies say which.
 13. A confirmed ABANDON survives a crash.
+14. The server deletes a sealed checkpoint's pieces only if it was replaced or dropped in that very data folder.
 
 ## Other rules
 The owner has settled these:

@@ -74,6 +74,16 @@ If ABANDON and the last piece arrive together, either the PUT gets `OK` and ABAN
 
 A matrix may have 16,777,216 rows and columns, a grid 65,536, and an element 1 to 32 bytes. A name is up to 128 letters, digits, `-`, `_` and `.`, and a label is up to 32 of them.
 
+## The data folder
+It holds the *store*, which is the files `state.*`, and the folder `pieces`. Neither is of any use without the other.
+
+### Moving it
+A running server keeps to the folder that it started on, even if that's renamed or another is put in its place. It can still be read from, but within a moment requests that write get `down`, and the log says why. Put the folder back, or restart the server.
+
+Two things aren't covered, and either can lose a checkpoint:
+- Moving the folder or its contents while the server is starting, before it prints `listening`. The server exits if it notices.
+- Copying files into a running server's folder, as `cp` or `rsync` would. It takes those pieces for its own, and removes any that it has replaced or dropped.
+
 ## Upgrading
 Checkpoints that were saved before there were sets, sealed or unfinished, are kept as single matrices. The older version won't open a data folder once this one has saved a checkpoint in it, so copy it first if you may want to go back.
 
@@ -83,7 +93,7 @@ Checkpoints that were saved before there was ABANDON are kept too, and the unfin
 The server keeps each piece's bytes in a file, and a *record* in its store that the piece has been saved. What's said here of a checkpoint holds for each matrix of a set.
 
 These gaps apply throughout:
-- The proofs assume that the store and the file system work as they say, and that nothing else changes the data folder. So stop the server before you move or replace that folder.
+- The proofs assume that the store and the file system work as they say, and that nothing else changes what's in the data folder.
 - The stored records are proved to be consistent when they're new and after each change. That isn't checked when a store is opened or upgraded.
 - The proofs cover the code that decides each request. That its answer or refusal reaches the worker as the right `OK` or `ERR` is only tested.
 - Turning a checkpoint and a piece into the right folder and file name is only tested.
@@ -144,6 +154,7 @@ These gaps apply throughout:
 - Races between workers, owners and the sweeper, and that confirmed pieces and the sealed step, with all of its matrices, survive a crash, a power loss or a bad disk at each write.
 - That just one of ABANDON and the last piece takes effect, and that what ABANDON replied is still true after a crash or a power loss.
 - That replaced and abandoned checkpoints and refused uploads do get removed, and that DROP and ABANDON free a full disk.
+- That a server whose folder is moved or replaced changes no other folder.
 - That all the workers that are let in can save at once, and that the rest are told that the server is full.
 - That a sealed and an unfinished checkpoint from before there were sets, or before ABANDON, can be read and finished.
 - Tokens, the quota's arithmetic, that all of a set counts toward it, `--quota-gib`, and that the machine's other users can't read the files.

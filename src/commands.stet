@@ -6,7 +6,7 @@ import server/saved_state
 import ./gather
 import ./layout { Axis, Deal, Layout, Piece, Worker }
 import ./matrix { Matrix }
-import ./piece_files { FileId }
+import ./piece_files { FileId, Root }
 import ./protocol { PieceAddress, Reply, Request, Target }
 import ./quota { Gibibytes }
 import ./rejection { Rejection }
@@ -17,7 +17,7 @@ import ./step { Checkpoint, CheckpointId, Member, Members, Name, Step, Version }
 const max_listed_pieces = 1_000
 
 // `folder` holds the pieces' files, and `quota` is for each owner.
-pub data Storage { folder: Path, quota: Gibibytes }
+pub data Storage { folder: read Root, quota: Gibibytes }
 
 // A client that has signed in.
 pub data Session { owner: Text, storage: Storage }
@@ -210,7 +210,7 @@ fn Session.put(self, target: Target, address: PieceAddress, bytes: [u8]) {
 
 // Removes a file if its piece has been recorded with other bytes, which is final. Until then,
 // another upload of the same bytes may be about to record it.
-fn discard_if_beaten(folder: Path, state: State, file: FileId) {
+fn discard_if_beaten(folder: Root, state: State, file: FileId) {
   // **A recorded file is never removed.**
   claim before piece_files.remove(_, removed) {
     state.file_of(removed.checkpoint, removed.piece) is some(recorded) and recorded != removed
@@ -225,7 +225,7 @@ fn discard_if_beaten(folder: Path, state: State, file: FileId) {
 data Upload { file: FileId, column_sizes: List<Size>, is_repeat: Bool }
 
 // Returns false if the file is damaged, and fails if it's sound but has other bytes.
-fn is_on_disk(folder: Path, upload: Upload, bytes: [u8]) -> Bool {
+fn is_on_disk(folder: Root, upload: Upload, bytes: [u8]) -> Bool {
   is_same = piece_files.holds(
     folder, upload.file, upload.column_sizes, bytes,
   ) catch piece_files.Damaged(damaged) {
@@ -380,7 +380,7 @@ fn Session.get(self, state: State, target: Target, deal: Deal, address: PieceAdd
 
   claim before gather.gather(folder, checkpoint, layout, piece, _, _) {
     Layout { rows, columns } = checkpoint.matrix.layout
-    folder == @storage.folder
+    identical(folder, @storage.folder)
       and checkpoint == state.series_of((@owner, target.name)).sealed?.find(target.label)
       and checkpoint.version == target.version
       and layout.rows == Axis { size: rows.size, block: deal.block.0, workers: deal.grid.0 }

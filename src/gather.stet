@@ -5,7 +5,7 @@ part proofs/gather
 import ./elements { Elements }
 import ./layout { Axis, Index, Layout, Offset, Piece, Strip }
 import ./matrix { ElementSize, Matrix }
-import ./piece_files { FileId, Reader }
+import ./piece_files { FileId, Reader, Root }
 import ./step { Checkpoint }
 
 // A row or a column of the new piece. `offset` is its place in the saved strip that holds it, and
@@ -72,7 +72,7 @@ fn moves_by_strip(saved: Axis, indexes: [Index], stride: Size) -> Moves {
 // Returns the whole of a piece of `layout`, column by column. `sent` is only for the claims. They
 // hold whatever it is, so callers leave it out.
 pub fn gather(
-  folder: Path,
+  folder: Root,
   checkpoint: Checkpoint,
   layout: Layout,
   piece: Piece,
@@ -104,7 +104,7 @@ pub fn gather(
 
   // It opens only this checkpoint's files, and only for pieces that workers have to send.
   claim before piece_files.open(root, file, columns) {
-    root == folder
+    identical(root, folder)
       and file.checkpoint == checkpoint.id
       and checkpoint.matrix.layout.has(file.piece)
       and not checkpoint.matrix.skips(file.piece)
@@ -166,7 +166,7 @@ pub fn gather(
 
 // Copies each stored element that's in one of these saved rows and one of these saved columns.
 fn copy_stored(
-  folder: Path,
+  folder: Root,
   checkpoint: Checkpoint,
   rows: Moves,
   columns: Moves,

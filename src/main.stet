@@ -11,6 +11,7 @@ import server/listener
 import server/saved_state
 import server/store
 import ./commands { Storage }
+import ./data_folder
 import ./quota { Gibibytes }
 import ./series
 import ./state { database }
@@ -84,8 +85,12 @@ fn main() {
   system.private_file_modes()  // so that this machine's other users can't read what it saves
   options = cli.read<Options>("checkpoint")
   tokens = config.tokens_from_env("TOKENS")
-  storage = Storage { folder: "{options.data.path()}/pieces", quota: options.quota_gib }
-  with saved_state.Store = database.open_in(options.data.path()) {
+  path = options.data.path()
+  found = data_folder.open_if_there(path)
+  with saved_state.Store = database.open_in(path) {
+    folder = data_folder.open_beside_store(path, found)
+    pieces = piece_files.open_root(folder)
+    storage = Storage { folder: pieces, quota: options.quota_gib }
     database.upkeep()
       .run(() => cores.each(cores.count(), _ => serve(options.listen, tokens, storage)))
   }

@@ -1150,13 +1150,25 @@ test "if the data folder is renamed during a save, it keeps a whole step" {
     wait(3s)
     start_on("moved")
     expect reply is "OK" | "ERR down"
-    if reply == "OK" or send("LATEST job") == "OK 1 2 1x2 1 general" {
-      expect get_small("job 1 2") == "cd"
-    } else {
-      expect send("LATEST job") == "OK 1 1 1x2 1 general" and get_small("job 1 1") == "ab"
-    }
-
+    is_replaced = reply == "OK" or send("STATUS job 1 2") == "OK sealed"
+    (version, letters) = if is_replaced { ("1 2", "cd") } else { ("1 1", "ab") }
+    expect send("LATEST job") == "OK {version} 1x2 1 general"
+    expect get_small("job {version}") == letters
     by_hand(() => { expect not io.exists("data") })
+  })
+}
+
+test "if the folder of pieces is a link, the server starts, and saves nothing through it" {
+  with_server(() => {
+    scenarios.send_sigterm()
+    by_hand(() => {
+      io.rename("data/pieces", "elsewhere")
+      file_details.make_symlink("../elsewhere", "data/pieces")
+    })
+
+    start([])
+    expect send("BEGIN job 1 1 {two_bytes}") == "OK" and put("job 1 1 0,0 0", "a") == "ERR down"
+    expect files_in("elsewhere").is_empty()
   })
 }
 

@@ -5,6 +5,9 @@
 // needs only a few of them, and each can be read and checked by itself.
 import crc
 import io
+import system
+import tasks
+import unix { FileInfo }
 import ./layout { Offset, Piece }
 import ./step { CheckpointId }
 
@@ -17,19 +20,41 @@ pub data FileId { checkpoint: CheckpointId, piece: Piece, fingerprint: u64 }
 // The file is missing, or doesn't hold what was saved.
 pub data Damaged { path: Text }
 
+// The folder of pieces. It's held open, and never looked up by its path again, since another folder
+// may have taken that name. A link is never followed, so every use of one fails.
+pub type Root = open(io.Folder) | link(io.Error)
+
+// Opens the data folder's folder of pieces, which is made if it's missing.
+pub fn open_root(data: io.Folder) -> Root {
+  {
+    data.make_folders("pieces")
+    Root.open(data.subfolder("pieces"))
+  } catch e {
+    if e.reason is not :link { fail e }
+    :link(e)
+  }
+}
+
+fn Root.folder(self) -> read io.Folder {
+  match self {
+    :open(folder) => folder
+    :link(e) => fail e
+  }
+}
+
 pub fn fingerprint(bytes: [u8]) -> u64 { crc.crc64(0, bytes) }
 
-fn folder_of(root: Path, checkpoint: CheckpointId) -> Path { "{root}/{Int(checkpoint)}" }
+fn folder_of(checkpoint: CheckpointId) -> Text { "{Int(checkpoint)}" }
 
 fn FileId.name(self) -> Text {
   Piece { rows, columns } = @piece
   "{rows.worker}-{columns.worker}-{rows.number}-{columns.number}-{@fingerprint.hex(16)}"
 }
 
-pub fn FileId.path(self, root: Path) -> Path { "{folder_of(root, @checkpoint)}/{@name()}" }
+fn FileId.path(self) -> Text { "{folder_of(@checkpoint)}/{@name()}" }
 
 // A checksum also covers where its column belongs, so that sound bytes in the wrong place fail it.
-fn FileId.seed(self) -> u32 { crc.crc32c(0, "{Int(@checkpoint)}/{@name()}") }
+fn FileId.seed(self) -> u32 { crc.crc32c(0, @path()) }
 
 fn column_checksum(seed: u32, column: Offset, bytes: [u8]) -> u32 {
   crc.crc32c(seed ^ u32(column), bytes)
@@ -61,43 +86,61 @@ fn entries_of(id: FileId, column_sizes: [Size], bytes: [u8]) -> List<u8> {
 }
 
 // The file is durable when this returns.
-pub fn save(root: Path, id: FileId, column_sizes: [Size], bytes: [u8]) {
+pub fn save(root: Root, id: FileId, column_sizes: [Size], bytes: [u8]) {
   require column_sizes.sum() == bytes.size
 
-  claim if succeeds { io.save_with(path: id.path(root), durable: true) returned _ }
-  claim before io.save_with(_, _, _) {
-    io.make_folders(folder_of(root, id.checkpoint), true) returned _
+  claim if succeeds {
+    io.Folder.save_with(path: id.path(), durable: true) returned _
+  }
+
+  claim before io.Folder.save_with(_, _, _, _, _) {
+    io.Folder.make_folders(path: folder_of(id.checkpoint), durable: true) returned _
   }
 
   entries = entries_of(id, column_sizes, bytes)
-  io.make_folders(folder_of(root, id.checkpoint))
-  io.save_with(id.path(root), add => {
+  root.folder().make_folders(folder_of(id.checkpoint))
+  root.folder().save_with(id.path(), add => {
     add(entries)
     add(bytes)
   })
 }
 
-pub fn remove(root: Path, id: FileId) { io.remove(id.path(root)) }
+pub fn remove(root: Root, id: FileId) { root.folder().remove(id.path()) }
 
 // Returns the checkpoints that have a folder.
-pub fn list_checkpoints(root: Path) -> List<CheckpointId> {
-  names = io.list_names(root) catch io.Error { reason: :missing, .. } { return [] }
-  names.filter_map(name => CheckpointId(try name.parse_digits(10)))
+pub fn list_checkpoints(root: Root) -> List<CheckpointId> {
+  root.folder().list_names().filter_map(name => CheckpointId(try name.parse_digits(10)))
 }
 
 // A power loss may bring the folder back, and the next sweep then finds it again.
-pub fn remove_checkpoint(root: Path, checkpoint: CheckpointId) {
-  io.remove_tree(folder_of(root, checkpoint), durable: false)
+pub fn remove_checkpoint(root: Root, checkpoint: CheckpointId) {
+  folder = root.folder().subfolder(folder_of(checkpoint))
+
+  // The names are read a batch at a time, as there may be millions.
+  loop {
+    entries = match FileInfo.read_names(folder.handle, false) {
+      :ok(entries) => entries
+      :failed(reason) => fail folder.error("", reason)
+    }
+
+    if entries.is_empty() { break }
+    for entry in entries {
+      folder.remove(entry.text(), durable: false) catch _ {}  // It's tried again below.
+      if not tasks.yield_now() { return }
+    }
+  }
+
+  // This lets no other task run, so it gets only what's left.
+  root.folder().remove_tree(folder_of(checkpoint), durable: false)
 }
 
 pub type Reader { pub readonly id: FileId, file: io.File, seed: u32, entries: List<u8> }
 
 // `width` is the number of columns in the piece.
-pub fn open(root: Path, id: FileId, width: Offset) -> Reader {
+pub fn open(root: Root, id: FileId, width: Offset) -> Reader {
   claim if succeeds { result.id == id }
 
-  path = id.path(root)
-  file = io.open(path) catch io.Error { reason: :missing, path: name, .. } {
+  file = root.folder().open(id.path()) catch io.Error { reason: :missing, path: name, .. } {
     fail Damaged { path: name }
   }
 
@@ -129,7 +172,7 @@ pub fn Reader.read_column(self, column: Offset, edit into: [u8]) {
 }
 
 // Returns whether a saved piece has exactly these bytes.
-pub fn holds(root: Path, id: FileId, column_sizes: [Size], bytes: [u8]) -> Bool {
+pub fn holds(root: Root, id: FileId, column_sizes: [Size], bytes: [u8]) -> Bool {
   require column_sizes.sum() == bytes.size, column_sizes.size <= layout.max_strip_size
 
   reader = open(root, id, column_sizes.size)
@@ -147,7 +190,7 @@ pub fn holds(root: Path, id: FileId, column_sizes: [Size], bytes: [u8]) -> Bool 
 // **A column reads back as it was saved,** if its file still holds what `save` put there: the
 // entries and then the bytes. Nothing calls this.
 pub fn reads_back(
-  root: Path,
+  root: Root,
   id: FileId,
   column_sizes: [Size],
   bytes: [u8],
@@ -159,7 +202,8 @@ pub fn reads_back(
   claim every contents: List<u8> {
     header_size = column_sizes.size * entry_size
     if succeeds
-        and io.holds(id.path(root).display(), contents)
+        and root is :open(folder)
+        and io.holds(folder.name_of(id.path()), contents)
         and contents.size == header_size + bytes.size
         and has_ends(contents[..header_size], column_sizes)
         and contents[header_size..] == bytes {

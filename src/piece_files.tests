@@ -1,4 +1,5 @@
 import system { FakeDisk }
+import ./disk
 import ./layout { Strip }
 
 with Fs, Disk, FileInfo, FileControl = FakeDisk.new()
@@ -11,8 +12,10 @@ fn file_of(checkpoint: Int) -> FileId {
   FileId { checkpoint: CheckpointId(checkpoint), piece, fingerprint: fingerprint("abcde") }
 }
 
+fn path_of(id: FileId) -> Path { "pieces/{folder_of(id.checkpoint)}/{id.name()}" }
+
 fn read_columns(id: FileId) -> List<Text> {
-  reader = open("pieces", id, sizes.size)
+  reader = open(disk.root(), id, sizes.size)
   List.filled_by(sizes.size, column => {
     var bytes = List.filled(sizes[column], u8(0))
     reader.read_column(column, edit bytes)
@@ -22,8 +25,8 @@ fn read_columns(id: FileId) -> List<Text> {
 
 // Saves a file of 29 bytes, and returns them.
 fn save_sample(id: FileId) -> List<u8> {
-  save("pieces", id, sizes, "abcde")
-  io.read(id.path("pieces"))
+  save(disk.root(), id, sizes, "abcde")
+  io.read(path_of(id))
 }
 
 test "each column reads back as it was saved" {
@@ -35,26 +38,26 @@ test "a file holds just the bytes that were saved" {
   _ = save_sample(file_of(1))
   var other = copy "abcde".bytes
   other[each(0..5)] = 'x'
-  expect holds("pieces", file_of(1), sizes, "abcde")
-  expect not holds("pieces", file_of(1), sizes, other)
+  expect holds(disk.root(), file_of(1), sizes, "abcde")
+  expect not holds(disk.root(), file_of(1), sizes, other)
 }
 
 test "a flipped bit never changes what's read" {
   var bytes = save_sample(file_of(1))
   bytes[each(0..29)] ^= u8(1) << each(0..8)
-  io.save(file_of(1).path("pieces"), bytes)
+  io.save(path_of(file_of(1)), bytes)
   columns = read_columns(file_of(1)) catch Damaged(_) { return }
   expect columns == ["abc", "", "de"]
 }
 
 test "a file that's cut short is damaged" {
   bytes = save_sample(file_of(1))
-  io.save(file_of(1).path("pieces"), bytes[..each(0..29)])
+  io.save(path_of(file_of(1)), bytes[..each(0..29)])
   expect read_columns(file_of(1)) fails Damaged { .. }
 }
 
 test "a file from another checkpoint is damaged" {
   _ = save_sample(file_of(2))
-  io.save(file_of(2).path("pieces"), save_sample(file_of(1)))
+  io.save(path_of(file_of(2)), save_sample(file_of(1)))
   expect read_columns(file_of(2)) fails Damaged { .. }
 }

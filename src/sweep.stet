@@ -2,7 +2,7 @@
 import tasks
 import server/rules
 import server/saved_state
-import ./piece_files
+import ./piece_files { Root }
 import ./state { database, State }
 import ./step { CheckpointId }
 
@@ -11,13 +11,13 @@ const rows_per_change = 5_000  // Other writers wait for a change.
 const checkpoints_per_change = 1_000
 const folders_at_once = 16  // A single task would get too few turns on a busy core.
 
-pub fn run(folder: Path) {
+pub fn run(folder: Root) {
   while tasks.sleep(interval) is :woke { sweep(folder) }
 }
 
 // The folders and the rows are each a list of what's left to do. A folder may have been lost, or a
 // late upload may have written a file after its checkpoint was swept.
-fn sweep(folder: Path) {
+fn sweep(folder: Root) {
   // **Only a retired checkpoint's files are removed.**
   claim before piece_files.remove_checkpoint(_, removed) {
     State.is_retired(id: removed) returned true
@@ -30,7 +30,7 @@ fn sweep(folder: Path) {
   remove_rows() catch e { Log.line("can't forget an old checkpoint: {e}") }
 }
 
-fn remove_files(folder: Path) {
+fn remove_files(folder: Root) {
   _ = tasks.map(piece_files.list_checkpoints(folder), max_tasks: folders_at_once, id => {
     if not database.state().is_retired(id) { return }
 

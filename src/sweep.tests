@@ -1,6 +1,7 @@
 import io
 import system { FakeDisk, FakeEnv }
 import server/saved_state
+import ./disk
 import ./layout { Deal, Piece, Strip }
 import ./matrix { Matrix }
 import ./piece_files { FileId }
@@ -28,10 +29,10 @@ test "a checkpoint with more rows than one change removes leaves none behind" {
       seal("large", CheckpointId(1), 2 * rows_per_change + 1)
       seal("kept", CheckpointId(2), 1)
       database.change(rules.no_caller(), (state, _) => state.drop(("ann", "large")))
-      sweep("pieces")
+      sweep(disk.root())
       expect not database.state().has_pieces(CheckpointId(1))
       expect database.state().has_pieces(CheckpointId(2))
-      expect piece_files.list_checkpoints("pieces") == [CheckpointId(2)]
+      expect piece_files.list_checkpoints(disk.root()) == [CheckpointId(2)]
     })
   }
 }
@@ -45,12 +46,12 @@ test "a folder that can't be removed doesn't keep the others from being swept" {
       }
 
       Fs.denied.push("pieces/2")
-      sweep("pieces")
-      expect piece_files.list_checkpoints("pieces") == [CheckpointId(2)]
+      sweep(disk.root())
+      expect piece_files.list_checkpoints(disk.root()) == [CheckpointId(2)]
 
       Fs.denied.clear()
-      sweep("pieces")
-      expect piece_files.list_checkpoints("pieces").is_empty()
+      sweep(disk.root())
+      expect piece_files.list_checkpoints(disk.root()).is_empty()
     })
   }
 }
@@ -82,8 +83,8 @@ test "dropping a large checkpoint frees a full disk" {
         state.drop(("ann", "m"))
       })
 
-      sweep("pieces")
-      expect piece_files.list_checkpoints("pieces").is_empty()
+      sweep(disk.root())
+      expect piece_files.list_checkpoints(disk.root()).is_empty()
       expect not database.state().has_pieces(id)
     })
   }
@@ -107,11 +108,11 @@ test "a sweep leaves nothing of a retired checkpoint, and all of any other" (sev
   with saved_state.Store = database.open_in("data") {
     database.upkeep().run(() => {
       for at, remains in several { leave(remains, CheckpointId(at + 1)) }
-      sweep("pieces")
+      sweep(disk.root())
       for at, remains in several {
         id = CheckpointId(at + 1)
         expect database.state().has_pieces(id) == not remains.is_dropped
-        expect piece_files.list_checkpoints("pieces").has(id)
+        expect piece_files.list_checkpoints(disk.root()).has(id)
           == (remains.has_folder and not remains.is_dropped)
       }
     })
@@ -126,8 +127,9 @@ test "a sweep of small checkpoints takes one sync, however many there are" (seve
   with saved_state.Store = database.open_in("data") {
     database.upkeep().run(() => {
       for at, remains in several { leave(remains, CheckpointId(at + 1)) }
+      root = disk.root()
       earlier = sync_count()
-      sweep("pieces")
+      sweep(root)
       expect sync_count() - earlier
         == Int(several.any(remains => remains.is_dropped and remains.has_rows))
     })

@@ -33,9 +33,10 @@ pub fn handle_connection(
 ) {
   // **A request runs only after sign-in, and as the token's owner.**
   claim before Session.run(session, _, _) {
-    session.storage == storage and any auth_throttle.verify_token_text(_, _, _) returned verdict {
-      verdict is :valid(owner) and owner == session.owner
-    }
+    identical(session.storage, storage)
+      and any auth_throttle.verify_token_text(_, _, _) returned verdict {
+        verdict is :valid(owner) and owner == session.owner
+      }
   }
 
   connection.mark_idle()
