@@ -2,6 +2,7 @@
 import crc
 import file_details
 import io
+import system
 import tasks
 import server/scenarios {
   close, kill, power_loss, remove_file, set_disk_fault, start, wait, write_bytes, write_file,
@@ -1234,6 +1235,74 @@ test "whenever another folder takes its place, the server changes only its own" 
     if send("LATEST job").words().list() is ["OK", attempt, step, ..] {
       expect get_small("job {attempt} {step}") == "ab"
     }
+  })
+}
+
+// ## Losing the store
+
+// Starts the stopped server, and returns its exit code if it doesn't keep running.
+fn try_to_start() -> Int? {
+  server = scenarios.start_command("--listen 127.0.0.1:8090 --data data")
+  server.wait_for_exit(10s)
+}
+
+fn move_all_but_the_pieces(from: Path, to: Path) {
+  by_hand(() => {
+    io.make_folders(to)
+    for name in io.list_names(from) {
+      if name != "pieces" { io.rename("{from}/{name}", "{to}/{name}") }
+    }
+  })
+}
+
+test "with pieces and no store, the server refuses to start until the store is put back" {
+  with_server(() => {
+    seal_both("job 1 1", "ab")
+    scenarios.send_sigterm()
+    move_all_but_the_pieces("data", "away")
+    left = files_in("data")
+    for _ in 0..2 { expect try_to_start() == 4 and files_in("data") == left }
+    move_all_but_the_pieces("away", "data")
+    start([])
+    expect get_small("job 1 1") == "ab"
+  })
+}
+
+test "a data folder that has no pieces starts with no checkpoints, even with no store" {
+  with_server(() => {
+    seal_both("job 1 1", "ab")
+    scenarios.send_sigterm()
+    move("data", "away")
+    if each(none, "data", "data/pieces", "data/pieces/1") is some(folder) {
+      by_hand(() => io.make_folders(system.any_path(folder)))
+    }
+
+    start([])
+    expect send("LATEST job") == "ERR unknown"
+  })
+}
+
+// The file that has the store's records, and how many bytes of it they take.
+fn journal() -> (Text, Size) {
+  files = files_in("data").entry_list().filter(file => file.key is "state.0" | "state.1")
+  largest = files.max_by(file => file.value.size) else panic("there's a store")
+  ("data/{largest.key}", largest.value.find_last('\n') else panic("it has lines"))
+}
+
+fn cut_short(path: Str, size: Size) {
+  write_file(path, (scenarios.read_file_bytes(path) else panic("it's there"))[..size])
+}
+
+test "with a store that was cut short after a kill, the server refuses to start" {
+  with_server(() => {
+    for step in 1..=4 { seal_both("job 1 {step}", "ab") }
+    (path, size) = journal()
+    seal_both("job 1 5", "ab")
+    wait(3s)
+    kill()
+    cut_short(path, size - 40)
+    for _ in 0..2 { expect try_to_start() == 4 }
+    expect has_file(small_file(5, 0, "a")) and has_file(small_file(5, 1, "b"))
   })
 }
 
