@@ -1306,6 +1306,39 @@ test "with a store that was cut short after a kill, the server refuses to start"
   })
 }
 
+// The store goes back to what it was after `remembered`, or else is lost altogether.
+test "however much the store has lost, saving under another name removes no piece" (
+  remembered: SomeWork?,
+  forgotten: SomeWork,
+) {
+  set_time_limit(120s)
+  with_server(() => {
+    for work in remembered else [] { work.attempt() }
+    wait(3s)
+    earlier = files_in("data")
+    for work in forgotten { work.attempt() }
+    kill()
+    move_all_but_the_pieces("data", "away")
+    for name, bytes in earlier {
+      if remembered is not none and name.starts_with("state.") { write_file("data/{name}", bytes) }
+    }
+
+    pieces = files_in("data/pieces")
+    match try_to_start() {
+      some(code) => {
+        expect code == 4 and not pieces.is_empty() and files_in("data/pieces") == pieces
+        expect remembered is none or pieces.any((name, _) => not earlier.has("pieces/{name}"))
+      }
+      none => {
+        for step in 1..=5 { seal_both("other 1 {step}", "xy") }
+        expect send("DROP other") == "OK"
+        wait(3s)
+        expect files_in("data/pieces") == pieces
+      }
+    }
+  })
+}
+
 // ## Upgrading
 
 // The data folder of the version that had no sets, less its spare room and its secret. In it, the
