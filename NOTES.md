@@ -45,4 +45,4 @@ And these hold too:
 - Dropping a name also forgets its attempts and steps, including those that were given up, so stop the job first. Dropping a name that isn't there succeeds.
 - A repeated piece is compared with the saved file, byte for byte, and mends it if it's damaged. Only a 64-bit CRC tells two pieces apart if the file is damaged, or if they arrive at once.
 - A connection is closed after 5 idle minutes, or if a request takes over 2 minutes to arrive. Nothing is lost, since a connection holds only its sign-in.
-- If the store's files are missing, the server starts with no checkpoints, unless `DATA_THERE=1` is set. The `pieces` folder is of no use without them, and can't be a symbolic link.
+- An empty folder in `pieces`, or one whose name isn't a number, doesn't keep the server from starting.

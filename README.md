@@ -84,6 +84,17 @@ Two things aren't covered, and either can lose a checkpoint:
 - Moving the folder or its contents while the server is starting, before it prints `listening`. The server exits if it notices.
 - Copying files into a running server's folder, as `cp` or `rsync` would. It takes those pieces for its own, and removes any that it has replaced or dropped.
 
+### If the store is lost
+The server refuses to start, with exit code 4, if there are pieces and no store, or pieces of a checkpoint that the store has never known. It touches no piece, and names their folders. To go on, do one of these:
+- Replace all of the `state.*` files with the right ones, or the whole data folder with a backup.
+- Give those checkpoints up, by moving the folders that it names out of `pieces` for good. They can't be read without their records. If GET then says `damaged` of an older step, DROP that name.
+
+Some losses can't be noticed:
+- If the store has lost only records from after the last step was begun, it starts. Confirmed pieces are then missing, an ABANDON or a DROP is undone, and a sealed step is unfinished again. LATEST may name the step before it, which is `damaged` if it has been removed. Pieces that have no record are removed once their step is discarded.
+- The same goes if the later checkpoints have no pieces on disk. So a folder that has lost everything starts empty, unless you set `DATA_THERE=1`.
+- Another server's store passes if it has begun as many checkpoints as this one, and the server then removes the pieces that it has no use for.
+- A missing piece is only found by a GET, or by sending it again.
+
 ## Upgrading
 Checkpoints that were saved before there were sets, sealed or unfinished, are kept as single matrices. The older version won't open a data folder once this one has saved a checkpoint in it, so copy it first if you may want to go back.
 
@@ -155,6 +166,7 @@ These gaps apply throughout:
 - That just one of ABANDON and the last piece takes effect, and that what ABANDON replied is still true after a crash or a power loss.
 - That replaced and abandoned checkpoints and refused uploads do get removed, and that DROP and ABANDON free a full disk.
 - That a server whose folder is moved or replaced changes no other folder.
+- That the server refuses to start on pieces whose records are lost, and starts after any crash.
 - That all the workers that are let in can save at once, and that the rest are told that the server is full.
 - That a sealed and an unfinished checkpoint from before there were sets, or before ABANDON, can be read and finished.
 - Tokens, the quota's arithmetic, that all of a set counts toward it, `--quota-gib`, and that the machine's other users can't read the files.

@@ -1,10 +1,21 @@
-// Opens the data folder as the server starts, so that the store and the pieces are in the same one.
+// Opens the data folder as the server starts, and checks that its store and pieces belong together.
 import io
 import server/config
+import ./piece_files { Root }
+import ./state { State }
+import ./step { CheckpointId }
 
-// Call this before the store is opened, which may take seconds. It makes the folder if it has to.
+// The store keeps its records in one of these at a time.
+const journals: List<Text> = ["state.0", "state.1"]
+
+// Call this before the store is opened, which may take seconds, and makes a new one if it has to.
 pub fn open_if_there(path: Path) -> io.Folder? {
-  io.Folder.open_to_edit(path) catch io.Error { reason: :missing, .. } { none }
+  folder = io.Folder.open_to_edit(path) catch io.Error { reason: :missing, .. } { return none }
+  if folder.exists("pieces") and not folder.list_names().any(name => journals.has(name)) {
+    refuse_strays(piece_files.open_root(folder), "there's no store", _ => false)
+  }
+
+  folder
 }
 
 // Returns the folder in which the store has just been opened. `found` is what was there before.
@@ -16,4 +27,22 @@ pub fn open_beside_store(path: Path, take found: io.Folder?) -> io.Folder {
   }
 
   folder
+}
+
+pub fn open_pieces(folder: io.Folder, state: State) -> Root {
+  root = piece_files.open_root(folder)
+  refuse_strays(root, "the store has lost records", id => state.has_given_out(id))
+  root
+}
+
+// An id is on disk in the store before any piece is saved under it, so no crash leaves a stray. A
+// new checkpoint would be given a stray's id, and its pieces would be swept along with that one's.
+fn refuse_strays(root: Root, cause: LogLine, is_known: fn(CheckpointId) -> Bool) {
+  if root is :link(_) { return }  // Nothing behind it can be touched.
+  strays = piece_files.list_checkpoints(root)
+    .filter(id => not is_known(id) and not piece_files.is_empty(root, id))
+    .map(id => Int(id))
+  if strays.is_empty() { return }
+  Log.line("{cause}, so nothing is known of the pieces in the folders {strays.sorted()}")
+  fail config.exit_error(4, "put the right store back, or move those folders out of pieces")
 }

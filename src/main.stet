@@ -79,8 +79,8 @@ fn serve(address: net.Address, tokens: config.Tokens, storage: Storage) {
   if not has_listened { tasks.quit(1) }
 }
 
-// The exit code is 2 for a bad setting, 3 if the data is in use, 4 if the store is damaged, and 1
-// for any other failure.
+// The exit code is 2 for a bad setting, 3 if the data is in use, 4 if the store is damaged or
+// has lost the records of some pieces, and 1 for any other failure.
 fn main() {
   system.private_file_modes()  // so that this machine's other users can't read what it saves
   options = cli.read<Options>("checkpoint")
@@ -89,7 +89,7 @@ fn main() {
   found = data_folder.open_if_there(path)
   with saved_state.Store = database.open_in(path) {
     folder = data_folder.open_beside_store(path, found)
-    pieces = piece_files.open_root(folder)
+    pieces = data_folder.open_pieces(folder, database.state())
     storage = Storage { folder: pieces, quota: options.quota_gib }
     database.upkeep()
       .run(() => cores.each(cores.count(), _ => serve(options.listen, tokens, storage)))

@@ -5,7 +5,6 @@
 // needs only a few of them, and each can be read and checked by itself.
 import crc
 import io
-import system
 import tasks
 import unix { FileInfo }
 import ./layout { Offset, Piece }
@@ -109,23 +108,33 @@ pub fn remove(root: Root, id: FileId) { root.folder().remove(id.path()) }
 
 // Returns the checkpoints that have a folder.
 pub fn list_checkpoints(root: Root) -> List<CheckpointId> {
-  root.folder().list_names().filter_map(name => CheckpointId(try name.parse_digits(10)))
+  root.folder().list_names().filter_map(name => {
+    id = CheckpointId(try name.parse_digits(10))
+    if name == folder_of(id) { id } else { none }
+  })
+}
+
+// A folder may have millions of names, so they're read a batch at a time. The last batch is empty.
+fn next_names(folder: io.Folder) -> List<Text> {
+  match FileInfo.read_names(folder.handle, false) {
+    :ok(entries) => entries.map(entry => entry.text())
+    :failed(reason) => fail folder.error("", reason)
+  }
+}
+
+pub fn is_empty(root: Root, checkpoint: CheckpointId) -> Bool {
+  next_names(root.folder().subfolder(folder_of(checkpoint))).is_empty()
 }
 
 // A power loss may bring the folder back, and the next sweep then finds it again.
 pub fn remove_checkpoint(root: Root, checkpoint: CheckpointId) {
   folder = root.folder().subfolder(folder_of(checkpoint))
 
-  // The names are read a batch at a time, as there may be millions.
   loop {
-    entries = match FileInfo.read_names(folder.handle, false) {
-      :ok(entries) => entries
-      :failed(reason) => fail folder.error("", reason)
-    }
-
-    if entries.is_empty() { break }
-    for entry in entries {
-      folder.remove(entry.text(), durable: false) catch _ {}  // It's tried again below.
+    names = next_names(folder)
+    if names.is_empty() { break }
+    for name in names {
+      folder.remove(name, durable: false) catch _ {}  // It's tried again below.
       if not tasks.yield_now() { return }
     }
   }

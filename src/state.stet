@@ -344,11 +344,13 @@ pub fn State.drop(edit self, key: SeriesKey) {
   @series.remove(key)
 }
 
+pub fn State.has_given_out(self, id: CheckpointId) -> Bool { Int(id) < @next_id }
+
 // Returns whether a checkpoint has been replaced, given up or dropped, which is final.
 pub fn State.is_retired(self, id: CheckpointId) -> Bool {
   claim result == (Int(id) < @next_id and every key: SeriesKey { not @uses_id(key, id) })
 
-  Int(id) < @next_id and @series.count_by(it => it.checkpoint, id) == 0
+  @has_given_out(id) and @series.count_by(it => it.checkpoint, id) == 0
 }
 
 pub fn State.has_pieces(self, id: CheckpointId) -> Bool { @pieces.count_under(id) > 0 }
