@@ -1339,6 +1339,59 @@ test "however much the store has lost, saving under another name removes no piec
   })
 }
 
+// ## Freeing a full disk
+
+fn leave_free(bytes: Int) {
+  scenarios.main_host().edit_disk((edit disk) => disk.free_bytes = bytes)
+}
+
+// Seals "old 1 1" and "j 1 1", and begins "j 1 2" with pieces of 256 KiB. Their ids are 1 to 3.
+fn begin_a_large_step() {
+  seal_both("old 1 1", "xy")
+  seal_both("j 1 1", "ab")
+  expect send("BEGIN j 1 2 512x512000 1 general 1x1 64x64") == "OK"
+}
+
+fn put_large(number: Int) -> Text { put("j 1 2 0,0 {number}", List.filled(512 * 512, u8(7))) }
+
+// The store is then left with a record that may not have been synced, so it has to be copied.
+fn kill_during(request: fn() -> Text, after: Duration) {
+  set_disk_fault(:slow(1s), optional: true)
+  _ = tasks.all(request, () => {
+    wait(after)
+    kill()
+  })
+
+  set_disk_fault(:ok)
+}
+
+type Freeing = abandon | drop | begin
+
+fn Freeing.expect_to_work(self) {
+  (request, freed) = match self {
+    :abandon => ("ABANDON j 1 2", 3)
+    :drop => ("DROP old", 1)
+    :begin => ("BEGIN j 2 2 {two_bytes}", 3)
+  }
+
+  expect not files_in("data/pieces/{freed}").is_empty() and send(request) == "OK"
+  expect scenarios.becomes_true(5s, () => files_in("data/pieces/{freed}").is_empty())
+  expect get_small("j 1 1") == "ab"
+}
+
+test "after a kill on a full disk, ABANDON, DROP and a higher attempt each free space" {
+  set_time_limit(120s)
+  freeing = each(Freeing.all)
+  with_server(() => {
+    begin_a_large_step()
+    expect put_large(0) == "OK"
+    kill_during(() => put_large(1), 3500ms)
+    leave_free(0)
+    start([])
+    freeing.expect_to_work()
+  })
+}
+
 // ## Upgrading
 
 // The data folder of the version that had no sets, less its spare room and its secret. In it, the
