@@ -1392,6 +1392,58 @@ test "after a kill on a full disk, ABANDON, DROP and a higher attempt each free 
   })
 }
 
+type Quarters = Int where 0 <= it <= 20
+type Stop = kill_during_a_save(Quarters) | lose_power | shut_down
+type Stops = List<Stop> where it.size <= 3
+
+// Sends pieces from this one on until one is refused, and returns its number. Smaller files then
+// take what's left.
+fn fill_the_disk(from: Int) -> Int {
+  var number = from
+  while put_large(number) == "OK" { number += 1 }
+  leave_free(0)
+  expect put_large(number) == "ERR full"
+  number
+}
+
+// On the small disk, the store keeps no room of its own.
+test "however the disk was filled and the server stopped, a request frees it" (
+  is_disk_small: Bool,
+  stops: Stops,
+  freeing: Freeing,
+) {
+  set_time_limit(120s)
+  with_server(() => {
+    if is_disk_small {
+      scenarios.send_sigterm()
+      move("data", "away")
+      leave_free(8 << 20)
+      start([])
+    }
+
+    begin_a_large_step()
+    leave_free(1 << 20)
+    var next = 0
+    for stop in stops {
+      match stop {
+        :kill_during_a_save(quarters) => kill_during(() => put_large(next), 250ms * quarters)
+        :lose_power => power_loss()
+        :shut_down => scenarios.send_sigterm()
+      }
+
+      start([])
+      next = fill_the_disk(next)
+    }
+
+    // The workers keep trying meanwhile.
+    unsent = fill_the_disk(next)
+    _ = tasks.all(
+      () => freeing.expect_to_work(),
+      () => tasks.map_index(2, worker => List.filled_by(2, _ => put_large(unsent + worker))),
+    )
+  })
+}
+
 // ## Upgrading
 
 // The data folder of the version that had no sets, less its spare room and its secret. In it, the
