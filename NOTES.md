@@ -19,6 +19,7 @@
 12. If ABANDON and the step's last piece arrive together, just one of them takes effect, and their replies say which.
 13. A confirmed ABANDON survives a crash.
 14. The server deletes a sealed checkpoint's pieces only if it was replaced or dropped in that very data folder.
+15. When my workers have filled the disk, I can free it by a request, even after a crash.
 
 ## Other rules
 The owner has settled these:
@@ -38,7 +39,7 @@ And these hold too:
 - A higher attempt discards all of an unfinished set, including its complete matrices, and so does ABANDON.
 - ABANDON doesn't bring back a step that the abandoned one displaced. That may be begun again, and starts with no pieces.
 - After an ABANDON, only the sealed step keeps lower attempts out. So workers of an earlier run that are still alive can begin a step again, until the current run begins its next.
-- ABANDON works on a full disk, as DROP does.
+- A BEGIN that displaces nothing frees nothing, so it may get `full` on a full disk, whatever its attempt is.
 - A set of one matrix is still a set, so its matrix is only found by its label. Labels that differ in case are different.
 - A request's line may have 1,024 bytes, and a BEGINSET's 8,192. Only numbers that are padded with zeros can make a valid request longer, and it's then `bad`.
 - The quota isn't a reservation of disk space. A replaced or abandoned checkpoint's files are removed in the background, starting within a few seconds. Any that can't be removed are logged and tried again, and don't hold up the rest.

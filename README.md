@@ -77,6 +77,11 @@ A matrix may have 16,777,216 rows and columns, a grid 65,536, and an element 1 t
 ## The data folder
 It holds the *store*, which is the files `state.*`, and the folder `pieces`. Neither is of any use without the other.
 
+### A full disk
+ABANDON, DROP, and a BEGIN or a BEGINSET whose higher attempt displaces an unfinished step all work on a full disk, even after a crash. The space is free a few seconds later, and a PUT may get `full` until then.
+
+For that, the server keeps a file named `reserve`, which is 4 MiB larger than the store, rounded up to a MiB. That's 5 MiB at first, and about 7 MiB with 40,000 pieces. A PUT gets `full` unless the reserve is whole. It can't help if the disk was full before this version first ran, if another program takes the space while the server starts, or if the file system doesn't really set space aside, as ZFS doesn't. Then free some by hand, and restart the server.
+
 ### Moving it
 A running server keeps to the folder that it started on, even if that's renamed or another is put in its place. It can still be read from, but within a moment requests that write get `down`, and the log says why. Put the folder back, or restart the server.
 
@@ -164,7 +169,7 @@ These gaps apply throughout:
 - That a repeated piece with other bytes is refused, wherever they differ, and that one with the same bytes mends a damaged file.
 - Races between workers, owners and the sweeper, and that confirmed pieces and the sealed step, with all of its matrices, survive a crash, a power loss or a bad disk at each write.
 - That just one of ABANDON and the last piece takes effect, and that what ABANDON replied is still true after a crash or a power loss.
-- That replaced and abandoned checkpoints and refused uploads do get removed, and that DROP and ABANDON free a full disk.
+- That replaced and abandoned checkpoints and refused uploads do get removed, and that DROP, ABANDON and a higher attempt free a full disk, even after a crash.
 - That a server whose folder is moved or replaced changes no other folder.
 - That the server refuses to start on pieces whose records are lost, and starts after any crash.
 - That all the workers that are let in can save at once, and that the rest are told that the server is full.

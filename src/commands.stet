@@ -1,6 +1,7 @@
 // Carries out the requests. One that writes returns only once that's safely on disk.
 part privacy
 
+import error
 import server/rules
 import server/saved_state
 import ./gather
@@ -10,6 +11,7 @@ import ./piece_files { FileId, Root }
 import ./protocol { PieceAddress, Reply, Request, Target }
 import ./quota { Gibibytes }
 import ./rejection { Rejection }
+import ./reserve { Reserve }
 import ./series { Series }
 import ./state { database, SeriesKey, State }
 import ./step { Checkpoint, CheckpointId, Member, Members, Name, Step, Version }
@@ -58,9 +60,14 @@ pub fn Session.run(self, request: Request, body: [u8]) -> Reply {
 
   match request {
     :begin(name, version, members) => {
-      database.change(rules.no_caller(), (state, _) => {
-        state.begin((@owner, name), version, members, @storage.quota)
-      })
+      key = (@owner, name)
+      if database.state().series_of(key).is_displaced_by(version) {
+        free_space(state => state.begin(key, version, members, @storage.quota))
+      } else {
+        database.change(rules.no_caller(), (state, _) => {
+          state.begin(key, version, members, @storage.quota)
+        })
+      }
 
       :done
     }
@@ -74,22 +81,30 @@ pub fn Session.run(self, request: Request, body: [u8]) -> Reply {
     :share(target, deal, worker) => :words(@share(database.state(), target, deal, worker))
     :get(target, deal, address) => :piece(@get(database.state(), target, deal, address))
     :abandon(name, version) => {
-      database.change(rules.no_caller(), (state, tx) => {
-        tx.allow_when_full()
-        state.abandon((@owner, name), version)
-      })
-
+      free_space(state => state.abandon((@owner, name), version))
       :done
     }
     :drop(name) => {
-      database.change(rules.no_caller(), (state, tx) => {
-        tx.allow_when_full()
-        state.drop((@owner, name))
-      })
-
+      free_space(state => state.drop((@owner, name)))
       :done
     }
   }
+}
+
+// Makes a change that discards pieces, even if the disk is full.
+inline fn free_space(discard: pure fn(edit State) fails Rejection) {
+  change_when_full(discard) catch error.Error(e) {
+    if e.status != 507 or not e.had_no_effect() { fail e }
+    _loan = reserve.borrow()
+    change_when_full(discard)
+  }
+}
+
+inline fn change_when_full(discard: pure fn(edit State) fails Rejection) {
+  database.change(rules.no_caller(), (state, tx) => {
+    tx.allow_when_full()
+    discard(edit state)
+  })
 }
 
 fn Session.find(self, state: State, target: Target) -> Checkpoint {
@@ -170,6 +185,9 @@ fn Session.put(self, target: Target, address: PieceAddress, bytes: [u8]) {
       }
   }
 
+  // It takes none of the reserve.
+  claim before piece_files.save(_, _, _, _) { Reserve.begin_save returned _ }
+
   // Its columns are cut where GET will look for them.
   claim before piece_files.save(_, file, column_sizes, _) {
     any Session.find(_, _, _) returned found {
@@ -193,7 +211,10 @@ fn Session.put(self, target: Target, address: PieceAddress, bytes: [u8]) {
   if upload.is_repeat and is_on_disk(@storage.folder, upload, bytes) { return }
 
   Upload { file, column_sizes, .. } = upload
-  piece_files.save(@storage.folder, file, column_sizes, bytes) catch e {
+  {
+    _permit = Reserve.begin_save()
+    piece_files.save(@storage.folder, file, column_sizes, bytes)
+  } catch e {
     check_not_retired(file.checkpoint)
     fail e
   }

@@ -2,19 +2,18 @@
 import io
 import server/config
 import ./piece_files { Root }
+import ./reserve { journals }
 import ./state { State }
 import ./step { CheckpointId }
 
-// The store keeps its records in one of these at a time.
-const journals: List<Text> = ["state.0", "state.1"]
-
 // Call this before the store is opened, which may take seconds, and makes a new one if it has to.
-pub fn open_if_there(path: Path) -> io.Folder? {
+pub fn prepare(path: Path) -> io.Folder? {
   folder = io.Folder.open_to_edit(path) catch io.Error { reason: :missing, .. } { return none }
   if folder.exists("pieces") and not folder.list_names().any(name => journals.has(name)) {
     refuse_strays(piece_files.open_root(folder), "there's no store", _ => false)
   }
 
+  reserve.release(folder) catch e { Log.line("can't give the store its reserve: {e}") }
   folder
 }
 

@@ -13,6 +13,7 @@ import server/store
 import ./commands { Storage }
 import ./data_folder
 import ./quota { Gibibytes }
+import ./reserve { Reserve }
 import ./series
 import ./state { database }
 import ./sweep
@@ -64,6 +65,7 @@ fn serve(address: net.Address, tokens: config.Tokens, storage: Storage) {
     piece_files.save,
     piece_files.remove,
     piece_files.remove_checkpoint,
+    Reserve,
     saved_state.Store,
   ]
 
@@ -74,7 +76,7 @@ fn serve(address: net.Address, tokens: config.Tokens, storage: Storage) {
     port => Console.line("listening on {address.line_with_port(port)}"),
     connection => talk.handle_connection(edit connection, tokens, storage),
     talk.send_goodbye,
-    background: () => sweep.run(storage.folder),
+    background: () => _ = tasks.all(reserve.keep_topped_up, () => sweep.run(storage.folder)),
   )
   if not has_listened { tasks.quit(1) }
 }
@@ -86,12 +88,14 @@ fn main() {
   options = cli.read<Options>("checkpoint")
   tokens = config.tokens_from_env("TOKENS")
   path = options.data.path()
-  found = data_folder.open_if_there(path)
+  found = data_folder.prepare(path)
   with saved_state.Store = database.open_in(path) {
     folder = data_folder.open_beside_store(path, found)
     pieces = data_folder.open_pieces(folder, database.state())
     storage = Storage { folder: pieces, quota: options.quota_gib }
-    database.upkeep()
-      .run(() => cores.each(cores.count(), _ => serve(options.listen, tokens, storage)))
+    with Reserve = reserve.Room(folder) {
+      database.upkeep()
+        .run(() => cores.each(cores.count(), _ => serve(options.listen, tokens, storage)))
+    }
   }
 }

@@ -1392,6 +1392,15 @@ test "after a kill on a full disk, ABANDON, DROP and a higher attempt each free 
   })
 }
 
+test "a second server on the same folder is refused, and leaves the first its reserve" {
+  with_server(() => {
+    seal_both("job 1 1", "ab")
+    files = files_in("data")
+    expect files.get("reserve")?.size == 5 << 20
+    expect try_to_start() == 3 and files_in("data") == files
+  })
+}
+
 type Quarters = Int where 0 <= it <= 20
 type Stop = kill_during_a_save(Quarters) | lose_power | shut_down
 type Stops = List<Stop> where it.size <= 3

@@ -98,13 +98,18 @@ fn can_replace(next: Version, sealed: Step) -> Bool {
   next.step > sealed.version.step and next.attempt >= sealed.version.attempt
 }
 
+// Whether beginning this version would discard the draft, if nothing else keeps it out.
+pub fn Series.is_displaced_by(self, next: Version) -> Bool {
+  @draft is some(draft) and next.attempt > draft.step.version.attempt
+}
+
 // Returns why a version that's new to this series can't be begun.
 fn Series.obstacle(self, next: Version) -> Rejection? {
   if @sealed is some(sealed) and not can_replace(next, sealed) { return :stale }
   if @abandoned.has(next) { return :stale }
 
   unfinished = (try @draft).step.version
-  if next.attempt > unfinished.attempt { return none }
+  if @is_displaced_by(next) { return none }
   if next.attempt == unfinished.attempt and next.step > unfinished.step { :busy } else { :stale }
 }
 

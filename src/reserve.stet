@@ -1,0 +1,125 @@
+// Keeps some of the disk in a file that workers can't fill, so that space can always be freed.
+//
+// Freeing space begins with a write to the store, and after a crash the store writes nothing until
+// it has copied its records. So it's given all of the reserve as the server starts, and a little
+// whenever it has no room for such a write.
+import io
+import system { Disk }
+import tasks
+
+const name = "reserve"
+const mebibyte = 1 << 20
+const margin = 4 * mebibyte  // for the store's own spare room, a loan, and records on their way
+const loan_size = mebibyte
+const interval = 2s
+const save_ended = tasks.Notify.new()
+
+// The store keeps its records in one of these at a time.
+pub const journals: List<Text> = ["state.0", "state.1"]
+
+pub locked port Reserve = Room { top_up, begin_save, end_save, begin_loan, lend, end_loan }
+
+// `saves` and `loans` count those that are under way.
+pub type Room { folder: io.Folder, saves: Int = 0, loans: Int = 0, is_lent: Bool = false }
+
+pub fn Room.new(take folder: io.Folder) -> Room { Room { folder } }
+
+// Call this before the store is opened.
+pub fn release(folder: io.Folder) {
+  // Another server may be running here. It keeps its reserve, and the store refuses this one.
+  for journal in journals {
+    if folder.exists(journal) and Disk.is_locked(folder.open(journal).handle, 0, 1) is :locked {
+      return
+    }
+  }
+
+  shrink(folder, 0)
+}
+
+fn size_of(folder: io.Folder, file: Str) -> Int { folder.stat(file)?.size else 0 }
+
+fn shrink(folder: io.Folder, size: Int) {
+  if size_of(folder, name) <= size { return }
+  file = folder.open_to_write(name, durable: false)
+  file.resize(size)
+
+  // Until it's synced, the file system may not give the space to anything else.
+  file.handle.sync() catch reason { fail file.error(reason) }
+}
+
+// It grows in steps, so that a full disk leaves it with nearly all that there was.
+fn grow(folder: io.Folder, size: Int) {
+  if size_of(folder, name) >= size { return }
+  file = folder.open_to_write(name, durable: false)
+  for at in file.size() / mebibyte * mebibyte..size by mebibyte {
+    match Disk.reserve(file.handle, at, mebibyte) {
+      :done => {}
+      :failed(:unsupported) => file.write_at(at, List.filled(mebibyte, u8(1)))
+      :failed(reason) => fail file.error(reason)
+    }
+  }
+}
+
+// Fails unless the reserve is whole afterwards.
+fn Room.top_up(edit self) fails io.Error {
+  if @loans > 0 { fail @folder.error(name, :full) }
+
+  var records = 0
+  for journal in journals { records = max(records, size_of(@folder, journal)) }
+  size = records.round_up(mebibyte) + margin
+  shrink(@folder, size)
+  grow(@folder, size)
+}
+
+pub fn keep_topped_up() {
+  loop {
+    Reserve.top_up() catch _ {}  // The next save tries again, and reports it.
+    if tasks.sleep(interval) is not :woke { return }
+  }
+}
+
+// ## Saving a piece
+
+// Hold this while a piece's file is written.
+pub unique type Permit {} cleanup Reserve.end_save()
+
+// A piece only gets the space that's left once the reserve is whole.
+fn Room.begin_save(edit self) -> Permit fails io.Error {
+  @top_up()
+  @saves += 1
+  Permit {}
+}
+
+fn Room.end_save(edit self) {
+  @saves -= 1
+  if @saves == 0 { save_ended.wake_all() }
+}
+
+// ## Lending to the store
+
+// While any of these is held, no piece is saved, so what's lent goes to the store.
+pub unique type Loan {} cleanup Reserve.end_loan()
+
+pub fn borrow() -> Loan {
+  loan = Reserve.begin_loan()
+  _ = save_ended.wait_until(forever, () => Reserve.lend())
+  loan
+}
+
+fn Room.begin_loan(edit self) -> Loan {
+  @loans += 1
+  Loan {}
+}
+
+// Returns false while a piece is being written. Loans that overlap share the same space.
+fn Room.lend(edit self) -> Bool fails io.Error {
+  if @saves > 0 { return false }
+  if not @is_lent { shrink(@folder, max(size_of(@folder, name) - loan_size, 0)) }
+  @is_lent = true
+  true
+}
+
+fn Room.end_loan(edit self) {
+  @loans -= 1
+  if @loans == 0 { @is_lent = false }
+}
