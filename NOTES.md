@@ -42,7 +42,7 @@ And these hold too:
 - A BEGIN that displaces nothing frees nothing, so it may get `full` on a full disk, whatever its attempt is.
 - A set of one matrix is still a set, so its matrix is only found by its label. Labels that differ in case are different.
 - A request's line may have 1,024 bytes, and a BEGINSET's 8,192. Only numbers that are padded with zeros can make a valid request longer, and it's then `bad`.
-- The quota isn't a reservation of disk space. A replaced or abandoned checkpoint's files are removed in the background, starting within a few seconds. Any that can't be removed are logged and tried again, and don't hold up the rest.
+- The quota isn't a reservation of disk space. A replaced or abandoned checkpoint's files are removed in the background, starting within a few seconds, even while a larger one is being removed. Any that can't be removed are logged and tried again, and don't hold up the rest.
 - Dropping a name also forgets its attempts and steps, including those that were given up, so stop the job first. Dropping a name that isn't there succeeds.
 - A repeated piece is compared with the saved file, byte for byte, and mends it if it's damaged. Only a 64-bit CRC tells two pieces apart if the file is damaged, or if they arrive at once.
 - A connection is closed after 5 idle minutes, or if a request takes over 2 minutes to arrive. Nothing is lost, since a connection holds only its sign-in.

@@ -145,7 +145,7 @@ These gaps apply throughout:
 
 **Keeping the sealed checkpoint**
 - A sealed step, with all of its matrices, is taken away only when a later step is sealed in its place, or when its owner drops that name. Until then, the records of its pieces never change, and the same goes for a step that's being saved.
-- The sweeper, which frees space in the background, removes a checkpoint's files only after the store has said that no name has it any more. It does that before it writes to the store, which a full disk might refuse.
+- The sweeper, which frees space in the background, removes a checkpoint's files only after the store has said that no name has it any more. That never waits for a write to the store, which a full disk might refuse.
 - The only other file that's removed is a refused upload's, once the store has said that its piece was recorded with other bytes.
 
 **Owners**
@@ -172,6 +172,7 @@ These gaps apply throughout:
 - That replaced and abandoned checkpoints and refused uploads do get removed, and that DROP, ABANDON and a higher attempt free a full disk, even after a crash.
 - That a server whose folder is moved or replaced changes no other folder.
 - That the server refuses to start on pieces whose records are lost, and starts after any crash.
+- That neither a large removal nor a file that can't be removed holds up another.
 - That all the workers that are let in can save at once, and that the rest are told that the server is full.
 - That a sealed and an unfinished checkpoint from before there were sets, or before ABANDON, can be read and finished.
 - Tokens, the quota's arithmetic, that all of a set counts toward it, `--quota-gib`, and that the machine's other users can't read the files.

@@ -50,7 +50,7 @@ claim never uses store.Table.clear
 // Nothing else writes or removes a piece's file.
 claim never uses piece_files.save except [commands.Session.put]
 claim never uses piece_files.remove except [commands.discard_if_beaten]
-claim never uses piece_files.remove_checkpoint except [sweep.sweep]
+claim never uses piece_files.remove_checkpoint except [sweep.keep_removing_files]
 
 data Options is cli.Cli {
   listen: net.Address,           // where workers connect

@@ -126,21 +126,42 @@ pub fn is_empty(root: Root, checkpoint: CheckpointId) -> Bool {
   next_names(root.folder().subfolder(folder_of(checkpoint))).is_empty()
 }
 
-// A power loss may bring the folder back, and the next sweep then finds it again.
-pub fn remove_checkpoint(root: Root, checkpoint: CheckpointId) {
-  folder = root.folder().subfolder(folder_of(checkpoint))
+// The files that a removal has had to leave so far, and why it left the last of them.
+pub data Leftovers { count: Size = 0, failure: io.Error? = none }
 
+// Goes on removing a checkpoint's folder, and returns whether that's done. It tries at least one
+// more file, and then stops at the deadline. If any were left, it fails once it has tried them all.
+//
+// A power loss may bring the folder back, and the sweeper then finds it again.
+pub fn remove_checkpoint(
+  root: Root,
+  checkpoint: CheckpointId,
+  edit left: Leftovers,
+  deadline: MonotonicTime,
+) -> Bool {
+  folder = root.folder().subfolder(folder_of(checkpoint))
+  var to_skip = left.count  // They come first, and mustn't take up every turn.
   loop {
     names = next_names(folder)
     if names.is_empty() { break }
     for name in names {
-      folder.remove(name, durable: false) catch _ {}  // It's tried again below.
-      if not tasks.yield_now() { return }
+      if not tasks.yield_now() { return false }
+      if to_skip > 0 {
+        to_skip -= 1
+        continue
+      }
+
+      folder.remove_tree(name, durable: false) catch e {
+        left = Leftovers { count: left.count + 1, failure: e }
+      }
+
+      if Clock.monotonic() >= deadline { return false }
     }
   }
 
-  // This lets no other task run, so it gets only what's left.
-  root.folder().remove_tree(folder_of(checkpoint), durable: false)
+  if left.failure is some(e) { fail e }
+  root.folder().remove(folder_of(checkpoint), durable: false)
+  true
 }
 
 pub type Reader { pub readonly id: FileId, file: io.File, seed: u32, entries: List<u8> }

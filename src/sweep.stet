@@ -2,43 +2,97 @@
 import tasks
 import server/rules
 import server/saved_state
-import ./piece_files { Root }
+import ./piece_files { Leftovers, Root }
 import ./state { database, State }
 import ./step { CheckpointId }
 
 const interval = 2s
+
+// How long a checkpoint that has just been retired may wait for its first turn.
+const round_time = 1s
 const rows_per_change = 5_000  // Other writers wait for a change.
 const checkpoints_per_change = 1_000
 const folders_at_once = 16  // A single task would get too few turns on a busy core.
 
-pub fn run(folder: Root) {
-  while tasks.sleep(interval) is :woke { sweep(folder) }
-}
-
 // The folders and the rows are each a list of what's left to do. A folder may have been lost, or a
 // late upload may have written a file after its checkpoint was swept.
-fn sweep(folder: Root) {
+pub fn run(folder: Root) {
+  _ = tasks.all(() => keep_removing_files(folder), keep_removing_rows)
+}
+
+// ## Files
+
+// A folder that has had a turn and is still there. It has `retry_at` once a removal has failed.
+data Removal { left: Leftovers = Leftovers {}, retry_at: MonotonicTime? = none }
+
+type Removals = Map<CheckpointId, Removal>
+
+fn keep_removing_files(folder: Root) {
   // **Only a retired checkpoint's files are removed.**
-  claim before piece_files.remove_checkpoint(_, removed) {
+  claim before piece_files.remove_checkpoint(_, removed, _, _) {
     State.is_retired(id: removed) returned true
   }
 
   // **Freeing the disk never waits for a write to the store,** which a full disk may refuse.
-  claim before piece_files.remove_checkpoint(_, _) { saved_state.Database.change never called }
+  claim never uses saved_state.Database.change
 
-  remove_files(folder) catch e { Log.line("can't list the checkpoints: {e}") }
-  remove_rows() catch e { Log.line("can't forget an old checkpoint: {e}") }
+  var removals = Removals()
+  while not tasks.is_canceled() {
+    if not take_turns(folder, edit removals, round_time) { _ = tasks.sleep(interval) }
+  }
 }
 
-fn remove_files(folder: Root) {
-  _ = tasks.map(piece_files.list_checkpoints(folder), max_tasks: folders_at_once, id => {
-    if not database.state().is_retired(id) { return }
+// Gives each retired checkpoint's folder a share of `time`, so that none waits for another to be
+// finished. Returns whether there was anything to do.
+fn take_turns(folder: Root, edit removals: Removals, time: Duration) -> Bool {
+  listed = piece_files.list_checkpoints(folder) catch e {
+    Log.line("can't list the checkpoints: {e}")
+    return false
+  }
 
-    // One that can't be removed is tried again next time, and mustn't hold up the rest.
-    piece_files.remove_checkpoint(folder, id) catch e {
-      Log.line("can't remove an old checkpoint: {e}")
-    }
+  now = Clock.monotonic()
+  removals = Map.of(listed.filter(id => database.state().is_retired(id)), id => {
+    (id, removals.get(id) else Removal {})
   })
+
+  due = removals.filter_map((id, removal) => if (removal.retry_at else now) <= now {
+    id
+  } else {
+    none
+  })
+
+  share = time * folders_at_once / max(due.size, folders_at_once)
+  turns =
+    tasks.map(due, max_tasks: folders_at_once, id => take_turn(folder, id, removals[id], share))
+  for at, turn in turns {
+    if turn is some(removal) {
+      removals[due[at]] = removal
+    } else {
+      _ = removals.swap_remove(due[at])
+    }
+  }
+
+  not due.is_empty()
+}
+
+// Returns none once the folder is gone.
+fn take_turn(folder: Root, id: CheckpointId, take removal: Removal, time: Duration) -> Removal? {
+  if not database.state().is_retired(id) { return none }
+  deadline = Clock.monotonic() + time
+  is_done = piece_files.remove_checkpoint(folder, id, edit removal.left, deadline) catch e {
+    Log.line("can't remove an old checkpoint: {e}")
+    return Removal { retry_at: Clock.monotonic() + interval }
+  }
+
+  if is_done { none } else { removal }
+}
+
+// ## Rows
+
+fn keep_removing_rows() {
+  while tasks.sleep(interval) is :woke {
+    remove_rows() catch e { Log.line("can't forget an old checkpoint: {e}") }
+  }
 }
 
 // Checkpoints share a change, or a sync for each would let requests outrun the sweeper.

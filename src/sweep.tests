@@ -9,6 +9,13 @@ import ./step { Version }
 
 with Fs, Disk, FileInfo, FileControl = FakeDisk.new(), Env = FakeEnv {}
 
+// Does all that there is to do, as the sweeper would.
+fn sweep(folder: Root) {
+  var removals = Removals()
+  while take_turns(folder, edit removals, round_time) {}
+  remove_rows()
+}
+
 // Records a checkpoint that has one element for each worker. Its folder is left empty.
 fn seal(name: step.Name, id: CheckpointId, workers: layout.WorkerCount) {
   layout = Deal { grid: (workers, 1), block: (1, 1) }.layout(workers, 1)
@@ -86,6 +93,44 @@ test "dropping a large checkpoint frees a full disk" {
       sweep(disk.root())
       expect piece_files.list_checkpoints(disk.root()).is_empty()
       expect not database.state().has_pieces(id)
+    })
+  }
+}
+
+type FileCount = Int where 0 <= it <= 6
+
+// Some of its files can't be removed.
+data Folder { stuck: FileCount, others: FileCount }
+type Folders = List<Folder> where it.size <= 20
+
+// With no time, a turn is just long enough for one file.
+test "a folder takes only as many rounds as it has files, whatever the others have" (
+  folders: Folders,
+) {
+  with saved_state.Store = database.open_in("data") {
+    database.upkeep().run(() => {
+      for at, folder in folders {
+        id = at + 1
+        seal("m", CheckpointId(id), 1)
+        database.change(rules.no_caller(), (state, _) => state.drop(("ann", "m")))
+        for number in 0..folder.others { Fs.files["pieces/{id}/{number}"] = [1] }
+        for number in 0..folder.stuck {
+          Fs.files["pieces/{id}/stuck-{number}"] = [1]
+          Fs.denied.push("pieces/{id}/stuck-{number}")
+        }
+      }
+
+      root = disk.root()
+      var removals = Removals()
+      for round in 1..=13 {
+        _ = take_turns(root, edit removals, 0s)
+        for at, folder in folders {
+          if round > folder.stuck + folder.others {
+            expect Fs.files.count((path, _) => path.starts_with("pieces/{at + 1}/")) == folder.stuck
+            expect Fs.is_folder("pieces/{at + 1}") == (folder.stuck > 0)
+          }
+        }
+      }
     })
   }
 }
