@@ -67,10 +67,13 @@ test "only a later attempt displaces an unfinished checkpoint, even after a powe
 // ## Saving
 
 // `piece` is the words that say which one it is.
-fn put(piece: Str, bytes: [u8], owner: Str = "ann") -> Text {
+fn put_request(piece: Str, bytes: [u8]) -> List<u8> {
   words = "PUT {piece} {bytes.size}"
-  request = concat(["{words} {crc.crc32(0, concat([words, bytes]))}\n", bytes])
-  exchange(request, owner).utf8_lossy().trim_end()
+  concat(["{words} {crc.crc32(0, concat([words, bytes]))}\n", bytes])
+}
+
+fn put(piece: Str, bytes: [u8], owner: Str = "ann") -> Text {
+  exchange(put_request(piece, bytes), owner).utf8_lossy().trim_end()
 }
 
 // A matrix of 2x2 letters. The workers 0,0 and 0,1 each hold one column, in one piece.
@@ -1450,6 +1453,75 @@ test "however the disk was filled and the server stopped, a request frees it" (
       () => freeing.expect_to_work(),
       () => tasks.map_index(2, worker => List.filled_by(2, _ => put_large(unsent + worker))),
     )
+  })
+}
+
+// ## Saving without a pause
+
+// How a job gets rid of each step's pieces.
+type Discarding = replace | displace | abandon | drop
+
+data Job { discarding: Discarding, pieces: OneToThree, columns: OneToThree }
+type Jobs = List<Job> where it.size <= 3
+
+fn Job.piece_size(self) -> Size { 512 * @columns }
+
+// A step is only completed if it's to replace the last.
+fn Job.requests(self, name: Str, step: Int) -> List<List<u8>> {
+  target = "{name} {step} {step}"
+  rows = 512 * (@pieces + Int(@discarding is not :replace))
+  var requests: List<List<u8>> = [
+    concat(["BEGIN {target} {rows}x{@columns} 1 general 1x1 64x64\n"]),
+  ]
+  for number in 0..@pieces {
+    requests.push(put_request("{target} 0,0 {number}", List.filled(@piece_size(), u8(7))))
+  }
+
+  match @discarding {
+    :replace | :displace => {}
+    :abandon => requests.push(concat(["ABANDON {target}\n"]))
+    :drop => requests.push(concat(["DROP {name}\n"]))
+  }
+
+  requests
+}
+
+// Sends all of its requests without waiting for the replies, so there's no pause between steps.
+fn Job.run(self, name: Str, steps: Size) {
+  requests = List.filled_by(steps, step => @requests(name, step)).flatten()
+  _ = write_bytes(name, "AUTH {token_of("ann")}\n", 10s)
+  expected = "OK\n".repeat(requests.size)
+  replies = scenarios.write_bytes_until(name, requests.flatten(), 60s, reply => {
+    reply.bytes().size >= expected.size
+  })
+
+  expect replies.bytes() == expected
+}
+
+// Returns the most bytes that the pieces' files took at once.
+fn peak_use_during(work: fn()) -> Int {
+  var peak = 0
+  _ = tasks.race(
+    () => while tasks.sleep(10ms) is :woke {
+      peak = max(peak, files_in("data/pieces").values().sum(bytes => bytes.size))
+    },
+    work,
+  )
+
+  peak
+}
+
+test "however jobs discard their steps, the pieces take no more than two steps of each" (
+  jobs: Jobs,
+) {
+  set_time_limit(120s)
+  with_server(() => {
+    peak = peak_use_during(() => {
+      _ = tasks.map_index(jobs.size, at => jobs[at].run("job{at}", 10))
+    })
+
+    // A file has 8 more bytes for each column, and each job may have one more piece on its way.
+    expect peak <= jobs.sum(job => (2 * job.pieces + 1) * (job.piece_size() + 8 * job.columns))
   })
 }
 
