@@ -20,6 +20,7 @@
 13. A confirmed ABANDON survives a crash.
 14. The server deletes a sealed checkpoint's pieces only if it was replaced or dropped in that very data folder.
 15. When my workers have filled the disk, I can free it by a request, even after a crash.
+16. A job that keeps saving uses a bounded amount of disk.
 
 ## Other rules
 The owner has settled these:
@@ -29,7 +30,7 @@ The owner has settled these:
 - An earlier step never replaces a later one, even from a new attempt. To start over, drop the checkpoint or use another name.
 - A worker that's still reading when the replacement is sealed is told that its checkpoint is gone. It's never given the new step in its place.
 - A step isn't read back before it's sealed. If a confirmed piece's file is damaged or deleted before the last piece is in, MISSING doesn't list it, the step is sealed, and the good one is removed. GET then says `damaged`.
-- The quota counts elements, and not the files' overhead or the steps that are waiting to be removed. So it isn't a hard limit on disk use.
+- The quota counts elements, and not the files' overhead or the steps that are waiting to be removed. Saves may be slowed for those steps, but aren't refused.
 - An owner may have at most 4 million pieces, whatever the quota is, counting those that a symmetric matrix leaves empty.
 - The mirrored half of a symmetric matrix has the same bits, with no conjugation.
 
@@ -39,6 +40,7 @@ And these hold too:
 - A higher attempt discards all of an unfinished set, including its complete matrices, and so does ABANDON.
 - ABANDON doesn't bring back a step that the abandoned one displaced. That may be begun again, and starts with no pieces.
 - After an ABANDON, only the sealed step keeps lower attempts out. So workers of an earlier run that are still alive can begin a step again, until the current run begins its next.
+- Owners share the disk, so one owner's removal can slow another's new step. That's most noticeable behind very many tiny pieces, which free only 4 KiB each.
 - A BEGIN that displaces nothing frees nothing, so it may get `full` on a full disk, whatever its attempt is.
 - A set of one matrix is still a set, so its matrix is only found by its label. Labels that differ in case are different.
 - A request's line may have 1,024 bytes, and a BEGINSET's 8,192. Only numbers that are padded with zeros can make a valid request longer, and it's then `bad`.

@@ -9,7 +9,7 @@ A TCP server that collects a huge matrix from parallel workers, and hands it bac
 
 That saves a small matrix from six workers and restarts on two, and then does the same with a set of two matrices. examples/worker.py is also a whole client to copy from.
 
-`TOKENS` lists `owner:token` pairs, with commas between them. Each owner has their own checkpoints, and may keep `--quota-gib` of elements (1,024 by default). Leave room for two steps, since the old one is kept while the new one arrives. The disk needs room for more, as a replaced step takes a few seconds or longer to remove. The traffic isn't encrypted, so keep it on the cluster's own network.
+`TOKENS` lists `owner:token` pairs, with commas between them. Each owner has their own checkpoints, and may keep `--quota-gib` of elements (1,024 by default). Leave room for two steps, since the old one is kept while the new one arrives. The disk needs a little more, as [The data folder](#the-data-folder) says. The traffic isn't encrypted, so keep it on the cluster's own network.
 
 For each worker that's connected at once, allow 5 file descriptors (`ulimit -Hn`) and 640 KB of memory.
 
@@ -76,6 +76,15 @@ A matrix may have 16,777,216 rows and columns, a grid 65,536, and an element 1 t
 
 ## The data folder
 It holds the *store*, which is the files `state.*`, and the folder `pieces`. Neither is of any use without the other.
+
+### How much disk to allow
+Allow for the most that all owners' checkpoints ever come to at once, counting each unfinished one in full. That's two steps of each job, and never more than the sum of the quotas. Then add:
+- 10 KB for each of their pieces, which covers its file's overhead and its record.
+- One piece for each worker that's saving.
+- 64 MiB for the store's other needs and the reserve.
+- Any files that can't be removed. They're logged and tried again, and no save waits for them.
+
+That's enough however long the jobs go on. While discarded steps are being removed, a step that was begun after them only takes space as fast as it's freed, so its PUTs may be slower. With a quota of 4 GiB, 256 workers saved 16 steps of 2 GiB with no pause, and the pieces took 4.01 GiB at most.
 
 ### A full disk
 ABANDON, DROP, and a BEGIN or a BEGINSET whose higher attempt displaces an unfinished step all work on a full disk, even after a crash. The space is free a few seconds later, and a PUT may get `full` until then.
@@ -173,6 +182,7 @@ These gaps apply throughout:
 - That a server whose folder is moved or replaced changes no other folder.
 - That the server refuses to start on pieces whose records are lost, and starts after any crash.
 - That neither a large removal nor a file that can't be removed holds up another.
+- That jobs which keep saving stay within the disk that's allowed above.
 - That all the workers that are let in can save at once, and that the rest are told that the server is full.
 - That a sealed and an unfinished checkpoint from before there were sets, or before ABANDON, can be read and finished.
 - Tokens, the quota's arithmetic, that all of a set counts toward it, `--quota-gib`, and that the machine's other users can't read the files.

@@ -7,6 +7,7 @@ import server/saved_state
 import ./gather
 import ./layout { Axis, Deal, Layout, Piece, Worker }
 import ./matrix { Matrix }
+import ./pace
 import ./piece_files { FileId, Root }
 import ./protocol { PieceAddress, Reply, Request, Target }
 import ./quota { Gibibytes }
@@ -185,8 +186,10 @@ fn Session.put(self, target: Target, address: PieceAddress, bytes: [u8]) {
       }
   }
 
-  // It takes none of the reserve.
-  claim before piece_files.save(_, _, _, _) { Reserve.begin_save returned _ }
+  // It neither outruns the sweeper nor takes any of the reserve.
+  claim before piece_files.save(_, file, _, _) {
+    pace.wait_for_space(id: file.checkpoint) returned _ and Reserve.begin_save returned _
+  }
 
   // Its columns are cut where GET will look for them.
   claim before piece_files.save(_, file, column_sizes, _) {
@@ -211,6 +214,7 @@ fn Session.put(self, target: Target, address: PieceAddress, bytes: [u8]) {
   if upload.is_repeat and is_on_disk(@storage.folder, upload, bytes) { return }
 
   Upload { file, column_sizes, .. } = upload
+  pace.wait_for_space(file.checkpoint, piece_files.file_size(column_sizes))
   {
     _permit = Reserve.begin_save()
     piece_files.save(@storage.folder, file, column_sizes, bytes)

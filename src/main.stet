@@ -12,6 +12,7 @@ import server/saved_state
 import server/store
 import ./commands { Storage }
 import ./data_folder
+import ./pace { Pace }
 import ./quota { Gibibytes }
 import ./reserve { Reserve }
 import ./series
@@ -93,7 +94,7 @@ fn main() {
     folder = data_folder.open_beside_store(path, found)
     pieces = data_folder.open_pieces(folder, database.state())
     storage = Storage { folder: pieces, quota: options.quota_gib }
-    with Reserve = reserve.Room(folder) {
+    with Reserve = reserve.Room(folder), Pace = pace.Ledger() {
       database.upkeep()
         .run(() => cores.each(cores.count(), _ => serve(options.listen, tokens, storage)))
     }

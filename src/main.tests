@@ -1498,6 +1498,19 @@ fn Job.run(self, name: Str, steps: Size) {
   expect replies.bytes() == expected
 }
 
+test "files that can't be removed don't stop the saves, and go once they can" {
+  with_server(() => {
+    seal_both("job 1 1", "ab")
+    scenarios.main_host().edit_disk((edit disk) => disk.denied = [small_file(1, 0, "a")])
+    for step in 2..=4 { seal_both("job 1 {step}", "cd") }
+    wait(3s)
+    expect files_in("data/pieces").size == 3 and has_file(small_file(1, 0, "a"))
+    scenarios.main_host().edit_disk((edit disk) => disk.denied = [])
+    wait(5s)
+    expect files_in("data/pieces").size == 2 and get_small("job 1 4") == "cd"
+  })
+}
+
 // Returns the most bytes that the pieces' files took at once.
 fn peak_use_during(work: fn()) -> Int {
   var peak = 0

@@ -84,6 +84,10 @@ fn entries_of(id: FileId, column_sizes: [Size], bytes: [u8]) -> List<u8> {
   entries
 }
 
+pub fn file_size(column_sizes: [Size]) -> Size {
+  column_sizes.size * entry_size + column_sizes.sum()
+}
+
 // The file is durable when this returns.
 pub fn save(root: Root, id: FileId, column_sizes: [Size], bytes: [u8]) {
   require column_sizes.sum() == bytes.size
@@ -126,6 +130,13 @@ pub fn is_empty(root: Root, checkpoint: CheckpointId) -> Bool {
   next_names(root.folder().subfolder(folder_of(checkpoint))).is_empty()
 }
 
+// Returns the size of what it removed.
+fn remove_entry(folder: io.Folder, name: Str) -> Size {
+  size = folder.stat(name)?.size else 0
+  folder.remove_tree(name, durable: false)
+  size
+}
+
 // The files that a removal has had to leave so far, and why it left the last of them.
 pub data Leftovers { count: Size = 0, failure: io.Error? = none }
 
@@ -138,6 +149,7 @@ pub fn remove_checkpoint(
   checkpoint: CheckpointId,
   edit left: Leftovers,
   deadline: MonotonicTime,
+  on_freed: fn(Size),
 ) -> Bool {
   folder = root.folder().subfolder(folder_of(checkpoint))
   var to_skip = left.count  // They come first, and mustn't take up every turn.
@@ -151,7 +163,7 @@ pub fn remove_checkpoint(
         continue
       }
 
-      folder.remove_tree(name, durable: false) catch e {
+      on_freed(remove_entry(folder, name)) catch e {
         left = Leftovers { count: left.count + 1, failure: e }
       }
 

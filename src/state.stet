@@ -344,6 +344,8 @@ pub fn State.drop(edit self, key: SeriesKey) {
   @series.remove(key)
 }
 
+pub fn State.unused_id(self) -> CheckpointId { CheckpointId(@next_id) }
+
 pub fn State.has_given_out(self, id: CheckpointId) -> Bool { Int(id) < @next_id }
 
 // Returns whether a checkpoint has been replaced, given up or dropped, which is final.

@@ -2,14 +2,13 @@
 import tasks
 import server/rules
 import server/saved_state
+import ./pace { Pace }
 import ./piece_files { Leftovers, Root }
 import ./state { database, State }
 import ./step { CheckpointId }
 
 const interval = 2s
-
-// How long a checkpoint that has just been retired may wait for its first turn.
-const round_time = 1s
+const round_time = 1s          // Then the folders are listed again.
 const rows_per_change = 5_000  // Other writers wait for a change.
 const checkpoints_per_change = 1_000
 const folders_at_once = 16  // A single task would get too few turns on a busy core.
@@ -29,7 +28,7 @@ type Removals = Map<CheckpointId, Removal>
 
 fn keep_removing_files(folder: Root) {
   // **Only a retired checkpoint's files are removed.**
-  claim before piece_files.remove_checkpoint(_, removed, _, _) {
+  claim before piece_files.remove_checkpoint(_, removed, _, _, _) {
     State.is_retired(id: removed) returned true
   }
 
@@ -38,29 +37,23 @@ fn keep_removing_files(folder: Root) {
 
   var removals = Removals()
   while not tasks.is_canceled() {
-    if not take_turns(folder, edit removals, round_time) { _ = tasks.sleep(interval) }
+    if not take_turns(folder, edit removals, round_time) { pace.rest(interval) }
   }
+
+  Pace.catch_up(CheckpointId(Int.max_value()))  // Other cores may still be finishing their saves.
 }
 
 // Gives each retired checkpoint's folder a share of `time`, so that none waits for another to be
 // finished. Returns whether there was anything to do.
 fn take_turns(folder: Root, edit removals: Removals, time: Duration) -> Bool {
-  listed = piece_files.list_checkpoints(folder) catch e {
-    Log.line("can't list the checkpoints: {e}")
-    return false
-  }
+  next_id = database.state().unused_id()
+  removals = Map.of(list_retired(folder), id => (id, removals.get(id) else Removal {}))
+
+  // No save waits for what has failed to be removed.
+  if removals.all((_, removal) => removal.retry_at is not none) { Pace.catch_up(next_id) }
 
   now = Clock.monotonic()
-  removals = Map.of(listed.filter(id => database.state().is_retired(id)), id => {
-    (id, removals.get(id) else Removal {})
-  })
-
-  due = removals.filter_map((id, removal) => if (removal.retry_at else now) <= now {
-    id
-  } else {
-    none
-  })
-
+  due = removals.keys().filter(id => (removals[id].retry_at else now) <= now)
   share = time * folders_at_once / max(due.size, folders_at_once)
   turns =
     tasks.map(due, max_tasks: folders_at_once, id => take_turn(folder, id, removals[id], share))
@@ -75,11 +68,20 @@ fn take_turns(folder: Root, edit removals: Removals, time: Duration) -> Bool {
   not due.is_empty()
 }
 
+fn list_retired(folder: Root) -> List<CheckpointId> {
+  piece_files.list_checkpoints(folder).filter(id => database.state().is_retired(id)) catch e {
+    Log.line("can't list the checkpoints: {e}")
+    []
+  }
+}
+
 // Returns none once the folder is gone.
 fn take_turn(folder: Root, id: CheckpointId, take removal: Removal, time: Duration) -> Removal? {
   if not database.state().is_retired(id) { return none }
   deadline = Clock.monotonic() + time
-  is_done = piece_files.remove_checkpoint(folder, id, edit removal.left, deadline) catch e {
+  is_done = piece_files.remove_checkpoint(folder, id, edit removal.left, deadline, size => {
+    Pace.add_freed(size)
+  }) catch e {
     Log.line("can't remove an old checkpoint: {e}")
     return Removal { retry_at: Clock.monotonic() + interval }
   }

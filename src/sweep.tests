@@ -7,7 +7,7 @@ import ./matrix { Matrix }
 import ./piece_files { FileId }
 import ./step { Version }
 
-with Fs, Disk, FileInfo, FileControl = FakeDisk.new(), Env = FakeEnv {}
+with Fs, Disk, FileInfo, FileControl = FakeDisk.new(), Env = FakeEnv {}, Pace = pace.Ledger()
 
 // Does all that there is to do, as the sweeper would.
 fn sweep(folder: Root) {
