@@ -1,8 +1,7 @@
 # Notes
 
 ## Open questions about the spec
-- **May a step that was given up be begun again with the same attempt?** The ticket doesn't say. It's `stale`, as a displaced step is. Otherwise a slow worker's BEGIN would bring it back and make the job `busy`, and a late piece of the first try could be sealed into the second, against rule 3. To save that step after all, use another attempt.
-- **Should there be a limit on the steps that are remembered as given up?** There's none, and they don't count toward the quota. Each is kept in its name's row until the sealed step makes it `stale` anyway, or the name is dropped. So an owner who gives up thousands slows the writes down: 10,000 under one name doubled the time of its PUTs, and 20,000 names added a millisecond to that owner's BEGINs, which other writers wait for.
+None.
 
 ## Rules that must always hold
 1. Every element of my matrix goes to exactly one restarting worker, whatever the two layouts are.
@@ -27,6 +26,7 @@ The owner has settled these:
 - A checkpoint is named by an attempt as well as a step, and each restart has to use a higher attempt. The server can't tell two runs apart if they use the same numbers.
 - A worker that begins the next step before this one is sealed is told `busy`, and has to wait, or give this one up with ABANDON.
 - Any worker may give up an unfinished step. It stops counting toward the quota at once, and no longer keeps out a later step or a lower attempt.
+- An attempt and step that were given up stay `stale`. There's no limit on how many are remembered, and they don't count toward the quota, though thousands slow the writes down.
 - An earlier step never replaces a later one, even from a new attempt. To start over, drop the checkpoint or use another name.
 - A worker that's still reading when the replacement is sealed is told that its checkpoint is gone. It's never given the new step in its place.
 - A step isn't read back before it's sealed. If a confirmed piece's file is damaged or deleted before the last piece is in, MISSING doesn't list it, the step is sealed, and the good one is removed. GET then says `damaged`.

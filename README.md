@@ -11,7 +11,7 @@ That saves a small matrix from six workers and restarts on two, and then does th
 
 `TOKENS` lists `owner:token` pairs, with commas between them. Each owner has their own checkpoints, and may keep `--quota-gib` of elements (1,024 by default). Leave room for two steps, since the old one is kept while the new one arrives. The disk needs a little more, as [The data folder](#the-data-folder) says. The traffic isn't encrypted, so keep it on the cluster's own network.
 
-For each worker that's connected at once, allow 5 file descriptors (`ulimit -Hn`) and 640 KB of memory.
+For each worker that's connected at once, allow 5 file descriptors (`ulimit -Hn`) and 640 KB of memory. A slow reader needs memory for whole pieces beyond that, at up to 8 MiB each, and may be told `full` or be cut off if there isn't enough.
 
 ## Workers and pieces
 The layout is ScaLAPACK's block-cyclic one, and everything counts from 0. With the grid `PxQ` and blocks of `MxN`, the element (i, j) belongs to the worker `p,q`, where p = i / M mod P and q = j / N mod Q. If your first block isn't on `0,0`, count the workers from the one that has it.
@@ -39,6 +39,10 @@ A request is a line of words with single spaces between them. The reply is a lin
 
 `crc` is zlib's CRC-32, in decimal, of the request's words followed by the piece's bytes. For PUT the words end with `size`, and for GET with `piece`, with no space or newline after them.
 
+A piece has two minutes to arrive. After that, its connection is closed with no reply.
+
+Sending a piece again mends its file if that's damaged or missing, but not if the disk can't read it. Then PUT and GET both say `down`.
+
 If a reply is lost, send the request again. To restart, have one worker ask for `LATEST` and tell the others, so that they all use the same checkpoint and layout.
 
 ### Sets
@@ -52,6 +56,10 @@ The last piece of the whole set seals all of its matrices at once. Until then no
 If a save goes wrong halfway, any worker may send ABANDON. The step stops counting toward the quota at once, its space is soon freed, and STATUS, MISSING, PUT, SHARE and GET say `unknown` for it. The sealed step stays. The job can go on to a later step with the same attempt, or with its own lower attempt if the step had a mistaken one.
 
 A BEGIN or a BEGINSET with the very same attempt and step is `stale` from then on, so that a slow worker can't bring the step back. To save that step after all, use a higher attempt.
+
+Take care with attempts:
+- After ABANDON, only the sealed step keeps earlier attempts out. A live worker of an earlier run can then begin a later step, and seal it over your good one. So make sure that the earlier run has stopped.
+- Once a mistyped attempt is sealed, it can't be given up. The job then needs a higher attempt, or another name.
 
 If ABANDON and the last piece arrive together, either the PUT gets `OK` and ABANDON gets `sealed`, or ABANDON gets `OK` and the PUT gets `unknown`. A second ABANDON gets `unknown`, so expect that if several workers send it, or if you repeat it after a lost reply.
 
@@ -76,6 +84,10 @@ A matrix may have 16,777,216 rows and columns, a grid 65,536, and an element 1 t
 
 ## The data folder
 It holds the *store*, which is the files `state.*`, and the folder `pieces`. Neither is of any use without the other.
+
+Only a stopped server's folder can be copied as a backup. A copy of a running one may be `damaged`, or refuse to start.
+
+`pieces` can't be a symbolic link, or every PUT and GET says `down`. To use a larger disk, move the whole data folder, which may be given by a link.
 
 ### How much disk to allow
 Allow for the most that all owners' checkpoints ever come to at once, counting each unfinished one in full. That's two steps of each job, and never more than the sum of the quotas. Then add:
@@ -113,6 +125,8 @@ Some losses can't be noticed:
 Checkpoints that were saved before there were sets, sealed or unfinished, are kept as single matrices. The older version won't open a data folder once this one has saved a checkpoint in it, so copy it first if you may want to go back.
 
 Checkpoints that were saved before there was ABANDON are kept too, and the unfinished ones can be given up. That version won't open a data folder once a step has been given up in it.
+
+Checkpoints that were saved before there was a reserve are kept as they are. Leave room for the reserve before you upgrade.
 
 ## What's proved
 The server keeps each piece's bytes in a file, and a *record* in its store that the piece has been saved. What's said here of a checkpoint holds for each matrix of a set.
