@@ -1378,6 +1378,7 @@ fn Freeing.expect_to_work(self) {
   }
 
   expect not files_in("data/pieces/{freed}").is_empty() and send(request) == "OK"
+  if self is :begin { expect send(request) == "OK" }  // The job's other workers send it too.
   expect scenarios.becomes_true(5s, () => files_in("data/pieces/{freed}").is_empty())
   expect get_small("j 1 1") == "ab"
 }
@@ -1392,6 +1393,7 @@ test "after a kill on a full disk, ABANDON, DROP and a higher attempt each free 
     leave_free(0)
     start([])
     freeing.expect_to_work()
+    if freeing is not :drop { seal_both("j 2 2", "cd") }
   })
 }
 
