@@ -91,7 +91,7 @@ Only a stopped server's folder can be copied as a backup. A copy of a running on
 
 ### How much disk to allow
 Allow for the most that all owners' checkpoints ever come to at once, counting each unfinished one in full. That's two steps of each job, and never more than the sum of the quotas. Then add:
-- 10 KB for each of their pieces, which covers its file's overhead and its record.
+- 10 KB for each of their pieces and each of their matrices, which covers the files' overhead and the records.
 - One piece for each worker that's saving.
 - 64 MiB for the store's other needs and the reserve.
 - Any files that can't be removed. They're logged and tried again, and no save waits for them.
@@ -170,6 +170,7 @@ These gaps apply throughout:
 - A sealed step, with all of its matrices, is taken away only when a later step is sealed in its place, or when its owner drops that name. Until then, the records of its pieces never change, and the same goes for a step that's being saved.
 - The sweeper, which frees space in the background, removes a checkpoint's files only after the store has said that no name has it any more. That never waits for a write to the store, which a full disk might refuse.
 - The only other file that's removed is a refused upload's, once the store has said that its piece was recorded with other bytes.
+- That starting the server and keeping the reserve touch no piece is only tested.
 
 **Owners**
 - A request runs only after a token has been accepted, and as that token's owner. Checking the token is only tested.

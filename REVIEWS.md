@@ -1,4 +1,5 @@
 # Reviews
+The bugs below have been fixed, and the owner has settled the questions. README.md and NOTES.md say what holds today.
 
 ## 2027-01-07, of commit 516f5a2
 All of this was seen on the built server, on four cores shared with the clients. M stands for `1x2 1 general 1x2 1x1`, and to *seal* a step is to BEGIN it with M and PUT a byte to each of its two workers.

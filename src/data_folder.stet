@@ -6,7 +6,8 @@ import ./reserve { journals }
 import ./state { State }
 import ./step { CheckpointId }
 
-// Call this before the store is opened, which may take seconds, and makes a new one if it has to.
+// Returns none if there's no folder yet. Call this before opening the store, which may take
+// seconds, and which would make a new store beside any pieces.
 pub fn prepare(path: Path) -> io.Folder? {
   folder = io.Folder.open_to_edit(path) catch io.Error { reason: :missing, .. } { return none }
   if folder.exists("pieces") and not folder.list_names().any(name => journals.has(name)) {

@@ -8,7 +8,7 @@ import ./state { database, State }
 import ./step { CheckpointId }
 
 const interval = 2s
-const round_time = 1s          // Then the folders are listed again.
+const round_time = 1s          // After this long, the folders are listed again.
 const rows_per_change = 5_000  // Other writers wait for a change.
 const checkpoints_per_change = 1_000
 const folders_at_once = 16  // A single task would get too few turns on a busy core.
@@ -21,7 +21,7 @@ pub fn run(folder: Root) {
 
 // ## Files
 
-// A folder that has had a turn and is still there. It has `retry_at` once a removal has failed.
+// How far a folder's removal has got. It has `retry_at` once it has failed.
 data Removal { left: Leftovers = Leftovers {}, retry_at: MonotonicTime? = none }
 
 type Removals = Map<CheckpointId, Removal>
@@ -57,14 +57,7 @@ fn take_turns(folder: Root, edit removals: Removals, time: Duration) -> Bool {
   share = time * folders_at_once / max(due.size, folders_at_once)
   turns =
     tasks.map(due, max_tasks: folders_at_once, id => take_turn(folder, id, removals[id], share))
-  for at, turn in turns {
-    if turn is some(removal) {
-      removals[due[at]] = removal
-    } else {
-      _ = removals.swap_remove(due[at])
-    }
-  }
-
+  for at, removal in turns { removals[due[at]] = removal }
   not due.is_empty()
 }
 
@@ -75,9 +68,10 @@ fn list_retired(folder: Root) -> List<CheckpointId> {
   }
 }
 
-// Returns none once the folder is gone.
-fn take_turn(folder: Root, id: CheckpointId, take removal: Removal, time: Duration) -> Removal? {
-  if not database.state().is_retired(id) { return none }
+fn take_turn(folder: Root, id: CheckpointId, take removal: Removal, time: Duration) -> Removal {
+  // The listing has checked this, but the claim needs it beside the removal.
+  if not database.state().is_retired(id) { return removal }
+
   deadline = Clock.monotonic() + time
   is_done = piece_files.remove_checkpoint(folder, id, edit removal.left, deadline, size => {
     Pace.add_freed(size)
@@ -86,7 +80,7 @@ fn take_turn(folder: Root, id: CheckpointId, take removal: Removal, time: Durati
     return Removal { retry_at: Clock.monotonic() + interval }
   }
 
-  if is_done { none } else { removal }
+  if is_done { Removal {} } else { removal }
 }
 
 // ## Rows

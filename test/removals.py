@@ -1,6 +1,6 @@
 #!/usr/bin/env python3
-"""However many files are waiting to be removed, and in however many checkpoints, a step that's given
-up later goes within 5 s. Sending that many pieces would take minutes, so they're made by hand."""
+"""However many files are waiting to be removed, and in however many checkpoints, a step that's
+given up later goes within 5 s. Sending so many pieces would take minutes, so they're made here."""
 import os
 import random
 import sys
@@ -26,7 +26,9 @@ def save_set(pieces, name, count):
 def check(set_sizes):
     print("sets of", set_sizes)
     with running_server() as pieces:
-        folders = [each for name, size in enumerate(set_sizes) for each in save_set(pieces, name, size)]
+        folders = []
+        for name, size in enumerate(set_sizes):
+            folders += save_set(pieces, name, size)
         for folder in folders:
             for number in range(FILES // len(folders)):
                 (folder / str(number)).write_bytes(b"x")
