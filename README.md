@@ -60,6 +60,7 @@ A BEGIN or a BEGINSET with the very same attempt and step is `stale` from then o
 Take care with attempts:
 - After ABANDON, only the sealed step keeps earlier attempts out. A live worker of an earlier run can then begin a later step, and seal it over your good one. So make sure that the earlier run has stopped.
 - Once a mistyped attempt is sealed, it can't be given up. The job then needs a higher attempt, or another name.
+- An earlier step never replaces a later one, even from a new attempt. To start over, drop the name or use another.
 
 If ABANDON and the last piece arrive together, either the PUT gets `OK` and ABANDON gets `sealed`, or ABANDON gets `OK` and the PUT gets `unknown`. A second ABANDON gets `unknown`, so expect that if several workers send it, or if you repeat it after a lost reply.
 
