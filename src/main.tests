@@ -10,35 +10,13 @@ import server/scenarios {
 import ./layout { Deal }
 import ./matrix { Matrix, Symmetry }
 import ./model
+import ./scenes/client { exchange, get, put, put_request, send, token_of }
+import ./scenes/operator {
+  by_hand, deny, files_in, has_file, kill_and_restart, leave_free, lose_power_and_restart, move,
+  piece_file, record_count, start_on, try_to_start, with_server,
+}
 
 with scenarios
-
-fn with_server(flags: [Text] = [], files: [(Str, [u8])] = [], scenario: fn()) {
-  tokens = "TOKENS=ann:{token_of("ann")},bob:{token_of("bob")}"
-  settings: List<Text> = [tokens, "--listen", "127.0.0.1:8090", "--data", "data"]
-  scenarios.run(
-    main,
-    settings: (settings + flags).map(setting => setting[..]),
-    files: files,
-    scenario,
-  )
-}
-
-fn token_of(owner: Str) -> Text { "0123456789abcdef-{owner}" }
-
-// Signs in on a new connection and sends a request. Returns the reply, which is empty if there
-// wasn't one.
-fn exchange(request: [u8], owner: Str = "ann") -> List<u8> {
-  connection = "client-{Random.below(1 << 60)}"
-  _ = write_bytes(connection, "AUTH {token_of(owner)}\n", 10s)
-  reply = write_bytes(connection, request, 30s).bytes()
-  close(connection)
-  reply
-}
-
-fn send(line: Str, owner: Str = "ann") -> Text {
-  exchange("{line}\n", owner).utf8_lossy().trim_end()
-}
 
 // ## Beginning a checkpoint
 
@@ -54,8 +32,7 @@ test "every worker may begin the same checkpoint, if they agree on what it is" {
 test "only a later attempt displaces an unfinished checkpoint, even after a power failure" {
   with_server(() => {
     expect send("BEGIN fock 2 7 5x5 8 lower 2x2 2x2") == "OK"
-    power_loss()
-    start([])
+    lose_power_and_restart()
     expect send("BEGIN fock 2 8 5x5 8 lower 2x2 2x2") == "ERR busy"
     expect send("BEGIN fock 2 6 5x5 8 lower 2x2 2x2") == "ERR stale"
     expect send("BEGIN fock 1 9 5x5 8 lower 2x2 2x2") == "ERR stale"
@@ -65,16 +42,6 @@ test "only a later attempt displaces an unfinished checkpoint, even after a powe
 }
 
 // ## Saving
-
-// `piece` is the words that say which one it is.
-fn put_request(piece: Str, bytes: [u8]) -> List<u8> {
-  words = "PUT {piece} {bytes.size}"
-  concat(["{words} {crc.crc32(0, concat([words, bytes]))}\n", bytes])
-}
-
-fn put(piece: Str, bytes: [u8], owner: Str = "ann") -> Text {
-  exchange(put_request(piece, bytes), owner).utf8_lossy().trim_end()
-}
 
 // A matrix of 2x2 letters. The workers 0,0 and 0,1 each hold one column, in one piece.
 const small_matrix = "2x2 1 general 1x2 1x1"
@@ -158,8 +125,7 @@ test "a worker is told which pieces to send, even after a power failure" {
     expect send("BEGIN m 1 7 1025x1 1 general 1x2 64x64") == "OK"
     expect send("MISSING m 1 7 0,0 0") == "OK 0 1 2"
     expect put("m 1 7 0,0 1", "x".repeat(512)) == "OK"
-    power_loss()
-    start([])
+    lose_power_and_restart()
     expect send("MISSING m 1 7 0,0 0") == "OK 0 2"
     expect send("MISSING m 1 7 0,0 1") == "OK 2" and send("MISSING m 1 7 0,0 9") == "OK"
     expect send("MISSING m 1 7 0,1 0") == "OK"  // It was dealt nothing.
@@ -203,15 +169,6 @@ test "the latest checkpoint is the one that was last sealed" {
 }
 
 // ## Restarting
-
-// Returns the piece's bytes, once their size and checksum have been checked, or else the error.
-fn get(piece: Str, owner: Str = "ann") -> List<u8> {
-  reply = exchange("GET {piece}\n", owner)
-  (line, some(bytes)) = reply.cut('\n') else return []
-  if line.starts_with("ERR") { return line }
-  expect line == "OK {bytes.size} {crc.crc32(0, concat(["GET {piece}", bytes]))}"
-  bytes
-}
 
 // Reads the small matrix as a single worker.
 fn get_small(target: Str) -> Text { get("{target} 1x1 1x1 0,0 0").utf8_lossy() }
@@ -263,15 +220,10 @@ test "the previous step can be read until the next is sealed, and the next only 
   })
 }
 
-// The file of a worker's column of the small matrix.
-fn small_file(checkpoint: Int, worker: Int, letters: Str) -> Text {
-  "data/pieces/{checkpoint}/0-{worker}-0-0-{crc.crc64(0, letters).hex(16)}"
-}
-
 test "a damaged or missing file is reported, and the rest can still be read" {
   with_server(() => {
     save_small("m 1 7", "abcd")
-    file = small_file(1, 1, "cd")
+    file = piece_file(1, 1, "cd")
     var bytes = scenarios.read_file_bytes(file) else panic("the piece has no file")
     bytes[bytes.size - 1] = 'D'
     if each(true, false) { write_file(file, bytes) } else { remove_file(file) }
@@ -285,7 +237,7 @@ test "a piece that's sent again is confirmed only once its file is sound" {
     save_small("m 1 6", "abcd")
     begin_small("m 1 7")
     expect put("m 1 7 0,0 0", "AB") == "OK"
-    file = small_file(2, 0, "AB")
+    file = piece_file(2, 0, "AB")
     if each(true, false) { write_file(file, "damaged!AB") } else { remove_file(file) }
     expect put("m 1 7 0,0 0", "XY") == "ERR conflict"
     expect put("m 1 7 0,0 0", "AB") == "OK" and send("STATUS m 1 7") == "OK saving 2 4"
@@ -307,8 +259,6 @@ test "a piece that's sent again with other bytes is refused, even if its CRC-64 
 
 // ## Freeing space
 
-fn has_file(path: Str) -> Bool { scenarios.read_file_bytes(path) is not none }
-
 test "replaced and displaced checkpoints are swept, and those in use are kept" {
   with_server(() => {
     save_small("m 1 6", "abcd")
@@ -319,8 +269,8 @@ test "replaced and displaced checkpoints are swept, and those in use are kept" {
     }
 
     wait(10s)
-    expect not has_file(small_file(1, 0, "ab")) and not has_file(small_file(3, 0, "ij"))
-    expect scenarios.stored_rows("pieces").size == 3
+    expect not has_file(piece_file(1, 0, "ab")) and not has_file(piece_file(3, 0, "ij"))
+    expect record_count() == 3
     expect get_small("m 1 7") == "efgh"
     expect put("m 2 8 0,1 0", "kl") == "OK" and get_small("m 2 8") == "ijkl"
   })
@@ -333,7 +283,7 @@ test "dropping a name frees it, and only its owner can" {
     expect send("DROP m") == "OK" and send("LATEST m") == "ERR unknown"
     save_small("m 1 1", "efgh")
     wait(10s)
-    expect not has_file(small_file(1, 0, "ab")) and get_small("m 1 1") == "efgh"
+    expect not has_file(piece_file(1, 0, "ab")) and get_small("m 1 1") == "efgh"
   })
 }
 
@@ -345,21 +295,18 @@ test "on a slow disk, names that are dropped together are swept together" {
     _ = tasks.map_index(40, number => { expect send("DROP m{number}") == "OK" })
     wait(6s)
     set_disk_fault(:ok)
-    for id in 1..=40 { expect not has_file(small_file(id, 0, "ab")) }
-    expect scenarios.stored_rows("pieces").is_empty()
+    for id in 1..=40 { expect not has_file(piece_file(id, 0, "ab")) }
+    expect record_count() == 0
   })
 }
 
 test "a checkpoint whose folder has been lost is still forgotten once it's dropped" {
   with_server(() => {
     save_small("m 1 6", "abcd")
-    scenarios.main_host().run_function(() => {
-      io.remove_tree("data/pieces/1") catch _ { panic("the folder can be removed") }
-    })
-
+    by_hand(() => io.remove_tree("data/pieces/1"))
     expect get_small("m 1 6") == "ERR damaged" and send("DROP m") == "OK"
     wait(10s)
-    expect scenarios.stored_rows("pieces").is_empty()
+    expect record_count() == 0
   })
 }
 
@@ -387,11 +334,11 @@ test "--quota-gib sets the quota" {
 test "on a full disk, a name can still be dropped, and its files are swept" {
   with_server(() => {
     save_small("m 1 6", "abcd")
-    scenarios.main_host().edit_disk((edit disk) => disk.free_bytes = 0)
+    leave_free(0)
     expect send("BEGIN other 1 1 1x1 1 general 1x1 1x1") == "ERR full"
     expect send("DROP m") == "OK" and send("LATEST m") == "ERR unknown"
     wait(10s)
-    expect not has_file(small_file(1, 0, "ab")) and scenarios.stored_rows("pieces").is_empty()
+    expect not has_file(piece_file(1, 0, "ab")) and record_count() == 0
   })
 }
 
@@ -415,7 +362,7 @@ test "when uploads race with different bytes, the refused ones leave no files" {
     expect replies.sorted() == ["ERR conflict", "ERR conflict", "OK"]
     wait(10s)
     for at, reply in replies {
-      expect has_file(small_file(1, 0, letters[at])) == (reply == "OK")
+      expect has_file(piece_file(1, 0, letters[at])) == (reply == "OK")
     }
   })
 }
@@ -435,7 +382,7 @@ test "a piece that's being written when a new attempt begins isn't counted towar
     expect reply == "ERR unknown" and send("STATUS m 2 7") == "OK saving 0 4"
     save_small("m 2 7", "ABCD")
     wait(10s)
-    expect get_small("m 2 7") == "ABCD" and not has_file(small_file(1, 0, "ab"))
+    expect get_small("m 2 7") == "ABCD" and not has_file(piece_file(1, 0, "ab"))
   })
 }
 
@@ -508,11 +455,10 @@ test "whatever fails, one whole step can be read, and a confirmed piece is kept"
 
     // The workers send everything again.
     save_small("m 1 7", "ABCD")
-    power_loss()
-    start([])
+    lose_power_and_restart()
     wait(10s)
     expect get_small("m 1 7") == "ABCD"
-    expect not has_file(small_file(1, 0, "ab")) and scenarios.stored_rows("pieces").size == 2
+    expect not has_file(piece_file(1, 0, "ab")) and record_count() == 2
   })
 }
 
@@ -566,8 +512,7 @@ fn seal_the_set() {
 fn crash_between_two_matrices() {
   expect send("BEGINSET job 1 7 {fock} {density}") == "OK"
   expect put("job/fock 1 7 0,0 0", "AB") == "OK" and put("job/fock 1 7 0,1 0", "C") == "OK"
-  kill()
-  start([])
+  kill_and_restart()
   expect_step_6()
   expect send("MISSING job/fock 1 7 0,0 0") == "OK"
   expect send("MISSING job/density 1 7 0,0 0") == "OK 0"
@@ -596,9 +541,9 @@ fn go_back_to_a_single_matrix() {
   expect send("STATUS job/fock 1 6") == "ERR unknown"
   expect send("STATUS job/fock 3 7") == "ERR unknown"
   wait(10s)
-  expect scenarios.stored_rows("pieces").size == 1
-  expect not has_file(small_file(1, 0, "wxyz"))
-  expect not has_file(small_file(2, 0, "ab")) and not has_file(small_file(4, 0, "AB"))
+  expect record_count() == 1
+  expect not has_file(piece_file(1, 0, "wxyz"))
+  expect not has_file(piece_file(2, 0, "ab")) and not has_file(piece_file(4, 0, "AB"))
 }
 
 fn save_two_of_one_shape_and_drop_them() {
@@ -615,7 +560,7 @@ test "a set is sealed, kept through a crash, replaced and dropped as a whole" {
   with_server(() => {
     complete_one_matrix_of_two()
     seal_the_set()
-    expect has_file(small_file(1, 0, "wxyz")) and has_file(small_file(2, 0, "ab"))
+    expect has_file(piece_file(1, 0, "wxyz")) and has_file(piece_file(2, 0, "ab"))
     crash_between_two_matrices()
     send_what_does_not_fit_the_set()
     go_back_to_a_single_matrix()
@@ -758,7 +703,7 @@ test "a set's last piece that's being written when a new attempt begins seals no
     set_disk_fault(:ok)
     expect replies == ("ERR unknown", "OK") and send("STATUS job 2 7") == "OK saving 0 8"
     wait(10s)
-    expect get_pair("1 6") == "abcdefgh" and not has_file(small_file(3, 0, "AB"))
+    expect get_pair("1 6") == "abcdefgh" and not has_file(piece_file(3, 0, "AB"))
   })
 }
 
@@ -766,7 +711,7 @@ test "a complete matrix of an unfinished set is kept, and its pieces can be sent
   with_server(() => {
     save_pair("1 7", "ABCD")
     wait(10s)
-    remove_file(small_file(1, 0, "AB"))
+    remove_file(piece_file(1, 0, "AB"))
     expect put("job/a 1 7 0,0 0", "XY") == "ERR conflict" and put("job/a 1 7 0,0 0", "AB") == "OK"
     expect send("STATUS job 1 7") == "OK saving 4 8"
     expect put("job/b 1 7 0,0 0", "AB") == "OK" and put("job/b 1 7 0,1 0", "GH") == "OK"
@@ -798,11 +743,10 @@ test "whatever fails, all of a set's matrices can be read from one step" {
     }
 
     save_pair("1 7", "ABCDEFGH")
-    power_loss()
-    start([])
+    lose_power_and_restart()
     wait(10s)
-    expect get_pair("1 7") == "ABCDEFGH" and scenarios.stored_rows("pieces").size == 4
-    expect not has_file(small_file(1, 0, "ab")) and not has_file(small_file(2, 0, "ef"))
+    expect get_pair("1 7") == "ABCDEFGH" and record_count() == 4
+    expect not has_file(piece_file(1, 0, "ab")) and not has_file(piece_file(2, 0, "ef"))
   })
 }
 
@@ -821,7 +765,7 @@ fn give_up_a_half_saved_step() {
   expect send("BEGIN job 1 6 {two_bytes}") == "OK"
   put_both("job 1 6", "ab")
   expect send("BEGIN job 1 7 {two_bytes}") == "OK" and put("job 1 7 0,0 0", "A") == "OK"
-  expect send("BEGIN job 1 8 {two_bytes}") == "ERR busy" and has_file(small_file(2, 0, "A"))
+  expect send("BEGIN job 1 8 {two_bytes}") == "ERR busy" and has_file(piece_file(2, 0, "A"))
   expect send("ABANDON job 1 7") == "OK"
   expect send("STATUS job 1 7") == "ERR unknown" and send("MISSING job 1 7 0,1 0") == "ERR unknown"
   expect put("job 1 7 0,1 0", "B") == "ERR unknown" and put("job 1 7 0,0 0", "A") == "ERR unknown"
@@ -829,12 +773,11 @@ fn give_up_a_half_saved_step() {
   expect get_small("job 1 7") == "ERR unknown"
   expect send("LATEST job") == "OK 1 6 1x2 1 general" and get_small("job 1 6") == "ab"
   wait(10s)
-  expect not has_file(small_file(2, 0, "A")) and scenarios.stored_rows("pieces").size == 2
+  expect not has_file(piece_file(2, 0, "A")) and record_count() == 2
 }
 
 fn go_on_after_a_crash() {
-  kill()
-  start([])
+  kill_and_restart()
   expect send("STATUS job 1 7") == "ERR unknown" and send("ABANDON job 1 7") == "ERR unknown"
   expect send("BEGIN job 1 8 {two_bytes}") == "OK" and send("STATUS job 1 8") == "OK saving 0 2"
 }
@@ -885,7 +828,7 @@ test "a job gives up unfinished steps and goes on, and keeps its sealed one" {
     give_up_a_set()
     give_up_a_first_step()
     wait(10s)
-    expect get_small("job 1 9") == "ef" and scenarios.stored_rows("pieces").size == 2
+    expect get_small("job 1 9") == "ef" and record_count() == 2
   })
 }
 
@@ -904,8 +847,7 @@ test "a slow worker can't bring back a step that was given up, or mix it into a 
   with_server(() => {
     begin_small("m 1 7")
     expect put("m 1 7 0,0 0", "ab") == "OK" and send("ABANDON m 1 7") == "OK"
-    power_loss()
-    start([])
+    lose_power_and_restart()
     expect send("BEGIN m 1 7 {small_matrix}") == "ERR stale"
     expect send("BEGINSET m 1 7 a {small_matrix}") == "ERR stale"
     expect put("m 1 7 0,0 0", "ab") == "ERR unknown"
@@ -949,11 +891,11 @@ test "on a full disk, a step can still be given up, and its files are swept" {
     save_small("m 1 6", "abcd")
     begin_small("m 1 7")
     expect put("m 1 7 0,0 0", "AB") == "OK"
-    scenarios.main_host().edit_disk((edit disk) => disk.free_bytes = 0)
+    leave_free(0)
     expect send("BEGIN other 1 1 {one_byte}") == "ERR full"
     expect send("ABANDON m 1 7") == "OK"
     wait(10s)
-    expect not has_file(small_file(2, 0, "AB")) and get_small("m 1 6") == "abcd"
+    expect not has_file(piece_file(2, 0, "AB")) and get_small("m 1 6") == "abcd"
   })
 }
 
@@ -972,7 +914,7 @@ fn expect_step_7_sealed() {
 fn expect_step_7_given_up() {
   expect get_pair("1 6") == "abcdefgh" and begin_pair("1 7") == "ERR stale"
   expect send("STATUS job 1 7") == "ERR unknown"
-  expect not has_file(small_file(3, 0, "AB")) and not has_file(small_file(4, 1, "GH"))
+  expect not has_file(piece_file(3, 0, "AB")) and not has_file(piece_file(4, 1, "GH"))
 }
 
 test "of ABANDON and the last piece, just one takes effect, however they overlap" {
@@ -1053,8 +995,7 @@ test "whatever fails, ABANDON and the last piece each keep to what they replied"
       sent
     })
 
-    power_loss()
-    start([])
+    lose_power_and_restart()
     wait(10s)
     status = send("STATUS job 1 7")
     if to_put == "OK" or to_abandon == "ERR sealed" { expect status == "OK sealed" }
@@ -1078,25 +1019,6 @@ fn seal_both(target: Str, letters: Str) {
   put_both(target, letters)
 }
 
-// Does something to the server's disk, as its operator would.
-fn by_hand(work: fn() fails io.Error) {
-  scenarios.main_host().run_function(() => work() catch e { panic("it can't be done: {e}") })
-}
-
-fn move(from: Path, to: Path) { by_hand(() => io.rename(from, to)) }
-
-// The files below a folder, by their names in it.
-fn files_in(folder: Str) -> Map<Text, List<u8>> {
-  scenarios.main_host().edit_disk((edit disk) => {
-    var found = Map<Text, List<u8>>()
-    for path, bytes in disk.files {
-      if path.strip_prefix("{folder}/") is some(name) { found[name] = bytes }
-    }
-
-    found
-  })
-}
-
 // Seals "job 1 1" as "ab", and copies the stopped server's folder to "copy".
 fn seal_and_keep_a_copy(folder: Str) {
   seal_both("job 1 1", "ab")
@@ -1104,8 +1026,6 @@ fn seal_and_keep_a_copy(folder: Str) {
   for name, bytes in files_in(folder) { write_file("copy/{name}", bytes) }
   start([])
 }
-
-fn start_on(folder: Str) { start(["--listen", "127.0.0.1:8090", "--data", folder]) }
 
 fn point_link_at(folder: Path) {
   by_hand(() => {
@@ -1243,12 +1163,6 @@ test "whenever another folder takes its place, the server changes only its own" 
 
 // ## Losing the store
 
-// Starts the stopped server, and returns its exit code if it doesn't keep running.
-fn try_to_start() -> Int? {
-  server = scenarios.start_command("--listen 127.0.0.1:8090 --data data")
-  server.wait_for_exit(10s)
-}
-
 fn move_all_but_the_pieces(from: Path, to: Path) {
   by_hand(() => {
     io.make_folders(to)
@@ -1305,7 +1219,7 @@ test "with a store that was cut short after a kill, the server refuses to start"
     kill()
     cut_short(path, size - 40)
     for _ in 0..2 { expect try_to_start() == 4 }
-    expect has_file(small_file(5, 0, "a")) and has_file(small_file(5, 1, "b"))
+    expect has_file(piece_file(5, 0, "a")) and has_file(piece_file(5, 1, "b"))
   })
 }
 
@@ -1343,10 +1257,6 @@ test "however much the store has lost, saving under another name removes no piec
 }
 
 // ## Freeing a full disk
-
-fn leave_free(bytes: Int) {
-  scenarios.main_host().edit_disk((edit disk) => disk.free_bytes = bytes)
-}
 
 // Seals "old 1 1" and "j 1 1", and begins "j 1 2" with pieces of 256 KiB. Their ids are 1 to 3.
 fn begin_a_large_step() {
@@ -1503,11 +1413,11 @@ fn Job.run(self, name: Str, steps: Size) {
 test "files that can't be removed don't stop the saves, and go once they can" {
   with_server(() => {
     seal_both("job 1 1", "ab")
-    scenarios.main_host().edit_disk((edit disk) => disk.denied = [small_file(1, 0, "a")])
+    deny([piece_file(1, 0, "a")])
     for step in 2..=4 { seal_both("job 1 {step}", "cd") }
     wait(3s)
-    expect files_in("data/pieces").size == 3 and has_file(small_file(1, 0, "a"))
-    scenarios.main_host().edit_disk((edit disk) => disk.denied = [])
+    expect files_in("data/pieces").size == 3 and has_file(piece_file(1, 0, "a"))
+    deny([])
     wait(5s)
     expect files_in("data/pieces").size == 2 and get_small("job 1 4") == "cd"
   })
@@ -1553,8 +1463,7 @@ test "a sealed step and an unfinished one that version 1 saved are both kept" {
     begin_small("m 1 7")
     expect send("STATUS m 1 7") == "OK saving 2 4" and send("MISSING m 1 7 0,0 0") == "OK"
     expect put("m 1 7 0,1 0", "CD") == "OK"
-    power_loss()
-    start([])
+    lose_power_and_restart()
     expect send("LATEST m") == "OK 1 7 2x2 1 general" and get_small("m 1 7") == "ABCD"
   })
 }
@@ -1567,7 +1476,7 @@ test "a set replaces what version 1 saved, once it's complete" {
     expect put("m/b 2 7 0,0 0", "r") == "OK"
     wait(10s)
     expect get_small("m/a 2 7") == "q" and get_small("m/b 2 7") == "r"
-    expect not has_file(small_file(1, 0, "ab")) and not has_file(small_file(2, 0, "AB"))
+    expect not has_file(piece_file(1, 0, "ab")) and not has_file(piece_file(2, 0, "AB"))
   })
 }
 
@@ -1578,11 +1487,10 @@ const version_2_files: [(Str, [u8])] = embed "../test/version-2/"
 test "an unfinished set that version 2 saved can be given up" {
   with_server(files: version_2_files, () => {
     expect send("ABANDON job 1 7") == "OK"
-    power_loss()
-    start([])
+    lose_power_and_restart()
     wait(10s)
     expect begin_pair("1 7") == "ERR stale" and begin_pair("1 8") == "OK"
-    expect get_pair("1 6") == "abcdefgh" and not has_file(small_file(3, 0, "AB"))
+    expect get_pair("1 6") == "abcdefgh" and not has_file(piece_file(3, 0, "AB"))
   })
 }
 
@@ -1591,8 +1499,7 @@ test "a sealed set and an unfinished one that version 2 saved are both kept" {
     wait(10s)
     expect get_pair("1 6") == "abcdefgh" and send("STATUS job 1 7") == "OK saving 2 8"
     save_pair("1 7", "ABCDEFGH")
-    power_loss()
-    start([])
+    lose_power_and_restart()
     expect get_pair("1 7") == "ABCDEFGH"
   })
 }
@@ -1798,10 +1705,7 @@ fn compare_with_model(actions: [Action], form_of: pure fn(Form) -> Form) {
           expect send("DROP m", owner.name) == "OK"
           names[Int(owner)] = ModelName { owner }
         }
-        :lose_power => {
-          power_loss()
-          start([])
-        }
+        :lose_power => lose_power_and_restart()
         :let_it_sweep => wait(3s)
       }
 
@@ -1832,7 +1736,7 @@ test "however uploads overlap, the files are just the confirmed pieces" (uploads
     outcomes = tasks.map(uploads, upload => {
       wait(100ms * upload.delay)
       letters = "v{upload.variant}"
-      (small_file(1, upload.half, letters), put("m 1 7 0,{upload.half} 0", letters))
+      (piece_file(1, upload.half, letters), put("m 1 7 0,{upload.half} 0", letters))
     })
 
     set_disk_fault(:ok)
