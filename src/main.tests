@@ -10,7 +10,10 @@ import server/scenarios {
 import ./layout { Deal }
 import ./matrix { Matrix, Symmetry }
 import ./model
-import ./scenes/client { exchange, get, put, put_request, send, token_of }
+import ./scenes/client {
+  begin, exchange, four_bytes, get, get_pair, get_whole, one_byte, put, put_columns, put_request,
+  save, send, token_of, two_bytes,
+}
 import ./scenes/operator {
   by_hand, deny, files_in, has_file, kill_and_restart, leave_free, lose_power_and_restart, move,
   piece_file, record_count, start_on, try_to_start, with_server,
@@ -43,16 +46,11 @@ test "only a later attempt displaces an unfinished checkpoint, even after a powe
 
 // ## Saving
 
-// A matrix of 2x2 letters. The workers 0,0 and 0,1 each hold one column, in one piece.
-const small_matrix = "2x2 1 general 1x2 1x1"
-
-fn begin_small(target: Str) { expect send("BEGIN {target} {small_matrix}") == "OK" }
-
 test "a checkpoint is sealed by its last piece, and a repeat isn't counted twice" {
   with_server(() => {
-    begin_small("m 1 7")
+    expect begin("m 1 7", :four_bytes) == "OK"
     for _ in 0..2 { expect put("m 1 7 0,1 0", "cd") == "OK" }
-    begin_small("m 1 7")
+    expect begin("m 1 7", :four_bytes) == "OK"
     expect send("STATUS m 1 7") == "OK saving 2 4"
     for _ in 0..2 { expect put("m 1 7 0,0 0", "ab") == "OK" }
     expect send("STATUS m 1 7") == "OK sealed"
@@ -61,8 +59,7 @@ test "a checkpoint is sealed by its last piece, and a repeat isn't counted twice
 
 test "a piece that doesn't belong is refused" {
   with_server(() => {
-    begin_small("m 1 7")
-    expect put("m 1 7 0,0 0", "ab") == "OK"
+    save("m 1 7", :four_bytes, "ab")
     expect put("m 1 7 0,0 0", "AB") == "ERR conflict"
     expect put("m 1 7 0,1 0", "c") == "ERR size" and put("m 1 7 0,1 0", "") == "ERR size"
     expect put("m 1 7 0,2 0", "cd") == "ERR outside" and put("m 1 7 0,1 1", "cd") == "ERR outside"
@@ -89,7 +86,7 @@ test "a large piece that's sent again is compared from its first byte to its las
 
 test "a piece is refused if its bytes or its address changed on the way" {
   with_server(() => {
-    begin_small("m 1 7")
+    expect begin("m 1 7", :four_bytes) == "OK"
     sum = crc.crc32(0, "PUT m 1 7 0,0 0 2ab")
     expect exchange("PUT m 1 7 0,0 0 2 {sum}\naB") == "ERR checksum\n"
     expect exchange("PUT m 1 7 0,1 0 2 {sum}\nab") == "ERR checksum\n"
@@ -111,7 +108,7 @@ test "a piece that's outside the triangle needn't be sent, but may be" {
 
 test "copies of one piece that arrive at once are counted once" {
   with_server(() => {
-    begin_small("m 1 7")
+    expect begin("m 1 7", :four_bytes) == "OK"
     replies = simulate(only: [], () => tasks.map_index(3, _ => put("m 1 7 0,0 0", "ab")))
     expect replies == ["OK", "OK", "OK"]
     expect send("STATUS m 1 7") == "OK saving 2 4"
@@ -145,9 +142,8 @@ test "the list leaves out the other triangle, and comes 1,000 pieces at a time" 
 
 test "a new attempt at a step keeps none of the last attempt's pieces" {
   with_server(() => {
-    begin_small("m 1 7")
-    expect put("m 1 7 0,0 0", "ab") == "OK"
-    begin_small("m 2 7")
+    save("m 1 7", :four_bytes, "ab")
+    expect begin("m 2 7", :four_bytes) == "OK"
     expect send("MISSING m 2 7 0,0 0") == "OK 0"
     expect put("m 1 7 0,1 0", "cd") == "ERR unknown"
     expect send("STATUS m 2 7") == "OK saving 0 4"
@@ -159,8 +155,7 @@ test "the latest checkpoint is the one that was last sealed" {
     expect send("BEGIN m 1 6 1x2 4 general 1x1 1x1") == "OK"
     expect send("LATEST m") == "ERR unknown"
     expect put("m 1 6 0,0 0", "12345678") == "OK"
-    begin_small("m 1 7")
-    expect put("m 1 7 0,0 0", "ab") == "OK"
+    save("m 1 7", :four_bytes, "ab")
     expect send("LATEST m") == "OK 1 6 1x2 4 general"
     expect put("m 1 7 0,1 0", "cd") == "OK"
     expect send("LATEST m") == "OK 1 7 2x2 1 general"
@@ -169,14 +164,6 @@ test "the latest checkpoint is the one that was last sealed" {
 }
 
 // ## Restarting
-
-// Reads the small matrix as a single worker.
-fn get_small(target: Str) -> Text { get("{target} 1x1 1x1 0,0 0").utf8_lossy() }
-
-fn save_small(target: Str, letters: Str) {
-  begin_small(target)
-  expect put("{target} 0,0 0", letters[..2]) == "OK" and put("{target} 0,1 0", letters[2..]) == "OK"
-}
 
 test "six workers save at once, and four restart" {
   with_server(() => {
@@ -199,7 +186,7 @@ test "six workers save at once, and four restart" {
 
 test "a worker may be dealt nothing, but has to be in the grid" {
   with_server(() => {
-    save_small("m 1 7", "abcd")
+    save("m 1 7", :four_bytes, "abcd")
     expect send("SHARE m 1 7 3x1 1x1 2,0") == "OK 0x2 0"
     expect send("SHARE m 1 7 3x1 1x1 3,0") == "ERR outside"
     expect get("m 1 7 3x1 1x1 1,0 0") == "bd"
@@ -210,38 +197,36 @@ test "a worker may be dealt nothing, but has to be in the grid" {
 
 test "the previous step can be read until the next is sealed, and the next only then" {
   with_server(() => {
-    save_small("m 1 6", "abcd")
-    begin_small("m 1 7")
-    expect put("m 1 7 0,0 0", "AB") == "OK"
-    expect get_small("m 1 6") == "abcd" and get_small("m 1 7") == "ERR unsealed"
+    save("m 1 6", :four_bytes, "abcd")
+    save("m 1 7", :four_bytes, "AB")
+    expect get_whole("m 1 6") == "abcd" and get_whole("m 1 7") == "ERR unsealed"
     expect send("SHARE m 1 7 1x1 1x1 0,0") == "ERR unsealed"
     expect put("m 1 7 0,1 0", "CD") == "OK"
-    expect get_small("m 1 6") == "ERR unknown" and get_small("m 1 7") == "ABCD"
+    expect get_whole("m 1 6") == "ERR unknown" and get_whole("m 1 7") == "ABCD"
   })
 }
 
 test "a damaged or missing file is reported, and the rest can still be read" {
   with_server(() => {
-    save_small("m 1 7", "abcd")
+    save("m 1 7", :four_bytes, "abcd")
     file = piece_file(1, 1, "cd")
     var bytes = scenarios.read_file_bytes(file) else panic("the piece has no file")
     bytes[bytes.size - 1] = 'D'
     if each(true, false) { write_file(file, bytes) } else { remove_file(file) }
-    expect get_small("m 1 7") == "ERR damaged"
+    expect get_whole("m 1 7") == "ERR damaged"
     expect get("m 1 7 1x2 1x1 0,0 0") == "ab"
   })
 }
 
 test "a piece that's sent again is confirmed only once its file is sound" {
   with_server(() => {
-    save_small("m 1 6", "abcd")
-    begin_small("m 1 7")
-    expect put("m 1 7 0,0 0", "AB") == "OK"
+    save("m 1 6", :four_bytes, "abcd")
+    save("m 1 7", :four_bytes, "AB")
     file = piece_file(2, 0, "AB")
     if each(true, false) { write_file(file, "damaged!AB") } else { remove_file(file) }
     expect put("m 1 7 0,0 0", "XY") == "ERR conflict"
     expect put("m 1 7 0,0 0", "AB") == "OK" and send("STATUS m 1 7") == "OK saving 2 4"
-    expect put("m 1 7 0,1 0", "CD") == "OK" and get_small("m 1 7") == "ABCD"
+    expect put("m 1 7 0,1 0", "CD") == "OK" and get_whole("m 1 7") == "ABCD"
   })
 }
 
@@ -261,36 +246,33 @@ test "a piece that's sent again with other bytes is refused, even if its CRC-64 
 
 test "replaced and displaced checkpoints are swept, and those in use are kept" {
   with_server(() => {
-    save_small("m 1 6", "abcd")
-    save_small("m 1 7", "efgh")
-    for attempt in [1, 2] {
-      begin_small("m {attempt} 8")
-      expect put("m {attempt} 8 0,0 0", "ij") == "OK"
-    }
+    save("m 1 6", :four_bytes, "abcd")
+    save("m 1 7", :four_bytes, "efgh")
+    for attempt in [1, 2] { save("m {attempt} 8", :four_bytes, "ij") }
 
     wait(10s)
     expect not has_file(piece_file(1, 0, "ab")) and not has_file(piece_file(3, 0, "ij"))
     expect record_count() == 3
-    expect get_small("m 1 7") == "efgh"
-    expect put("m 2 8 0,1 0", "kl") == "OK" and get_small("m 2 8") == "ijkl"
+    expect get_whole("m 1 7") == "efgh"
+    expect put("m 2 8 0,1 0", "kl") == "OK" and get_whole("m 2 8") == "ijkl"
   })
 }
 
 test "dropping a name frees it, and only its owner can" {
   with_server(() => {
-    save_small("m 5 6", "abcd")
-    expect send("DROP m", "bob") == "OK" and get_small("m 5 6") == "abcd"
+    save("m 5 6", :four_bytes, "abcd")
+    expect send("DROP m", "bob") == "OK" and get_whole("m 5 6") == "abcd"
     expect send("DROP m") == "OK" and send("LATEST m") == "ERR unknown"
-    save_small("m 1 1", "efgh")
+    save("m 1 1", :four_bytes, "efgh")
     wait(10s)
-    expect not has_file(piece_file(1, 0, "ab")) and get_small("m 1 1") == "efgh"
+    expect not has_file(piece_file(1, 0, "ab")) and get_whole("m 1 1") == "efgh"
   })
 }
 
 // Requests share their syncs, so a sweeper that waits for one for each checkpoint falls behind.
 test "on a slow disk, names that are dropped together are swept together" {
   with_server(() => {
-    _ = tasks.map_index(40, number => save_small("m{number} 1 6", "abcd"))
+    _ = tasks.map_index(40, number => save("m{number} 1 6", :four_bytes, "abcd"))
     set_disk_fault(:slow(300ms))
     _ = tasks.map_index(40, number => { expect send("DROP m{number}") == "OK" })
     wait(6s)
@@ -302,9 +284,9 @@ test "on a slow disk, names that are dropped together are swept together" {
 
 test "a checkpoint whose folder has been lost is still forgotten once it's dropped" {
   with_server(() => {
-    save_small("m 1 6", "abcd")
+    save("m 1 6", :four_bytes, "abcd")
     by_hand(() => io.remove_tree("data/pieces/1"))
-    expect get_small("m 1 6") == "ERR damaged" and send("DROP m") == "OK"
+    expect get_whole("m 1 6") == "ERR damaged" and send("DROP m") == "OK"
     wait(10s)
     expect record_count() == 0
   })
@@ -313,12 +295,12 @@ test "a checkpoint whose folder has been lost is still forgotten once it's dropp
 test "a checkpoint that would pass its owner's quota is refused, and displaces nothing" {
   with_server(() => {
     half_quota = "262144x262144 8 general 1x1 64x64"
-    begin_small("m 1 7")
+    expect begin("m 1 7", :four_bytes) == "OK"
     expect send("BEGIN other 1 1 {half_quota}") == "OK"
     expect send("BEGIN m 2 7 262144x262145 8 general 1x1 64x64") == "ERR full"
     expect send("STATUS m 1 7") == "OK saving 0 4"
     expect send("BEGIN m 2 7 {half_quota}") == "OK"
-    expect send("BEGIN third 1 1 1x1 1 general 1x1 1x1") == "ERR full"
+    expect send("BEGIN third 1 1 {one_byte}") == "ERR full"
     expect send("BEGIN third 1 1 {half_quota}", "bob") == "OK"
     expect send("DROP other") == "OK" and send("BEGIN third 1 1 {half_quota}") == "OK"
   })
@@ -333,9 +315,9 @@ test "--quota-gib sets the quota" {
 
 test "on a full disk, a name can still be dropped, and its files are swept" {
   with_server(() => {
-    save_small("m 1 6", "abcd")
+    save("m 1 6", :four_bytes, "abcd")
     leave_free(0)
-    expect send("BEGIN other 1 1 1x1 1 general 1x1 1x1") == "ERR full"
+    expect send("BEGIN other 1 1 {one_byte}") == "ERR full"
     expect send("DROP m") == "OK" and send("LATEST m") == "ERR unknown"
     wait(10s)
     expect not has_file(piece_file(1, 0, "ab")) and record_count() == 0
@@ -346,17 +328,16 @@ test "on a full disk, a name can still be dropped, and its files are swept" {
 
 test "when two uploads race with different bytes, the one that's confirmed is kept" {
   with_server(() => {
-    begin_small("m 1 7")
-    expect put("m 1 7 0,0 0", "ab") == "OK"
+    save("m 1 7", :four_bytes, "ab")
     replies = simulate(only: [], () => tasks.map(["cd", "CD"], bytes => put("m 1 7 0,1 0", bytes)))
     expect replies.sorted() == ["ERR conflict", "OK"]
-    expect get_small("m 1 7") == if replies[0] == "OK" { "abcd" } else { "abCD" }
+    expect get_whole("m 1 7") == if replies[0] == "OK" { "abcd" } else { "abCD" }
   })
 }
 
 test "when uploads race with different bytes, the refused ones leave no files" {
   with_server(() => {
-    begin_small("m 1 7")
+    expect begin("m 1 7", :four_bytes) == "OK"
     letters: List<Text> = ["ab", "AB", "xy"]
     replies = simulate(only: [], () => tasks.map(letters, bytes => put("m 1 7 0,0 0", bytes)))
     expect replies.sorted() == ["ERR conflict", "ERR conflict", "OK"]
@@ -369,38 +350,38 @@ test "when uploads race with different bytes, the refused ones leave no files" {
 
 test "a piece that's being written when a new attempt begins isn't counted toward that" {
   with_server(() => {
-    begin_small("m 1 7")
+    expect begin("m 1 7", :four_bytes) == "OK"
     set_disk_fault(:slow(1s))
     (reply, _) = tasks.all(
       () => put("m 1 7 0,0 0", "ab"),
       () => {
         wait(100ms)
-        begin_small("m 2 7")
+        expect begin("m 2 7", :four_bytes) == "OK"
       },
     )
     set_disk_fault(:ok)
     expect reply == "ERR unknown" and send("STATUS m 2 7") == "OK saving 0 4"
-    save_small("m 2 7", "ABCD")
+    save("m 2 7", :four_bytes, "ABCD")
     wait(10s)
-    expect get_small("m 2 7") == "ABCD" and not has_file(piece_file(1, 0, "ab"))
+    expect get_whole("m 2 7") == "ABCD" and not has_file(piece_file(1, 0, "ab"))
   })
 }
 
 test "a read that races with the next step's last pieces gets its own step or nothing" {
   with_server(() => {
-    save_small("m 1 6", "abcd")
-    begin_small("m 1 7")
+    save("m 1 6", :four_bytes, "abcd")
+    expect begin("m 1 7", :four_bytes) == "OK"
     (old_step, new_step, _) = simulate(
       only: [],
       () => tasks.all(
-        () => List.filled_by(2, _ => get_small("m 1 6")),
-        () => List.filled_by(2, _ => get_small("m 1 7")),
+        () => List.filled_by(2, _ => get_whole("m 1 6")),
+        () => List.filled_by(2, _ => get_whole("m 1 7")),
         () => tasks.all(() => put("m 1 7 0,0 0", "AB"), () => put("m 1 7 0,1 0", "CD")),
       ),
     )
     expect old_step.all(reply => reply is "abcd" | "ERR unknown")
     expect new_step.all(reply => reply is "ABCD" | "ERR unsealed")
-    expect get_small("m 1 7") == "ABCD"
+    expect get_whole("m 1 7") == "ABCD"
   })
 }
 
@@ -422,13 +403,13 @@ test "a reader that's overtaken by the sweeper is told that its checkpoint is go
 
 test "a full disk refuses the piece, and the sealed checkpoint can still be read" {
   with_server(() => {
-    save_small("m 1 6", "abcd")
-    begin_small("m 1 7")
+    save("m 1 6", :four_bytes, "abcd")
+    expect begin("m 1 7", :four_bytes) == "OK"
     set_disk_fault(:full)
-    expect put("m 1 7 0,0 0", "AB") == "ERR full" and get_small("m 1 6") == "abcd"
+    expect put("m 1 7 0,0 0", "AB") == "ERR full" and get_whole("m 1 6") == "abcd"
     set_disk_fault(:ok)
-    save_small("m 1 7", "ABCD")
-    expect get_small("m 1 7") == "ABCD"
+    save("m 1 7", :four_bytes, "ABCD")
+    expect get_whole("m 1 7") == "ABCD"
   })
 }
 
@@ -437,8 +418,8 @@ test "a full disk refuses the piece, and the sealed checkpoint can still be read
 test "whatever fails, one whole step can be read, and a confirmed piece is kept" {
   set_time_limit(120s)
   with_server(() => {
-    save_small("m 1 6", "abcd")
-    begin_small("m 1 7")
+    save("m 1 6", :four_bytes, "abcd")
+    expect begin("m 1 7", :four_bytes) == "OK"
     replies = simulate(() => {
       sent = tasks.map_index(2, worker => put("m 1 7 0,{worker} 0", ["AB", "CD"][worker]))
       wait(3s)  // Step 6 is swept in this time.
@@ -448,16 +429,16 @@ test "whatever fails, one whole step can be read, and a confirmed piece is kept"
     is_saved = List.filled_by(2, worker => send("MISSING m 1 7 0,{worker} 0") == "OK")
     for worker, reply in replies { expect reply != "OK" or is_saved[worker] }
     if is_saved == [true, true] {
-      expect send("LATEST m") == "OK 1 7 2x2 1 general" and get_small("m 1 7") == "ABCD"
+      expect send("LATEST m") == "OK 1 7 2x2 1 general" and get_whole("m 1 7") == "ABCD"
     } else {
-      expect send("LATEST m") == "OK 1 6 2x2 1 general" and get_small("m 1 6") == "abcd"
+      expect send("LATEST m") == "OK 1 6 2x2 1 general" and get_whole("m 1 6") == "abcd"
     }
 
     // The workers send everything again.
-    save_small("m 1 7", "ABCD")
+    save("m 1 7", :four_bytes, "ABCD")
     lose_power_and_restart()
     wait(10s)
-    expect get_small("m 1 7") == "ABCD"
+    expect get_whole("m 1 7") == "ABCD"
     expect not has_file(piece_file(1, 0, "ab")) and record_count() == 2
   })
 }
@@ -465,14 +446,13 @@ test "whatever fails, one whole step can be read, and a confirmed piece is kept"
 test "whatever fails, an attempt that was confirmed keeps the one before it out" {
   set_time_limit(120s)
   with_server(() => {
-    save_small("m 1 6", "abcd")
-    begin_small("m 1 7")
-    expect put("m 1 7 0,0 0", "ef") == "OK"
-    reply = simulate(() => send("BEGIN m 2 7 2x2 1 general 1x2 1x1"))
+    save("m 1 6", :four_bytes, "abcd")
+    save("m 1 7", :four_bytes, "ef")
+    reply = simulate(() => begin("m 2 7", :four_bytes))
     if reply == "OK" { expect put("m 1 7 0,1 0", "gh") == "ERR unknown" }
-    expect get_small("m 1 6") == "abcd"
-    save_small("m 2 7", "EFGH")
-    expect get_small("m 2 7") == "EFGH"
+    expect get_whole("m 1 6") == "abcd"
+    save("m 2 7", :four_bytes, "EFGH")
+    expect get_whole("m 2 7") == "EFGH"
   })
 }
 
@@ -480,7 +460,6 @@ test "whatever fails, an attempt that was confirmed keeps the one before it out"
 
 const fock = "fock 2x2 1 lower 1x2 1x1"
 const density = "density 1x2 2 general 1x1 1x1"
-const one_byte = "1x1 1 general 1x1 1x1"
 
 // Each of these six goes on from where the one before it left the server.
 
@@ -491,7 +470,7 @@ fn complete_one_matrix_of_two() {
   expect send("STATUS job/fock 1 6") == "OK saving 3 3"
   expect send("STATUS job/density 1 6") == "OK saving 0 2"
   expect send("STATUS job 1 6") == "OK saving 3 5"
-  expect get_small("job/fock 1 6") == "ERR unsealed"
+  expect get_whole("job/fock 1 6") == "ERR unsealed"
   expect send("SHARE job/fock 1 6 1x1 1x1 0,0") == "ERR unsealed"
   expect send("LATEST job") == "ERR unknown"
 }
@@ -499,7 +478,7 @@ fn complete_one_matrix_of_two() {
 fn expect_step_6() {
   expect send("STATUS job/fock 1 6") == "OK sealed" and send("STATUS job 1 6") == "OK sealed"
   expect send("LATEST job") == "OK 1 6 density 1x2 2 general fock 2x2 1 lower"
-  expect get_small("job/fock 1 6") == "abbc"
+  expect get_whole("job/fock 1 6") == "abbc"
   expect send("SHARE job/density 1 6 1x2 1x1 0,1") == "OK 1x1 1"
   expect get("job/density 1 6 1x2 1x1 0,1 0") == "yz"
 }
@@ -551,7 +530,7 @@ fn save_two_of_one_shape_and_drop_them() {
   expect put("job/a 3 8 0,0 0", "q") == "OK" and send("MISSING job/B 3 8 0,0 0") == "OK 0"
   expect put("job/B 3 8 0,0 0", "r") == "OK"
   expect send("LATEST job") == "OK 3 8 B 1x1 1 general a 1x1 1 general"
-  expect get_small("job/a 3 8") == "q" and get_small("job/B 3 8") == "r"
+  expect get_whole("job/a 3 8") == "q" and get_whole("job/B 3 8") == "r"
   expect send("STATUS job/a 3 8", "bob") == "ERR unknown"
   expect send("DROP job") == "OK" and send("STATUS job/a 3 8") == "ERR unknown"
 }
@@ -584,7 +563,7 @@ test "a set of one matrix isn't a single matrix, and neither answers for the oth
       expect send("MISSING {name} 1 1 0,0 0") == "ERR unknown"
       expect put("{name} 1 1 0,0 0", "q") == "ERR unknown"
       expect send("SHARE {name} 1 1 1x1 1x1 0,0") == "ERR unknown"
-      expect get_small("{name} 1 1") == "ERR unknown"
+      expect get_whole("{name} 1 1") == "ERR unknown"
     }
   })
 }
@@ -641,42 +620,27 @@ test "the longest BEGINSET is understood, and other lines have their old limit" 
   })
 }
 
-// Begins a set of two small matrices, "a" and "b".
-fn begin_pair(version: Str) -> Text {
-  send("BEGINSET job {version} a {small_matrix} b {small_matrix}")
-}
-
-// Sends each worker's column of "a" and then of "b", or as many of those as there are letters for.
-fn save_pair(version: Str, letters: Str) {
-  expect begin_pair(version) == "OK"
-  for at, column in letters.bytes.chunks(2) {
-    expect put("job/{["a", "b"][at / 2]} {version} 0,{at % 2} 0", column) == "OK"
-  }
-}
-
-fn get_pair(version: Str) -> Text { get_small("job/a {version}") + get_small("job/b {version}") }
-
 test "workers that begin a set and send all of its pieces at once each fill their own place" {
   with_server(() => {
     pieces: List<(Text, Int)> = [("a", 0), ("a", 1), ("b", 0), ("b", 1), ("b", 1)]
     replies = simulate(only: [], () => tasks.map(pieces, ((label, worker)) => [
-      begin_pair("1 7"),
+      begin("job 1 7", :pair),
       put("job/{label} 1 7 0,{worker} 0", "{label}{worker}"),
     ]))
     expect replies.all(both => both == ["OK", "OK"])
-    expect get_pair("1 7") == "a0a1b0b1"
+    expect get_pair("job 1 7") == "a0a1b0b1"
   })
 }
 
 test "a reader never finds one matrix of a set replaced before the other" {
   with_server(() => {
-    save_pair("1 6", "abcdefgh")
-    save_pair("1 7", "ABCDEF")
+    save("job 1 6", :pair, "abcdefgh")
+    save("job 1 7", :pair, "ABCDEF")
     (old_step, new_step, _) = simulate(
       only: [],
       () => tasks.all(
-        () => get_pair("1 6"),
-        () => get_pair("1 7"),
+        () => get_pair("job 1 6"),
+        () => get_pair("job 1 7"),
         () => put("job/b 1 7 0,1 0", "GH"),
       ),
     )
@@ -684,46 +648,46 @@ test "a reader never finds one matrix of a set replaced before the other" {
     // "a" is read first, so the seal may come before both reads, between them or after them.
     expect old_step is "ERR unknownERR unknown" | "abcdERR unknown" | "abcdefgh"
     expect new_step is "ABCDEFGH" | "ERR unsealedEFGH" | "ERR unsealedERR unsealed"
-    expect get_pair("1 7") == "ABCDEFGH"
+    expect get_pair("job 1 7") == "ABCDEFGH"
   })
 }
 
 test "a set's last piece that's being written when a new attempt begins seals nothing" {
   with_server(() => {
-    save_pair("1 6", "abcdefgh")
-    save_pair("1 7", "ABCDEF")
+    save("job 1 6", :pair, "abcdefgh")
+    save("job 1 7", :pair, "ABCDEF")
     set_disk_fault(:slow(1s))
     replies = tasks.all(
       () => put("job/b 1 7 0,1 0", "GH"),
       () => {
         wait(100ms)
-        begin_pair("2 7")
+        begin("job 2 7", :pair)
       },
     )
     set_disk_fault(:ok)
     expect replies == ("ERR unknown", "OK") and send("STATUS job 2 7") == "OK saving 0 8"
     wait(10s)
-    expect get_pair("1 6") == "abcdefgh" and not has_file(piece_file(3, 0, "AB"))
+    expect get_pair("job 1 6") == "abcdefgh" and not has_file(piece_file(3, 0, "AB"))
   })
 }
 
 test "a complete matrix of an unfinished set is kept, and its pieces can be sent again" {
   with_server(() => {
-    save_pair("1 7", "ABCD")
+    save("job 1 7", :pair, "ABCD")
     wait(10s)
     remove_file(piece_file(1, 0, "AB"))
     expect put("job/a 1 7 0,0 0", "XY") == "ERR conflict" and put("job/a 1 7 0,0 0", "AB") == "OK"
     expect send("STATUS job 1 7") == "OK saving 4 8"
     expect put("job/b 1 7 0,0 0", "AB") == "OK" and put("job/b 1 7 0,1 0", "GH") == "OK"
-    expect get_pair("1 7") == "ABCDABGH"
+    expect get_pair("job 1 7") == "ABCDABGH"
   })
 }
 
 test "whatever fails, all of a set's matrices can be read from one step" {
   set_time_limit(120s)
   with_server(() => {
-    save_pair("1 6", "abcdefgh")
-    save_pair("1 7", "AB")
+    save("job 1 6", :pair, "abcdefgh")
+    save("job 1 7", :pair, "AB")
     expect put("job/b 1 7 0,0 0", "EF") == "OK"
     last_pieces: List<(Text, Text)> = [("job/a 1 7 0,1 0", "CD"), ("job/b 1 7 0,1 0", "GH")]
     replies = simulate(() => {
@@ -736,42 +700,34 @@ test "whatever fails, all of a set's matrices can be read from one step" {
     for at, reply in replies { expect reply != "OK" or is_saved[at] }
     if is_saved == [true, true] {
       expect send("LATEST job") == "OK 1 7 a 2x2 1 general b 2x2 1 general"
-      expect get_pair("1 7") == "ABCDEFGH"
+      expect get_pair("job 1 7") == "ABCDEFGH"
     } else {
       expect send("LATEST job") == "OK 1 6 a 2x2 1 general b 2x2 1 general"
-      expect get_pair("1 6") == "abcdefgh" and get_pair("1 7") == "ERR unsealedERR unsealed"
+      expect get_pair("job 1 6") == "abcdefgh" and get_pair("job 1 7") == "ERR unsealedERR unsealed"
     }
 
-    save_pair("1 7", "ABCDEFGH")
+    save("job 1 7", :pair, "ABCDEFGH")
     lose_power_and_restart()
     wait(10s)
-    expect get_pair("1 7") == "ABCDEFGH" and record_count() == 4
+    expect get_pair("job 1 7") == "ABCDEFGH" and record_count() == 4
     expect not has_file(piece_file(1, 0, "ab")) and not has_file(piece_file(2, 0, "ef"))
   })
 }
 
 // ## Giving up a step
 
-// The workers 0,0 and 0,1 each hold one letter.
-const two_bytes = "1x2 1 general 1x2 1x1"
-
-fn put_both(target: Str, letters: Str) {
-  expect put("{target} 0,0 0", letters[..1]) == "OK" and put("{target} 0,1 0", letters[1..]) == "OK"
-}
-
 // Each of these six goes on from where the one before it left the server.
 
 fn give_up_a_half_saved_step() {
-  expect send("BEGIN job 1 6 {two_bytes}") == "OK"
-  put_both("job 1 6", "ab")
-  expect send("BEGIN job 1 7 {two_bytes}") == "OK" and put("job 1 7 0,0 0", "A") == "OK"
-  expect send("BEGIN job 1 8 {two_bytes}") == "ERR busy" and has_file(piece_file(2, 0, "A"))
+  save("job 1 6", :two_bytes, "ab")
+  save("job 1 7", :two_bytes, "A")
+  expect begin("job 1 8", :two_bytes) == "ERR busy" and has_file(piece_file(2, 0, "A"))
   expect send("ABANDON job 1 7") == "OK"
   expect send("STATUS job 1 7") == "ERR unknown" and send("MISSING job 1 7 0,1 0") == "ERR unknown"
   expect put("job 1 7 0,1 0", "B") == "ERR unknown" and put("job 1 7 0,0 0", "A") == "ERR unknown"
   expect send("SHARE job 1 7 1x1 1x1 0,0") == "ERR unknown"
-  expect get_small("job 1 7") == "ERR unknown"
-  expect send("LATEST job") == "OK 1 6 1x2 1 general" and get_small("job 1 6") == "ab"
+  expect get_whole("job 1 7") == "ERR unknown"
+  expect send("LATEST job") == "OK 1 6 1x2 1 general" and get_whole("job 1 6") == "ab"
   wait(10s)
   expect not has_file(piece_file(2, 0, "A")) and record_count() == 2
 }
@@ -779,7 +735,7 @@ fn give_up_a_half_saved_step() {
 fn go_on_after_a_crash() {
   kill_and_restart()
   expect send("STATUS job 1 7") == "ERR unknown" and send("ABANDON job 1 7") == "ERR unknown"
-  expect send("BEGIN job 1 8 {two_bytes}") == "OK" and send("STATUS job 1 8") == "OK saving 0 2"
+  expect begin("job 1 8", :two_bytes) == "OK" and send("STATUS job 1 8") == "OK saving 0 2"
 }
 
 fn name_what_cannot_be_given_up() {
@@ -792,21 +748,21 @@ fn name_what_cannot_be_given_up() {
   expect send("ABANDON job 1 6", "bob") == "ERR unknown"
   expect send("ABANDON job") == "ERR bad" and send("ABANDON job/fock 1 8") == "ERR bad"
   expect send("STATUS job 1 8") == "OK saving 0 2" and scenarios.stored_rows("series").size == 1
-  put_both("job 1 8", "cd")
-  expect send("ABANDON job 1 8") == "ERR sealed" and get_small("job 1 8") == "cd"
+  put_columns("job 1 8", :two_bytes, "cd")
+  expect send("ABANDON job 1 8") == "ERR sealed" and get_whole("job 1 8") == "cd"
 }
 
 fn take_back_a_mistyped_attempt() {
-  expect send("BEGIN job 900 9 {two_bytes}") == "OK"
-  expect send("BEGIN job 1 9 {two_bytes}") == "ERR stale"
-  expect send("ABANDON job 900 9") == "OK" and send("BEGIN job 1 9 {two_bytes}") == "OK"
-  put_both("job 1 9", "ef")
+  expect begin("job 900 9", :two_bytes) == "OK"
+  expect begin("job 1 9", :two_bytes) == "ERR stale"
+  expect send("ABANDON job 900 9") == "OK" and begin("job 1 9", :two_bytes) == "OK"
+  put_columns("job 1 9", :two_bytes, "ef")
   expect send("LATEST job") == "OK 1 9 1x2 1 general"
 }
 
 fn give_up_a_set() {
   expect send("BEGINSET job 1 10 fock {two_bytes} density {two_bytes}") == "OK"
-  put_both("job/fock 1 10", "gh")
+  put_columns("job/fock 1 10", :two_bytes, "gh")
   expect send("ABANDON job 1 10") == "OK" and send("STATUS job/fock 1 10") == "ERR unknown"
   expect send("LATEST job") == "OK 1 9 1x2 1 general"
   expect send("BEGINSET job 2 10 fock {two_bytes} density {two_bytes}") == "OK"
@@ -814,8 +770,8 @@ fn give_up_a_set() {
 }
 
 fn give_up_a_first_step() {
-  expect send("BEGIN new 1 1 {two_bytes}") == "OK" and send("ABANDON new 1 1") == "OK"
-  expect send("LATEST new") == "ERR unknown" and send("BEGIN new 1 2 {two_bytes}") == "OK"
+  expect begin("new 1 1", :two_bytes) == "OK" and send("ABANDON new 1 1") == "OK"
+  expect send("LATEST new") == "ERR unknown" and begin("new 1 2", :two_bytes) == "OK"
   expect send("STATUS job 2 10") == "OK saving 0 4"
 }
 
@@ -828,7 +784,7 @@ test "a job gives up unfinished steps and goes on, and keeps its sealed one" {
     give_up_a_set()
     give_up_a_first_step()
     wait(10s)
-    expect get_small("job 1 9") == "ef" and record_count() == 2
+    expect get_whole("job 1 9") == "ef" and record_count() == 2
   })
 }
 
@@ -838,49 +794,48 @@ test "a step that's given up stops counting toward the quota at once" {
     expect put("small/a 1 1 0,0 0", "q") == "OK" and put("small/b 1 1 0,0 0", "r") == "OK"
     expect send("BEGIN big 1 1 32767x32769 1 general 1x1 64x64") == "ERR full"
     expect send("BEGIN big 1 2 486737x2206 1 general 1x1 64x64") == "OK"
-    expect send("BEGIN other 1 1 {two_bytes}") == "ERR full"
-    expect send("ABANDON big 1 2") == "OK" and send("BEGIN other 1 1 {two_bytes}") == "OK"
+    expect begin("other 1 1", :two_bytes) == "ERR full"
+    expect send("ABANDON big 1 2") == "OK" and begin("other 1 1", :two_bytes) == "OK"
   })
 }
 
 test "a slow worker can't bring back a step that was given up, or mix it into a second try" {
   with_server(() => {
-    begin_small("m 1 7")
+    expect begin("m 1 7", :four_bytes) == "OK"
     expect put("m 1 7 0,0 0", "ab") == "OK" and send("ABANDON m 1 7") == "OK"
     lose_power_and_restart()
-    expect send("BEGIN m 1 7 {small_matrix}") == "ERR stale"
-    expect send("BEGINSET m 1 7 a {small_matrix}") == "ERR stale"
+    expect begin("m 1 7", :four_bytes) == "ERR stale"
+    expect send("BEGINSET m 1 7 a {four_bytes}") == "ERR stale"
     expect put("m 1 7 0,0 0", "ab") == "ERR unknown"
 
     // Giving up other steps doesn't make the server forget it.
     for version in ["1 8", "900 7"] {
-      begin_small("m {version}")
+      expect begin("m {version}", :four_bytes) == "OK"
       expect send("ABANDON m {version}") == "OK"
     }
 
-    expect send("BEGIN m 1 7 {small_matrix}") == "ERR stale"
-    expect send("BEGIN m 1 7 {small_matrix}", "bob") == "OK"
-    expect send("DROP m") == "OK" and send("BEGIN m 1 7 {small_matrix}") == "OK"
+    expect begin("m 1 7", :four_bytes) == "ERR stale"
+    expect send("BEGIN m 1 7 {four_bytes}", "bob") == "OK"
+    expect send("DROP m") == "OK" and begin("m 1 7", :four_bytes) == "OK"
   })
 }
 
 test "a job can save the step that a mistyped attempt displaced, from its start" {
   with_server(() => {
-    begin_small("m 1 7")
-    expect put("m 1 7 0,0 0", "AB") == "OK"
-    begin_small("m 900 7")
+    save("m 1 7", :four_bytes, "AB")
+    expect begin("m 900 7", :four_bytes) == "OK"
     expect send("ABANDON m 900 7") == "OK" and send("STATUS m 1 7") == "ERR unknown"
-    begin_small("m 1 7")
+    expect begin("m 1 7", :four_bytes) == "OK"
     expect send("STATUS m 1 7") == "OK saving 0 4"
-    save_small("m 1 7", "ABCD")
+    save("m 1 7", :four_bytes, "ABCD")
     wait(10s)
-    expect get_small("m 1 7") == "ABCD"
+    expect get_whole("m 1 7") == "ABCD"
   })
 }
 
 test "the connection stays open when ABANDON is refused" {
   with_server(() => {
-    save_small("m 1 6", "abcd")
+    save("m 1 6", :four_bytes, "abcd")
     expect exchange("ABANDON m 1 6\nABANDON m 1 7\nSTATUS m 1 6\n")
       == "ERR sealed\nERR unknown\nOK sealed\n"
   })
@@ -888,31 +843,30 @@ test "the connection stays open when ABANDON is refused" {
 
 test "on a full disk, a step can still be given up, and its files are swept" {
   with_server(() => {
-    save_small("m 1 6", "abcd")
-    begin_small("m 1 7")
-    expect put("m 1 7 0,0 0", "AB") == "OK"
+    save("m 1 6", :four_bytes, "abcd")
+    save("m 1 7", :four_bytes, "AB")
     leave_free(0)
     expect send("BEGIN other 1 1 {one_byte}") == "ERR full"
     expect send("ABANDON m 1 7") == "OK"
     wait(10s)
-    expect not has_file(piece_file(2, 0, "AB")) and get_small("m 1 6") == "abcd"
+    expect not has_file(piece_file(2, 0, "AB")) and get_whole("m 1 6") == "abcd"
   })
 }
 
 // Leaves step 7 one piece short of replacing step 6.
 fn save_all_but_the_last_piece() {
-  save_pair("1 6", "abcdefgh")
-  save_pair("1 7", "ABCDEF")
+  save("job 1 6", :pair, "abcdefgh")
+  save("job 1 7", :pair, "ABCDEF")
 }
 
 fn put_last_piece() -> Text { put("job/b 1 7 0,1 0", "GH") }
 
 fn expect_step_7_sealed() {
-  expect get_pair("1 7") == "ABCDEFGH" and send("STATUS job 1 6") == "ERR unknown"
+  expect get_pair("job 1 7") == "ABCDEFGH" and send("STATUS job 1 6") == "ERR unknown"
 }
 
 fn expect_step_7_given_up() {
-  expect get_pair("1 6") == "abcdefgh" and begin_pair("1 7") == "ERR stale"
+  expect get_pair("job 1 6") == "abcdefgh" and begin("job 1 7", :pair) == "ERR stale"
   expect send("STATUS job 1 7") == "ERR unknown"
   expect not has_file(piece_file(3, 0, "AB")) and not has_file(piece_file(4, 1, "GH"))
 }
@@ -973,15 +927,15 @@ test "what a refused ABANDON says of the step is still true after a power failur
 
 test "workers that all give up a step and begin the next at once give up only that step" {
   with_server(() => {
-    save_small("m 1 6", "abcd")
-    begin_small("m 1 7")
+    save("m 1 6", :four_bytes, "abcd")
+    expect begin("m 1 7", :four_bytes) == "OK"
     replies = simulate(only: [], () => tasks.map_index(2, worker => [
       send("ABANDON m 1 7"),
-      send("BEGIN m 1 8 {small_matrix}"),
+      begin("m 1 8", :four_bytes),
       put("m 1 8 0,{worker} 0", ["AB", "CD"][worker]),
     ]))
     expect replies.sorted() == [["ERR unknown", "OK", "OK"], ["OK", "OK", "OK"]]
-    expect get_small("m 1 8") == "ABCD"
+    expect get_whole("m 1 8") == "ABCD"
   })
 }
 
@@ -1004,7 +958,7 @@ test "whatever fails, ABANDON and the last piece each keep to what they replied"
       "OK sealed" => expect_step_7_sealed()
       "ERR unknown" => expect_step_7_given_up()
       else => {
-        expect status == "OK saving 6 8" and get_pair("1 6") == "abcdefgh"
+        expect status == "OK saving 6 8" and get_pair("job 1 6") == "abcdefgh"
         expect put_last_piece() == "OK"
         expect_step_7_sealed()
       }
@@ -1014,14 +968,9 @@ test "whatever fails, ABANDON and the last piece each keep to what they replied"
 
 // ## Moving the data folder
 
-fn seal_both(target: Str, letters: Str) {
-  expect send("BEGIN {target} {two_bytes}") == "OK"
-  put_both(target, letters)
-}
-
 // Seals "job 1 1" as "ab", and copies the stopped server's folder to "copy".
 fn seal_and_keep_a_copy(folder: Str) {
-  seal_both("job 1 1", "ab")
+  save("job 1 1", :two_bytes, "ab")
   scenarios.send_sigterm()
   for name, bytes in files_in(folder) { write_file("copy/{name}", bytes) }
   start([])
@@ -1037,15 +986,15 @@ fn point_link_at(folder: Path) {
 test "a copy that's put in the running server's place keeps its sealed checkpoint" {
   with_server(() => {
     seal_and_keep_a_copy("data")
-    seal_both("job 1 2", "cd")
+    save("job 1 2", :two_bytes, "cd")
     wait(3s)
     move("data", "moved")
     move("copy", "data")
     wait(3s)
     start([])
-    expect send("LATEST job") == "OK 1 1 1x2 1 general" and get_small("job 1 1") == "ab"
+    expect send("LATEST job") == "OK 1 1 1x2 1 general" and get_whole("job 1 1") == "ab"
     start_on("moved")
-    expect get_small("job 1 2") == "cd"
+    expect get_whole("job 1 2") == "cd"
   })
 }
 
@@ -1054,21 +1003,21 @@ test "so it does if the data folder is given by a link, and that's pointed at th
     point_link_at("data")
     start_on("link")
     seal_and_keep_a_copy("data")
-    seal_both("job 1 2", "cd")
+    save("job 1 2", :two_bytes, "cd")
     wait(3s)
     point_link_at("copy")
     wait(3s)
     start([])
-    expect send("LATEST job") == "OK 1 1 1x2 1 general" and get_small("job 1 1") == "ab"
+    expect send("LATEST job") == "OK 1 1 1x2 1 general" and get_whole("job 1 1") == "ab"
     start_on("data")
-    expect get_small("job 1 2") == "cd"
+    expect get_whole("job 1 2") == "cd"
   })
 }
 
 test "if the data folder is renamed during a save, it keeps a whole step" {
   with_server(() => {
-    seal_both("job 1 1", "ab")
-    expect send("BEGIN job 1 2 {two_bytes}") == "OK" and put("job 1 2 0,0 0", "c") == "OK"
+    save("job 1 1", :two_bytes, "ab")
+    save("job 1 2", :two_bytes, "c")
     move("data", "moved")
     reply = put("job 1 2 0,1 0", "d")
     wait(3s)
@@ -1077,7 +1026,7 @@ test "if the data folder is renamed during a save, it keeps a whole step" {
     is_replaced = reply == "OK" or send("STATUS job 1 2") == "OK sealed"
     (version, letters) = if is_replaced { ("1 2", "cd") } else { ("1 1", "ab") }
     expect send("LATEST job") == "OK {version} 1x2 1 general"
-    expect get_small("job {version}") == letters
+    expect get_whole("job {version}") == letters
     by_hand(() => { expect not io.exists("data") })
   })
 }
@@ -1091,7 +1040,7 @@ test "if the folder of pieces is a link, the server starts, and saves nothing th
     })
 
     start([])
-    expect send("BEGIN job 1 1 {two_bytes}") == "OK" and put("job 1 1 0,0 0", "a") == "ERR down"
+    expect begin("job 1 1", :two_bytes) == "OK" and put("job 1 1 0,0 0", "a") == "ERR down"
     expect files_in("elsewhere").is_empty()
   })
 }
@@ -1128,7 +1077,7 @@ type SomeWork = List<Work> where it.size <= 4
 fn Work.attempt(self) {
   match self {
     :save(step) | :save_half(step) => {
-      _ = send("BEGIN job 1 {step} {two_bytes}")
+      _ = begin("job 1 {step}", :two_bytes)
       _ = put("job 1 {step} 0,0 0", "a")
       if self is :save(_) { _ = put("job 1 {step} 0,1 0", "b") }
     }
@@ -1156,7 +1105,7 @@ test "whenever another folder takes its place, the server changes only its own" 
     start_on(own)
     expect files_in(other) == copied
     if send("LATEST job").words().list() is ["OK", attempt, step, ..] {
-      expect get_small("job {attempt} {step}") == "ab"
+      expect get_whole("job {attempt} {step}") == "ab"
     }
   })
 }
@@ -1174,20 +1123,20 @@ fn move_all_but_the_pieces(from: Path, to: Path) {
 
 test "with pieces and no store, the server refuses to start until the store is put back" {
   with_server(() => {
-    seal_both("job 1 1", "ab")
+    save("job 1 1", :two_bytes, "ab")
     scenarios.send_sigterm()
     move_all_but_the_pieces("data", "away")
     left = files_in("data")
     for _ in 0..2 { expect try_to_start() == 4 and files_in("data") == left }
     move_all_but_the_pieces("away", "data")
     start([])
-    expect get_small("job 1 1") == "ab"
+    expect get_whole("job 1 1") == "ab"
   })
 }
 
 test "a data folder that has no pieces starts with no checkpoints, even with no store" {
   with_server(() => {
-    seal_both("job 1 1", "ab")
+    save("job 1 1", :two_bytes, "ab")
     scenarios.send_sigterm()
     move("data", "away")
     if each(none, "data", "data/pieces", "data/pieces/1") is some(folder) {
@@ -1212,9 +1161,9 @@ fn cut_short(path: Str, size: Size) {
 
 test "with a store that was cut short after a kill, the server refuses to start" {
   with_server(() => {
-    for step in 1..=4 { seal_both("job 1 {step}", "ab") }
+    for step in 1..=4 { save("job 1 {step}", :two_bytes, "ab") }
     (path, size) = journal()
-    seal_both("job 1 5", "ab")
+    save("job 1 5", :two_bytes, "ab")
     wait(3s)
     kill()
     cut_short(path, size - 40)
@@ -1247,7 +1196,7 @@ test "however much the store has lost, saving under another name removes no piec
         expect remembered is none or pieces.any((name, _) => not earlier.has("pieces/{name}"))
       }
       none => {
-        for step in 1..=5 { seal_both("other 1 {step}", "xy") }
+        for step in 1..=5 { save("other 1 {step}", :two_bytes, "xy") }
         expect send("DROP other") == "OK"
         wait(3s)
         expect files_in("data/pieces") == pieces
@@ -1260,8 +1209,8 @@ test "however much the store has lost, saving under another name removes no piec
 
 // Seals "old 1 1" and "j 1 1", and begins "j 1 2" with pieces of 256 KiB. Their ids are 1 to 3.
 fn begin_a_large_step() {
-  seal_both("old 1 1", "xy")
-  seal_both("j 1 1", "ab")
+  save("old 1 1", :two_bytes, "xy")
+  save("j 1 1", :two_bytes, "ab")
   expect send("BEGIN j 1 2 512x512000 1 general 1x1 64x64") == "OK"
 }
 
@@ -1290,7 +1239,7 @@ fn Freeing.expect_to_work(self) {
   expect not files_in("data/pieces/{freed}").is_empty() and send(request) == "OK"
   if self is :begin { expect send(request) == "OK" }  // The job's other workers send it too.
   expect scenarios.becomes_true(5s, () => files_in("data/pieces/{freed}").is_empty())
-  expect get_small("j 1 1") == "ab"
+  expect get_whole("j 1 1") == "ab"
 }
 
 test "after a kill on a full disk, ABANDON, DROP and a higher attempt each free space" {
@@ -1303,13 +1252,13 @@ test "after a kill on a full disk, ABANDON, DROP and a higher attempt each free 
     leave_free(0)
     start([])
     freeing.expect_to_work()
-    if freeing is not :drop { seal_both("j 2 2", "cd") }
+    if freeing is not :drop { save("j 2 2", :two_bytes, "cd") }
   })
 }
 
 test "a second server on the same folder is refused, and leaves the first its reserve" {
   with_server(() => {
-    seal_both("job 1 1", "ab")
+    save("job 1 1", :two_bytes, "ab")
     files = files_in("data")
     expect files.get("reserve")?.size == 5 << 20
     expect try_to_start() == 3 and files_in("data") == files
@@ -1412,14 +1361,14 @@ fn Job.run(self, name: Str, steps: Size) {
 
 test "files that can't be removed don't stop the saves, and go once they can" {
   with_server(() => {
-    seal_both("job 1 1", "ab")
+    save("job 1 1", :two_bytes, "ab")
     deny([piece_file(1, 0, "a")])
-    for step in 2..=4 { seal_both("job 1 {step}", "cd") }
+    for step in 2..=4 { save("job 1 {step}", :two_bytes, "cd") }
     wait(3s)
     expect files_in("data/pieces").size == 3 and has_file(piece_file(1, 0, "a"))
     deny([])
     wait(5s)
-    expect files_in("data/pieces").size == 2 and get_small("job 1 4") == "cd"
+    expect files_in("data/pieces").size == 2 and get_whole("job 1 4") == "cd"
   })
 }
 
@@ -1459,23 +1408,23 @@ const version_1_files: [(Str, [u8])] = embed "../test/version-1/"
 test "a sealed step and an unfinished one that version 1 saved are both kept" {
   with_server(files: version_1_files, () => {
     wait(10s)
-    expect send("LATEST m") == "OK 1 6 2x2 1 general" and get_small("m 1 6") == "abcd"
-    begin_small("m 1 7")
+    expect send("LATEST m") == "OK 1 6 2x2 1 general" and get_whole("m 1 6") == "abcd"
+    expect begin("m 1 7", :four_bytes) == "OK"
     expect send("STATUS m 1 7") == "OK saving 2 4" and send("MISSING m 1 7 0,0 0") == "OK"
     expect put("m 1 7 0,1 0", "CD") == "OK"
     lose_power_and_restart()
-    expect send("LATEST m") == "OK 1 7 2x2 1 general" and get_small("m 1 7") == "ABCD"
+    expect send("LATEST m") == "OK 1 7 2x2 1 general" and get_whole("m 1 7") == "ABCD"
   })
 }
 
 test "a set replaces what version 1 saved, once it's complete" {
   with_server(files: version_1_files, () => {
-    expect send("BEGINSET m 1 7 a {small_matrix}") == "ERR mismatch"
+    expect send("BEGINSET m 1 7 a {four_bytes}") == "ERR mismatch"
     expect send("BEGINSET m 2 7 a {one_byte} b {one_byte}") == "OK"
-    expect put("m/a 2 7 0,0 0", "q") == "OK" and get_small("m 1 6") == "abcd"
+    expect put("m/a 2 7 0,0 0", "q") == "OK" and get_whole("m 1 6") == "abcd"
     expect put("m/b 2 7 0,0 0", "r") == "OK"
     wait(10s)
-    expect get_small("m/a 2 7") == "q" and get_small("m/b 2 7") == "r"
+    expect get_whole("m/a 2 7") == "q" and get_whole("m/b 2 7") == "r"
     expect not has_file(piece_file(1, 0, "ab")) and not has_file(piece_file(2, 0, "AB"))
   })
 }
@@ -1489,18 +1438,18 @@ test "an unfinished set that version 2 saved can be given up" {
     expect send("ABANDON job 1 7") == "OK"
     lose_power_and_restart()
     wait(10s)
-    expect begin_pair("1 7") == "ERR stale" and begin_pair("1 8") == "OK"
-    expect get_pair("1 6") == "abcdefgh" and not has_file(piece_file(3, 0, "AB"))
+    expect begin("job 1 7", :pair) == "ERR stale" and begin("job 1 8", :pair) == "OK"
+    expect get_pair("job 1 6") == "abcdefgh" and not has_file(piece_file(3, 0, "AB"))
   })
 }
 
 test "a sealed set and an unfinished one that version 2 saved are both kept" {
   with_server(files: version_2_files, () => {
     wait(10s)
-    expect get_pair("1 6") == "abcdefgh" and send("STATUS job 1 7") == "OK saving 2 8"
-    save_pair("1 7", "ABCDEFGH")
+    expect get_pair("job 1 6") == "abcdefgh" and send("STATUS job 1 7") == "OK saving 2 8"
+    save("job 1 7", :pair, "ABCDEFGH")
     lose_power_and_restart()
-    expect get_pair("1 7") == "ABCDEFGH"
+    expect get_pair("job 1 7") == "ABCDEFGH"
   })
 }
 
@@ -1609,7 +1558,7 @@ fn for_each_matrix(form: Form, words: Str) -> Text {
 
 fn begin_in_both(edit name: ModelName, next: ModelStep) {
   command = if next.form is :single { "BEGIN" } else { "BEGINSET" }
-  line = "{command} m {next.version()} {for_each_matrix(next.form, small_matrix)}"
+  line = "{command} m {next.version()} {for_each_matrix(next.form, four_bytes)}"
   reply = send(line, name.owner.name)
   expect reply == name.begin(next)
 }
@@ -1731,7 +1680,7 @@ type TimedUploads = List<TimedUpload> where it.size <= 6
 test "however uploads overlap, the files are just the confirmed pieces" (uploads: TimedUploads) {
   set_time_limit(120s)
   with_server(() => {
-    begin_small("m 1 7")
+    expect begin("m 1 7", :four_bytes) == "OK"
     set_disk_fault(:slow(50ms), optional: true)
     outcomes = tasks.map(uploads, upload => {
       wait(100ms * upload.delay)
@@ -1759,7 +1708,7 @@ test "two owners who save and drop one name at once keep out of each other's way
     ]))
     expect replies == [["OK", "OK", "ann", "OK sealed"], ["OK", "OK", "bob", "OK"]]
     wait(10s)
-    expect get_small("m 1 1") == "ann" and send("LATEST m", "bob") == "ERR unknown"
+    expect get_whole("m 1 1") == "ann" and send("LATEST m", "bob") == "ERR unknown"
   })
 }
 
@@ -1785,9 +1734,8 @@ test "two owners can use the same name" {
 
 test "to another owner, a sealed checkpoint and a draft aren't there" {
   with_server(() => {
-    save_small("m 1 6", "abcd")
-    begin_small("m 1 7")
-    expect put("m 1 7 0,0 0", "AB") == "OK"
+    save("m 1 6", :four_bytes, "abcd")
+    save("m 1 7", :four_bytes, "AB")
     expect send("LATEST m", "bob") == "ERR unknown"
     for target in ["m 1 6", "m 1 7"] {
       expect send("STATUS {target}", "bob") == "ERR unknown"
@@ -1799,7 +1747,7 @@ test "to another owner, a sealed checkpoint and a draft aren't there" {
       }
     }
 
-    expect get_small("m 1 6") == "abcd" and send("STATUS m 1 7") == "OK saving 2 4"
+    expect get_whole("m 1 6") == "abcd" and send("STATUS m 1 7") == "OK saving 2 4"
   })
 }
 
