@@ -461,18 +461,16 @@ test "whatever fails, an attempt that was confirmed keeps the one before it out"
 const fock = "fock 2x2 1 lower 1x2 1x1"
 const density = "density 1x2 2 general 1x1 1x1"
 
-// Each of these six goes on from where the one before it left the server.
+// Begins a set of those two as "job", and sends all of fock. Density gets the first id.
+fn save_fock_alone(version: Str, letters: Str) {
+  expect send("BEGINSET job {version} {fock} {density}") == "OK"
+  expect put("job/fock {version} 0,0 0", letters[..2]) == "OK"
+  expect put("job/fock {version} 0,1 0", letters[2..]) == "OK"
+}
 
-fn complete_one_matrix_of_two() {
-  expect send("BEGINSET job 1 6 {fock} {density}") == "OK"
-  expect send("STATUS job 1 6") == "OK saving 0 5"
-  expect put("job/fock 1 6 0,0 0", "ab") == "OK" and put("job/fock 1 6 0,1 0", "c") == "OK"
-  expect send("STATUS job/fock 1 6") == "OK saving 3 3"
-  expect send("STATUS job/density 1 6") == "OK saving 0 2"
-  expect send("STATUS job 1 6") == "OK saving 3 5"
-  expect get_whole("job/fock 1 6") == "ERR unsealed"
-  expect send("SHARE job/fock 1 6 1x1 1x1 0,0") == "ERR unsealed"
-  expect send("LATEST job") == "ERR unknown"
+fn seal_step_6() {
+  save_fock_alone("1 6", "abc")
+  expect put("job/density 1 6 0,0 0", "wxyz") == "OK"
 }
 
 fn expect_step_6() {
@@ -483,67 +481,84 @@ fn expect_step_6() {
   expect get("job/density 1 6 1x2 1x1 0,1 0") == "yz"
 }
 
-fn seal_the_set() {
-  expect put("job/density 1 6 0,0 0", "wxyz") == "OK"
-  expect_step_6()
-}
-
-fn crash_between_two_matrices() {
-  expect send("BEGINSET job 1 7 {fock} {density}") == "OK"
-  expect put("job/fock 1 7 0,0 0", "AB") == "OK" and put("job/fock 1 7 0,1 0", "C") == "OK"
-  kill_and_restart()
-  expect_step_6()
-  expect send("MISSING job/fock 1 7 0,0 0") == "OK"
-  expect send("MISSING job/density 1 7 0,0 0") == "OK 0"
-  expect send("BEGINSET job 1 8 {fock} {density}") == "ERR busy"
-  expect send("BEGINSET job 2 7 {density} {fock}") == "OK"
-  expect send("STATUS job 2 7") == "OK saving 0 5"
-  expect put("job/density 1 7 0,0 0", "WXYZ") == "ERR unknown"
-}
-
-fn send_what_does_not_fit_the_set() {
-  expect send("BEGINSET job 2 7 {fock} {density}") == "OK"
-  expect send("BEGINSET job 2 7 {fock}") == "ERR mismatch"
-  expect send("BEGIN job 2 7 2x2 1 lower 1x2 1x1") == "ERR mismatch"
-  expect send("MISSING job 2 7 0,0 0") == "ERR unknown"
-  expect send("STATUS job/overlap 2 7") == "ERR unknown"
-  expect send("BEGINSET job 3 7") == "ERR bad"
-  expect send("BEGINSET job 3 7 {fock} {fock}") == "ERR bad"
-  expect send("LATEST job/fock") == "ERR bad" and send("DROP job/fock") == "ERR bad"
-  expect send("STATUS job 2 7") == "OK saving 0 5"
-  expect_step_6()
-}
-
-fn go_back_to_a_single_matrix() {
-  expect send("BEGIN job 3 7 {one_byte}") == "OK" and put("job 3 7 0,0 0", "q") == "OK"
-  expect send("LATEST job") == "OK 3 7 1x1 1 general"
-  expect send("STATUS job/fock 1 6") == "ERR unknown"
-  expect send("STATUS job/fock 3 7") == "ERR unknown"
-  wait(10s)
-  expect record_count() == 1
-  expect not has_file(piece_file(1, 0, "wxyz"))
-  expect not has_file(piece_file(2, 0, "ab")) and not has_file(piece_file(4, 0, "AB"))
-}
-
-fn save_two_of_one_shape_and_drop_them() {
-  expect send("BEGINSET job 3 8 a {one_byte} B {one_byte}") == "OK"
-  expect put("job/a 3 8 0,0 0", "q") == "OK" and send("MISSING job/B 3 8 0,0 0") == "OK 0"
-  expect put("job/B 3 8 0,0 0", "r") == "OK"
-  expect send("LATEST job") == "OK 3 8 B 1x1 1 general a 1x1 1 general"
-  expect get_whole("job/a 3 8") == "q" and get_whole("job/B 3 8") == "r"
-  expect send("STATUS job/a 3 8", "bob") == "ERR unknown"
-  expect send("DROP job") == "OK" and send("STATUS job/a 3 8") == "ERR unknown"
-}
-
-test "a set is sealed, kept through a crash, replaced and dropped as a whole" {
+test "no matrix of a set can be read until the last piece of all of them is in" {
   with_server(() => {
-    complete_one_matrix_of_two()
-    seal_the_set()
+    expect send("BEGINSET job 1 6 {fock} {density}") == "OK"
+    expect send("STATUS job 1 6") == "OK saving 0 5"
+    expect put("job/fock 1 6 0,0 0", "ab") == "OK" and put("job/fock 1 6 0,1 0", "c") == "OK"
+    expect send("STATUS job/fock 1 6") == "OK saving 3 3"
+    expect send("STATUS job/density 1 6") == "OK saving 0 2"
+    expect send("STATUS job 1 6") == "OK saving 3 5"
+    expect get_whole("job/fock 1 6") == "ERR unsealed"
+    expect send("SHARE job/fock 1 6 1x1 1x1 0,0") == "ERR unsealed"
+    expect send("LATEST job") == "ERR unknown"
+
+    expect put("job/density 1 6 0,0 0", "wxyz") == "OK"
+    expect_step_6()
     expect has_file(piece_file(1, 0, "wxyz")) and has_file(piece_file(2, 0, "ab"))
-    crash_between_two_matrices()
-    send_what_does_not_fit_the_set()
-    go_back_to_a_single_matrix()
-    save_two_of_one_shape_and_drop_them()
+  })
+}
+
+test "a crash between two matrices keeps both steps, and a higher attempt discards the new one" {
+  with_server(() => {
+    seal_step_6()
+    save_fock_alone("1 7", "ABC")
+    kill_and_restart()
+    expect_step_6()
+    expect send("MISSING job/fock 1 7 0,0 0") == "OK"
+    expect send("MISSING job/density 1 7 0,0 0") == "OK 0"
+    expect send("BEGINSET job 1 8 {fock} {density}") == "ERR busy"
+    expect send("BEGINSET job 2 7 {density} {fock}") == "OK"
+    expect send("STATUS job 2 7") == "OK saving 0 5"
+    expect put("job/density 1 7 0,0 0", "WXYZ") == "ERR unknown"
+    expect_step_6()
+  })
+}
+
+test "a request that doesn't fit a set is refused, and changes nothing" {
+  with_server(() => {
+    seal_step_6()
+    expect send("BEGINSET job 2 7 {density} {fock}") == "OK"
+    expect send("BEGINSET job 2 7 {fock} {density}") == "OK"
+    expect send("BEGINSET job 2 7 {fock}") == "ERR mismatch"
+    expect send("BEGIN job 2 7 2x2 1 lower 1x2 1x1") == "ERR mismatch"
+    expect send("MISSING job 2 7 0,0 0") == "ERR unknown"
+    expect send("STATUS job/overlap 2 7") == "ERR unknown"
+    expect send("BEGINSET job 3 7") == "ERR bad"
+    expect send("BEGINSET job 3 7 {fock} {fock}") == "ERR bad"
+    expect send("LATEST job/fock") == "ERR bad" and send("DROP job/fock") == "ERR bad"
+    expect send("STATUS job 2 7") == "OK saving 0 5"
+    expect_step_6()
+  })
+}
+
+test "a single matrix replaces all of a set, whose files are swept with those of displaced ones" {
+  with_server(() => {
+    seal_step_6()
+    save_fock_alone("1 7", "ABC")
+    kill_and_restart()
+    expect send("BEGINSET job 2 7 {density} {fock}") == "OK"
+    expect send("BEGIN job 3 7 {one_byte}") == "OK" and put("job 3 7 0,0 0", "q") == "OK"
+    expect send("LATEST job") == "OK 3 7 1x1 1 general"
+    expect send("STATUS job/fock 1 6") == "ERR unknown"
+    expect send("STATUS job/fock 3 7") == "ERR unknown"
+    wait(10s)
+    expect record_count() == 1
+    expect not has_file(piece_file(1, 0, "wxyz"))
+    expect not has_file(piece_file(2, 0, "ab")) and not has_file(piece_file(4, 0, "AB"))
+  })
+}
+
+test "a set that replaces a single matrix tells its labels apart by case, and is dropped whole" {
+  with_server(() => {
+    expect send("BEGIN job 3 7 {one_byte}") == "OK" and put("job 3 7 0,0 0", "q") == "OK"
+    expect send("BEGINSET job 3 8 a {one_byte} B {one_byte}") == "OK"
+    expect put("job/a 3 8 0,0 0", "q") == "OK" and send("MISSING job/B 3 8 0,0 0") == "OK 0"
+    expect put("job/B 3 8 0,0 0", "r") == "OK"
+    expect send("LATEST job") == "OK 3 8 B 1x1 1 general a 1x1 1 general"
+    expect get_whole("job/a 3 8") == "q" and get_whole("job/B 3 8") == "r"
+    expect send("STATUS job/a 3 8", "bob") == "ERR unknown"
+    expect send("DROP job") == "OK" and send("STATUS job/a 3 8") == "ERR unknown"
   })
 }
 
@@ -715,8 +730,6 @@ test "whatever fails, all of a set's matrices can be read from one step" {
 }
 
 // ## Giving up a step
-
-// Each of these six goes on from where the one before it left the server.
 
 fn give_up_a_half_saved_step() {
   save("job 1 6", :two_bytes, "ab")
