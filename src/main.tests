@@ -731,71 +731,89 @@ test "whatever fails, all of a set's matrices can be read from one step" {
 
 // ## Giving up a step
 
-fn give_up_a_half_saved_step() {
-  save("job 1 6", :two_bytes, "ab")
-  save("job 1 7", :two_bytes, "A")
-  expect begin("job 1 8", :two_bytes) == "ERR busy" and has_file(piece_file(2, 0, "A"))
-  expect send("ABANDON job 1 7") == "OK"
-  expect send("STATUS job 1 7") == "ERR unknown" and send("MISSING job 1 7 0,1 0") == "ERR unknown"
-  expect put("job 1 7 0,1 0", "B") == "ERR unknown" and put("job 1 7 0,0 0", "A") == "ERR unknown"
-  expect send("SHARE job 1 7 1x1 1x1 0,0") == "ERR unknown"
-  expect get_whole("job 1 7") == "ERR unknown"
-  expect send("LATEST job") == "OK 1 6 1x2 1 general" and get_whole("job 1 6") == "ab"
-  wait(10s)
-  expect not has_file(piece_file(2, 0, "A")) and record_count() == 2
-}
-
-fn go_on_after_a_crash() {
-  kill_and_restart()
-  expect send("STATUS job 1 7") == "ERR unknown" and send("ABANDON job 1 7") == "ERR unknown"
-  expect begin("job 1 8", :two_bytes) == "OK" and send("STATUS job 1 8") == "OK saving 0 2"
-}
-
-fn name_what_cannot_be_given_up() {
-  expect send("ABANDON job 1 6") == "ERR sealed"
-  for other in ["job 1 9", "job 2 8", "other 1 8", "job 2 6"] {
-    expect send("ABANDON {other}") == "ERR unknown"
-  }
-
-  expect send("ABANDON job 1 8", "bob") == "ERR unknown"
-  expect send("ABANDON job 1 6", "bob") == "ERR unknown"
-  expect send("ABANDON job") == "ERR bad" and send("ABANDON job/fock 1 8") == "ERR bad"
-  expect send("STATUS job 1 8") == "OK saving 0 2" and scenarios.stored_rows("series").size == 1
-  put_columns("job 1 8", :two_bytes, "cd")
-  expect send("ABANDON job 1 8") == "ERR sealed" and get_whole("job 1 8") == "cd"
-}
-
-fn take_back_a_mistyped_attempt() {
-  expect begin("job 900 9", :two_bytes) == "OK"
-  expect begin("job 1 9", :two_bytes) == "ERR stale"
-  expect send("ABANDON job 900 9") == "OK" and begin("job 1 9", :two_bytes) == "OK"
-  put_columns("job 1 9", :two_bytes, "ef")
-  expect send("LATEST job") == "OK 1 9 1x2 1 general"
-}
-
-fn give_up_a_set() {
-  expect send("BEGINSET job 1 10 fock {two_bytes} density {two_bytes}") == "OK"
-  put_columns("job/fock 1 10", :two_bytes, "gh")
-  expect send("ABANDON job 1 10") == "OK" and send("STATUS job/fock 1 10") == "ERR unknown"
-  expect send("LATEST job") == "OK 1 9 1x2 1 general"
-  expect send("BEGINSET job 2 10 fock {two_bytes} density {two_bytes}") == "OK"
-  expect send("MISSING job/fock 2 10 0,0 0") == "OK 0"
-}
-
-fn give_up_a_first_step() {
-  expect begin("new 1 1", :two_bytes) == "OK" and send("ABANDON new 1 1") == "OK"
-  expect send("LATEST new") == "ERR unknown" and begin("new 1 2", :two_bytes) == "OK"
-  expect send("STATUS job 2 10") == "OK saving 0 4"
-}
-
-test "a job gives up unfinished steps and goes on, and keeps its sealed one" {
+test "a half-saved step that's given up is unknown and is swept, and the sealed one stays" {
   with_server(() => {
-    give_up_a_half_saved_step()
-    go_on_after_a_crash()
-    name_what_cannot_be_given_up()
-    take_back_a_mistyped_attempt()
-    give_up_a_set()
-    give_up_a_first_step()
+    save("job 1 6", :two_bytes, "ab")
+    save("job 1 7", :two_bytes, "A")
+    expect begin("job 1 8", :two_bytes) == "ERR busy" and has_file(piece_file(2, 0, "A"))
+    expect send("ABANDON job 1 7") == "OK"
+    expect send("STATUS job 1 7") == "ERR unknown"
+      and send("MISSING job 1 7 0,1 0") == "ERR unknown"
+    expect put("job 1 7 0,1 0", "B") == "ERR unknown" and put("job 1 7 0,0 0", "A") == "ERR unknown"
+    expect send("SHARE job 1 7 1x1 1x1 0,0") == "ERR unknown"
+    expect get_whole("job 1 7") == "ERR unknown"
+    expect send("LATEST job") == "OK 1 6 1x2 1 general" and get_whole("job 1 6") == "ab"
+    wait(10s)
+    expect not has_file(piece_file(2, 0, "A")) and record_count() == 2
+  })
+}
+
+test "a step that was given up stays gone after a crash, and the job goes on to the next" {
+  with_server(() => {
+    save("job 1 6", :two_bytes, "ab")
+    save("job 1 7", :two_bytes, "A")
+    expect send("ABANDON job 1 7") == "OK"
+    wait(each(0s, 10s))  // The crash comes before the sweep, or after it.
+    kill_and_restart()
+    expect send("STATUS job 1 7") == "ERR unknown" and send("ABANDON job 1 7") == "ERR unknown"
+    expect begin("job 1 8", :two_bytes) == "OK" and send("STATUS job 1 8") == "OK saving 0 2"
+  })
+}
+
+test "ABANDON is refused for any step but its owner's unfinished one, and changes nothing" {
+  with_server(() => {
+    save("job 1 6", :two_bytes, "ab")
+    save("job 1 7", :two_bytes, "A")
+    expect send("ABANDON job 1 7") == "OK"
+    expect begin("job 1 8", :two_bytes) == "OK"
+    expect send("ABANDON job 1 6") == "ERR sealed"
+    for other in ["job 1 9", "job 2 8", "other 1 8", "job 2 6"] {
+      expect send("ABANDON {other}") == "ERR unknown"
+    }
+
+    expect send("ABANDON job 1 8", "bob") == "ERR unknown"
+    expect send("ABANDON job 1 6", "bob") == "ERR unknown"
+    expect send("ABANDON job") == "ERR bad" and send("ABANDON job/fock 1 8") == "ERR bad"
+    expect send("STATUS job 1 8") == "OK saving 0 2" and scenarios.stored_rows("series").size == 1
+    put_columns("job 1 8", :two_bytes, "cd")
+    expect send("ABANDON job 1 8") == "ERR sealed" and get_whole("job 1 8") == "cd"
+  })
+}
+
+test "a job that gives up a mistyped attempt goes on with its own" {
+  with_server(() => {
+    save("job 1 8", :two_bytes, "cd")
+    expect begin("job 900 9", :two_bytes) == "OK"
+    expect begin("job 1 9", :two_bytes) == "ERR stale"
+    expect send("ABANDON job 900 9") == "OK" and begin("job 1 9", :two_bytes) == "OK"
+    put_columns("job 1 9", :two_bytes, "ef")
+    expect send("LATEST job") == "OK 1 9 1x2 1 general"
+    wait(10s)
+    expect get_whole("job 1 9") == "ef" and record_count() == 2
+  })
+}
+
+test "giving up a set discards its complete matrices too" {
+  with_server(() => {
+    save("job 1 9", :two_bytes, "ef")
+    expect send("BEGINSET job 1 10 fock {two_bytes} density {two_bytes}") == "OK"
+    put_columns("job/fock 1 10", :two_bytes, "gh")
+    expect send("ABANDON job 1 10") == "OK" and send("STATUS job/fock 1 10") == "ERR unknown"
+    expect send("LATEST job") == "OK 1 9 1x2 1 general"
+    expect send("BEGINSET job 2 10 fock {two_bytes} density {two_bytes}") == "OK"
+    expect send("MISSING job/fock 2 10 0,0 0") == "OK 0"
+    wait(10s)
+    expect get_whole("job 1 9") == "ef" and record_count() == 2
+  })
+}
+
+test "a name's first step can be given up, and that leaves the other names alone" {
+  with_server(() => {
+    save("job 1 9", :two_bytes, "ef")
+    expect send("BEGINSET job 2 10 fock {two_bytes} density {two_bytes}") == "OK"
+    expect begin("new 1 1", :two_bytes) == "OK" and send("ABANDON new 1 1") == "OK"
+    expect send("LATEST new") == "ERR unknown" and begin("new 1 2", :two_bytes) == "OK"
+    expect send("STATUS job 2 10") == "OK saving 0 4"
     wait(10s)
     expect get_whole("job 1 9") == "ef" and record_count() == 2
   })
