@@ -55,7 +55,7 @@ test "any layout gets back what any other saved" (
   expect_restart(Matrix { layout, element_size, symmetry }, after.deal())
 }
 
-test "so it does where workers have several pieces, and blocks straddle them" {
+test "a layout gets back what was saved where workers have several pieces that blocks straddle" {
   (before, after) = each(
     (Deal { grid: (2, 1), block: (100, 7) }, Deal { grid: (1, 2), block: (1, 600) }),
     (Deal { grid: (1, 2), block: (1, 600) }, Deal { grid: (3, 1), block: (64, 64) }),

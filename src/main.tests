@@ -130,7 +130,7 @@ test "a worker is told which pieces to send, even after a power failure" {
   })
 }
 
-test "the list leaves out the other triangle, and comes 1,000 pieces at a time" {
+test "MISSING leaves out the other triangle, and lists 1,000 pieces at a time" {
   with_server(() => {
     expect send("BEGIN lower 1 7 1025x1025 8 lower 1x1 64x64") == "OK"
     expect send("MISSING lower 1 7 0,0 0") == "OK 0 1 2 4 5 8"
@@ -625,7 +625,7 @@ test "a set has up to 64 matrices, and each is one of the owner's 2,000 checkpoi
   })
 }
 
-test "the longest BEGINSET is understood, and other lines have their old limit" {
+test "the longest BEGINSET is understood, and a line that's over its limit is bad" {
   with_server(() => {
     largest = "16777216x16777216 32 general 65536x65536 16777216x16777216"
     longest = wide_set(0, 64, largest, "{Int.max_value()} {Int.max_value()}")
@@ -1029,7 +1029,7 @@ test "a copy that's put in the running server's place keeps its sealed checkpoin
   })
 }
 
-test "so it does if the data folder is given by a link, and that's pointed at the copy" {
+test "a copy that the running server's link is pointed at keeps its sealed checkpoint" {
   with_server(() => {
     point_link_at("data")
     start_on("link")
@@ -1118,7 +1118,7 @@ fn Work.attempt(self) {
   }
 }
 
-test "whenever another folder takes its place, the server changes only its own" (
+test "whenever another folder takes the data folder's place, the server changes only its own" (
   before: SomeWork,
   swap: Swap,
   after: SomeWork,
@@ -1694,12 +1694,16 @@ fn compare_with_model(actions: [Action], form_of: pure fn(Form) -> Form) {
   })
 }
 
-test "two owners who use one name each get what they would get alone" (actions: Actions) {
+test "two owners who save single matrices under one name each get what they would get alone" (
+  actions: Actions,
+) {
   set_time_limit(120s)
   compare_with_model(actions, _ => :single)
 }
 
-test "so they do when the name goes from a single matrix to sets and back" (actions: Actions) {
+test "two owners who save sets and single matrices under one name each get what they would alone" (
+  actions: Actions,
+) {
   set_time_limit(120s)
   compare_with_model(actions, form => form)
 }
