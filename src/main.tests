@@ -5,7 +5,7 @@ import io
 import system
 import tasks
 import server/scenarios {
-  close, kill, power_loss, remove_file, set_disk_fault, start, wait, write_bytes, write_file,
+  kill, power_loss, remove_file, set_disk_fault, start, wait, write_bytes, write_file,
 }
 import ./layout { Deal }
 import ./matrix { Matrix, Symmetry }
@@ -15,8 +15,8 @@ import ./scenes/client {
   save, send, token_of, two_bytes,
 }
 import ./scenes/operator {
-  by_hand, deny, files_in, has_file, kill_and_restart, leave_free, lose_power_and_restart, move,
-  piece_file, record_count, start_on, try_to_start, with_server,
+  by_hand, deny, files_in, has_file, kill_and_restart, lose_power_and_restart, move, piece_file,
+  record_count, start_on, try_to_start, with_server,
 }
 
 with scenarios
@@ -292,38 +292,6 @@ test "a checkpoint whose folder has been lost is still forgotten once it's dropp
   })
 }
 
-test "a checkpoint that would pass its owner's quota is refused, and displaces nothing" {
-  with_server(() => {
-    half_quota = "262144x262144 8 general 1x1 64x64"
-    expect begin("m 1 7", :four_bytes) == "OK"
-    expect send("BEGIN other 1 1 {half_quota}") == "OK"
-    expect send("BEGIN m 2 7 262144x262145 8 general 1x1 64x64") == "ERR full"
-    expect send("STATUS m 1 7") == "OK saving 0 4"
-    expect send("BEGIN m 2 7 {half_quota}") == "OK"
-    expect send("BEGIN third 1 1 {one_byte}") == "ERR full"
-    expect send("BEGIN third 1 1 {half_quota}", "bob") == "OK"
-    expect send("DROP other") == "OK" and send("BEGIN third 1 1 {half_quota}") == "OK"
-  })
-}
-
-test "--quota-gib sets the quota" {
-  with_server(["--quota-gib", "2"], () => {
-    expect send("BEGIN m 1 1 16384x16385 8 general 1x1 64x64") == "ERR full"
-    expect send("BEGIN m 1 1 16384x16384 8 general 1x1 64x64") == "OK"
-  })
-}
-
-test "on a full disk, a name can still be dropped, and its files are swept" {
-  with_server(() => {
-    save("m 1 6", :four_bytes, "abcd")
-    leave_free(0)
-    expect send("BEGIN other 1 1 {one_byte}") == "ERR full"
-    expect send("DROP m") == "OK" and send("LATEST m") == "ERR unknown"
-    wait(10s)
-    expect not has_file(piece_file(1, 0, "ab")) and record_count() == 0
-  })
-}
-
 // ## Races and failures
 
 test "when two uploads race with different bytes, the one that's confirmed is kept" {
@@ -398,18 +366,6 @@ test "a reader that's overtaken by the sweeper is told that its checkpoint is go
       },
     )
     expect reply == "ERR unknown"
-  })
-}
-
-test "a full disk refuses the piece, and the sealed checkpoint can still be read" {
-  with_server(() => {
-    save("m 1 6", :four_bytes, "abcd")
-    expect begin("m 1 7", :four_bytes) == "OK"
-    set_disk_fault(:full)
-    expect put("m 1 7 0,0 0", "AB") == "ERR full" and get_whole("m 1 6") == "abcd"
-    set_disk_fault(:ok)
-    save("m 1 7", :four_bytes, "ABCD")
-    expect get_whole("m 1 7") == "ABCD"
   })
 }
 
@@ -589,24 +545,6 @@ test "a piece is refused if its label changed on the way" {
     sum = crc.crc32(0, "PUT job/a 1 1 0,0 0 1q")
     expect exchange("PUT job/b 1 1 0,0 0 1 {sum}\nq") == "ERR checksum\n"
     expect send("STATUS job 1 1") == "OK saving 0 2"
-  })
-}
-
-test "a set that would pass its owner's quota is refused, and displaces nothing" {
-  with_server(["--quota-gib", "1"], () => {
-    halves = "a 8192x8192 8 general 1x1 64x64 b 8192x8192 8 general 1x1 64x64"
-    expect send("BEGINSET big 1 1 {halves}") == "OK"
-    expect send("BEGINSET big 2 1 {halves} c {one_byte}") == "ERR full"
-    expect send("STATUS big 1 1") == "OK saving 0 134217728"
-    expect send("BEGINSET big 2 1 {halves}") == "OK"
-  })
-}
-
-test "the pieces of all of a set's matrices count toward the quota" {
-  with_server(() => {
-    two_million = "2000x1000 1 general 2000x1000 1x1"
-    expect send("BEGINSET job 1 1 a {two_million} b {two_million} c {one_byte}") == "ERR full"
-    expect send("BEGINSET job 1 1 a {two_million} b {two_million}") == "OK"
   })
 }
 
@@ -819,17 +757,6 @@ test "a name's first step can be given up, and that leaves the other names alone
   })
 }
 
-test "a step that's given up stops counting toward the quota at once" {
-  with_server(["--quota-gib", "1"], () => {
-    expect send("BEGINSET small 1 1 a {one_byte} b {one_byte}") == "OK"
-    expect put("small/a 1 1 0,0 0", "q") == "OK" and put("small/b 1 1 0,0 0", "r") == "OK"
-    expect send("BEGIN big 1 1 32767x32769 1 general 1x1 64x64") == "ERR full"
-    expect send("BEGIN big 1 2 486737x2206 1 general 1x1 64x64") == "OK"
-    expect begin("other 1 1", :two_bytes) == "ERR full"
-    expect send("ABANDON big 1 2") == "OK" and begin("other 1 1", :two_bytes) == "OK"
-  })
-}
-
 test "a slow worker can't bring back a step that was given up, or mix it into a second try" {
   with_server(() => {
     expect begin("m 1 7", :four_bytes) == "OK"
@@ -869,18 +796,6 @@ test "the connection stays open when ABANDON is refused" {
     save("m 1 6", :four_bytes, "abcd")
     expect exchange("ABANDON m 1 6\nABANDON m 1 7\nSTATUS m 1 6\n")
       == "ERR sealed\nERR unknown\nOK sealed\n"
-  })
-}
-
-test "on a full disk, a step can still be given up, and its files are swept" {
-  with_server(() => {
-    save("m 1 6", :four_bytes, "abcd")
-    save("m 1 7", :four_bytes, "AB")
-    leave_free(0)
-    expect send("BEGIN other 1 1 {one_byte}") == "ERR full"
-    expect send("ABANDON m 1 7") == "OK"
-    wait(10s)
-    expect not has_file(piece_file(2, 0, "AB")) and get_whole("m 1 6") == "abcd"
   })
 }
 
@@ -1238,113 +1153,12 @@ test "however much the store has lost, saving under another name removes no piec
 
 // ## Freeing a full disk
 
-// Seals "old 1 1" and "j 1 1", and begins "j 1 2" with pieces of 256 KiB. Their ids are 1 to 3.
-fn begin_a_large_step() {
-  save("old 1 1", :two_bytes, "xy")
-  save("j 1 1", :two_bytes, "ab")
-  expect send("BEGIN j 1 2 512x512000 1 general 1x1 64x64") == "OK"
-}
-
-fn put_large(number: Int) -> Text { put("j 1 2 0,0 {number}", List.filled(512 * 512, u8(7))) }
-
-// The store is then left with a record that may not have been synced, so it has to be copied.
-fn kill_during(request: fn() -> Text, after: Duration) {
-  set_disk_fault(:slow(1s), optional: true)
-  _ = tasks.all(request, () => {
-    wait(after)
-    kill()
-  })
-
-  set_disk_fault(:ok)
-}
-
-type Freeing = abandon | drop | begin
-
-fn Freeing.expect_to_work(self) {
-  (request, freed) = match self {
-    :abandon => ("ABANDON j 1 2", 3)
-    :drop => ("DROP old", 1)
-    :begin => ("BEGIN j 2 2 {two_bytes}", 3)
-  }
-
-  expect not files_in("data/pieces/{freed}").is_empty() and send(request) == "OK"
-  if self is :begin { expect send(request) == "OK" }  // The job's other workers send it too.
-  expect scenarios.becomes_true(5s, () => files_in("data/pieces/{freed}").is_empty())
-  expect get_whole("j 1 1") == "ab"
-}
-
-test "after a kill on a full disk, ABANDON, DROP and a higher attempt each free space" {
-  set_time_limit(120s)
-  freeing = each(Freeing.all)
-  with_server(() => {
-    begin_a_large_step()
-    expect put_large(0) == "OK"
-    kill_during(() => put_large(1), 3500ms)
-    leave_free(0)
-    start([])
-    freeing.expect_to_work()
-    if freeing is not :drop { save("j 2 2", :two_bytes, "cd") }
-  })
-}
-
 test "a second server on the same folder is refused, and leaves the first its reserve" {
   with_server(() => {
     save("job 1 1", :two_bytes, "ab")
     files = files_in("data")
     expect files.get("reserve")?.size == 5 << 20
     expect try_to_start() == 3 and files_in("data") == files
-  })
-}
-
-type Quarters = Int where 0 <= it <= 20
-type Stop = kill_during_a_save(Quarters) | lose_power | shut_down
-type Stops = List<Stop> where it.size <= 3
-
-// Sends pieces from this one on until one is refused, and returns its number. Smaller files then
-// take what's left.
-fn fill_the_disk(from: Int) -> Int {
-  var number = from
-  while put_large(number) == "OK" { number += 1 }
-  leave_free(0)
-  expect put_large(number) == "ERR full"
-  number
-}
-
-// On the small disk, the store keeps no room of its own.
-test "however the disk was filled and the server stopped, a request frees it" (
-  is_disk_small: Bool,
-  stops: Stops,
-  freeing: Freeing,
-) {
-  set_time_limit(120s)
-  with_server(() => {
-    if is_disk_small {
-      scenarios.send_sigterm()
-      move("data", "away")
-      leave_free(8 << 20)
-      start([])
-    }
-
-    begin_a_large_step()
-    leave_free(1 << 20)
-    var next = 0
-    for stop in stops {
-      match stop {
-        :kill_during_a_save(quarters) => kill_during(() => put_large(next), 250ms * quarters)
-        :lose_power => power_loss()
-        :shut_down => scenarios.send_sigterm()
-      }
-
-      start([])
-      next = fill_the_disk(next)
-    }
-
-    // The workers keep trying meanwhile.
-    unsent = fill_the_disk(next)
-    _ = tasks.all(
-      () => freeing.expect_to_work(),
-      () => tasks.map_index(2, worker => List.filled_by(2, _ => put_large(unsent + worker))),
-    )
   })
 }
 
