@@ -1,10 +1,8 @@
 // These tests run the real main on a simulated network, disk and clock.
 import crc
-import file_details
 import io
-import system
 import tasks
-import server/scenarios { kill, remove_file, set_disk_fault, start, wait, write_bytes, write_file }
+import server/scenarios { remove_file, set_disk_fault, wait, write_bytes, write_file }
 import ./layout { Deal }
 import ./matrix { Matrix, Symmetry }
 import ./model
@@ -12,9 +10,9 @@ import ./scenes/client {
   begin, exchange, four_bytes, get, get_pair, get_whole, one_byte, put, put_request, save, send,
   token_of,
 }
+import ./scenes/drawn { Half, OneToThree }
 import ./scenes/operator {
-  by_hand, deny, files_in, has_file, lose_power_and_restart, move, piece_file, record_count,
-  start_on, try_to_start, with_server,
+  by_hand, deny, files_in, has_file, lose_power_and_restart, piece_file, record_count, with_server,
 }
 
 with scenarios
@@ -410,256 +408,6 @@ test "whatever fails, an attempt that was confirmed keeps the one before it out"
   })
 }
 
-// ## Moving the data folder
-
-// Seals "job 1 1" as "ab", and copies the stopped server's folder to "copy".
-fn seal_and_keep_a_copy(folder: Str) {
-  save("job 1 1", :two_bytes, "ab")
-  scenarios.send_sigterm()
-  for name, bytes in files_in(folder) { write_file("copy/{name}", bytes) }
-  start([])
-}
-
-fn point_link_at(folder: Path) {
-  by_hand(() => {
-    io.remove("link")
-    file_details.make_symlink(folder, "link")
-  })
-}
-
-test "a copy that's put in the running server's place keeps its sealed checkpoint" {
-  with_server(() => {
-    seal_and_keep_a_copy("data")
-    save("job 1 2", :two_bytes, "cd")
-    wait(3s)
-    move("data", "moved")
-    move("copy", "data")
-    wait(3s)
-    start([])
-    expect send("LATEST job") == "OK 1 1 1x2 1 general" and get_whole("job 1 1") == "ab"
-    start_on("moved")
-    expect get_whole("job 1 2") == "cd"
-  })
-}
-
-test "a copy that the running server's link is pointed at keeps its sealed checkpoint" {
-  with_server(() => {
-    point_link_at("data")
-    start_on("link")
-    seal_and_keep_a_copy("data")
-    save("job 1 2", :two_bytes, "cd")
-    wait(3s)
-    point_link_at("copy")
-    wait(3s)
-    start([])
-    expect send("LATEST job") == "OK 1 1 1x2 1 general" and get_whole("job 1 1") == "ab"
-    start_on("data")
-    expect get_whole("job 1 2") == "cd"
-  })
-}
-
-test "if the data folder is renamed during a save, it keeps a whole step" {
-  with_server(() => {
-    save("job 1 1", :two_bytes, "ab")
-    save("job 1 2", :two_bytes, "c")
-    move("data", "moved")
-    reply = put("job 1 2 0,1 0", "d")
-    wait(3s)
-    start_on("moved")
-    expect reply is "OK" | "ERR down"
-    is_replaced = reply == "OK" or send("STATUS job 1 2") == "OK sealed"
-    (version, letters) = if is_replaced { ("1 2", "cd") } else { ("1 1", "ab") }
-    expect send("LATEST job") == "OK {version} 1x2 1 general"
-    expect get_whole("job {version}") == letters
-    by_hand(() => { expect not io.exists("data") })
-  })
-}
-
-test "if the folder of pieces is a link, the server starts, and saves nothing through it" {
-  with_server(() => {
-    scenarios.send_sigterm()
-    by_hand(() => {
-      io.rename("data/pieces", "elsewhere")
-      file_details.make_symlink("../elsewhere", "data/pieces")
-    })
-
-    start([])
-    expect begin("job 1 1", :two_bytes) == "OK" and put("job 1 1 0,0 0", "a") == "ERR down"
-    expect files_in("elsewhere").is_empty()
-  })
-}
-
-// `contents` leaves the folder where it is, and exchanges all that's in it.
-type Swap = folder | link | contents
-
-// Returns where the server's own files are afterwards, and where the copy's are.
-fn Swap.carry_out(self) -> (Text, Text) {
-  match self {
-    :folder => {
-      move("data", "moved")
-      move("copy", "data")
-    }
-    :link => {
-      point_link_at("copy")
-      return ("data", "copy")
-    }
-    :contents => by_hand(() => {
-      io.make_folders("moved")
-      for name in io.list_names("data") { io.rename("data/{name}", "moved/{name}") }
-      for name in io.list_names("copy") { io.rename("copy/{name}", "data/{name}") }
-    })
-  }
-
-  ("moved", "data")
-}
-
-// Each is about "job". `save` sends both pieces of a step, and `save_half` just the first.
-type Work = save(OneToThree) | save_half(OneToThree) | abandon(OneToThree) | drop | pause
-type SomeWork = List<Work> where it.size <= 4
-
-// Any of the requests may be refused.
-fn Work.attempt(self) {
-  match self {
-    :save(step) | :save_half(step) => {
-      _ = begin("job 1 {step}", :two_bytes)
-      _ = put("job 1 {step} 0,0 0", "a")
-      if self is :save(_) { _ = put("job 1 {step} 0,1 0", "b") }
-    }
-    :abandon(step) => _ = send("ABANDON job 1 {step}")
-    :drop => _ = send("DROP job")
-    :pause => wait(3s)
-  }
-}
-
-test "whenever another folder takes the data folder's place, the server changes only its own" (
-  before: SomeWork,
-  swap: Swap,
-  after: SomeWork,
-) {
-  set_time_limit(120s)
-  with_server(() => {
-    point_link_at("data")
-    start_on("link")
-    seal_and_keep_a_copy("data")
-    copied = files_in("copy")
-    for work in before { work.attempt() }
-    (own, other) = swap.carry_out()
-    for work in after { work.attempt() }
-    wait(3s)
-    start_on(own)
-    expect files_in(other) == copied
-    if send("LATEST job").words().list() is ["OK", attempt, step, ..] {
-      expect get_whole("job {attempt} {step}") == "ab"
-    }
-  })
-}
-
-// ## Losing the store
-
-fn move_all_but_the_pieces(from: Path, to: Path) {
-  by_hand(() => {
-    io.make_folders(to)
-    for name in io.list_names(from) {
-      if name != "pieces" { io.rename("{from}/{name}", "{to}/{name}") }
-    }
-  })
-}
-
-test "with pieces and no store, the server refuses to start until the store is put back" {
-  with_server(() => {
-    save("job 1 1", :two_bytes, "ab")
-    scenarios.send_sigterm()
-    move_all_but_the_pieces("data", "away")
-    left = files_in("data")
-    for _ in 0..2 { expect try_to_start() == 4 and files_in("data") == left }
-    move_all_but_the_pieces("away", "data")
-    start([])
-    expect get_whole("job 1 1") == "ab"
-  })
-}
-
-test "a data folder that has no pieces starts with no checkpoints, even with no store" {
-  with_server(() => {
-    save("job 1 1", :two_bytes, "ab")
-    scenarios.send_sigterm()
-    move("data", "away")
-    if each(none, "data", "data/pieces", "data/pieces/1") is some(folder) {
-      by_hand(() => io.make_folders(system.any_path(folder)))
-    }
-
-    start([])
-    expect send("LATEST job") == "ERR unknown"
-  })
-}
-
-// The file that has the store's records, and how many bytes of it they take.
-fn journal() -> (Text, Size) {
-  files = files_in("data").entry_list().filter(file => file.key is "state.0" | "state.1")
-  largest = files.max_by(file => file.value.size) else panic("there's a store")
-  ("data/{largest.key}", largest.value.find_last('\n') else panic("it has lines"))
-}
-
-fn cut_short(path: Str, size: Size) {
-  write_file(path, (scenarios.read_file_bytes(path) else panic("it's there"))[..size])
-}
-
-test "with a store that was cut short after a kill, the server refuses to start" {
-  with_server(() => {
-    for step in 1..=4 { save("job 1 {step}", :two_bytes, "ab") }
-    (path, size) = journal()
-    save("job 1 5", :two_bytes, "ab")
-    wait(3s)
-    kill()
-    cut_short(path, size - 40)
-    for _ in 0..2 { expect try_to_start() == 4 }
-    expect has_file(piece_file(5, 0, "a")) and has_file(piece_file(5, 1, "b"))
-  })
-}
-
-// The store goes back to what it was after `remembered`, or else is lost altogether.
-test "however much the store has lost, saving under another name removes no piece" (
-  remembered: SomeWork?,
-  forgotten: SomeWork,
-) {
-  set_time_limit(120s)
-  with_server(() => {
-    for work in remembered else [] { work.attempt() }
-    wait(3s)
-    earlier = files_in("data")
-    for work in forgotten { work.attempt() }
-    kill()
-    move_all_but_the_pieces("data", "away")
-    for name, bytes in earlier {
-      if remembered is not none and name.starts_with("state.") { write_file("data/{name}", bytes) }
-    }
-
-    pieces = files_in("data/pieces")
-    match try_to_start() {
-      some(code) => {
-        expect code == 4 and not pieces.is_empty() and files_in("data/pieces") == pieces
-        expect remembered is none or pieces.any((name, _) => not earlier.has("pieces/{name}"))
-      }
-      none => {
-        for step in 1..=5 { save("other 1 {step}", :two_bytes, "xy") }
-        expect send("DROP other") == "OK"
-        wait(3s)
-        expect files_in("data/pieces") == pieces
-      }
-    }
-  })
-}
-
-// ## Freeing a full disk
-
-test "a second server on the same folder is refused, and leaves the first its reserve" {
-  with_server(() => {
-    save("job 1 1", :two_bytes, "ab")
-    files = files_in("data")
-    expect files.get("reserve")?.size == 5 << 20
-    expect try_to_start() == 3 and files_in("data") == files
-  })
-}
-
 // ## Saving without a pause
 
 // How a job gets rid of each step's pieces.
@@ -799,8 +547,6 @@ test "a sealed set and an unfinished one that version 2 saved are both kept" {
 // ## Against a model
 
 type Owner = ann | bob
-type OneToThree = Int where 1 <= it <= 3
-type Half = Int where 0 <= it <= 1
 
 // What a step is made of. Each of its matrices is the small one.
 type Form = single | set_of_b | set_of_a_and_b
