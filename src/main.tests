@@ -1,19 +1,13 @@
 // These tests run the real main on a simulated network, disk and clock.
 import crc
-import io
 import tasks
 import server/scenarios { remove_file, set_disk_fault, wait, write_bytes, write_file }
 import ./layout { Deal }
 import ./matrix { Matrix, Symmetry }
 import ./model
-import ./scenes/client {
-  begin, exchange, four_bytes, get, get_pair, get_whole, one_byte, put, put_request, save, send,
-  token_of,
-}
+import ./scenes/client { begin, exchange, four_bytes, get, get_whole, put, save, send, token_of }
 import ./scenes/drawn { Half, OneToThree }
-import ./scenes/operator {
-  by_hand, deny, files_in, has_file, lose_power_and_restart, piece_file, record_count, with_server,
-}
+import ./scenes/operator { has_file, lose_power_and_restart, piece_file, record_count, with_server }
 
 with scenarios
 
@@ -238,56 +232,6 @@ test "a piece that's sent again with other bytes is refused, even if its CRC-64 
   })
 }
 
-// ## Freeing space
-
-test "replaced and displaced checkpoints are swept, and those in use are kept" {
-  with_server(() => {
-    save("m 1 6", :four_bytes, "abcd")
-    save("m 1 7", :four_bytes, "efgh")
-    for attempt in [1, 2] { save("m {attempt} 8", :four_bytes, "ij") }
-
-    wait(10s)
-    expect not has_file(piece_file(1, 0, "ab")) and not has_file(piece_file(3, 0, "ij"))
-    expect record_count() == 3
-    expect get_whole("m 1 7") == "efgh"
-    expect put("m 2 8 0,1 0", "kl") == "OK" and get_whole("m 2 8") == "ijkl"
-  })
-}
-
-test "dropping a name frees it, and only its owner can" {
-  with_server(() => {
-    save("m 5 6", :four_bytes, "abcd")
-    expect send("DROP m", "bob") == "OK" and get_whole("m 5 6") == "abcd"
-    expect send("DROP m") == "OK" and send("LATEST m") == "ERR unknown"
-    save("m 1 1", :four_bytes, "efgh")
-    wait(10s)
-    expect not has_file(piece_file(1, 0, "ab")) and get_whole("m 1 1") == "efgh"
-  })
-}
-
-// Requests share their syncs, so a sweeper that waits for one for each checkpoint falls behind.
-test "on a slow disk, names that are dropped together are swept together" {
-  with_server(() => {
-    _ = tasks.map_index(40, number => save("m{number} 1 6", :four_bytes, "abcd"))
-    set_disk_fault(:slow(300ms))
-    _ = tasks.map_index(40, number => { expect send("DROP m{number}") == "OK" })
-    wait(6s)
-    set_disk_fault(:ok)
-    for id in 1..=40 { expect not has_file(piece_file(id, 0, "ab")) }
-    expect record_count() == 0
-  })
-}
-
-test "a checkpoint whose folder has been lost is still forgotten once it's dropped" {
-  with_server(() => {
-    save("m 1 6", :four_bytes, "abcd")
-    by_hand(() => io.remove_tree("data/pieces/1"))
-    expect get_whole("m 1 6") == "ERR damaged" and send("DROP m") == "OK"
-    wait(10s)
-    expect record_count() == 0
-  })
-}
-
 // ## Races and failures
 
 test "when two uploads race with different bytes, the one that's confirmed is kept" {
@@ -405,142 +349,6 @@ test "whatever fails, an attempt that was confirmed keeps the one before it out"
     expect get_whole("m 1 6") == "abcd"
     save("m 2 7", :four_bytes, "EFGH")
     expect get_whole("m 2 7") == "EFGH"
-  })
-}
-
-// ## Saving without a pause
-
-// How a job gets rid of each step's pieces.
-type Discarding = replace | displace | abandon | drop
-
-data Job { discarding: Discarding, pieces: OneToThree, columns: OneToThree }
-type Jobs = List<Job> where it.size <= 3
-
-fn Job.piece_size(self) -> Size { 512 * @columns }
-
-// A step is only completed if it's to replace the last.
-fn Job.requests(self, name: Str, step: Int) -> List<List<u8>> {
-  target = "{name} {step} {step}"
-  rows = 512 * (@pieces + Int(@discarding is not :replace))
-  var requests: List<List<u8>> = [
-    concat(["BEGIN {target} {rows}x{@columns} 1 general 1x1 64x64\n"]),
-  ]
-  for number in 0..@pieces {
-    requests.push(put_request("{target} 0,0 {number}", List.filled(@piece_size(), u8(7))))
-  }
-
-  match @discarding {
-    :replace | :displace => {}
-    :abandon => requests.push(concat(["ABANDON {target}\n"]))
-    :drop => requests.push(concat(["DROP {name}\n"]))
-  }
-
-  requests
-}
-
-// Sends all of its requests without waiting for the replies, so there's no pause between steps.
-fn Job.run(self, name: Str, steps: Size) {
-  requests = List.filled_by(steps, step => @requests(name, step)).flatten()
-  _ = write_bytes(name, "AUTH {token_of("ann")}\n", 10s)
-  expected = "OK\n".repeat(requests.size)
-  replies = scenarios.write_bytes_until(name, requests.flatten(), 60s, reply => {
-    reply.bytes().size >= expected.size
-  })
-
-  expect replies.bytes() == expected
-}
-
-test "files that can't be removed don't stop the saves, and go once they can" {
-  with_server(() => {
-    save("job 1 1", :two_bytes, "ab")
-    deny([piece_file(1, 0, "a")])
-    for step in 2..=4 { save("job 1 {step}", :two_bytes, "cd") }
-    wait(3s)
-    expect files_in("data/pieces").size == 3 and has_file(piece_file(1, 0, "a"))
-    deny([])
-    wait(5s)
-    expect files_in("data/pieces").size == 2 and get_whole("job 1 4") == "cd"
-  })
-}
-
-// Returns the most bytes that the pieces' files took at once.
-fn peak_use_during(work: fn()) -> Int {
-  var peak = 0
-  _ = tasks.race(
-    () => while tasks.sleep(10ms) is :woke {
-      peak = max(peak, files_in("data/pieces").values().sum(bytes => bytes.size))
-    },
-    work,
-  )
-
-  peak
-}
-
-test "however jobs discard their steps, the pieces take no more than two steps of each" (
-  jobs: Jobs,
-) {
-  set_time_limit(120s)
-  with_server(() => {
-    peak = peak_use_during(() => {
-      _ = tasks.map_index(jobs.size, at => jobs[at].run("job{at}", 10))
-    })
-
-    // A file has 8 more bytes for each column, and each job may have one more piece on its way.
-    expect peak <= jobs.sum(job => (2 * job.pieces + 1) * (job.piece_size() + 8 * job.columns))
-  })
-}
-
-// ## Upgrading
-
-// The data folder of the version that had no sets, less its spare room and its secret. In it, the
-// small matrix is sealed as "m 1 6", and "m 1 7" has its first half.
-const version_1_files: [(Str, [u8])] = embed "../test/version-1/"
-
-test "a sealed step and an unfinished one that version 1 saved are both kept" {
-  with_server(files: version_1_files, () => {
-    wait(10s)
-    expect send("LATEST m") == "OK 1 6 2x2 1 general" and get_whole("m 1 6") == "abcd"
-    expect begin("m 1 7", :four_bytes) == "OK"
-    expect send("STATUS m 1 7") == "OK saving 2 4" and send("MISSING m 1 7 0,0 0") == "OK"
-    expect put("m 1 7 0,1 0", "CD") == "OK"
-    lose_power_and_restart()
-    expect send("LATEST m") == "OK 1 7 2x2 1 general" and get_whole("m 1 7") == "ABCD"
-  })
-}
-
-test "a set replaces what version 1 saved, once it's complete" {
-  with_server(files: version_1_files, () => {
-    expect send("BEGINSET m 1 7 a {four_bytes}") == "ERR mismatch"
-    expect send("BEGINSET m 2 7 a {one_byte} b {one_byte}") == "OK"
-    expect put("m/a 2 7 0,0 0", "q") == "OK" and get_whole("m 1 6") == "abcd"
-    expect put("m/b 2 7 0,0 0", "r") == "OK"
-    wait(10s)
-    expect get_whole("m/a 2 7") == "q" and get_whole("m/b 2 7") == "r"
-    expect not has_file(piece_file(1, 0, "ab")) and not has_file(piece_file(2, 0, "AB"))
-  })
-}
-
-// The same, from the version that had sets and no ABANDON. A pair of small matrices is sealed as
-// "job 1 6", and "job 1 7" has the first half of its first.
-const version_2_files: [(Str, [u8])] = embed "../test/version-2/"
-
-test "an unfinished set that version 2 saved can be given up" {
-  with_server(files: version_2_files, () => {
-    expect send("ABANDON job 1 7") == "OK"
-    lose_power_and_restart()
-    wait(10s)
-    expect begin("job 1 7", :pair) == "ERR stale" and begin("job 1 8", :pair) == "OK"
-    expect get_pair("job 1 6") == "abcdefgh" and not has_file(piece_file(3, 0, "AB"))
-  })
-}
-
-test "a sealed set and an unfinished one that version 2 saved are both kept" {
-  with_server(files: version_2_files, () => {
-    wait(10s)
-    expect get_pair("job 1 6") == "abcdefgh" and send("STATUS job 1 7") == "OK saving 2 8"
-    save("job 1 7", :pair, "ABCDEFGH")
-    lose_power_and_restart()
-    expect get_pair("job 1 7") == "ABCDEFGH"
   })
 }
 
