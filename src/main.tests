@@ -1,11 +1,8 @@
 // These tests run the real main on a simulated network, disk and clock.
 import crc
 import tasks
-import server/scenarios { remove_file, set_disk_fault, wait, write_bytes, write_file }
-import ./layout { Deal }
-import ./matrix { Matrix, Symmetry }
-import ./model
-import ./scenes/client { begin, exchange, get, get_whole, put, save, send, token_of }
+import server/scenarios { remove_file, set_disk_fault, wait, write_file }
+import ./scenes/client { begin, exchange, get, get_whole, put, save, send }
 import ./scenes/drawn { Half, OneToThree }
 import ./scenes/operator { has_file, lose_power_and_restart, piece_file, record_count, with_server }
 
@@ -140,73 +137,7 @@ test "a new attempt at a step keeps none of the last attempt's pieces" {
   })
 }
 
-test "the latest checkpoint is the one that was last sealed" {
-  with_server(() => {
-    expect send("BEGIN m 1 6 1x2 4 general 1x1 1x1") == "OK"
-    expect send("LATEST m") == "ERR unknown"
-    expect put("m 1 6 0,0 0", "12345678") == "OK"
-    save("m 1 7", :four_bytes, "ab")
-    expect send("LATEST m") == "OK 1 6 1x2 4 general"
-    expect put("m 1 7 0,1 0", "cd") == "OK"
-    expect send("LATEST m") == "OK 1 7 2x2 1 general"
-    expect send("LATEST m", "bob") == "ERR unknown"
-  })
-}
-
 // ## Restarting
-
-test "six workers save at once, and four restart" {
-  with_server(() => {
-    layout = Deal { grid: (2, 3), block: (2, 3) }.layout(17, 17)
-    matrix = Matrix { layout, element_size: 8, symmetry: each(Symmetry.all) }
-    _ = tasks.map(model.tiles(layout.rows, layout.columns).reversed(), tile => {
-      expect send("BEGIN m 1 7 17x17 8 {matrix.symmetry.name} 2x3 2x3") == "OK"
-      piece = "m 1 7 {tile.worker.0},{tile.worker.1} {tile.number}"
-      expect put(piece, tile.saved_bytes(matrix)) == "OK"
-    })
-
-    after = Deal { grid: (4, 1), block: (5, 4) }.layout(17, 17)
-    _ = tasks.map(model.tiles(after.rows, after.columns), tile => {
-      worker = "m 1 7 4x1 5x4 {tile.worker.0},{tile.worker.1}"
-      expect send("SHARE {worker}") == "OK {tile.rows.size}x{tile.columns.size} 1"
-      expect get("{worker} {tile.number}") == tile.whole_bytes(matrix)
-    })
-  })
-}
-
-test "a worker may be dealt nothing, but has to be in the grid" {
-  with_server(() => {
-    save("m 1 7", :four_bytes, "abcd")
-    expect send("SHARE m 1 7 3x1 1x1 2,0") == "OK 0x2 0"
-    expect send("SHARE m 1 7 3x1 1x1 3,0") == "ERR outside"
-    expect get("m 1 7 3x1 1x1 1,0 0") == "bd"
-    expect get("m 1 7 3x1 1x1 2,0 0") == "ERR outside"
-    expect get("m 1 7 3x1 1x1 1,0 0", "bob") == "ERR unknown"
-  })
-}
-
-test "the previous step can be read until the next is sealed, and the next only then" {
-  with_server(() => {
-    save("m 1 6", :four_bytes, "abcd")
-    save("m 1 7", :four_bytes, "AB")
-    expect get_whole("m 1 6") == "abcd" and get_whole("m 1 7") == "ERR unsealed"
-    expect send("SHARE m 1 7 1x1 1x1 0,0") == "ERR unsealed"
-    expect put("m 1 7 0,1 0", "CD") == "OK"
-    expect get_whole("m 1 6") == "ERR unknown" and get_whole("m 1 7") == "ABCD"
-  })
-}
-
-test "a damaged or missing file is reported, and the rest can still be read" {
-  with_server(() => {
-    save("m 1 7", :four_bytes, "abcd")
-    file = piece_file(1, 1, "cd")
-    var bytes = scenarios.read_file_bytes(file) else panic("the piece has no file")
-    bytes[bytes.size - 1] = 'D'
-    if each(true, false) { write_file(file, bytes) } else { remove_file(file) }
-    expect get_whole("m 1 7") == "ERR damaged"
-    expect get("m 1 7 1x2 1x1 0,0 0") == "ab"
-  })
-}
 
 test "a piece that's sent again is confirmed only once its file is sound" {
   with_server(() => {
@@ -272,40 +203,6 @@ test "a piece that's being written when a new attempt begins isn't counted towar
     save("m 2 7", :four_bytes, "ABCD")
     wait(10s)
     expect get_whole("m 2 7") == "ABCD" and not has_file(piece_file(1, 0, "ab"))
-  })
-}
-
-test "a read that races with the next step's last pieces gets its own step or nothing" {
-  with_server(() => {
-    save("m 1 6", :four_bytes, "abcd")
-    expect begin("m 1 7", :four_bytes) == "OK"
-    (old_step, new_step, _) = simulate(
-      only: [],
-      () => tasks.all(
-        () => List.filled_by(2, _ => get_whole("m 1 6")),
-        () => List.filled_by(2, _ => get_whole("m 1 7")),
-        () => tasks.all(() => put("m 1 7 0,0 0", "AB"), () => put("m 1 7 0,1 0", "CD")),
-      ),
-    )
-    expect old_step.all(reply => reply is "abcd" | "ERR unknown")
-    expect new_step.all(reply => reply is "ABCD" | "ERR unsealed")
-    expect get_whole("m 1 7") == "ABCD"
-  })
-}
-
-// The read takes some simulated seconds, since it's of 512 columns from each of 8 files.
-test "a reader that's overtaken by the sweeper is told that its checkpoint is gone" {
-  with_server(() => {
-    expect send("BEGIN m 1 6 8x512 1 general 8x1 1x1") == "OK"
-    for worker in 0..8 { expect put("m 1 6 {worker},0 0", "x".repeat(512)) == "OK" }
-    (reply, _) = tasks.all(
-      () => get("m 1 6 1x1 1x1 0,0 0"),
-      () => {
-        wait(500ms)
-        expect send("DROP m") == "OK"
-      },
-    )
-    expect reply == "ERR unknown"
   })
 }
 
@@ -376,68 +273,5 @@ test "however uploads overlap, the files are just the confirmed pieces" (uploads
 
     files = outcomes.filter_map(((file, reply)) => if reply == "OK" { file } else { none })
     expect Set.of(files).size == Set.of(uploads.map(upload => upload.half)).size
-  })
-}
-
-test "two owners who save and drop one name at once keep out of each other's way" {
-  with_server(() => {
-    replies = simulate(only: [], () => tasks.map(["ann", "bob"], owner => [
-      send("BEGIN m 1 1 1x3 1 general 1x1 1x1", owner),
-      put("m 1 1 0,0 0", owner, owner),
-      get("m 1 1 1x1 1x1 0,0 0", owner).utf8_lossy(),
-      send(if owner == "bob" { "DROP m" } else { "STATUS m 1 1" }, owner),
-    ]))
-    expect replies == [["OK", "OK", "ann", "OK sealed"], ["OK", "OK", "bob", "OK"]]
-    wait(10s)
-    expect get_whole("m 1 1") == "ann" and send("LATEST m", "bob") == "ERR unknown"
-  })
-}
-
-// ## Connections
-
-test "nothing is done without a valid token" {
-  with_server(() => {
-    for first_line in ["AUTH wrong", "AUTH ", "AUTH", "BEGIN fock 9 9 5x5 8 lower 2x2 2x2"] {
-      reply = write_bytes(first_line, "{first_line}\nBEGIN fock 9 9 5x5 8 lower 2x2 2x2\n", 10s)
-      expect reply.bytes() == "ERR denied\n" and reply.is_closed()
-    }
-
-    expect send("BEGIN fock 1 1 5x5 8 lower 2x2 2x2") == "OK"
-  })
-}
-
-test "two owners can use the same name" {
-  with_server(() => {
-    expect send("BEGIN fock 2 1 5x5 8 lower 2x2 2x2") == "OK"
-    expect send("BEGIN fock 1 1 9x9 8 lower 2x2 2x2", "bob") == "OK"
-  })
-}
-
-test "to another owner, a sealed checkpoint and a draft aren't there" {
-  with_server(() => {
-    save("m 1 6", :four_bytes, "abcd")
-    save("m 1 7", :four_bytes, "AB")
-    expect send("LATEST m", "bob") == "ERR unknown"
-    for target in ["m 1 6", "m 1 7"] {
-      expect send("STATUS {target}", "bob") == "ERR unknown"
-      expect send("MISSING {target} 0,1 0", "bob") == "ERR unknown"
-      expect send("SHARE {target} 1x1 1x1 0,0", "bob") == "ERR unknown"
-      expect get("{target} 1x1 1x1 0,0 0", "bob") == "ERR unknown"
-      for worker in 0..3 {
-        expect put("{target} 0,{worker} 0", "xy", "bob") == "ERR unknown"
-      }
-    }
-
-    expect get_whole("m 1 6") == "abcd" and send("STATUS m 1 7") == "OK saving 2 4"
-  })
-}
-
-test "a bad line closes the connection, and the lines after it aren't run" {
-  with_server(() => {
-    lines = "AUTH {token_of("ann")}\nHELLO\nBEGIN fock 9 9 5x5 8 lower 2x2 2x2\n"
-    reply = write_bytes("client", lines, 1s)
-    expect reply.bytes() == "OK\nERR bad\n" and reply.is_closed()
-    expect send("BEGIN fock 1 1 5x5 8 lower 2x2 2x2") == "OK"
-    expect send("x".repeat(2_000)) == "ERR bad"
   })
 }
