@@ -1,14 +1,12 @@
-// These tests run the real main on a simulated network, disk and clock.
+// Beginning a step, and sending its pieces.
 import crc
 import tasks
 import server/scenarios { remove_file, set_disk_fault, wait, write_file }
-import ./scenes/client { begin, exchange, get, get_whole, put, save, send }
-import ./scenes/drawn { Half, OneToThree }
-import ./scenes/operator { has_file, lose_power_and_restart, piece_file, record_count, with_server }
+import ./client { begin, exchange, get, get_whole, put, save, send }
+import ./drawn { Half, OneToThree }
+import ./operator { has_file, lose_power_and_restart, piece_file, record_count, with_server }
 
 with scenarios
-
-// ## Beginning a checkpoint
 
 test "every worker may begin the same checkpoint, if they agree on what it is" {
   with_server(() => {
@@ -31,7 +29,17 @@ test "only a later attempt displaces an unfinished checkpoint, even after a powe
   })
 }
 
-// ## Saving
+test "a new attempt at a step keeps none of the last attempt's pieces" {
+  with_server(() => {
+    save("m 1 7", :four_bytes, "ab")
+    expect begin("m 2 7", :four_bytes) == "OK"
+    expect send("MISSING m 2 7 0,0 0") == "OK 0"
+    expect put("m 1 7 0,1 0", "cd") == "ERR unknown"
+    expect send("STATUS m 2 7") == "OK saving 0 4"
+  })
+}
+
+// ## Pieces
 
 test "a checkpoint is sealed by its last piece, and a repeat isn't counted twice" {
   with_server(() => {
@@ -56,21 +64,6 @@ test "a piece that doesn't belong is refused" {
   })
 }
 
-test "a large piece that's sent again is compared from its first byte to its last" {
-  with_server(() => {
-    expect send("BEGIN m 1 7 512x40 1 general 1x1 64x64") == "OK"
-    saved = List.filled(512 * 40, u8(7))
-    expect put("m 1 7 0,0 0", saved) == "OK"
-    for at in [0, 4_096, saved.size / 2, saved.size - 1] {
-      var changed = copy saved
-      changed[at] = 8
-      expect put("m 1 7 0,0 0", changed) == "ERR conflict"
-    }
-
-    expect put("m 1 7 0,0 0", saved) == "OK" and get("m 1 7 1x1 1x1 0,0 0") == saved
-  })
-}
-
 test "a piece is refused if its bytes or its address changed on the way" {
   with_server(() => {
     expect begin("m 1 7", :four_bytes) == "OK"
@@ -90,15 +83,6 @@ test "a piece that's outside the triangle needn't be sent, but may be" {
     for worker in ["0,0", "1,0", "1,1"] { expect put("m 1 7 {worker} 0", "a") == "OK" }
     expect send("STATUS m 1 7") == "OK sealed"
     expect put("m 1 7 0,1 0", "") == "OK"
-  })
-}
-
-test "copies of one piece that arrive at once are counted once" {
-  with_server(() => {
-    expect begin("m 1 7", :four_bytes) == "OK"
-    replies = simulate(only: [], () => tasks.map_index(3, _ => put("m 1 7 0,0 0", "ab")))
-    expect replies == ["OK", "OK", "OK"]
-    expect send("STATUS m 1 7") == "OK saving 2 4"
   })
 }
 
@@ -127,27 +111,18 @@ test "MISSING leaves out the other triangle, and lists 1,000 pieces at a time" {
   })
 }
 
-test "a new attempt at a step keeps none of the last attempt's pieces" {
+test "a large piece that's sent again is compared from its first byte to its last" {
   with_server(() => {
-    save("m 1 7", :four_bytes, "ab")
-    expect begin("m 2 7", :four_bytes) == "OK"
-    expect send("MISSING m 2 7 0,0 0") == "OK 0"
-    expect put("m 1 7 0,1 0", "cd") == "ERR unknown"
-    expect send("STATUS m 2 7") == "OK saving 0 4"
-  })
-}
+    expect send("BEGIN m 1 7 512x40 1 general 1x1 64x64") == "OK"
+    saved = List.filled(512 * 40, u8(7))
+    expect put("m 1 7 0,0 0", saved) == "OK"
+    for at in [0, 4_096, saved.size / 2, saved.size - 1] {
+      var changed = copy saved
+      changed[at] = 8
+      expect put("m 1 7 0,0 0", changed) == "ERR conflict"
+    }
 
-// ## Restarting
-
-test "a piece that's sent again is confirmed only once its file is sound" {
-  with_server(() => {
-    save("m 1 6", :four_bytes, "abcd")
-    save("m 1 7", :four_bytes, "AB")
-    file = piece_file(2, 0, "AB")
-    if each(true, false) { write_file(file, "damaged!AB") } else { remove_file(file) }
-    expect put("m 1 7 0,0 0", "XY") == "ERR conflict"
-    expect put("m 1 7 0,0 0", "AB") == "OK" and send("STATUS m 1 7") == "OK saving 2 4"
-    expect put("m 1 7 0,1 0", "CD") == "OK" and get_whole("m 1 7") == "ABCD"
+    expect put("m 1 7 0,0 0", saved) == "OK" and get("m 1 7 1x1 1x1 0,0 0") == saved
   })
 }
 
@@ -163,7 +138,28 @@ test "a piece that's sent again with other bytes is refused, even if its CRC-64 
   })
 }
 
-// ## Races and failures
+test "a piece that's sent again is confirmed only once its file is sound" {
+  with_server(() => {
+    save("m 1 6", :four_bytes, "abcd")
+    save("m 1 7", :four_bytes, "AB")
+    file = piece_file(2, 0, "AB")
+    if each(true, false) { write_file(file, "damaged!AB") } else { remove_file(file) }
+    expect put("m 1 7 0,0 0", "XY") == "ERR conflict"
+    expect put("m 1 7 0,0 0", "AB") == "OK" and send("STATUS m 1 7") == "OK saving 2 4"
+    expect put("m 1 7 0,1 0", "CD") == "OK" and get_whole("m 1 7") == "ABCD"
+  })
+}
+
+// ## Races
+
+test "copies of one piece that arrive at once are counted once" {
+  with_server(() => {
+    expect begin("m 1 7", :four_bytes) == "OK"
+    replies = simulate(only: [], () => tasks.map_index(3, _ => put("m 1 7 0,0 0", "ab")))
+    expect replies == ["OK", "OK", "OK"]
+    expect send("STATUS m 1 7") == "OK saving 2 4"
+  })
+}
 
 test "when two uploads race with different bytes, the one that's confirmed is kept" {
   with_server(() => {
@@ -187,6 +183,31 @@ test "when uploads race with different bytes, the refused ones leave no files" {
   })
 }
 
+type Tenths = Int where 0 <= it <= 9
+data TimedUpload { half: Half, variant: OneToThree, delay: Tenths }
+type TimedUploads = List<TimedUpload> where it.size <= 6
+
+test "however uploads overlap, the files are just the confirmed pieces" (uploads: TimedUploads) {
+  set_time_limit(120s)
+  with_server(() => {
+    expect begin("m 1 7", :four_bytes) == "OK"
+    set_disk_fault(:slow(50ms), optional: true)
+    outcomes = tasks.map(uploads, upload => {
+      wait(100ms * upload.delay)
+      letters = "v{upload.variant}"
+      (piece_file(1, upload.half, letters), put("m 1 7 0,{upload.half} 0", letters))
+    })
+
+    set_disk_fault(:ok)
+    for (file, reply) in outcomes {
+      expect reply == if has_file(file) { "OK" } else { "ERR conflict" }
+    }
+
+    files = outcomes.filter_map(((file, reply)) => if reply == "OK" { file } else { none })
+    expect Set.of(files).size == Set.of(uploads.map(upload => upload.half)).size
+  })
+}
+
 test "a piece that's being written when a new attempt begins isn't counted toward that" {
   with_server(() => {
     expect begin("m 1 7", :four_bytes) == "OK"
@@ -205,6 +226,8 @@ test "a piece that's being written when a new attempt begins isn't counted towar
     expect get_whole("m 2 7") == "ABCD" and not has_file(piece_file(1, 0, "ab"))
   })
 }
+
+// ## Failures
 
 // This runs many times, each with a different fault inside `simulate`: a crash, a power loss, a
 // full disk or a failed sync, at each write and sync in turn.
@@ -246,32 +269,5 @@ test "whatever fails, an attempt that was confirmed keeps the one before it out"
     expect get_whole("m 1 6") == "abcd"
     save("m 2 7", :four_bytes, "EFGH")
     expect get_whole("m 2 7") == "EFGH"
-  })
-}
-
-// ## Against a model
-
-type Tenths = Int where 0 <= it <= 9
-data TimedUpload { half: Half, variant: OneToThree, delay: Tenths }
-type TimedUploads = List<TimedUpload> where it.size <= 6
-
-test "however uploads overlap, the files are just the confirmed pieces" (uploads: TimedUploads) {
-  set_time_limit(120s)
-  with_server(() => {
-    expect begin("m 1 7", :four_bytes) == "OK"
-    set_disk_fault(:slow(50ms), optional: true)
-    outcomes = tasks.map(uploads, upload => {
-      wait(100ms * upload.delay)
-      letters = "v{upload.variant}"
-      (piece_file(1, upload.half, letters), put("m 1 7 0,{upload.half} 0", letters))
-    })
-
-    set_disk_fault(:ok)
-    for (file, reply) in outcomes {
-      expect reply == if has_file(file) { "OK" } else { "ERR conflict" }
-    }
-
-    files = outcomes.filter_map(((file, reply)) => if reply == "OK" { file } else { none })
-    expect Set.of(files).size == Set.of(uploads.map(upload => upload.half)).size
   })
 }
