@@ -8,6 +8,7 @@ import ./piece_files { FileId }
 import ./step { Version }
 
 with Fs, Disk, FileInfo, FileControl = FakeDisk.new(), Env = FakeEnv {}, Pace = pace.Ledger()
+with saved_state.Store = database.open_in("data")
 
 // Does all that there is to do, as the sweeper would.
 fn sweep(folder: Root) {
@@ -30,71 +31,69 @@ fn seal(name: step.Name, id: CheckpointId, workers: layout.WorkerCount) {
   })
 }
 
+fn drop(name: step.Name) {
+  database.change(rules.no_caller(), (state, _) => state.drop(("ann", name)))
+}
+
 test "a checkpoint with more rows than one change removes leaves none behind" {
-  with saved_state.Store = database.open_in("data") {
-    database.upkeep().run(() => {
-      seal("large", CheckpointId(1), 2 * rows_per_change + 1)
-      seal("kept", CheckpointId(2), 1)
-      database.change(rules.no_caller(), (state, _) => state.drop(("ann", "large")))
-      sweep(disk.root())
-      expect not database.state().has_pieces(CheckpointId(1))
-      expect database.state().has_pieces(CheckpointId(2))
-      expect piece_files.list_checkpoints(disk.root()) == [CheckpointId(2)]
-    })
-  }
+  database.upkeep().run(() => {
+    seal("large", CheckpointId(1), 2 * rows_per_change + 1)
+    seal("kept", CheckpointId(2), 1)
+    drop("large")
+    sweep(disk.root())
+    expect not database.state().has_pieces(CheckpointId(1))
+    expect database.state().has_pieces(CheckpointId(2))
+    expect piece_files.list_checkpoints(disk.root()) == [CheckpointId(2)]
+  })
 }
 
 test "a folder that can't be removed doesn't keep the others from being swept" {
-  with saved_state.Store = database.open_in("data") {
-    database.upkeep().run(() => {
-      for id in 1..=3 {
-        seal("m", CheckpointId(id), 1)
-        database.change(rules.no_caller(), (state, _) => state.drop(("ann", "m")))
-      }
+  database.upkeep().run(() => {
+    for id in 1..=3 {
+      seal("m", CheckpointId(id), 1)
+      drop("m")
+    }
 
-      Fs.denied.push("pieces/2")
-      sweep(disk.root())
-      expect piece_files.list_checkpoints(disk.root()) == [CheckpointId(2)]
+    Fs.denied.push("pieces/2")
+    sweep(disk.root())
+    expect piece_files.list_checkpoints(disk.root()) == [CheckpointId(2)]
 
-      Fs.denied.clear()
-      sweep(disk.root())
-      expect piece_files.list_checkpoints(disk.root()).is_empty()
-    })
-  }
+    Fs.denied.clear()
+    sweep(disk.root())
+    expect piece_files.list_checkpoints(disk.root()).is_empty()
+  })
 }
 
-// Forgetting 160,000 pieces takes more of the log than the store keeps in reserve.
+// Forgetting 160,000 pieces takes more of the log than the store's own spare room holds.
 test "dropping a large checkpoint frees a full disk" {
   set_time_limit(120s)
-  with saved_state.Store = database.open_in("data") {
-    database.upkeep().run(() => {
-      id = CheckpointId(1)
-      layout = Deal { grid: (400, 400), block: (1, 1) }.layout(400, 400)
-      matrix = Matrix { layout, element_size: 1, symmetry: :general }
-      for column in 0..400 {
-        database.change(rules.no_caller(), (state, _) => {
-          state.begin(("ann", "m"), Version { attempt: 1, step: 1 }, step.single(matrix), 1)
-          columns = Strip { worker: column, number: 0 }
-          for row in 0..400 {
-            piece = Piece { rows: Strip { worker: row, number: 0 }, columns }
-            state.add_piece(("ann", "m"), FileId { checkpoint: id, piece, fingerprint: 0 })
-          }
-        })
-      }
-
-      io.make_folders("pieces/1")
-      io.save("pieces/1/all-of-its-pieces", List.filled(20_000_000, u8(1)))
-      Fs.free_bytes = 0
-      database.change(rules.no_caller(), (state, tx) => {
-        tx.allow_when_full()
-        state.drop(("ann", "m"))
+  database.upkeep().run(() => {
+    id = CheckpointId(1)
+    layout = Deal { grid: (400, 400), block: (1, 1) }.layout(400, 400)
+    matrix = Matrix { layout, element_size: 1, symmetry: :general }
+    for column in 0..400 {
+      database.change(rules.no_caller(), (state, _) => {
+        state.begin(("ann", "m"), Version { attempt: 1, step: 1 }, step.single(matrix), 1)
+        columns = Strip { worker: column, number: 0 }
+        for row in 0..400 {
+          piece = Piece { rows: Strip { worker: row, number: 0 }, columns }
+          state.add_piece(("ann", "m"), FileId { checkpoint: id, piece, fingerprint: 0 })
+        }
       })
+    }
 
-      sweep(disk.root())
-      expect piece_files.list_checkpoints(disk.root()).is_empty()
-      expect not database.state().has_pieces(id)
+    io.make_folders("pieces/1")
+    io.save("pieces/1/all-of-its-pieces", List.filled(20_000_000, u8(1)))
+    Fs.free_bytes = 0
+    database.change(rules.no_caller(), (state, tx) => {
+      tx.allow_when_full()
+      state.drop(("ann", "m"))
     })
-  }
+
+    sweep(disk.root())
+    expect piece_files.list_checkpoints(disk.root()).is_empty()
+    expect not database.state().has_pieces(id)
+  })
 }
 
 type FileCount = Int where 0 <= it <= 6
@@ -107,32 +106,30 @@ type Folders = List<Folder> where it.size <= 20
 test "a folder takes only as many rounds as it has files, whatever the others have" (
   folders: Folders,
 ) {
-  with saved_state.Store = database.open_in("data") {
-    database.upkeep().run(() => {
-      for at, folder in folders {
-        id = at + 1
-        seal("m", CheckpointId(id), 1)
-        database.change(rules.no_caller(), (state, _) => state.drop(("ann", "m")))
-        for number in 0..folder.others { Fs.files["pieces/{id}/{number}"] = [1] }
-        for number in 0..folder.stuck {
-          Fs.files["pieces/{id}/stuck-{number}"] = [1]
-          Fs.denied.push("pieces/{id}/stuck-{number}")
-        }
+  database.upkeep().run(() => {
+    for at, folder in folders {
+      id = at + 1
+      seal("m", CheckpointId(id), 1)
+      drop("m")
+      for number in 0..folder.others { Fs.files["pieces/{id}/{number}"] = [1] }
+      for number in 0..folder.stuck {
+        Fs.files["pieces/{id}/stuck-{number}"] = [1]
+        Fs.denied.push("pieces/{id}/stuck-{number}")
       }
+    }
 
-      root = disk.root()
-      var removals = Removals()
-      for round in 1..=13 {
-        _ = take_turns(root, edit removals, 0s)
-        for at, folder in folders {
-          if round > folder.stuck + folder.others {
-            expect Fs.files.count((path, _) => path.starts_with("pieces/{at + 1}/")) == folder.stuck
-            expect Fs.is_folder("pieces/{at + 1}") == (folder.stuck > 0)
-          }
+    root = disk.root()
+    var removals = Removals()
+    for round in 1..=13 {
+      _ = take_turns(root, edit removals, 0s)
+      for at, folder in folders {
+        if round > folder.stuck + folder.others {
+          expect Fs.files.count((path, _) => path.starts_with("pieces/{at + 1}/")) == folder.stuck
+          expect Fs.is_folder("pieces/{at + 1}") == (folder.stuck > 0)
         }
       }
-    })
-  }
+    }
+  })
 }
 
 data Remains { is_dropped: Bool, has_folder: Bool, has_rows: Bool }
@@ -150,18 +147,16 @@ fn leave(remains: Remains, id: CheckpointId) {
 }
 
 test "a sweep leaves nothing of a retired checkpoint, and all of any other" (several: Several) {
-  with saved_state.Store = database.open_in("data") {
-    database.upkeep().run(() => {
-      for at, remains in several { leave(remains, CheckpointId(at + 1)) }
-      sweep(disk.root())
-      for at, remains in several {
-        id = CheckpointId(at + 1)
-        expect database.state().has_pieces(id) == not remains.is_dropped
-        expect piece_files.list_checkpoints(disk.root()).has(id)
-          == (remains.has_folder and not remains.is_dropped)
-      }
-    })
-  }
+  database.upkeep().run(() => {
+    for at, remains in several { leave(remains, CheckpointId(at + 1)) }
+    sweep(disk.root())
+    for at, remains in several {
+      id = CheckpointId(at + 1)
+      expect database.state().has_pieces(id) == not remains.is_dropped
+      expect piece_files.list_checkpoints(disk.root()).has(id)
+        == (remains.has_folder and not remains.is_dropped)
+    }
+  })
 }
 
 fn sync_count() -> Int {
@@ -169,14 +164,12 @@ fn sync_count() -> Int {
 }
 
 test "a sweep of small checkpoints takes one sync, however many there are" (several: Several) {
-  with saved_state.Store = database.open_in("data") {
-    database.upkeep().run(() => {
-      for at, remains in several { leave(remains, CheckpointId(at + 1)) }
-      root = disk.root()
-      earlier = sync_count()
-      sweep(root)
-      expect sync_count() - earlier
-        == Int(several.any(remains => remains.is_dropped and remains.has_rows))
-    })
-  }
+  database.upkeep().run(() => {
+    for at, remains in several { leave(remains, CheckpointId(at + 1)) }
+    root = disk.root()
+    earlier = sync_count()
+    sweep(root)
+    expect sync_count() - earlier
+      == Int(several.any(remains => remains.is_dropped and remains.has_rows))
+  })
 }
