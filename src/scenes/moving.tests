@@ -2,7 +2,7 @@
 import file_details
 import io
 import server/scenarios { start, wait, write_file }
-import ./client { get_whole, put, save, send }
+import ./client { begin, get_whole, put, save, send }
 import ./drawn { SomeWork }
 import ./operator { by_hand, files_in, move, start_on, with_server }
 
@@ -68,6 +68,19 @@ test "if the data folder is renamed during a save, it keeps a whole step" {
     expect send("LATEST job") == "OK {version} 1x2 1 general"
     expect get_whole("job {version}") == letters
     by_hand(() => { expect not io.exists("data") })
+  })
+}
+
+test "a server whose folder is renamed only reads, and writes again once it's put back" {
+  with_server(() => {
+    save("job 1 1", :two_bytes, "ab")
+    move("data", "moved")
+    wait(3s)
+    expect begin("job 1 2", :two_bytes) == "ERR down" and get_whole("job 1 1") == "ab"
+    move("moved", "data")
+    wait(10s)
+    save("job 1 2", :two_bytes, "cd")
+    expect get_whole("job 1 2") == "cd"
   })
 }
 

@@ -5,9 +5,23 @@ import system
 import server/scenarios { kill, start, wait, write_file }
 import ./client { begin, get_whole, put, save, send }
 import ./drawn { SomeWork }
-import ./operator { by_hand, files_in, has_file, move, piece_file, try_to_start, with_server }
+import ./operator {
+  by_hand, files_in, has_file, kill_and_restart, move, piece_file, try_to_start, with_server,
+}
 
 with scenarios
+
+fn reserve_size() -> Size? { files_in("data").get("reserve")?.size }
+
+test "the reserve is made whole after each start, with no request to prompt it" {
+  with_server(() => {
+    wait(3s)
+    expect reserve_size() == 5 << 20
+    kill_and_restart()
+    wait(3s)
+    expect reserve_size() == 5 << 20
+  })
+}
 
 test "a second server on the same folder is refused, and leaves the first its reserve" {
   with_server(() => {
@@ -67,6 +81,41 @@ test "a data folder that has no pieces starts with no checkpoints, even with no 
 
     start([])
     expect send("LATEST job") == "ERR unknown"
+  })
+}
+
+test "only a folder that's named like an id is a stray, and the others are left alone" {
+  with_server(() => {
+    save("job 1 1", :two_bytes, "ab")
+    scenarios.send_sigterm()
+    for folder in ["7", "08", "notes"] { write_file("data/pieces/{folder}/file", "x") }
+    since = scenarios.checkpoint()
+    expect try_to_start() == 4 and since.was_logged("the pieces in the folders [7]")
+
+    move("data/pieces/7", "away")
+    start([])
+    expect get_whole("job 1 1") == "ab"
+    for step in 2..=10 { save("job 1 {step}", :two_bytes, "ab") }
+    wait(3s)
+    by_hand(() => {
+      expect io.list_names("data/pieces").sorted() == ["08", "10", "notes"]
+    })
+
+    expect has_file("data/pieces/08/file") and has_file("data/pieces/notes/file")
+  })
+}
+
+test "with DATA_THERE=1, the server starts on its data, and refuses an empty folder" {
+  with_server(() => {
+    save("job 1 1", :two_bytes, "ab")
+    start(["DATA_THERE=1"])
+    expect get_whole("job 1 1") == "ab"
+
+    scenarios.send_sigterm()
+    move("data", "away")
+    by_hand(() => io.make_folders("data"))
+    expect try_to_start() == 2
+    by_hand(() => { expect io.list_names("data").is_empty() })
   })
 }
 
