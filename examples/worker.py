@@ -5,6 +5,7 @@ set of two matrices:
 
     python3 examples/worker.py PORT TOKEN
 """
+import dataclasses
 import socket
 import struct
 import sys
@@ -37,6 +38,16 @@ def pair(numbers, separator="x"):
     return f"{numbers[0]}{separator}{numbers[1]}"
 
 
+def checksum(words, body):
+    return zlib.crc32(body, zlib.crc32(words.encode()))
+
+
+def put_line(piece, body):
+    """`piece` is the words that say which one it is."""
+    words = f"PUT {piece} {len(body)}"
+    return f"{words} {checksum(words, body)}"
+
+
 class Connection:
     def __init__(self, port, token, host="127.0.0.1"):
         self.socket = socket.create_connection((host, port))
@@ -54,15 +65,16 @@ class Connection:
             raise Refused(*words)
         return words
 
+    def put(self, piece, body):
+        self.ask(put_line(piece, body), body)
+
     def save(self, checkpoint, worker, read_piece):
         """Sends the pieces that the server lacks. To resume, just call it again."""
         address = f"{checkpoint} {pair(worker, ',')}"
         start = 0
         while numbers := [int(word) for word in self.ask(f"MISSING {address} {start}")]:
             for number in numbers:
-                body = read_piece(number)
-                words = f"PUT {address} {number} {len(body)}"
-                self.ask(f"{words} {zlib.crc32(body, zlib.crc32(words.encode()))}", body)
+                self.put(f"{address} {number}", read_piece(number))
             start = numbers[-1] + 1
 
     def load(self, checkpoint, grid, block, worker):
@@ -71,76 +83,82 @@ class Connection:
         _, count = self.ask(f"SHARE {address}")
         for number in range(int(count)):
             line = f"GET {address} {number}"
-            size, checksum = map(int, self.ask(line))
+            size, expected = map(int, self.ask(line))
             body = self.replies.read(size)
-            if len(body) != size or zlib.crc32(body, zlib.crc32(line.encode())) != checksum:
+            if len(body) != size or checksum(line, body) != expected:
                 raise ConnectionError("a piece changed on the way")
             yield body
 
 
-def print_rows(rows, body):
-    values = [value for (value,) in struct.iter_unpack("d", body)]
-    for offset, row in enumerate(rows):
-        print(f"  row {row}:", *(f"{value:2.0f}" for value in values[offset :: len(rows)]))
+# The rest is the demonstration. Its elements are doubles.
+
+SAVING_GRID, SAVING_BLOCK = (2, 3), (1, 1)
+RESTARTING_GRID, RESTARTING_BLOCK = (2, 1), (2, 2)
+
+
+def workers_of(grid):
+    return [(row, column) for row in range(grid[0]) for column in range(grid[1])]
+
+
+@dataclasses.dataclass
+class Matrix:
+    size: tuple
+    symmetry: str
+    first_value: int
+
+    def words(self):
+        return f"{pair(self.size)} 8 {self.symmetry} {pair(SAVING_GRID)} {pair(SAVING_BLOCK)}"
+
+    def piece_bytes(self, worker, number):
+        rows, columns = pieces(self.size, SAVING_GRID, SAVING_BLOCK, worker)[number]
+        values = [
+            self.first_value + 10 * row + column
+            for column in columns
+            for row in rows
+            if self.symmetry == "general" or row >= column
+        ]
+        return struct.pack(f"{len(values)}d", *values)
+
+    def save(self, server, checkpoint, worker):
+        server.save(checkpoint, worker, lambda number: self.piece_bytes(worker, number))
+
+
+def restart(server, checkpoint, shape, heading):
+    """Prints each restarting worker's rows. `shape` is ROWSxCOLUMNS, as LATEST gives it."""
+    size = tuple(map(int, shape.split("x")))
+    for worker in workers_of(RESTARTING_GRID):
+        [(rows, _)] = pieces(size, RESTARTING_GRID, RESTARTING_BLOCK, worker)
+        [body] = server.load(checkpoint, RESTARTING_GRID, RESTARTING_BLOCK, worker)
+        values = [value for (value,) in struct.iter_unpack("d", body)]
+        print(heading, pair(worker, ","))
+        for offset, row in enumerate(rows):
+            print(f"  row {row}:", *(f"{value:2.0f}" for value in values[offset :: len(rows)]))
 
 
 def demo_single(server):
-    size = (5, 5)
-
-    server.ask("BEGIN demo 1 7 5x5 8 lower 2x3 1x1")
-    for worker in [(row, column) for row in range(2) for column in range(3)]:
-
-        def read_piece(number):
-            rows, columns = pieces(size, (2, 3), (1, 1), worker)[number]
-            values = [10 * row + column for column in columns for row in rows if row >= column]
-            return struct.pack(f"{len(values)}d", *values)
-
-        server.save("demo 1 7", worker, read_piece)
+    matrix = Matrix((5, 5), "lower", 0)
+    server.ask(f"BEGIN demo 1 7 {matrix.words()}")
+    for worker in workers_of(SAVING_GRID):
+        matrix.save(server, "demo 1 7", worker)
         print("after worker", pair(worker, ","), *server.ask("STATUS demo 1 7"))
 
-    attempt, step, *_ = server.ask("LATEST demo")
-    for worker in [(0, 0), (1, 0)]:
-        [(rows, _)] = pieces(size, (2, 1), (2, 2), worker)
-        [body] = server.load(f"demo {attempt} {step}", (2, 1), (2, 2), worker)
-        print("restarting worker", pair(worker, ","))
-        print_rows(rows, body)
+    attempt, step, shape, *_ = server.ask("LATEST demo")
+    restart(server, f"demo {attempt} {step}", shape, "restarting worker")
 
 
 def demo_set(server):
-    grid, block = (2, 3), (1, 1)
-
-    # Each label's size, its symmetry, and the value of its first element.
-    matrices = {"fock": ((4, 4), "lower", 100), "orbitals": ((4, 3), "general", 200)}
-    members = [
-        f"{label} {pair(size)} 8 {symmetry} {pair(grid)} {pair(block)}"
-        for label, (size, symmetry, _) in matrices.items()
-    ]
+    matrices = {"fock": Matrix((4, 4), "lower", 100), "orbitals": Matrix((4, 3), "general", 200)}
+    members = [f"{label} {matrix.words()}" for label, matrix in matrices.items()]
     server.ask(f"BEGINSET job 1 7 {' '.join(members)}")
-    for label, (size, symmetry, first) in matrices.items():
-        for worker in [(row, column) for row in range(2) for column in range(3)]:
-
-            def read_piece(number):
-                rows, columns = pieces(size, grid, block, worker)[number]
-                values = [
-                    first + 10 * row + column
-                    for column in columns
-                    for row in rows
-                    if symmetry == "general" or row >= column
-                ]
-                return struct.pack(f"{len(values)}d", *values)
-
-            server.save(f"job/{label} 1 7", worker, read_piece)
+    for label, matrix in matrices.items():
+        for worker in workers_of(SAVING_GRID):
+            matrix.save(server, f"job/{label} 1 7", worker)
         print("after", label, *server.ask("STATUS job 1 7"))
 
     # One LATEST gives the step for all of the matrices, and then four words for each.
     attempt, step, *words = server.ask("LATEST job")
     for label, shape in zip(words[0::4], words[1::4]):
-        size = tuple(map(int, shape.split("x")))
-        for worker in [(0, 0), (1, 0)]:
-            [(rows, _)] = pieces(size, (2, 1), (2, 2), worker)
-            [body] = server.load(f"job/{label} {attempt} {step}", (2, 1), (2, 2), worker)
-            print(label, "on restarting worker", pair(worker, ","))
-            print_rows(rows, body)
+        restart(server, f"job/{label} {attempt} {step}", shape, f"{label} on restarting worker")
 
 
 if __name__ == "__main__":

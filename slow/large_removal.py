@@ -6,7 +6,7 @@ import time
 
 sys.dont_write_bytecode = True
 sys.path.insert(0, str(pathlib.Path(__file__).resolve().parent.parent / "test"))
-from harness import check_small_step_goes, connect, in_parallel, put, running_server, wait_until
+from harness import check_small_step_goes, connect, in_parallel, running_server, wait_until
 
 SIDE = int(sys.argv[1]) if len(sys.argv) > 1 else 512
 WORKERS = 64
@@ -16,7 +16,7 @@ def save_rows(first):
     server = connect("ann")
     for row in range(first, SIDE, WORKERS):
         for column in range(SIDE):
-            put(server, f"big 1 1 {row},{column} 0", b"x")
+            server.put(f"big 1 1 {row},{column} 0", b"x")
 
 
 with running_server() as pieces:

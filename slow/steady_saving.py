@@ -9,7 +9,7 @@ import time
 
 sys.dont_write_bytecode = True
 sys.path.insert(0, str(pathlib.Path(__file__).resolve().parent.parent / "test"))
-from harness import connect, in_parallel, put, running_server
+from harness import connect, in_parallel, running_server
 
 WORKERS, PIECES, STEPS = 256, 4, 16
 PIECE_SIZE = 2 << 20
@@ -27,7 +27,7 @@ def save(worker):
     for step in range(1, STEPS + 1):
         server.ask(f"BEGIN job 1 {step} 524288x512 8 general {WORKERS}x1 64x64")
         for number in range(PIECES):
-            put(server, f"job 1 {step} {worker},0 {number}", piece(step, worker, number))
+            server.put(f"job 1 {step} {worker},0 {number}", piece(step, worker, number))
         all_sent.wait()
 
 

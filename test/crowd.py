@@ -7,11 +7,10 @@ import pathlib
 import resource
 import subprocess
 import sys
-import zlib
 
 sys.dont_write_bytecode = True
 sys.path.insert(0, str(pathlib.Path(__file__).resolve().parent.parent / "examples"))
-from worker import Connection, Refused
+from worker import Connection, Refused, put_line
 
 PORT = int(os.environ["PORT"])
 TOKEN = "a-token-for-this-test-only"
@@ -46,9 +45,8 @@ def save_at_once(workers, columns):
     workers[0].ask(f"BEGIN m 1 1 {count * 512}x{columns} 8 general {count}x1 64x64")
     body = bytes(512 * columns * 8)
     for row, worker in enumerate(workers):
-        words = f"PUT m 1 1 {row},0 0 {len(body)}"
-        checksum = zlib.crc32(body, zlib.crc32(words.encode()))
-        worker.socket.sendall(f"{words} {checksum}\n".encode() + body[:-1])
+        line = put_line(f"m 1 1 {row},0 0", body)
+        worker.socket.sendall(f"{line}\n".encode() + body[:-1])
     for worker in workers:
         worker.socket.sendall(body[-1:])
     replies = collections.Counter(worker.replies.readline() for worker in workers)

@@ -7,7 +7,6 @@ import subprocess
 import sys
 import tempfile
 import time
-import zlib
 
 PROJECT = pathlib.Path(__file__).resolve().parent.parent
 sys.path.insert(0, str(PROJECT / "examples"))
@@ -42,11 +41,6 @@ def running_server(*flags):
             server.wait()
 
 
-def put(server, piece, body):
-    words = f"PUT {piece} {len(body)}"
-    server.ask(f"{words} {zlib.crc32(body, zlib.crc32(words.encode()))}", body)
-
-
 def in_parallel(count, work):
     with concurrent.futures.ThreadPoolExecutor(count) as pool:
         list(pool.map(work, range(count)))
@@ -65,7 +59,7 @@ def check_small_step_goes(pieces, step):
     earlier = set(pieces.iterdir())
     bob = connect("bob")
     bob.ask(f"BEGIN j 1 {step} {TWO_BYTES}")
-    put(bob, f"j 1 {step} 0,0 0", b"a")
+    bob.put(f"j 1 {step} 0,0 0", b"a")
     [folder] = set(pieces.iterdir()) - earlier
     bob.ask(f"ABANDON j 1 {step}")
     took = wait_until(5, lambda: not folder.exists(), "the small step's file is still there")

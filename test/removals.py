@@ -7,7 +7,7 @@ import sys
 import time
 
 sys.dont_write_bytecode = True
-from harness import check_small_step_goes, connect, put, running_server, wait_until
+from harness import check_small_step_goes, connect, running_server, wait_until
 
 FILES = 150_000
 
@@ -19,7 +19,7 @@ def save_set(pieces, name, count):
     members = " ".join(f"{label} 1x1 1 general 1x1 1x1" for label in range(count))
     ann.ask(f"BEGINSET {name} 1 1 {members}")
     for label in range(count):
-        put(ann, f"{name}/{label} 1 1 0,0 0", b"x")
+        ann.put(f"{name}/{label} 1 1 0,0 0", b"x")
     return set(pieces.iterdir()) - earlier
 
 
