@@ -9,7 +9,7 @@ import time
 
 sys.dont_write_bytecode = True
 sys.path.insert(0, str(pathlib.Path(__file__).resolve().parent.parent / "test"))
-from harness import connect, in_parallel, running_server
+from harness import Server, connect, in_parallel
 
 WORKERS, PIECES, STEPS = 256, 4, 16
 PIECE_SIZE = 2 << 20
@@ -23,11 +23,11 @@ def piece(step, worker, number):
 
 
 def save(worker):
-    server = connect("ann")
+    ann = connect("ann")
     for step in range(1, STEPS + 1):
-        server.ask(f"BEGIN job 1 {step} 524288x512 8 general {WORKERS}x1 64x64")
+        ann.ask(f"BEGIN job 1 {step} 524288x512 8 general {WORKERS}x1 64x64")
         for number in range(PIECES):
-            server.put(f"job 1 {step} {worker},0 {number}", piece(step, worker, number))
+            ann.put(f"job 1 {step} {worker},0 {number}", piece(step, worker, number))
         all_sent.wait()
 
 
@@ -47,12 +47,12 @@ def disk_use(pieces):
     return total
 
 
-with running_server("--quota-gib", "4") as pieces:
+with Server("--quota-gib", "4") as server:
     began, peak = time.monotonic(), 0
     job = threading.Thread(target=in_parallel, args=(WORKERS, save), daemon=True)
     job.start()
     while job.is_alive():
-        peak = max(peak, disk_use(pieces))
+        peak = max(peak, disk_use(server.pieces))
         job.join(0.05)
     print(f"saving took {time.monotonic() - began:.0f} s, and at most {peak / 2**30:.2f} GiB")
     assert peak <= 5 << 30

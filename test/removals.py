@@ -7,28 +7,28 @@ import sys
 import time
 
 sys.dont_write_bytecode = True
-from harness import check_small_step_goes, connect, running_server, wait_until
+from harness import Server, check_small_step_goes, connect, wait_until
 
 FILES = 150_000
 
 
-def save_set(pieces, name, count):
+def save_set(server, name, count):
     """Returns the folders of its matrices."""
-    earlier = set(pieces.iterdir())
+    earlier = server.folders()
     ann = connect("ann")
     members = " ".join(f"{label} 1x1 1 general 1x1 1x1" for label in range(count))
     ann.ask(f"BEGINSET {name} 1 1 {members}")
     for label in range(count):
         ann.put(f"{name}/{label} 1 1 0,0 0", b"x")
-    return set(pieces.iterdir()) - earlier
+    return server.folders() - earlier
 
 
 def check(set_sizes):
     print("sets of", set_sizes)
-    with running_server() as pieces:
+    with Server() as server:
         folders = []
         for name, size in enumerate(set_sizes):
-            folders += save_set(pieces, name, size)
+            folders += save_set(server, name, size)
         for folder in folders:
             for number in range(FILES // len(folders)):
                 (folder / str(number)).write_bytes(b"x")
@@ -38,8 +38,8 @@ def check(set_sizes):
             connect("ann").ask(f"DROP {name}")
         time.sleep(random.uniform(2, 2.5))
         for step in range(3):
-            check_small_step_goes(pieces, step)
-        wait_until(300, lambda: not any(pieces.iterdir()), "the large ones are still there")
+            check_small_step_goes(server, step)
+        wait_until(300, lambda: not server.folders(), "the large ones are still there")
 
 
 check([1])

@@ -4,20 +4,15 @@ save. To try a larger matrix than the gate does, pass its number of rows."""
 import array
 import concurrent.futures
 import itertools
-import os
-import pathlib
 import random
 import subprocess
 import sys
 import time
 
 sys.dont_write_bytecode = True
-EXAMPLES = pathlib.Path(__file__).resolve().parent.parent / "examples"
-sys.path.insert(0, str(EXAMPLES))
-from worker import Connection, Refused, pair, pieces
+from harness import EXAMPLES, PORT, Server, connect, token_of, wait_until
+from worker import Refused, pair, pieces, workers_of
 
-PORT = int(os.environ["PORT"])
-TOKEN = "a-token-for-this-test-only"
 N = int(sys.argv[1]) if len(sys.argv) > 1 else 4_500
 
 # The element at (row, column) of the lower triangle is BITS[row + SKEW * column]. Those are random
@@ -49,14 +44,14 @@ def piece_bytes(rows, columns, with_mirror):
 
 
 def save(step, grid, block, worker):
-    server = Connection(PORT, TOKEN)
+    ann = connect("ann")
     mine = pieces((N, N), grid, block, worker)
-    server.ask(f"BEGIN fock 1 {step} {N}x{N} 8 lower {pair(grid)} {pair(block)}")
-    server.save(f"fock 1 {step}", worker, lambda number: piece_bytes(*mine[number], False))
+    ann.ask(f"BEGIN fock 1 {step} {N}x{N} 8 lower {pair(grid)} {pair(block)}")
+    ann.save(f"fock 1 {step}", worker, lambda number: piece_bytes(*mine[number], False))
 
 
 def load(step, grid, block, worker):
-    bodies = Connection(PORT, TOKEN).load(f"fock 1 {step}", grid, block, worker)
+    bodies = connect("ann").load(f"fock 1 {step}", grid, block, worker)
     for piece, body in zip(pieces((N, N), grid, block, worker), bodies, strict=True):
         assert body == piece_bytes(*piece, True), f"worker {worker} got the wrong bytes"
 
@@ -69,46 +64,33 @@ def save_member(step, label):
     """Each worker lists the set's matrices in an order of its own."""
     members = [f"{each} 512x512 {1 + int(each) % 8} general 1x1 64x64" for each in LABELS]
     random.Random(label).shuffle(members)
-    server = Connection(PORT, TOKEN)
-    server.ask(f"BEGINSET {SET} 1 {step} {' '.join(members)}")
-    server.save(f"{SET}/{label} 1 {step}", (0, 0), lambda _: member_bytes(label, step))
+    ann = connect("ann")
+    ann.ask(f"BEGINSET {SET} 1 {step} {' '.join(members)}")
+    ann.save(f"{SET}/{label} 1 {step}", (0, 0), lambda _: member_bytes(label, step))
 
 
 def check_set(step):
-    server = Connection(PORT, TOKEN)
-    latest = server.ask(f"LATEST {SET}")
+    ann = connect("ann")
+    latest = ann.ask(f"LATEST {SET}")
     assert latest[:2] == ["1", str(step)] and latest[2::4] == LABELS
     for label in LABELS:
-        bodies = server.load(f"{SET}/{label} 1 {step}", (1, 1), (7, 7), (0, 0))
+        bodies = ann.load(f"{SET}/{label} 1 {step}", (1, 1), (7, 7), (0, 0))
         assert list(bodies) == [member_bytes(label, step)], f"{label} got the wrong bytes"
-
-
-def start_workers(pool, work, step, grid, block):
-    workers = itertools.product(range(grid[0]), range(grid[1]))
-    return [pool.submit(work, step, grid, block, worker) for worker in workers]
 
 
 def run_workers(pool, work, step, grid, block):
     began = time.monotonic()
-    for worker in start_workers(pool, work, step, grid, block):
+    for worker in [pool.submit(work, step, grid, block, worker) for worker in workers_of(grid)]:
         worker.result()
     print(f"{work.__name__} on {pair(grid)} by {pair(block)}: {time.monotonic() - began:.1f} s")
 
 
-def start_server():
-    command = [os.environ["PROGRAM"], "--listen", f"127.0.0.1:{PORT}", "--data", "data"]
-    environment = {**os.environ, "TOKENS": f"test:{TOKEN}"}
-    server = subprocess.Popen(command, env=environment, stdout=subprocess.PIPE, umask=0)
-    assert server.stdout.readline().startswith(b"listening")
-    return server
-
-
 def check_largest_piece():
-    server = Connection(PORT, TOKEN)
+    ann = connect("ann")
     body = random.randbytes(512 * 512 * 32)
-    server.ask("BEGIN wide 1 1 512x512 32 general 1x1 64x64")
-    server.save("wide 1 1", (0, 0), lambda _: body)
-    assert list(server.load("wide 1 1", (1, 1), (7, 7), (0, 0))) == [body]
+    ann.ask("BEGIN wide 1 1 512x512 32 general 1x1 64x64")
+    ann.save("wide 1 1", (0, 0), lambda _: body)
+    assert list(ann.load("wide 1 1", (1, 1), (7, 7), (0, 0))) == [body]
 
 
 def reply_to(request):
@@ -121,7 +103,7 @@ def reply_to(request):
 
 def check_abandon_races():
     """The server's cores take ABANDON and the last piece at about the same time."""
-    worker, other = Connection(PORT, TOKEN), Connection(PORT, TOKEN)
+    worker, other = connect("ann"), connect("ann")
 
     def abandon(checkpoint):
         time.sleep(random.uniform(0, 0.005))
@@ -138,15 +120,8 @@ def check_abandon_races():
             assert replies in [("OK", "sealed", "OK"), ("unknown", "OK", "unknown")], replies
 
 
-def check_swept(folder_count):
-    deadline = time.monotonic() + 30
-    while len(os.listdir("data/pieces")) != folder_count:
-        assert time.monotonic() < deadline, "the abandoned set's files are still there"
-        time.sleep(0.1)
-
-
 def check_demo():
-    command = [sys.executable, EXAMPLES / "worker.py", str(PORT), TOKEN]
+    command = [sys.executable, EXAMPLES / "worker.py", str(PORT), token_of("ann")]
     output = subprocess.check_output(command, text=True)
     assert "  row 2: 20 21 22 32 42\n" in output
     assert "after fock saving 10 22\nafter orbitals sealed\n" in output
@@ -154,32 +129,29 @@ def check_demo():
     assert "orbitals on restarting worker 1,0\n  row 2: 220 221 222\n" in output
 
 
-def check_private_files():
-    """The server was started with a umask of 0, so only its own modes keep other users out."""
-    saved = [pathlib.Path("data"), *pathlib.Path("data").rglob("*")]
+def check_private_files(data):
+    saved = [data, *data.rglob("*")]
     assert any(path.is_file() and path.parent.parent.name == "pieces" for path in saved)
     assert [path for path in saved if path.stat().st_mode & 0o077] == []
 
 
 def main():
-    server = start_server()
-    try:
+    with Server() as server:
         with concurrent.futures.ProcessPoolExecutor(8) as pool:
             run_workers(pool, save, 6, (2, 3), (64, 64))
             list(pool.map(save_member, itertools.repeat(6), LABELS))
             list(pool.map(save_member, itertools.repeat(7), LABELS[:-1]))
 
             # The last worker of step 7 doesn't start, so that step can't be sealed before the kill.
-            workers = list(itertools.product(range(4), range(4)))[:-1]
+            workers = workers_of((4, 4))[:-1]
             saves = [pool.submit(save, 7, (4, 4), (100, 100), worker) for worker in workers]
             saves[0].result()
             server.kill()
-            server.wait()
             concurrent.futures.wait(saves)
 
-            server = start_server()
-            assert Connection(PORT, TOKEN).ask("MISSING fock 1 7 0,0 0") == []
-            assert Connection(PORT, TOKEN).ask("LATEST fock")[:2] == ["1", "6"]
+            server.start()
+            assert connect("ann").ask("MISSING fock 1 7 0,0 0") == []
+            assert connect("ann").ask("LATEST fock")[:2] == ["1", "6"]
             run_workers(pool, load, 6, (5, 1), (48, 48))
 
             check_set(6)
@@ -187,28 +159,25 @@ def main():
             check_set(7)
 
             run_workers(pool, save, 7, (4, 4), (100, 100))
-            assert Connection(PORT, TOKEN).ask("LATEST fock")[:2] == ["1", "7"]
+            assert connect("ann").ask("LATEST fock")[:2] == ["1", "7"]
             run_workers(pool, load, 7, (11, 13), (64, 32))
 
             # The largest set is given up, and the server is killed before it can sweep that.
             list(pool.map(save_member, itertools.repeat(8), LABELS[:-1]))
-            Connection(PORT, TOKEN).ask(f"ABANDON {SET} 1 8")
+            connect("ann").ask(f"ABANDON {SET} 1 8")
             server.kill()
-            server.wait()
 
-            server = start_server()
+            server.start()
             assert reply_to(lambda: save_member(8, LABELS[-1])) == "stale"
-            check_swept(1 + len(LABELS))
+            in_use = 1 + len(LABELS)
+            wait_until(30, lambda: len(server.folders()) == in_use, "the set is still there")
             check_set(7)
 
         check_abandon_races()
         check_largest_piece()
         check_demo()
-        server.terminate()
-        assert server.wait(30) == 0
-        check_private_files()
-    finally:
-        server.kill()
+        server.shut_down()
+        check_private_files(server.data)
 
 
 if __name__ == "__main__":
