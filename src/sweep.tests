@@ -173,3 +173,15 @@ test "a sweep of small checkpoints takes one sync, however many there are" (seve
       == Int(several.any(remains => remains.is_dropped and remains.has_rows))
   })
 }
+
+test "once the sweeper has been stopped, no piece waits for it" {
+  database.upkeep().run(() => {
+    root = disk.root()
+    later = CheckpointId(9)
+    _ = tasks.all(
+      () => tasks.within(1s, () => keep_removing_files(root)),
+      () => { expect not Pace.try_to_spend(later, 1) },
+    )
+    expect Pace.try_to_spend(later, 1)
+  })
+}
