@@ -8,7 +8,7 @@ import ./gather
 import ./layout { Axis, Deal, Layout, Piece, Worker }
 import ./matrix { Matrix }
 import ./pace
-import ./piece_files { FileId, Root }
+import ./piece_files { FileId, PiecesFolder }
 import ./protocol { PieceAddress, Reply, Request, Target }
 import ./quota { Gibibytes }
 import ./rejection { Rejection }
@@ -19,8 +19,8 @@ import ./step { Checkpoint, CheckpointId, Member, Members, Name, Step, Version }
 
 const max_listed_pieces = 1_000
 
-// `folder` holds the pieces' files, and `quota` is for each owner.
-pub data Storage { folder: read Root, quota: Gibibytes }
+// `quota` is for each owner.
+pub data Storage { pieces_folder: read PiecesFolder, quota: Gibibytes }
 
 // A client that has signed in.
 pub data Session { owner: Text, storage: Storage }
@@ -177,7 +177,7 @@ fn Session.put(self, target: Target, address: PieceAddress, bytes: [u8]) {
   // The file that's recorded is the one that was saved, and it's these bytes for this address.
   claim before State.add_piece(_, key, file) {
     key == (@owner, target.name)
-      and piece_files.save(root: @storage.folder, id: file, bytes: bytes) returned _
+      and piece_files.save(pieces_folder: @storage.pieces_folder, id: file, bytes: bytes) returned _
       and file.fingerprint == piece_files.fingerprint(bytes)
       and any Session.find(_, _, asked) returned found {
         asked == target
@@ -211,13 +211,13 @@ fn Session.put(self, target: Target, address: PieceAddress, bytes: [u8]) {
   }
 
   upload = @plan_upload(database.state(), target, address, bytes) else return
-  if upload.is_repeat and is_on_disk(@storage.folder, upload, bytes) { return }
+  if upload.is_repeat and is_on_disk(@storage.pieces_folder, upload, bytes) { return }
 
   Upload { file, column_sizes, .. } = upload
   pace.wait_for_space(file.checkpoint, piece_files.file_size(column_sizes))
   {
     _permit = Reserve.begin_save()
-    piece_files.save(@storage.folder, file, column_sizes, bytes)
+    piece_files.save(@storage.pieces_folder, file, column_sizes, bytes)
   } catch e {
     check_not_retired(file.checkpoint)
     fail e
@@ -228,14 +228,14 @@ fn Session.put(self, target: Target, address: PieceAddress, bytes: [u8]) {
 
     state.add_piece((@owner, target.name), file)
   }) catch e {
-    discard_if_beaten(@storage.folder, database.state(), file)
+    discard_if_beaten(@storage.pieces_folder, database.state(), file)
     fail e
   }
 }
 
 // Removes a file if its piece has been recorded with other bytes, which is final. Until then,
 // another upload of the same bytes may be about to record it.
-fn discard_if_beaten(folder: Root, state: State, file: FileId) {
+fn discard_if_beaten(pieces_folder: PiecesFolder, state: State, file: FileId) {
   // **A recorded file is never removed.**
   claim before piece_files.remove(_, removed) {
     state.file_of(removed.checkpoint, removed.piece) is some(recorded) and recorded != removed
@@ -243,16 +243,16 @@ fn discard_if_beaten(folder: Root, state: State, file: FileId) {
 
   recorded = state.file_of(file.checkpoint, file.piece) else return
   if recorded == file { return }
-  piece_files.remove(folder, file) catch e { Log.line("can't remove a refused piece: {e}") }
+  piece_files.remove(pieces_folder, file) catch e { Log.line("can't remove a refused piece: {e}") }
 }
 
 // A repeat is of a piece that has been recorded already.
 data Upload { file: FileId, column_sizes: List<Size>, is_repeat: Bool }
 
 // Returns false if the file is damaged, and fails if it's sound but has other bytes.
-fn is_on_disk(folder: Root, upload: Upload, bytes: [u8]) -> Bool {
+fn is_on_disk(pieces_folder: PiecesFolder, upload: Upload, bytes: [u8]) -> Bool {
   is_same = piece_files.holds(
-    folder, upload.file, upload.column_sizes, bytes,
+    pieces_folder, upload.file, upload.column_sizes, bytes,
   ) catch piece_files.Damaged(damaged) {
     Log.line("a piece that was sent again is to be mended: {damaged}")
     return false
@@ -403,9 +403,9 @@ fn Session.get(self, state: State, target: Target, deal: Deal, address: PieceAdd
     any gather.gather(_, _, _, _, _, _) returned bytes { bytes == result }
   }
 
-  claim before gather.gather(folder, checkpoint, layout, piece, _, _) {
+  claim before gather.gather(pieces_folder, checkpoint, layout, piece, _, _) {
     Layout { rows, columns } = checkpoint.matrix.layout
-    identical(folder, @storage.folder)
+    identical(pieces_folder, @storage.pieces_folder)
       and checkpoint == state.series_of((@owner, target.name)).sealed?.find(target.label)
       and checkpoint.version == target.version
       and layout.rows == Axis { size: rows.size, block: deal.block.0, workers: deal.grid.0 }
@@ -419,7 +419,7 @@ fn Session.get(self, state: State, target: Target, deal: Deal, address: PieceAdd
 
   checkpoint = @find_sealed(state, target)
   layout = checkpoint.matrix.dealt_by(deal)
-  gather.gather(@storage.folder, checkpoint, layout, find_piece(layout, address), piece => {
+  gather.gather(@storage.pieces_folder, checkpoint, layout, find_piece(layout, address), piece => {
     (state.file_of(checkpoint.id, piece) else piece_is_lost()).fingerprint
   }) catch e {
     check_not_retired(checkpoint.id)

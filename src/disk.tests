@@ -1,6 +1,8 @@
 // Helpers for the tests that have a fake disk.
 import io
-import ./piece_files { Root }
+import ./piece_files { PiecesFolder }
 
 // Opens the folder "pieces".
-pub fn root() -> Root { piece_files.open_root(io.Folder.open_to_edit(".")) }
+pub fn pieces_folder() -> PiecesFolder {
+  piece_files.open_pieces_folder(io.Folder.open_to_edit("."))
+}

@@ -5,7 +5,7 @@ part proofs/gather
 import ./elements { Elements }
 import ./layout { Axis, Index, Layout, Offset, Piece, Strip }
 import ./matrix { ElementSize, Matrix }
-import ./piece_files { FileId, Reader, Root }
+import ./piece_files { FileId, PiecesFolder, Reader }
 import ./step { Checkpoint }
 
 // A row or a column of the new piece. `offset` is its place in the saved strip that holds it, and
@@ -72,7 +72,7 @@ fn moves_by_strip(saved: Axis, indexes: [Index], stride: Size) -> Moves {
 // Returns the whole of a piece of `layout`, column by column. `sent` is only for the claims. They
 // hold whatever it is, so callers leave it out.
 pub fn gather(
-  folder: Root,
+  pieces_folder: PiecesFolder,
   checkpoint: Checkpoint,
   layout: Layout,
   piece: Piece,
@@ -103,8 +103,8 @@ pub fn gather(
   }
 
   // It opens only this checkpoint's files, and only for pieces that workers have to send.
-  claim before piece_files.open(root, file, columns) {
-    identical(root, folder)
+  claim before piece_files.open(opened_in, file, columns) {
+    identical(opened_in, pieces_folder)
       and file.checkpoint == checkpoint.id
       and checkpoint.matrix.layout.has(file.piece)
       and not checkpoint.matrix.skips(file.piece)
@@ -128,7 +128,7 @@ pub fn gather(
   row_moves = moves_by_strip(saved.layout.rows, rows, row_stride)
   column_moves = moves_by_strip(saved.layout.columns, columns, column_stride)
   proof stored_half_leads_to_block(saved, goal, rows, columns, row_moves, column_moves)
-  copy_stored(folder, checkpoint, row_moves, column_moves, edit bytes, fingerprint_of, goal)
+  copy_stored(pieces_folder, checkpoint, row_moves, column_moves, edit bytes, fingerprint_of, goal)
   proof fills_each_position(
     saved, goal, rows, row_stride, columns, column_stride, row_moves, column_moves, bytes,
   )
@@ -139,7 +139,7 @@ pub fn gather(
     mirrored_rows = moves_by_strip(saved.layout.columns, rows, row_stride)
     proof mirrored_half_leads_to_block(saved, goal, rows, columns, mirrored_rows, mirrored_columns)
     copy_stored(
-      folder,
+      pieces_folder,
       checkpoint,
       mirrored_columns,
       mirrored_rows,
@@ -166,7 +166,7 @@ pub fn gather(
 
 // Copies each stored element that's in one of these saved rows and one of these saved columns.
 fn copy_stored(
-  folder: Root,
+  pieces_folder: PiecesFolder,
   checkpoint: Checkpoint,
   rows: Moves,
   columns: Moves,
@@ -206,7 +206,7 @@ fn copy_stored(
       if saved.skips(piece) { continue }
 
       file = FileId { checkpoint: checkpoint.id, piece, fingerprint: fingerprint_of(piece) }
-      reader = piece_files.open(folder, file, saved.layout.columns.strip_size(column_strip))
+      reader = piece_files.open(pieces_folder, file, saved.layout.columns.strip_size(column_strip))
       copy_from_piece(saved, reader, row_moves, column_moves, edit buffer, edit bytes, goal)
     }
   }

@@ -18,19 +18,19 @@ fn file_of(piece: Piece) -> FileId {
 }
 
 fn expect_restart(saved: Matrix, deal: Deal) {
-  root = disk.root()
+  pieces_folder = disk.pieces_folder()
   for tile in model.tiles(saved.layout.rows, saved.layout.columns) {
     piece = piece_of(saved.layout, tile)
     bytes = tile.saved_bytes(saved)
     if bytes.is_empty() { continue }
-    piece_files.save(root, file_of(piece), saved.column_sizes(piece), bytes)
+    piece_files.save(pieces_folder, file_of(piece), saved.column_sizes(piece), bytes)
   }
 
   version = step.Version { attempt: 1, step: 1 }
   checkpoint = Checkpoint { id: CheckpointId(1), version, matrix: saved }
   layout = saved.dealt_by(deal)
   for tile in model.tiles(layout.rows, layout.columns) {
-    bytes = gather(root, checkpoint, layout, piece_of(layout, tile), _ => 0)
+    bytes = gather(pieces_folder, checkpoint, layout, piece_of(layout, tile), _ => 0)
     expect bytes == tile.whole_bytes(saved)
   }
 }

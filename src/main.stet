@@ -77,7 +77,7 @@ fn serve(address: net.Address, tokens: config.Tokens, storage: Storage) {
     port => Console.line("listening on {address.line_with_port(port)}"),
     connection => talk.handle_connection(edit connection, tokens, storage),
     talk.send_goodbye,
-    background: () => _ = tasks.all(reserve.keep_topped_up, () => sweep.run(storage.folder)),
+    background: () => _ = tasks.all(reserve.keep_topped_up, () => sweep.run(storage.pieces_folder)),
   )
   if not has_listened { tasks.quit(1) }
 }
@@ -92,8 +92,8 @@ fn main() {
   found = data_folder.prepare(path)
   with saved_state.Store = database.open_in(path) {
     folder = data_folder.open_beside_store(path, found)
-    pieces = data_folder.open_pieces(folder, database.state())
-    storage = Storage { folder: pieces, quota: options.quota_gib }
+    pieces_folder = data_folder.open_pieces(folder, database.state())
+    storage = Storage { pieces_folder, quota: options.quota_gib }
     with Reserve = reserve.Room(folder), Pace = pace.Ledger() {
       database.upkeep()
         .run(() => cores.each(cores.count(), _ => serve(options.listen, tokens, storage)))

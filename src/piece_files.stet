@@ -21,20 +21,20 @@ pub data Damaged { path: Text }
 
 // The folder of pieces. It's held open, and never looked up by its path again, since another folder
 // may have taken that name. A link is never followed, so every use of one fails.
-pub type Root = open(io.Folder) | link(io.Error)
+pub type PiecesFolder = open(io.Folder) | link(io.Error)
 
 // Opens the data folder's folder of pieces, which is made if it's missing.
-pub fn open_root(data: io.Folder) -> Root {
+pub fn open_pieces_folder(data_folder: io.Folder) -> PiecesFolder {
   {
-    data.make_folders("pieces")
-    Root.open(data.subfolder("pieces"))
+    data_folder.make_folders("pieces")
+    PiecesFolder.open(data_folder.subfolder("pieces"))
   } catch e {
     if e.reason is not :link { fail e }
     :link(e)
   }
 }
 
-fn Root.folder(self) -> read io.Folder {
+fn PiecesFolder.opened(self) -> read io.Folder {
   match self {
     :open(folder) => folder
     :link(e) => fail e
@@ -89,7 +89,7 @@ pub fn file_size(column_sizes: [Size]) -> Size {
 }
 
 // The file is durable when this returns.
-pub fn save(root: Root, id: FileId, column_sizes: [Size], bytes: [u8]) {
+pub fn save(pieces_folder: PiecesFolder, id: FileId, column_sizes: [Size], bytes: [u8]) {
   require column_sizes.sum() == bytes.size
 
   claim if succeeds {
@@ -101,39 +101,39 @@ pub fn save(root: Root, id: FileId, column_sizes: [Size], bytes: [u8]) {
   }
 
   entries = entries_of(id, column_sizes, bytes)
-  root.folder().make_folders(folder_of(id.checkpoint))
-  root.folder().save_with(id.path(), add => {
+  pieces_folder.opened().make_folders(folder_of(id.checkpoint))
+  pieces_folder.opened().save_with(id.path(), add => {
     add(entries)
     add(bytes)
   })
 }
 
-pub fn remove(root: Root, id: FileId) { root.folder().remove(id.path()) }
+pub fn remove(pieces_folder: PiecesFolder, id: FileId) { pieces_folder.opened().remove(id.path()) }
 
 // Returns the checkpoints that have a folder.
-pub fn list_checkpoints(root: Root) -> List<CheckpointId> {
-  root.folder().list_names().filter_map(name => {
+pub fn list_checkpoints(pieces_folder: PiecesFolder) -> List<CheckpointId> {
+  pieces_folder.opened().list_names().filter_map(name => {
     id = CheckpointId(try name.parse_digits(10))
     if name == folder_of(id) { id } else { none }
   })
 }
 
 // A folder may have millions of names, so they're read a batch at a time. The last batch is empty.
-fn next_names(folder: io.Folder) -> List<Text> {
-  match FileInfo.read_names(folder.handle, false) {
+fn next_names(matrix_folder: io.Folder) -> List<Text> {
+  match FileInfo.read_names(matrix_folder.handle, false) {
     :ok(entries) => entries.map(entry => entry.text())
-    :failed(reason) => fail folder.error("", reason)
+    :failed(reason) => fail matrix_folder.error("", reason)
   }
 }
 
-pub fn is_empty(root: Root, checkpoint: CheckpointId) -> Bool {
-  next_names(root.folder().subfolder(folder_of(checkpoint))).is_empty()
+pub fn is_empty(pieces_folder: PiecesFolder, checkpoint: CheckpointId) -> Bool {
+  next_names(pieces_folder.opened().subfolder(folder_of(checkpoint))).is_empty()
 }
 
 // Returns the size of what it removed.
-fn remove_entry(folder: io.Folder, name: Str) -> Size {
-  size = folder.stat(name)?.size else 0
-  folder.remove_tree(name, durable: false)
+fn remove_entry(matrix_folder: io.Folder, name: Str) -> Size {
+  size = matrix_folder.stat(name)?.size else 0
+  matrix_folder.remove_tree(name, durable: false)
   size
 }
 
@@ -145,16 +145,16 @@ pub data Leftovers { count: Size = 0, failure: io.Error? = none }
 //
 // A power loss may bring the folder back, and the sweeper then finds it again.
 pub fn remove_checkpoint(
-  root: Root,
+  pieces_folder: PiecesFolder,
   checkpoint: CheckpointId,
   edit left: Leftovers,
   deadline: MonotonicTime,
   on_freed: fn(Size),
 ) -> Bool {
-  folder = root.folder().subfolder(folder_of(checkpoint))
+  matrix_folder = pieces_folder.opened().subfolder(folder_of(checkpoint))
   var to_skip = left.count  // They come first, and mustn't take up every turn.
   loop {
-    names = next_names(folder)
+    names = next_names(matrix_folder)
     if names.is_empty() { break }
     for name in names {
       if not tasks.yield_now() { return false }
@@ -163,7 +163,7 @@ pub fn remove_checkpoint(
         continue
       }
 
-      on_freed(remove_entry(folder, name)) catch e {
+      on_freed(remove_entry(matrix_folder, name)) catch e {
         left = Leftovers { count: left.count + 1, failure: e }
       }
 
@@ -172,18 +172,19 @@ pub fn remove_checkpoint(
   }
 
   if left.failure is some(e) { fail e }
-  root.folder().remove(folder_of(checkpoint), durable: false)
+  pieces_folder.opened().remove(folder_of(checkpoint), durable: false)
   true
 }
 
 pub type Reader { pub readonly id: FileId, file: io.File, seed: u32, entries: List<u8> }
 
 // `width` is the number of columns in the piece.
-pub fn open(root: Root, id: FileId, width: Offset) -> Reader {
+pub fn open(pieces_folder: PiecesFolder, id: FileId, width: Offset) -> Reader {
   claim if succeeds { result.id == id }
 
-  file = root.folder().open(id.path()) catch io.Error { reason: :missing, path: name, .. } {
-    fail Damaged { path: name }
+  file = pieces_folder.opened().open(id.path()) catch e {
+    if e.reason is not :missing { fail e }
+    fail Damaged { path: e.path }
   }
 
   entries = file.read_exact(0, width * entry_size) else fail Damaged { path: file.name }
@@ -214,10 +215,10 @@ pub fn Reader.read_column(self, column: Offset, edit into: [u8]) {
 }
 
 // Returns whether a saved piece has exactly these bytes.
-pub fn holds(root: Root, id: FileId, column_sizes: [Size], bytes: [u8]) -> Bool {
+pub fn holds(pieces_folder: PiecesFolder, id: FileId, column_sizes: [Size], bytes: [u8]) -> Bool {
   require column_sizes.sum() == bytes.size, column_sizes.size <= layout.max_strip_size
 
-  reader = open(root, id, column_sizes.size)
+  reader = open(pieces_folder, id, column_sizes.size)
   var end = 0
   for column, size in column_sizes {
     var saved = List.filled(size, u8(0))
@@ -232,7 +233,7 @@ pub fn holds(root: Root, id: FileId, column_sizes: [Size], bytes: [u8]) -> Bool 
 // **A column reads back as it was saved,** if its file still holds what `save` put there: the
 // entries and then the bytes. Nothing calls this.
 pub fn reads_back(
-  root: Root,
+  pieces_folder: PiecesFolder,
   id: FileId,
   column_sizes: [Size],
   bytes: [u8],
@@ -244,7 +245,7 @@ pub fn reads_back(
   claim every contents: List<u8> {
     header_size = column_sizes.size * entry_size
     if succeeds
-        and root is :open(folder)
+        and pieces_folder is :open(folder)
         and io.holds(folder.name_of(id.path()), contents)
         and contents.size == header_size + bytes.size
         and has_ends(contents[..header_size], column_sizes)
@@ -254,6 +255,6 @@ pub fn reads_back(
   }
 
   var read = List.filled(column_sizes[column], u8(0))
-  open(root, id, column_sizes.size).read_column(column, edit read)
+  open(pieces_folder, id, column_sizes.size).read_column(column, edit read)
   read
 }

@@ -15,7 +15,7 @@ fn file_of(checkpoint: Int) -> FileId {
 fn path_of(id: FileId) -> Path { "pieces/{folder_of(id.checkpoint)}/{id.name()}" }
 
 fn read_columns(id: FileId) -> List<Text> {
-  reader = open(disk.root(), id, sizes.size)
+  reader = open(disk.pieces_folder(), id, sizes.size)
   List.filled_by(sizes.size, column => {
     var bytes = List.filled(sizes[column], u8(0))
     reader.read_column(column, edit bytes)
@@ -25,7 +25,7 @@ fn read_columns(id: FileId) -> List<Text> {
 
 // Saves a file of 29 bytes, and returns them.
 fn save_sample(id: FileId) -> List<u8> {
-  save(disk.root(), id, sizes, "abcde")
+  save(disk.pieces_folder(), id, sizes, "abcde")
   io.read(path_of(id))
 }
 
@@ -38,8 +38,8 @@ test "a file holds just the bytes that were saved" {
   _ = save_sample(file_of(1))
   var other = copy "abcde".bytes
   other[each(0..5)] = 'x'
-  expect holds(disk.root(), file_of(1), sizes, "abcde")
-  expect not holds(disk.root(), file_of(1), sizes, other)
+  expect holds(disk.pieces_folder(), file_of(1), sizes, "abcde")
+  expect not holds(disk.pieces_folder(), file_of(1), sizes, other)
 }
 
 test "a flipped bit never changes what's read" {

@@ -20,27 +20,28 @@ pub const journals: List<Text> = ["state.0", "state.1"]
 pub locked port Reserve = Room { top_up, begin_save, end_save, begin_loan, lend, end_loan }
 
 // `saves` and `loans` count those that are under way.
-pub type Room { folder: io.Folder, saves: Int = 0, loans: Int = 0, is_lent: Bool = false }
+pub type Room { data_folder: io.Folder, saves: Int = 0, loans: Int = 0, is_lent: Bool = false }
 
-pub fn Room.new(take folder: io.Folder) -> Room { Room { folder } }
+pub fn Room.new(take data_folder: io.Folder) -> Room { Room { data_folder } }
 
 // Call this before the store is opened.
-pub fn release(folder: io.Folder) {
+pub fn release(data_folder: io.Folder) {
   // Another server may be running here. It keeps its reserve, and the store refuses this one.
   for journal in journals {
-    if folder.exists(journal) and Disk.is_locked(folder.open(journal).handle, 0, 1) is :locked {
+    if data_folder.exists(journal)
+        and Disk.is_locked(data_folder.open(journal).handle, 0, 1) is :locked {
       return
     }
   }
 
-  shrink(folder, 0)
+  shrink(data_folder, 0)
 }
 
-fn size_of(folder: io.Folder, file: Str) -> Int { folder.stat(file)?.size else 0 }
+fn size_of(data_folder: io.Folder, file: Str) -> Int { data_folder.stat(file)?.size else 0 }
 
-fn shrink(folder: io.Folder, size: Int) {
-  if size_of(folder, name) <= size { return }
-  file = folder.open_to_write(name, durable: false)
+fn shrink(data_folder: io.Folder, size: Int) {
+  if size_of(data_folder, name) <= size { return }
+  file = data_folder.open_to_write(name, durable: false)
   file.resize(size)
 
   // Until it's synced, the file system may not give the space to anything else.
@@ -48,9 +49,9 @@ fn shrink(folder: io.Folder, size: Int) {
 }
 
 // It grows in steps, so that a full disk leaves it with nearly all that there was.
-fn grow(folder: io.Folder, size: Int) {
-  if size_of(folder, name) >= size { return }
-  file = folder.open_to_write(name, durable: false)
+fn grow(data_folder: io.Folder, size: Int) {
+  if size_of(data_folder, name) >= size { return }
+  file = data_folder.open_to_write(name, durable: false)
   for at in file.size() / mebibyte * mebibyte..size by mebibyte {
     match Disk.reserve(file.handle, at, mebibyte) {
       :done => {}
@@ -62,13 +63,13 @@ fn grow(folder: io.Folder, size: Int) {
 
 // Fails unless the reserve is whole afterwards.
 fn Room.top_up(edit self) fails io.Error {
-  if @loans > 0 { fail @folder.error(name, :full) }
+  if @loans > 0 { fail @data_folder.error(name, :full) }
 
   var records = 0
-  for journal in journals { records = max(records, size_of(@folder, journal)) }
+  for journal in journals { records = max(records, size_of(@data_folder, journal)) }
   size = records.round_up(mebibyte) + margin
-  shrink(@folder, size)
-  grow(@folder, size)
+  shrink(@data_folder, size)
+  grow(@data_folder, size)
 }
 
 pub fn keep_topped_up() {
@@ -114,7 +115,8 @@ fn Room.begin_loan(edit self) -> Loan {
 // Returns false while a piece is being written. Loans that overlap share the same space.
 fn Room.lend(edit self) -> Bool fails io.Error {
   if @saves > 0 { return false }
-  if not @is_lent { shrink(@folder, max(size_of(@folder, name) - loan_size, 0)) }
+  if @is_lent { return true }
+  shrink(@data_folder, max(size_of(@data_folder, name) - loan_size, 0))
   @is_lent = true
   true
 }

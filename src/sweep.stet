@@ -3,7 +3,7 @@ import tasks
 import server/rules
 import server/saved_state
 import ./pace { Pace }
-import ./piece_files { Leftovers, Root }
+import ./piece_files { Leftovers, PiecesFolder }
 import ./state { database, State }
 import ./step { CheckpointId }
 
@@ -15,8 +15,8 @@ const folders_at_once = 16  // A single task would get too few turns on a busy c
 
 // The folders and the rows are each a list of what's left to do. A folder may have been lost, or a
 // late upload may have written a file after its checkpoint was swept.
-pub fn run(folder: Root) {
-  _ = tasks.all(() => keep_removing_files(folder), keep_removing_rows)
+pub fn run(pieces_folder: PiecesFolder) {
+  _ = tasks.all(() => keep_removing_files(pieces_folder), keep_removing_rows)
 }
 
 // ## Files
@@ -26,7 +26,7 @@ data Removal { left: Leftovers = Leftovers {}, retry_at: MonotonicTime? = none }
 
 type Removals = Map<CheckpointId, Removal>
 
-fn keep_removing_files(folder: Root) {
+fn keep_removing_files(pieces_folder: PiecesFolder) {
   // **Only a retired checkpoint's files are removed.**
   claim before piece_files.remove_checkpoint(_, removed, _, _, _) {
     State.is_retired(id: removed) returned true
@@ -37,7 +37,7 @@ fn keep_removing_files(folder: Root) {
 
   var removals = Removals()
   while not tasks.is_canceled() {
-    if not take_turns(folder, edit removals, round_time) { pace.rest(interval) }
+    if not take_turns(pieces_folder, edit removals, round_time) { pace.rest(interval) }
   }
 
   Pace.catch_up(CheckpointId(Int.max_value()))  // Other cores may still be finishing their saves.
@@ -45,9 +45,9 @@ fn keep_removing_files(folder: Root) {
 
 // Gives each retired checkpoint's folder a share of `time`, so that none waits for another to be
 // finished. Returns whether there was anything to do.
-fn take_turns(folder: Root, edit removals: Removals, time: Duration) -> Bool {
+fn take_turns(pieces_folder: PiecesFolder, edit removals: Removals, time: Duration) -> Bool {
   next_id = database.state().unused_id()
-  removals = Map.of(list_retired(folder), id => (id, removals.get(id) else Removal {}))
+  removals = Map.of(list_retired(pieces_folder), id => (id, removals.get(id) else Removal {}))
 
   // No save waits for what has failed to be removed.
   if removals.all((_, removal) => removal.retry_at is not none) { Pace.catch_up(next_id) }
@@ -55,25 +55,34 @@ fn take_turns(folder: Root, edit removals: Removals, time: Duration) -> Bool {
   now = Clock.monotonic()
   due = removals.keys().filter(id => (removals[id].retry_at else now) <= now)
   share = time * folders_at_once / max(due.size, folders_at_once)
-  turns =
-    tasks.map(due, max_tasks: folders_at_once, id => take_turn(folder, id, removals[id], share))
+  turns = tasks.map(
+    due,
+    max_tasks: folders_at_once,
+    id => take_turn(pieces_folder, id, removals[id], share),
+  )
   for at, removal in turns { removals[due[at]] = removal }
   not due.is_empty()
 }
 
-fn list_retired(folder: Root) -> List<CheckpointId> {
-  piece_files.list_checkpoints(folder).filter(id => database.state().is_retired(id)) catch e {
+fn list_retired(pieces_folder: PiecesFolder) -> List<CheckpointId> {
+  piece_files.list_checkpoints(pieces_folder)
+      .filter(id => database.state().is_retired(id)) catch e {
     Log.line("can't list the checkpoints: {e}")
     []
   }
 }
 
-fn take_turn(folder: Root, id: CheckpointId, take removal: Removal, time: Duration) -> Removal {
+fn take_turn(
+  pieces_folder: PiecesFolder,
+  id: CheckpointId,
+  take removal: Removal,
+  time: Duration,
+) -> Removal {
   // The listing has checked this, but the claim needs it beside the removal.
   if not database.state().is_retired(id) { return removal }
 
   deadline = Clock.monotonic() + time
-  is_done = piece_files.remove_checkpoint(folder, id, edit removal.left, deadline, size => {
+  is_done = piece_files.remove_checkpoint(pieces_folder, id, edit removal.left, deadline, size => {
     Pace.add_freed(size)
   }) catch e {
     Log.line("can't remove an old checkpoint: {e}")

@@ -11,9 +11,9 @@ with Fs, Disk, FileInfo, FileControl = FakeDisk.new(), Env = FakeEnv {}, Pace = 
 with saved_state.Store = database.open_in("data")
 
 // Does all that there is to do, as the sweeper would.
-fn sweep(folder: Root) {
+fn sweep(pieces_folder: PiecesFolder) {
   var removals = Removals()
-  while take_turns(folder, edit removals, round_time) {}
+  while take_turns(pieces_folder, edit removals, round_time) {}
   remove_rows()
 }
 
@@ -40,10 +40,10 @@ test "a checkpoint with more rows than one change removes leaves none behind" {
     seal("large", CheckpointId(1), 2 * rows_per_change + 1)
     seal("kept", CheckpointId(2), 1)
     drop("large")
-    sweep(disk.root())
+    sweep(disk.pieces_folder())
     expect not database.state().has_pieces(CheckpointId(1))
     expect database.state().has_pieces(CheckpointId(2))
-    expect piece_files.list_checkpoints(disk.root()) == [CheckpointId(2)]
+    expect piece_files.list_checkpoints(disk.pieces_folder()) == [CheckpointId(2)]
   })
 }
 
@@ -55,12 +55,12 @@ test "a folder that can't be removed doesn't keep the others from being swept" {
     }
 
     Fs.denied.push("pieces/2")
-    sweep(disk.root())
-    expect piece_files.list_checkpoints(disk.root()) == [CheckpointId(2)]
+    sweep(disk.pieces_folder())
+    expect piece_files.list_checkpoints(disk.pieces_folder()) == [CheckpointId(2)]
 
     Fs.denied.clear()
-    sweep(disk.root())
-    expect piece_files.list_checkpoints(disk.root()).is_empty()
+    sweep(disk.pieces_folder())
+    expect piece_files.list_checkpoints(disk.pieces_folder()).is_empty()
   })
 }
 
@@ -90,8 +90,8 @@ test "dropping a large checkpoint frees a full disk" {
       state.drop(("ann", "m"))
     })
 
-    sweep(disk.root())
-    expect piece_files.list_checkpoints(disk.root()).is_empty()
+    sweep(disk.pieces_folder())
+    expect piece_files.list_checkpoints(disk.pieces_folder()).is_empty()
     expect not database.state().has_pieces(id)
   })
 }
@@ -118,10 +118,10 @@ test "a folder takes only as many rounds as it has files, whatever the others ha
       }
     }
 
-    root = disk.root()
+    pieces_folder = disk.pieces_folder()
     var removals = Removals()
     for round in 1..=13 {
-      _ = take_turns(root, edit removals, 0s)
+      _ = take_turns(pieces_folder, edit removals, 0s)
       for at, folder in folders {
         if round > folder.stuck + folder.others {
           expect Fs.files.count((path, _) => path.starts_with("pieces/{at + 1}/")) == folder.stuck
@@ -149,11 +149,11 @@ fn leave(remains: Remains, id: CheckpointId) {
 test "a sweep leaves nothing of a retired checkpoint, and all of any other" (several: Several) {
   database.upkeep().run(() => {
     for at, remains in several { leave(remains, CheckpointId(at + 1)) }
-    sweep(disk.root())
+    sweep(disk.pieces_folder())
     for at, remains in several {
       id = CheckpointId(at + 1)
       expect database.state().has_pieces(id) == not remains.is_dropped
-      expect piece_files.list_checkpoints(disk.root()).has(id)
+      expect piece_files.list_checkpoints(disk.pieces_folder()).has(id)
         == (remains.has_folder and not remains.is_dropped)
     }
   })
@@ -166,9 +166,9 @@ fn sync_count() -> Int {
 test "a sweep of small checkpoints takes one sync, however many there are" (several: Several) {
   database.upkeep().run(() => {
     for at, remains in several { leave(remains, CheckpointId(at + 1)) }
-    root = disk.root()
+    pieces_folder = disk.pieces_folder()
     earlier = sync_count()
-    sweep(root)
+    sweep(pieces_folder)
     expect sync_count() - earlier
       == Int(several.any(remains => remains.is_dropped and remains.has_rows))
   })
@@ -176,10 +176,10 @@ test "a sweep of small checkpoints takes one sync, however many there are" (seve
 
 test "once the sweeper has been stopped, no piece waits for it" {
   database.upkeep().run(() => {
-    root = disk.root()
+    pieces_folder = disk.pieces_folder()
     later = CheckpointId(9)
     _ = tasks.all(
-      () => tasks.within(1s, () => keep_removing_files(root)),
+      () => tasks.within(1s, () => keep_removing_files(pieces_folder)),
       () => { expect not Pace.try_to_spend(later, 1) },
     )
     expect Pace.try_to_spend(later, 1)
