@@ -4,7 +4,7 @@ import ./layout { Axis, WorkerIndex }
 import ./matrix { Matrix }
 
 const max_checkpoints = 2_000
-const max_pieces = 4_000_000  // Each takes a file, and a row in memory.
+const max_pieces = 4_000_000  // Each takes a file, and a record in memory.
 
 pub type Gibibytes = Int where 1 <= it <= 1 << 30
 

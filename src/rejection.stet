@@ -2,7 +2,7 @@
 pub type Rejection =
   | bad       // The line isn't a valid request.
   | mismatch  // That attempt at that step was begun with other matrices or layouts.
-  | stale     // A later attempt or step has been begun, or this one has been given up.
+  | stale     // It's no later than the sealed step, or was given up, or a later one has been begun.
   | busy      // An earlier step of this attempt is still being saved.
   | unknown   // There's no such checkpoint or label. It may have been replaced or discarded.
   | unsealed  // The checkpoint isn't complete, so it can't be read.

@@ -348,7 +348,8 @@ pub fn State.unused_id(self) -> CheckpointId { CheckpointId(@next_id) }
 
 pub fn State.has_given_out(self, id: CheckpointId) -> Bool { Int(id) < @next_id }
 
-// Returns whether a checkpoint has been replaced, given up or dropped, which is final.
+// Returns whether a matrix's step has been replaced, displaced, given up or dropped.
+// That's final.
 pub fn State.is_retired(self, id: CheckpointId) -> Bool {
   claim result == (Int(id) < @next_id and every key: SeriesKey { not @uses_id(key, id) })
 

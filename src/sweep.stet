@@ -1,4 +1,4 @@
-// Frees the space of checkpoints that have been replaced, given up or dropped.
+// Frees the space of steps that have been replaced, displaced, given up or dropped.
 import tasks
 import server/rules
 import server/saved_state
@@ -8,15 +8,15 @@ import ./state { database, State }
 import ./step { CheckpointId }
 
 const interval = 2s
-const round_time = 1s          // After this long, the folders are listed again.
-const rows_per_change = 5_000  // Other writers wait for a change.
+const round_time = 1s             // After this long, the folders are listed again.
+const records_per_change = 5_000  // Other writers wait for a change.
 const checkpoints_per_change = 1_000
 const folders_at_once = 16  // A single task would get too few turns on a busy core.
 
-// The folders and the rows are each a list of what's left to do. A folder may have been lost, or a
-// late upload may have written a file after its checkpoint was swept.
+// The folders and the records are each a list of what's left to do. A folder may have been lost, or
+// a late upload may have written a file after its checkpoint was swept.
 pub fn run(pieces_folder: PiecesFolder) {
-  _ = tasks.all(() => keep_removing_files(pieces_folder), keep_removing_rows)
+  _ = tasks.all(() => keep_removing_files(pieces_folder), keep_removing_records)
 }
 
 // ## Files
@@ -92,33 +92,33 @@ fn take_turn(
   if is_done { Removal {} } else { removal }
 }
 
-// ## Rows
+// ## Records
 
-fn keep_removing_rows() {
+fn keep_removing_records() {
   while tasks.sleep(interval) is :woke {
-    remove_rows() catch e { Log.line("can't forget an old checkpoint: {e}") }
+    remove_records() catch e { Log.line("can't forget an old checkpoint: {e}") }
   }
 }
 
 // Checkpoints share a change, or a sync for each would let requests outrun the sweeper.
-fn remove_rows() {
+fn remove_records() {
   retired = database.state().ids_with_pieces().filter(id => database.state().is_retired(id))
   for batch in retired.chunks(checkpoints_per_change) {
     var left = copy batch
     while not left.is_empty() {
-      forget_some(left, rows_per_change / left.size)
+      forget_some(left, records_per_change / left.size)
       left.retain(id => database.state().has_pieces(id))
     }
   }
 }
 
-fn forget_some(ids: [CheckpointId], rows_of_each: Int) {
+fn forget_some(ids: [CheckpointId], records_of_each: Int) {
   claim before State.forget_pieces(_, _, _) { saved_state.Tx.allow_when_full called }
 
   database.change(rules.no_caller(), (state, tx) => {
     tx.allow_when_full()
 
     // allow(slow-guard): it's one lookup in an index for each checkpoint
-    for id in ids { state.forget_pieces(id, rows_of_each) }
+    for id in ids { state.forget_pieces(id, records_of_each) }
   })
 }

@@ -14,7 +14,7 @@ with saved_state.Store = database.open_in("data")
 fn sweep(pieces_folder: PiecesFolder) {
   var removals = Removals()
   while take_turns(pieces_folder, edit removals, round_time) {}
-  remove_rows()
+  remove_records()
 }
 
 // Records a checkpoint that has one element for each worker. Its folder is left empty.
@@ -35,9 +35,9 @@ fn drop(name: step.Name) {
   database.change(rules.no_caller(), (state, _) => state.drop(("ann", name)))
 }
 
-test "a checkpoint with more rows than one change removes leaves none behind" {
+test "a checkpoint with more records than one change removes leaves none behind" {
   database.upkeep().run(() => {
-    seal("large", CheckpointId(1), 2 * rows_per_change + 1)
+    seal("large", CheckpointId(1), 2 * records_per_change + 1)
     seal("kept", CheckpointId(2), 1)
     drop("large")
     sweep(disk.pieces_folder())
@@ -132,7 +132,7 @@ test "a folder takes only as many rounds as it has files, whatever the others ha
   })
 }
 
-data Remains { is_dropped: Bool, has_folder: Bool, has_rows: Bool }
+data Remains { is_dropped: Bool, has_folder: Bool, has_records: Bool }
 type Several = List<Remains> where it.size <= 6
 
 fn leave(remains: Remains, id: CheckpointId) {
@@ -142,7 +142,7 @@ fn leave(remains: Remains, id: CheckpointId) {
   if not remains.is_dropped { return }
   database.change(rules.no_caller(), (state, _) => {
     state.drop(("ann", name))
-    if not remains.has_rows { state.forget_pieces(id, 2) }
+    if not remains.has_records { state.forget_pieces(id, 2) }
   })
 }
 
@@ -170,7 +170,7 @@ test "a sweep of small checkpoints takes one sync, however many there are" (seve
     earlier = sync_count()
     sweep(pieces_folder)
     expect sync_count() - earlier
-      == Int(several.any(remains => remains.is_dropped and remains.has_rows))
+      == Int(several.any(remains => remains.is_dropped and remains.has_records))
   })
 }
 
