@@ -15,7 +15,7 @@ import ./rejection { Rejection }
 import ./reserve { Reserve }
 import ./series { Series }
 import ./state { database, SeriesKey, State }
-import ./step { Checkpoint, CheckpointId, Member, Members, Name, Step, Version }
+import ./step { MatrixId, Member, Members, Name, Step, StepMatrix, Version }
 
 const max_listed_pieces = 1_000
 
@@ -108,7 +108,7 @@ inline fn change_when_full(discard: pure fn(edit State) fails Rejection) {
   })
 }
 
-fn Session.find(self, state: State, target: Target) -> Checkpoint {
+fn Session.find(self, state: State, target: Target) -> StepMatrix {
   // **Steps and matrices are never mixed.** A piece can only go to the name, attempt, step and
   // label that it's for.
   spec series = state.series_of((@owner, target.name))
@@ -162,9 +162,9 @@ fn find_piece(layout: Layout, address: PieceAddress) -> Piece {
   layout.piece(address.worker, address.number) else fail Rejection.outside
 }
 
-// A checkpoint may be replaced and swept while a request is using its files. The failure that
+// A step may be replaced and swept while a request is using its files. The failure that
 // follows isn't the disk's fault.
-fn check_not_retired(id: CheckpointId) {
+fn check_not_retired(id: MatrixId) {
   if database.state().is_retired(id) { fail Rejection.unknown }
 }
 
@@ -181,20 +181,20 @@ fn Session.put(self, target: Target, address: PieceAddress, bytes: [u8]) {
       and file.fingerprint == piece_files.fingerprint(bytes)
       and any Session.find(_, _, asked) returned found {
         asked == target
-          and found.id == file.checkpoint
+          and found.id == file.matrix_id
           and found.matrix.layout.piece(address.worker, address.number) == file.piece
       }
   }
 
   // It neither outruns the sweeper nor takes any of the reserve.
   claim before piece_files.save(_, file, _, _) {
-    pace.wait_for_space(id: file.checkpoint) returned _ and Reserve.begin_save returned _
+    pace.wait_for_space(id: file.matrix_id) returned _ and Reserve.begin_save returned _
   }
 
   // Its columns are cut where GET will look for them.
   claim before piece_files.save(_, file, column_sizes, _) {
     any Session.find(_, _, _) returned found {
-      found.id == file.checkpoint
+      found.id == file.matrix_id
         and found.matrix.layout.has(file.piece)
         and column_sizes == found.matrix.column_sizes(file.piece)
     }
@@ -214,17 +214,17 @@ fn Session.put(self, target: Target, address: PieceAddress, bytes: [u8]) {
   if upload.is_repeat and is_on_disk(@storage.pieces_folder, upload, bytes) { return }
 
   Upload { file, column_sizes, .. } = upload
-  pace.wait_for_space(file.checkpoint, piece_files.file_size(column_sizes))
+  pace.wait_for_space(file.matrix_id, piece_files.file_size(column_sizes))
   {
     _permit = Reserve.begin_save()
     piece_files.save(@storage.pieces_folder, file, column_sizes, bytes)
   } catch e {
-    check_not_retired(file.checkpoint)
+    check_not_retired(file.matrix_id)
     fail e
   }
 
   database.change(rules.no_caller(), (state, _) => {
-    claim if succeeds { state.file_of(file.checkpoint, file.piece) == file }
+    claim if succeeds { state.file_of(file.matrix_id, file.piece) == file }
 
     state.add_piece((@owner, target.name), file)
   }) catch e {
@@ -238,10 +238,10 @@ fn Session.put(self, target: Target, address: PieceAddress, bytes: [u8]) {
 fn discard_if_beaten(pieces_folder: PiecesFolder, state: State, file: FileId) {
   // **A recorded file is never removed.**
   claim before piece_files.remove(_, removed) {
-    state.file_of(removed.checkpoint, removed.piece) is some(recorded) and recorded != removed
+    state.file_of(removed.matrix_id, removed.piece) is some(recorded) and recorded != removed
   }
 
-  recorded = state.file_of(file.checkpoint, file.piece) else return
+  recorded = state.file_of(file.matrix_id, file.piece) else return
   if recorded == file { return }
   piece_files.remove(pieces_folder, file) catch e { Log.line("can't remove a refused piece: {e}") }
 }
@@ -270,12 +270,12 @@ fn Session.plan_upload(
   address: PieceAddress,
   bytes: [u8],
 ) -> Upload? {
-  checkpoint = @find(state, target)
-  piece = find_piece(checkpoint.matrix.layout, address)
-  column_sizes = checkpoint.matrix.column_sizes(piece)
+  step_matrix = @find(state, target)
+  piece = find_piece(step_matrix.matrix.layout, address)
+  column_sizes = step_matrix.matrix.column_sizes(piece)
   if bytes.size != column_sizes.sum() { fail Rejection.size }
 
-  file = FileId { checkpoint: checkpoint.id, piece, fingerprint: piece_files.fingerprint(bytes) }
+  file = FileId { matrix_id: step_matrix.id, piece, fingerprint: piece_files.fingerprint(bytes) }
   if bytes.is_empty() { return none }
   Upload { file, column_sizes, is_repeat: state.has_saved(file) }
 }
@@ -302,47 +302,47 @@ fn Session.status(self, state: State, target: Target) -> Text {
 
 // Lists the pieces that a worker still has to send, starting at `from`.
 fn Session.missing(self, state: State, target: Target, from: PieceAddress) -> Reply {
-  checkpoint = @find(state, target)
-  if not checkpoint.matrix.layout.has_worker(from.worker) { fail Rejection.outside }
+  step_matrix = @find(state, target)
+  if not step_matrix.matrix.layout.has_worker(from.worker) { fail Rejection.outside }
 
-  numbers = unsent_pieces(state, checkpoint, from)
+  numbers = unsent_pieces(state, step_matrix, from)
   if numbers.is_empty() { :done } else { :words(list_words(numbers)) }
 }
 
 fn list_words(numbers: [Int]) -> Text { numbers.map(number => "{number}").join(" ") }
 
-spec fn is_unsent(state: State, checkpoint: Checkpoint, worker: Worker, number: Int) -> Bool {
+spec fn is_unsent(state: State, step_matrix: StepMatrix, worker: Worker, number: Int) -> Bool {
   0 <= number <= Int.max_value()
-    and checkpoint.matrix.layout.piece(worker, number) is some(piece)
-    and not checkpoint.matrix.skips(piece)
-    and state.file_of(checkpoint.id, piece) is none
+    and step_matrix.matrix.layout.piece(worker, number) is some(piece)
+    and not step_matrix.matrix.skips(piece)
+    and state.file_of(step_matrix.id, piece) is none
 }
 
 // The unsent pieces that are numbered from `from` up to `end`, or the first 1,000 of them.
-spec fn first_unsent(state: State, checkpoint: Checkpoint, from: PieceAddress, end: Int) -> [Int] {
+spec fn first_unsent(state: State, step_matrix: StepMatrix, from: PieceAddress, end: Int) -> [Int] {
   decreases max(end - from.number, 0)
 
   if end <= from.number { return [] }
-  earlier = first_unsent(state, checkpoint, from, end - 1)
-  is_listed = earlier.size < 1_000 and is_unsent(state, checkpoint, from.worker, end - 1)
+  earlier = first_unsent(state, step_matrix, from, end - 1)
+  is_listed = earlier.size < 1_000 and is_unsent(state, step_matrix, from.worker, end - 1)
   if is_listed { earlier + [end - 1] } else { earlier }
 }
 
-fn unsent_pieces(state: State, checkpoint: Checkpoint, from: PieceAddress) -> List<Int> {
-  require checkpoint.matrix.layout.has_worker(from.worker)
+fn unsent_pieces(state: State, step_matrix: StepMatrix, from: PieceAddress) -> List<Int> {
+  require step_matrix.matrix.layout.has_worker(from.worker)
 
   // **A worker is told to send just what's missing.**
   claim succeeds
   claim if succeeds {
     result
-      == first_unsent(state, checkpoint, from, checkpoint.matrix.layout.piece_count(from.worker))
+      == first_unsent(state, step_matrix, from, step_matrix.matrix.layout.piece_count(from.worker))
   }
 
-  Checkpoint { id, matrix, .. } = checkpoint
+  StepMatrix { id, matrix, .. } = step_matrix
   count = matrix.layout.piece_count(from.worker)
   var numbers = List<Int>()
   for number in from.number..count {
-    invariant numbers == first_unsent(state, checkpoint, from, number)
+    invariant numbers == first_unsent(state, step_matrix, from, number)
     invariant numbers.size < max_listed_pieces
 
     piece = find_piece(matrix.layout, PieceAddress { ..from, number })
@@ -350,7 +350,7 @@ fn unsent_pieces(state: State, checkpoint: Checkpoint, from: PieceAddress) -> Li
     numbers.push(number)
     if numbers.size == max_listed_pieces {
       prove every end in number + 1..count + 1 {
-        first_unsent(state, checkpoint, from, end) == numbers
+        first_unsent(state, step_matrix, from, end) == numbers
       }
 
       break
@@ -374,7 +374,7 @@ fn describe(member: Member) -> Text {
   if member.label is some(label) { "{label} {shape}" } else { shape }
 }
 
-fn Session.find_sealed(self, state: State, target: Target) -> Checkpoint {
+fn Session.find_sealed(self, state: State, target: Target) -> StepMatrix {
   // **No matrix can be read until all those of its step are complete.**
   claim if succeeds and state.is_valid() {
     state.series_of((@owner, target.name)).find(target.version) is some(step)
@@ -382,12 +382,12 @@ fn Session.find_sealed(self, state: State, target: Target) -> Checkpoint {
       and state.has_all_of(step)
   }
 
-  checkpoint = @find(state, target)
+  step_matrix = @find(state, target)
   if state.series_of((@owner, target.name)).sealed?.version != target.version {
     fail Rejection.unsealed
   }
 
-  checkpoint
+  step_matrix
 }
 
 fn Session.share(self, state: State, target: Target, deal: Deal, worker: Worker) -> Text {
@@ -403,28 +403,28 @@ fn Session.get(self, state: State, target: Target, deal: Deal, address: PieceAdd
     any gather.gather(_, _, _, _, _, _) returned bytes { bytes == result }
   }
 
-  claim before gather.gather(pieces_folder, checkpoint, layout, piece, _, _) {
-    Layout { rows, columns } = checkpoint.matrix.layout
+  claim before gather.gather(pieces_folder, step_matrix, layout, piece, _, _) {
+    Layout { rows, columns } = step_matrix.matrix.layout
     identical(pieces_folder, @storage.pieces_folder)
-      and checkpoint == state.series_of((@owner, target.name)).sealed?.find(target.label)
-      and checkpoint.version == target.version
+      and step_matrix == state.series_of((@owner, target.name)).sealed?.find(target.label)
+      and step_matrix.version == target.version
       and layout.rows == Axis { size: rows.size, block: deal.block.0, workers: deal.grid.0 }
       and layout.columns == Axis { size: columns.size, block: deal.block.1, workers: deal.grid.1 }
       and layout.piece(address.worker, address.number) == piece
   }
 
   // Each file that it opens is the one that was recorded, and there always is one.
-  claim before piece_files.open(_, file, _) { state.file_of(file.checkpoint, file.piece) == file }
+  claim before piece_files.open(_, file, _) { state.file_of(file.matrix_id, file.piece) == file }
   claim before piece_is_lost() { not state.is_valid() }
 
-  checkpoint = @find_sealed(state, target)
-  layout = checkpoint.matrix.dealt_by(deal)
-  gather.gather(@storage.pieces_folder, checkpoint, layout, find_piece(layout, address), piece => {
-    (state.file_of(checkpoint.id, piece) else piece_is_lost()).fingerprint
+  step_matrix = @find_sealed(state, target)
+  layout = step_matrix.matrix.dealt_by(deal)
+  gather.gather(@storage.pieces_folder, step_matrix, layout, find_piece(layout, address), piece => {
+    (state.file_of(step_matrix.id, piece) else piece_is_lost()).fingerprint
   }) catch e {
-    check_not_retired(checkpoint.id)
+    check_not_retired(step_matrix.id)
     fail e
   }
 }
 
-fn piece_is_lost() -> never { panic("a sealed checkpoint has all of its pieces") }
+fn piece_is_lost() -> never { panic("a sealed step_matrix has all of its pieces") }

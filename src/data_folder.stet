@@ -4,7 +4,7 @@ import server/config
 import ./piece_files { PiecesFolder }
 import ./reserve { journals }
 import ./state { State }
-import ./step { CheckpointId }
+import ./step { MatrixId }
 
 // Returns none if there's no folder yet. Call this before opening the store, which may take
 // seconds, and which would make a new store beside any pieces.
@@ -37,10 +37,10 @@ pub fn open_pieces(data_folder: io.Folder, state: State) -> PiecesFolder {
 }
 
 // An id is on disk in the store before any piece is saved under it, so no crash leaves a stray. A
-// new checkpoint would be given a stray's id, and its pieces would be swept along with that one's.
-fn refuse_strays(pieces_folder: PiecesFolder, cause: LogLine, is_known: fn(CheckpointId) -> Bool) {
+// new matrix would be given a stray's id, and its pieces would be swept along with that one's.
+fn refuse_strays(pieces_folder: PiecesFolder, cause: LogLine, is_known: fn(MatrixId) -> Bool) {
   if pieces_folder is :link(_) { return }  // Nothing behind it can be touched.
-  strays = piece_files.list_checkpoints(pieces_folder)
+  strays = piece_files.list_ids(pieces_folder)
     .filter(id => not is_known(id) and not piece_files.is_empty(pieces_folder, id))
     .map(id => Int(id))
   if strays.is_empty() { return }

@@ -6,7 +6,7 @@ import ./elements { Elements }
 import ./layout { Axis, Index, Layout, Offset, Piece, Strip }
 import ./matrix { ElementSize, Matrix }
 import ./piece_files { FileId, PiecesFolder, Reader }
-import ./step { Checkpoint }
+import ./step { StepMatrix }
 
 // A row or a column of the new piece. `offset` is its place in the saved strip that holds it, and
 // `target` is what it adds to an element's position in the new piece's bytes. For the proof, it
@@ -73,27 +73,27 @@ fn moves_by_strip(saved: Axis, indexes: [Index], stride: Size) -> Moves {
 // hold whatever it is, so callers leave it out.
 pub fn gather(
   pieces_folder: PiecesFolder,
-  checkpoint: Checkpoint,
+  step_matrix: StepMatrix,
   layout: Layout,
   piece: Piece,
   fingerprint_of: fn(Piece) -> u64,
   sent: ProofOnly<Elements> = elements.any_elements(),
 ) -> List<u8> {
-  require layout.rows.size == checkpoint.matrix.layout.rows.size
-  require layout.columns.size == checkpoint.matrix.layout.columns.size
+  require layout.rows.size == step_matrix.matrix.layout.rows.size
+  require layout.columns.size == step_matrix.matrix.layout.columns.size
   require layout.has(piece)
 
   spec height = layout.rows.strip_size(piece.rows)
   spec width = layout.columns.strip_size(piece.columns)
-  spec size = checkpoint.matrix.element_size
+  spec size = step_matrix.matrix.element_size
   claim if succeeds { result.size == width * height * size }
 
   // **Every element of the reply has the bits that were sent for it, or for its mirror.**
-  claim if succeeds and reads_were_of(checkpoint.matrix, sent) {
+  claim if succeeds and reads_were_of(step_matrix.matrix, sent) {
     every column in 0..width {
       every row in 0..height {
         source = elements.source_of(
-          checkpoint.matrix,
+          step_matrix.matrix,
           layout.rows.index_of(piece.rows, row),
           layout.columns.index_of(piece.columns, column),
         )
@@ -102,22 +102,22 @@ pub fn gather(
     }
   }
 
-  // It opens only this checkpoint's files, and only for pieces that workers have to send.
+  // It opens only this matrix's files, and only for pieces that workers have to send.
   claim before piece_files.open(opened_in, file, columns) {
     identical(opened_in, pieces_folder)
-      and file.checkpoint == checkpoint.id
-      and checkpoint.matrix.layout.has(file.piece)
-      and not checkpoint.matrix.skips(file.piece)
-      and columns == checkpoint.matrix.layout.columns.strip_size(file.piece.columns)
+      and file.matrix_id == step_matrix.id
+      and step_matrix.matrix.layout.has(file.piece)
+      and not step_matrix.matrix.skips(file.piece)
+      and columns == step_matrix.matrix.layout.columns.strip_size(file.piece.columns)
   }
 
   // Each read is of a whole column. Any other would make `reads_were_of` false, and the claim that
   // depends on it would then say nothing.
   claim before Reader.read_column(reader, column, into) {
-    is_whole_column(checkpoint.matrix, reader.id.piece, column, into.size)
+    is_whole_column(step_matrix.matrix, reader.id.piece, column, into.size)
   }
 
-  saved = checkpoint.matrix
+  saved = step_matrix.matrix
   rows = indexes_of(layout.rows, piece.rows)
   columns = indexes_of(layout.columns, piece.columns)
   row_stride = saved.element_size
@@ -128,7 +128,7 @@ pub fn gather(
   row_moves = moves_by_strip(saved.layout.rows, rows, row_stride)
   column_moves = moves_by_strip(saved.layout.columns, columns, column_stride)
   proof stored_half_leads_to_block(saved, goal, rows, columns, row_moves, column_moves)
-  copy_stored(pieces_folder, checkpoint, row_moves, column_moves, edit bytes, fingerprint_of, goal)
+  copy_stored(pieces_folder, step_matrix, row_moves, column_moves, edit bytes, fingerprint_of, goal)
   proof fills_each_position(
     saved, goal, rows, row_stride, columns, column_stride, row_moves, column_moves, bytes,
   )
@@ -140,7 +140,7 @@ pub fn gather(
     proof mirrored_half_leads_to_block(saved, goal, rows, columns, mirrored_rows, mirrored_columns)
     copy_stored(
       pieces_folder,
-      checkpoint,
+      step_matrix,
       mirrored_columns,
       mirrored_rows,
       edit bytes,
@@ -167,14 +167,14 @@ pub fn gather(
 // Copies each stored element that's in one of these saved rows and one of these saved columns.
 fn copy_stored(
   pieces_folder: PiecesFolder,
-  checkpoint: Checkpoint,
+  step_matrix: StepMatrix,
   rows: Moves,
   columns: Moves,
   edit bytes: [u8],
   fingerprint_of: fn(Piece) -> u64,
   goal: ProofOnly<Goal>,
 ) {
-  spec matrix = checkpoint.matrix
+  spec matrix = step_matrix.matrix
   proved require bytes.size == goal.bytes.size
   proved require are_located(rows, matrix.layout.rows), are_located(columns, matrix.layout.columns)
   proved require goal.follows_from_all(matrix, rows, columns)
@@ -183,7 +183,7 @@ fn copy_stored(
     goal.is_kept(old bytes, bytes) and goal.is_met_for_all(matrix, rows, columns, bytes)
   }
 
-  saved = checkpoint.matrix
+  saved = step_matrix.matrix
   var buffer = List.filled(layout.max_strip_size * saved.element_size, u8(0))
   for column_strip, column_moves in columns {
     invariant if reads_were_of(saved, goal.sent) { goal.is_kept(old bytes, bytes) }
@@ -205,7 +205,7 @@ fn copy_stored(
       piece = Piece { rows: row_strip, columns: column_strip }
       if saved.skips(piece) { continue }
 
-      file = FileId { checkpoint: checkpoint.id, piece, fingerprint: fingerprint_of(piece) }
+      file = FileId { matrix_id: step_matrix.id, piece, fingerprint: fingerprint_of(piece) }
       reader = piece_files.open(pieces_folder, file, saved.layout.columns.strip_size(column_strip))
       copy_from_piece(saved, reader, row_moves, column_moves, edit buffer, edit bytes, goal)
     }

@@ -4,7 +4,7 @@ import ./layout { Deal, Extent, Worker }
 import ./matrix { ElementSize, Symmetry }
 import ./model { Tile }
 import ./piece_files { FileId }
-import ./step { CheckpointId }
+import ./step { MatrixId }
 
 with Fs, Disk, FileInfo, FileControl = FakeDisk.new()
 
@@ -13,9 +13,7 @@ fn piece_of(layout: Layout, tile: Tile) -> Piece {
   layout.piece(worker, tile.number) else panic("the model has a piece that the layout doesn't")
 }
 
-fn file_of(piece: Piece) -> FileId {
-  FileId { checkpoint: CheckpointId(1), piece, fingerprint: 0 }
-}
+fn file_of(piece: Piece) -> FileId { FileId { matrix_id: MatrixId(1), piece, fingerprint: 0 } }
 
 fn expect_restart(saved: Matrix, deal: Deal) {
   pieces_folder = disk.pieces_folder()
@@ -27,10 +25,10 @@ fn expect_restart(saved: Matrix, deal: Deal) {
   }
 
   version = step.Version { attempt: 1, step: 1 }
-  checkpoint = Checkpoint { id: CheckpointId(1), version, matrix: saved }
+  step_matrix = StepMatrix { id: MatrixId(1), version, matrix: saved }
   layout = saved.dealt_by(deal)
   for tile in model.tiles(layout.rows, layout.columns) {
-    bytes = gather(pieces_folder, checkpoint, layout, piece_of(layout, tile), _ => 0)
+    bytes = gather(pieces_folder, step_matrix, layout, piece_of(layout, tile), _ => 0)
     expect bytes == tile.whole_bytes(saved)
   }
 }

@@ -51,7 +51,7 @@ claim never uses store.Table.clear
 // Nothing else writes or removes a piece's file.
 claim never uses piece_files.save except [commands.Session.put]
 claim never uses piece_files.remove except [commands.discard_if_beaten]
-claim never uses piece_files.remove_checkpoint except [sweep.keep_removing_files]
+claim never uses piece_files.remove_matrix except [sweep.keep_removing_files]
 
 data Options is cli.Cli {
   listen: net.Address,           // where workers connect
@@ -65,7 +65,7 @@ fn serve(address: net.Address, tokens: config.Tokens, storage: Storage) {
     files.read,
     piece_files.save,
     piece_files.remove,
-    piece_files.remove_checkpoint,
+    piece_files.remove_matrix,
     Reserve,
     saved_state.Store,
   ]
@@ -86,7 +86,7 @@ fn serve(address: net.Address, tokens: config.Tokens, storage: Storage) {
 // has lost the records of some pieces, and 1 for any other failure.
 fn main() {
   system.private_file_modes()  // so that this machine's other users can't read what it saves
-  options = cli.read<Options>("checkpoint")
+  options = cli.read<Options>("step_matrix")
   tokens = config.tokens_from_env("TOKENS")
   path = options.data.path()
   found = data_folder.prepare(path)

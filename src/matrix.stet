@@ -40,7 +40,7 @@ pub proof fn stores_one_triangle(matrix: Matrix, row: Index, column: Index) {
   claim if matrix.stores(row, column) and matrix.stores(column, row) { row == column }
 }
 
-// The checkpoint is complete when it has this many elements.
+// The matrix is complete when it has this many elements.
 pub fn Matrix.stored_count(self) -> Size {
   rows = @layout.rows.size
   if @symmetry is :general { rows * @layout.columns.size } else { rows * (rows + 1) / 2 }

@@ -1,10 +1,10 @@
 // Keeps the workers from filling the disk faster than the sweeper frees it.
 //
-// A checkpoint's pieces only take space that the sweeper has just freed, until it has caught up
-// with all that was discarded before that checkpoint was begun. So the disk's use only rises with
+// A step's pieces only take space that the sweeper has just freed, until it has caught up
+// with all that was discarded before that step was begun. So the disk's use only rises with
 // pieces that the quota counts, and no piece has to wait for the whole of a large removal.
 import tasks
-import ./step { CheckpointId }
+import ./step { MatrixId }
 
 const block_size = 4_096  // Even the smallest file takes this much.
 const space_freed = tasks.Notify.new()
@@ -22,11 +22,11 @@ pub fn Ledger.new() -> Ledger { Ledger {} }
 
 // ## For a save
 
-pub fn wait_for_space(id: CheckpointId, file_size: Size) {
+pub fn wait_for_space(id: MatrixId, file_size: Size) {
   _ = space_freed.wait_until(forever, () => Pace.try_to_spend(id, file_size))
 }
 
-fn Ledger.try_to_spend(edit self, id: CheckpointId, file_size: Size) -> Bool {
+fn Ledger.try_to_spend(edit self, id: MatrixId, file_size: Size) -> Bool {
   if Int(id) < @caught_up_to { return true }
   if Int(id) >= @asked_up_to {
     @asked_up_to = Int(id) + 1
@@ -49,7 +49,7 @@ fn Ledger.add_freed(edit self, file_size: Size) {
 }
 
 // Nothing that can be removed is left of what was discarded before `next_id` was given out.
-fn Ledger.catch_up(edit self, next_id: CheckpointId) {
+fn Ledger.catch_up(edit self, next_id: MatrixId) {
   @caught_up_to = Int(next_id)
   @unspent = 0
   space_freed.wake_all()

@@ -1,4 +1,4 @@
-// Keeps each saved piece in a file of its own, in a folder for its checkpoint.
+// Keeps each saved piece in a file of its own, in a folder for its matrix.
 //
 // A file begins with an entry for each column: where the column ends and its CRC-32C, as two
 // little-endian u32s. The columns follow, as the worker sent them. A restarting worker usually
@@ -8,13 +8,13 @@ import io
 import tasks
 import unix { FileInfo }
 import ./layout { Offset, Piece }
-import ./step { CheckpointId }
+import ./step { MatrixId }
 
 const entry_size = 8
 
 // A piece's contents are part of its file's name. So two uploads that race for one piece can't
 // overwrite each other with different bytes.
-pub data FileId { checkpoint: CheckpointId, piece: Piece, fingerprint: u64 }
+pub data FileId { matrix_id: MatrixId, piece: Piece, fingerprint: u64 }
 
 // The file is missing, or doesn't hold what was saved.
 pub data Damaged { path: Text }
@@ -43,14 +43,14 @@ fn PiecesFolder.opened(self) -> read io.Folder {
 
 pub fn fingerprint(bytes: [u8]) -> u64 { crc.crc64(0, bytes) }
 
-fn folder_of(checkpoint: CheckpointId) -> Text { "{Int(checkpoint)}" }
+fn folder_of(matrix_id: MatrixId) -> Text { "{Int(matrix_id)}" }
 
 fn FileId.name(self) -> Text {
   Piece { rows, columns } = @piece
   "{rows.worker}-{columns.worker}-{rows.number}-{columns.number}-{@fingerprint.hex(16)}"
 }
 
-fn FileId.path(self) -> Text { "{folder_of(@checkpoint)}/{@name()}" }
+fn FileId.path(self) -> Text { "{folder_of(@matrix_id)}/{@name()}" }
 
 // A checksum also covers where its column belongs, so that sound bytes in the wrong place fail it.
 fn FileId.seed(self) -> u32 { crc.crc32c(0, @path()) }
@@ -97,11 +97,11 @@ pub fn save(pieces_folder: PiecesFolder, id: FileId, column_sizes: [Size], bytes
   }
 
   claim before io.Folder.save_with(_, _, _, _, _) {
-    io.Folder.make_folders(path: folder_of(id.checkpoint), durable: true) returned _
+    io.Folder.make_folders(path: folder_of(id.matrix_id), durable: true) returned _
   }
 
   entries = entries_of(id, column_sizes, bytes)
-  pieces_folder.opened().make_folders(folder_of(id.checkpoint))
+  pieces_folder.opened().make_folders(folder_of(id.matrix_id))
   pieces_folder.opened().save_with(id.path(), add => {
     add(entries)
     add(bytes)
@@ -110,10 +110,10 @@ pub fn save(pieces_folder: PiecesFolder, id: FileId, column_sizes: [Size], bytes
 
 pub fn remove(pieces_folder: PiecesFolder, id: FileId) { pieces_folder.opened().remove(id.path()) }
 
-// Returns the checkpoints that have a folder.
-pub fn list_checkpoints(pieces_folder: PiecesFolder) -> List<CheckpointId> {
+// Returns the ids that have a folder.
+pub fn list_ids(pieces_folder: PiecesFolder) -> List<MatrixId> {
   pieces_folder.opened().list_names().filter_map(name => {
-    id = CheckpointId(try name.parse_digits(10))
+    id = MatrixId(try name.parse_digits(10))
     if name == folder_of(id) { id } else { none }
   })
 }
@@ -126,8 +126,8 @@ fn next_names(matrix_folder: io.Folder) -> List<Text> {
   }
 }
 
-pub fn is_empty(pieces_folder: PiecesFolder, checkpoint: CheckpointId) -> Bool {
-  next_names(pieces_folder.opened().subfolder(folder_of(checkpoint))).is_empty()
+pub fn is_empty(pieces_folder: PiecesFolder, matrix_id: MatrixId) -> Bool {
+  next_names(pieces_folder.opened().subfolder(folder_of(matrix_id))).is_empty()
 }
 
 // Returns the size of what it removed.
@@ -140,18 +140,18 @@ fn remove_entry(matrix_folder: io.Folder, name: Str) -> Size {
 // The files that a removal has had to leave so far, and why it left the last of them.
 pub data Leftovers { count: Size = 0, failure: io.Error? = none }
 
-// Goes on removing a checkpoint's folder, and returns whether that's done. It tries at least one
+// Goes on removing a matrix's folder, and returns whether that's done. It tries at least one
 // more file, and then stops at the deadline. If any were left, it fails once it has tried them all.
 //
 // A power loss may bring the folder back, and the sweeper then finds it again.
-pub fn remove_checkpoint(
+pub fn remove_matrix(
   pieces_folder: PiecesFolder,
-  checkpoint: CheckpointId,
+  matrix_id: MatrixId,
   edit left: Leftovers,
   deadline: MonotonicTime,
   on_freed: fn(Size),
 ) -> Bool {
-  matrix_folder = pieces_folder.opened().subfolder(folder_of(checkpoint))
+  matrix_folder = pieces_folder.opened().subfolder(folder_of(matrix_id))
   var to_skip = left.count  // They come first, and mustn't take up every turn.
   loop {
     names = next_names(matrix_folder)
@@ -172,7 +172,7 @@ pub fn remove_checkpoint(
   }
 
   if left.failure is some(e) { fail e }
-  pieces_folder.opened().remove(folder_of(checkpoint), durable: false)
+  pieces_folder.opened().remove(folder_of(matrix_id), durable: false)
   true
 }
 

@@ -6,13 +6,13 @@ with Fs, Disk, FileInfo, FileControl = FakeDisk.new()
 
 const sizes: List<Size> = [3, 0, 2]
 
-fn file_of(checkpoint: Int) -> FileId {
+fn file_of(matrix_id: Int) -> FileId {
   strip = Strip { worker: 0, number: 0 }
   piece = Piece { rows: strip, columns: strip }
-  FileId { checkpoint: CheckpointId(checkpoint), piece, fingerprint: fingerprint("abcde") }
+  FileId { matrix_id: MatrixId(matrix_id), piece, fingerprint: fingerprint("abcde") }
 }
 
-fn path_of(id: FileId) -> Path { "pieces/{folder_of(id.checkpoint)}/{id.name()}" }
+fn path_of(id: FileId) -> Path { "pieces/{folder_of(id.matrix_id)}/{id.name()}" }
 
 fn read_columns(id: FileId) -> List<Text> {
   reader = open(disk.pieces_folder(), id, sizes.size)
@@ -56,7 +56,7 @@ test "a file that's cut short is damaged" {
   expect read_columns(file_of(1)) fails Damaged { .. }
 }
 
-test "a file from another checkpoint is damaged" {
+test "a file from another matrix is damaged" {
   _ = save_sample(file_of(2))
   io.save(path_of(file_of(2)), save_sample(file_of(1)))
   expect read_columns(file_of(2)) fails Damaged { .. }

@@ -22,15 +22,13 @@ spec fn is_same_step(a: State, in_a: Step?, b: State, in_b: Step?) -> Bool {
   match (in_a, in_b) {
     (some(x), some(y)) => x.version == y.version
       and x.members == y.members
-      and every at in 0..x.members.size {
-        is_same_checkpoint(a, x.checkpoint(at), b, y.checkpoint(at))
-      }
+      and every at in 0..x.members.size { is_same_matrix(a, x.matrix_at(at), b, y.matrix_at(at)) }
     (none, none) => true
     else => false
   }
 }
 
-spec fn is_same_checkpoint(a: State, x: Checkpoint, b: State, y: Checkpoint) -> Bool {
+spec fn is_same_matrix(a: State, x: StepMatrix, b: State, y: StepMatrix) -> Bool {
   x.version == y.version and x.matrix == y.matrix and every piece: Piece {
     a.file_of(x.id, piece)?.fingerprint == b.file_of(y.id, piece)?.fingerprint
   }
@@ -44,7 +42,7 @@ pub type Change =
   | add_piece(SeriesKey, FileId)
   | abandon(SeriesKey, Version)
   | drop(SeriesKey)
-  | sweep(CheckpointId, limit: Int)
+  | sweep(MatrixId, limit: Int)
 
 fn Change.apply_to(self, edit state: State) {
   match self {
@@ -109,13 +107,13 @@ fn Session.outcome(self, state: State, request: Request, body: [u8]) -> Outcome 
 
 proof fn lists_the_same(
   a: State,
-  in_a: Checkpoint,
+  in_a: StepMatrix,
   b: State,
-  in_b: Checkpoint,
+  in_b: StepMatrix,
   from: PieceAddress,
   end: Int,
 ) {
-  require is_same_checkpoint(a, in_a, b, in_b)
+  require is_same_matrix(a, in_a, b, in_b)
   decreases max(end - from.number, 0)
 
   claim first_unsent(a, in_a, from, end) == first_unsent(b, in_b, from, end)

@@ -3,7 +3,7 @@
 import ./layout { Axis, WorkerIndex }
 import ./matrix { Matrix }
 
-const max_checkpoints = 2_000
+const max_matrices = 2_000
 const max_pieces = 4_000_000  // Each takes a file, and a record in memory.
 
 pub type Gibibytes = Int where 1 <= it <= 1 << 30
@@ -49,9 +49,9 @@ fn total_pieces(matrix: Matrix) -> Size {
   total_strips(matrix.layout.rows) * total_strips(matrix.layout.columns)
 }
 
-// `matrices` has one for each of the owner's drafts and sealed checkpoints.
+// `matrices` has all those of the owner's drafts and sealed steps.
 pub fn allows(quota: Gibibytes, matrices: [Matrix]) -> Bool {
-  matrices.size <= max_checkpoints
+  matrices.size <= max_matrices
     and matrices.sum(matrix => total_pieces(matrix)) <= max_pieces
     and matrices.sum(matrix => i128(matrix.stored_count()) * matrix.element_size) <= quota << 30
 }

@@ -11,7 +11,7 @@ test "the quota can be used to its last byte, and a triangle counts as half" {
   expect allows(1, [Matrix { ..square(11_584), symmetry: :lower }])
 }
 
-test "many small checkpoints or pieces are limited too" {
+test "many small matrices or pieces are limited too" {
   expect allows(1, List.filled(2_000, square(1))) and not allows(1, List.filled(2_001, square(1)))
   expect allows(1, [square(2_000, workers: 2_000)])
   expect not allows(1, [square(2_001, workers: 2_001)])

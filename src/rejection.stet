@@ -4,8 +4,8 @@ pub type Rejection =
   | mismatch  // That attempt at that step was begun with other matrices or layouts.
   | stale     // It's no later than the sealed step, or was given up, or a later one has been begun.
   | busy      // An earlier step of this attempt is still being saved.
-  | unknown   // There's no such checkpoint or label. It may have been replaced or discarded.
-  | unsealed  // The checkpoint isn't complete, so it can't be read.
+  | unknown   // There's no such step_matrix or label. It may have been replaced or discarded.
+  | unsealed  // The step_matrix isn't complete, so it can't be read.
   | sealed    // The step is complete, so it can't be given up.
   | outside   // The layout has no such worker or piece.
   | checksum  // The request or its bytes changed on the way.

@@ -4,7 +4,7 @@ must not panic
 import server/store
 import ./matrix { Matrix }
 import ./rejection { Rejection }
-import ./step { Checkpoint, CheckpointId, Draft, Step, Version }
+import ./step { Draft, MatrixId, Step, StepMatrix, Version }
 
 pub type Series {
   pub readonly sealed: Step? = none,
@@ -63,7 +63,7 @@ pub fn Series.add_matrices(self, edit matrices: List<Matrix>) {
   }
 }
 
-pub spec fn Series.uses_id(self, id: CheckpointId) -> Bool {
+pub spec fn Series.uses_id(self, id: MatrixId) -> Bool {
   (@sealed is some(sealed) and sealed.uses_id(id))
     or (@draft is some(draft) and draft.step.uses_id(id))
 }
@@ -210,11 +210,11 @@ pub fn Series.add_elements(edit self, at: Size, count: Size) {
 
 // ## Rows that were saved when a step was always a single matrix
 
-data DraftV1 { checkpoint: Checkpoint, saved_elements: Size = 0 }
+data DraftV1 { checkpoint: StepMatrix, saved_elements: Size = 0 }
 
 fn DraftV1.missing_elements(self) -> Int { @checkpoint.matrix.stored_count() - @saved_elements }
 
-type SeriesV1 { sealed: Checkpoint? = none, draft: DraftV1? = none }
+type SeriesV1 { sealed: StepMatrix? = none, draft: DraftV1? = none }
   claim if @draft is some(draft) { draft.missing_elements() > 0 }
   claim if @draft is some(draft) and @sealed is some(sealed) {
     draft.checkpoint.version.step > sealed.version.step
@@ -224,7 +224,7 @@ type SeriesV1 { sealed: Checkpoint? = none, draft: DraftV1? = none }
 pub SeriesV1 is store.Row
 
 // It keeps its id, and so its pieces and their files.
-fn step_of(checkpoint: Checkpoint) -> Step {
-  Checkpoint { id, version, matrix } = checkpoint
+fn step_of(step_matrix: StepMatrix) -> Step {
+  StepMatrix { id, version, matrix } = step_matrix
   Step { version, members: step.single(matrix), first_id: id }
 }

@@ -8,7 +8,7 @@ fn square() -> Matrix {
 }
 
 fn step_at(attempt: Int, number: Int, members: Members = step.single(square())) -> Step {
-  first_id = CheckpointId(attempt * 1_000 + number * 10)
+  first_id = MatrixId(attempt * 1_000 + number * 10)
   Step { version: Version { attempt, step: number }, members, first_id }
 }
 

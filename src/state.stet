@@ -9,21 +9,21 @@ import ./piece_files { FileId }
 import ./quota { Gibibytes }
 import ./rejection { Rejection }
 import ./series { Series }
-import ./step { Checkpoint, CheckpointId, Draft, Members, Name, Step, Version }
+import ./step { Draft, MatrixId, Members, Name, Step, StepMatrix, Version }
 
 // Each owner of a token has their own names.
 pub type SeriesKey = (Text, Name)
 
 data SavedPiece { fingerprint: u64 }
 
-type Pieces = store.Table<(CheckpointId, Piece), SavedPiece>
+type Pieces = store.Table<(MatrixId, Piece), SavedPiece>
 
-data SeriesIndexes { checkpoint: store.Index<CheckpointId> }
+data SeriesIndexes { matrix_id: store.Index<MatrixId> }
 
 SeriesIndexes is store.Indexes<SeriesKey, Series> {
   fn add_keys(edit self, _key: SeriesKey, series: Series) {
-    claim every id: CheckpointId {
-      @checkpoint.has(id) == ((old @checkpoint).has(id) or series.uses_id(id))
+    claim every id: MatrixId {
+      @matrix_id.has(id) == ((old @matrix_id).has(id) or series.uses_id(id))
     }
 
     if series.sealed is some(sealed) { @add_ids(sealed) }
@@ -32,23 +32,23 @@ SeriesIndexes is store.Indexes<SeriesKey, Series> {
 }
 
 fn SeriesIndexes.add_ids(edit self, step: Step) {
-  claim every id: CheckpointId {
-    @checkpoint.has(id) == ((old @checkpoint).has(id) or step.uses_id(id))
+  claim every id: MatrixId {
+    @matrix_id.has(id) == ((old @matrix_id).has(id) or step.uses_id(id))
   }
 
   for at in 0..step.members.size {
-    invariant every id: CheckpointId {
-      @checkpoint.has(id) == ((old @checkpoint).has(id) or 0 <= Int(id) - Int(step.first_id) < at)
+    invariant every id: MatrixId {
+      @matrix_id.has(id) == ((old @matrix_id).has(id) or 0 <= Int(id) - Int(step.first_id) < at)
     }
 
-    @checkpoint.add_unique(step.checkpoint(at).id)
+    @matrix_id.add_unique(step.matrix_at(at).id)
   }
 }
 
 pub type State {
   next_id: Int = 1,
   series: store.Table<SeriesKey, Series, store.InMemory, SeriesIndexes> = store.Table(),
-  pieces: store.Table<(CheckpointId, Piece), SavedPiece> = store.Table(),
+  pieces: store.Table<(MatrixId, Piece), SavedPiece> = store.Table(),
 }
 
 pub State is store.Tables
@@ -114,12 +114,12 @@ spec fn is_sound(series: Series, pieces: Pieces, next_id: Int) -> Bool {
 }
 
 spec fn is_whole(pieces: Pieces, step: Step) -> Bool {
-  every at in 0..step.members.size { has_every_piece(pieces, step.checkpoint(at)) }
+  every at in 0..step.members.size { has_every_piece(pieces, step.matrix_at(at)) }
 }
 
 spec fn has_true_counts(pieces: Pieces, draft: Draft) -> Bool {
   every at in 0..draft.step.members.size {
-    draft.missing_elements(at) == missing_count(pieces, draft.step.checkpoint(at))
+    draft.missing_elements(at) == missing_count(pieces, draft.step.matrix_at(at))
   }
 }
 
@@ -127,7 +127,7 @@ spec fn share_no_id(one: Step, two: Step) -> Bool {
   Int(one.last_id()) < Int(two.first_id) or Int(two.last_id()) < Int(one.first_id)
 }
 
-// **No two names share a checkpoint's id,** so none can be given another's pieces.
+// **No two names share a matrix's id,** so none can be given another's pieces.
 spec fn State.has_unique_ids(self) -> Bool {
   every key: SeriesKey {
     every other: SeriesKey {
@@ -150,12 +150,12 @@ spec fn is_apart_from(step: Step, series: Series) -> Bool {
 
 // No piece is waiting under an id that's yet to be given out.
 spec fn State.has_no_early_pieces(self) -> Bool {
-  every key: (CheckpointId, Piece) {
+  every key: (MatrixId, Piece) {
     if @pieces.row(key) is not none { Int(key.0) < @next_id }
   }
 }
 
-spec fn State.uses_id(self, key: SeriesKey, id: CheckpointId) -> Bool {
+spec fn State.uses_id(self, key: SeriesKey, id: MatrixId) -> Bool {
   @series.row(key) is some(series) and series.uses_id(id)
 }
 
@@ -171,18 +171,18 @@ pub proof fn is_sealed_when_complete(state: State, key: SeriesKey) {
 
 pub spec fn State.has_all_of(self, step: Step) -> Bool { is_whole(@pieces, step) }
 
-// Whether each piece that workers have to send has been recorded for this checkpoint.
-spec fn has_every_piece(pieces: Pieces, checkpoint: Checkpoint) -> Bool {
+// Whether each piece that workers have to send has been recorded for this matrix.
+spec fn has_every_piece(pieces: Pieces, step_matrix: StepMatrix) -> Bool {
   every piece: Piece {
-    if checkpoint.matrix.layout.has(piece) and not checkpoint.matrix.skips(piece) {
-      pieces.row((checkpoint.id, piece)) is not none
+    if step_matrix.matrix.layout.has(piece) and not step_matrix.matrix.skips(piece) {
+      pieces.row((step_matrix.id, piece)) is not none
     }
   }
 }
 
 // Whether this name has the same checkpoints and pieces that it had in `before`.
 pub spec fn State.leaves_alone(self, before: State, key: SeriesKey) -> Bool {
-  @series.row(key) == before.series.row(key) and every row: (CheckpointId, Piece) {
+  @series.row(key) == before.series.row(key) and every row: (MatrixId, Piece) {
     if before.uses_id(key, row.0) { @pieces.row(row) == before.pieces.row(row) }
   }
 }
@@ -211,7 +211,7 @@ pub fn State.begin(
   }
 
   var series = @series_of(key)
-  next = Step { version, members, first_id: CheckpointId(@next_id) }
+  next = Step { version, members, first_id: MatrixId(@next_id) }
   series.begin(next)
   if series.draft?.step.first_id != next.first_id { return }  // Another worker began it already.
 
@@ -247,15 +247,15 @@ fn State.matrices_of(self, owner: Text) -> List<Matrix> {
 }
 
 // Returns a piece's file, if it has been saved.
-pub fn State.file_of(self, checkpoint: CheckpointId, piece: Piece) -> FileId? {
-  FileId { checkpoint, piece, fingerprint: (try @pieces.get((checkpoint, piece))).fingerprint }
+pub fn State.file_of(self, matrix_id: MatrixId, piece: Piece) -> FileId? {
+  FileId { matrix_id, piece, fingerprint: (try @pieces.get((matrix_id, piece))).fingerprint }
 }
 
 // Returns whether the piece has been saved, and fails if that was with other bytes.
 pub fn State.has_saved(self, file: FileId) -> Bool {
-  claim if succeeds { result == (@file_of(file.checkpoint, file.piece) == file) }
+  claim if succeeds { result == (@file_of(file.matrix_id, file.piece) == file) }
 
-  saved = @file_of(file.checkpoint, file.piece) else return false
+  saved = @file_of(file.matrix_id, file.piece) else return false
   if saved != file { fail Rejection.conflict }
   true
 }
@@ -268,10 +268,10 @@ pub fn State.add_piece(edit self, key: SeriesKey, file: FileId) {
   }
 
   claim if succeeds and (old self).is_valid() { @is_valid() }
-  claim if succeeds { @file_of(file.checkpoint, file.piece) == file }
+  claim if succeeds { @file_of(file.matrix_id, file.piece) == file }
 
   // **No other matrix gains a piece,** even in the same set.
-  claim differ_only_under((old self).pieces, @pieces, file.checkpoint)
+  claim differ_only_under((old self).pieces, @pieces, file.matrix_id)
 
   // A new piece always fits in what's missing, so counting it can't panic.
   claim before Series.add_elements(series, at, count) {
@@ -286,14 +286,14 @@ pub fn State.add_piece(edit self, key: SeriesKey, file: FileId) {
 
   var series = @series_of(key)
   step = series.draft?.step else fail Rejection.unknown
-  at = step.position_of_id(file.checkpoint) else fail Rejection.unknown
-  checkpoint = step.checkpoint(at)
-  matrix = checkpoint.matrix
+  at = step.position_of_id(file.matrix_id) else fail Rejection.unknown
+  step_matrix = step.matrix_at(at)
+  matrix = step_matrix.matrix
 
   spec before = self
-  @pieces.insert((file.checkpoint, file.piece), SavedPiece { fingerprint: file.fingerprint })
+  @pieces.insert((file.matrix_id, file.piece), SavedPiece { fingerprint: file.fingerprint })
   proof if before.is_valid() and matrix.layout.has(file.piece) {
-    count_gains_piece(before.pieces, @pieces, checkpoint, file.piece)
+    count_gains_piece(before.pieces, @pieces, step_matrix, file.piece)
   }
 
   series.add_elements(at, matrix.column_sizes(file.piece).sum() / matrix.element_size)
@@ -324,7 +324,7 @@ pub fn State.abandon(edit self, key: SeriesKey, version: Version) {
   }
 
   claim if succeeds and (old self).is_valid() and was.draft is some(draft) {
-    every id: CheckpointId {
+    every id: MatrixId {
       if draft.step.uses_id(id) {
         every any_key: SeriesKey { not @uses_id(any_key, id) }
       }
@@ -344,28 +344,28 @@ pub fn State.drop(edit self, key: SeriesKey) {
   @series.remove(key)
 }
 
-pub fn State.unused_id(self) -> CheckpointId { CheckpointId(@next_id) }
+pub fn State.unused_id(self) -> MatrixId { MatrixId(@next_id) }
 
-pub fn State.has_given_out(self, id: CheckpointId) -> Bool { Int(id) < @next_id }
+pub fn State.has_given_out(self, id: MatrixId) -> Bool { Int(id) < @next_id }
 
 // Returns whether a matrix's step has been replaced, displaced, given up or dropped.
 // That's final.
-pub fn State.is_retired(self, id: CheckpointId) -> Bool {
+pub fn State.is_retired(self, id: MatrixId) -> Bool {
   claim result == (Int(id) < @next_id and every key: SeriesKey { not @uses_id(key, id) })
 
-  @has_given_out(id) and @series.count_by(it => it.checkpoint, id) == 0
+  @has_given_out(id) and @series.count_by(it => it.matrix_id, id) == 0
 }
 
-pub fn State.has_pieces(self, id: CheckpointId) -> Bool { @pieces.count_under(id) > 0 }
+pub fn State.has_pieces(self, id: MatrixId) -> Bool { @pieces.count_under(id) > 0 }
 
-// Returns the checkpoints that have any pieces, without visiting more than one of each.
-pub fn State.ids_with_pieces(self) -> List<CheckpointId> {
-  var ids = List<CheckpointId>()
+// Returns the ids that have any pieces, without visiting more than one of each.
+pub fn State.ids_with_pieces(self) -> List<MatrixId> {
+  var ids = List<MatrixId>()
   while @pieces.all().after(ids.last()).limit(1).keys() is [(id, _)] { ids.push(id) }
   ids
 }
 
-pub fn State.forget_pieces(edit self, id: CheckpointId, limit: Int) {
+pub fn State.forget_pieces(edit self, id: MatrixId, limit: Int) {
   require @is_retired(id)
 
   claim every key: SeriesKey { @leaves_alone(old self, key) }

@@ -2,7 +2,7 @@
 import ./layout { Deal, Strip }
 
 const key: SeriesKey = ("ann", "m")
-const first_id = CheckpointId(1)
+const first_id = MatrixId(1)
 
 fn only_piece() -> Piece {
   strip = Strip { worker: 0, number: 0 }
@@ -10,11 +10,11 @@ fn only_piece() -> Piece {
 }
 
 fn seal(edit state: State, number: Int) {
-  id = CheckpointId(state.next_id)
+  id = MatrixId(state.next_id)
   layout = Deal { grid: (1, 1), block: (1, 1) }.layout(1, 1)
   matrix = Matrix { layout, element_size: 8, symmetry: :general }
   state.begin(key, Version { attempt: 1, step: number }, step.single(matrix), 1)
-  state.add_piece(key, FileId { checkpoint: id, piece: only_piece(), fingerprint: 5 })
+  state.add_piece(key, FileId { matrix_id: id, piece: only_piece(), fingerprint: 5 })
 }
 
 // Returns whether the rules allow this edit, to a State that has sealed step 1.

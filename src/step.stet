@@ -16,11 +16,11 @@ fn is_name(text: Str) -> Bool {
 // Each start of a job is an attempt, and has a higher number than the one before.
 pub data Version { attempt: Int, step: Int }
 
-// The server's own number for a checkpoint, which is never used again.
-pub type CheckpointId = distinct Int
+// The server's own number for one matrix of one step, which is never used again.
+pub type MatrixId = distinct Int
 
 // One matrix of one step. Its pieces and their files are kept under its id.
-pub data Checkpoint { id: CheckpointId, version: Version, matrix: Matrix }
+pub data StepMatrix { id: MatrixId, version: Version, matrix: Matrix }
 
 // Each matrix of a set has a label, and a single matrix has none.
 pub data Member { label: Label?, matrix: Matrix }
@@ -36,26 +36,26 @@ fn has_rising_labels(members: [Member]) -> Bool {
 
 pub fn single(matrix: Matrix) -> Members { [Member { label: none, matrix }] }
 
-// Each member is saved as a checkpoint of its own, and their ids count up from `first_id`.
-pub data Step { version: Version, members: Members, first_id: CheckpointId }
+// What README.md calls a checkpoint. Its members' ids count up from `first_id`.
+pub data Step { version: Version, members: Members, first_id: MatrixId }
   where Int(first_id) <= Int.max_value() - (members.size - 1)
 
-pub fn Step.checkpoint(self, at: Size) -> Checkpoint {
+pub fn Step.matrix_at(self, at: Size) -> StepMatrix {
   require at < @members.size
 
-  id = CheckpointId(Int(@first_id) + at)
-  Checkpoint { id, version: @version, matrix: @members[at].matrix }
+  id = MatrixId(Int(@first_id) + at)
+  StepMatrix { id, version: @version, matrix: @members[at].matrix }
 }
 
-pub fn Step.last_id(self) -> CheckpointId { CheckpointId(Int(@first_id) + (@members.size - 1)) }
+pub fn Step.last_id(self) -> MatrixId { MatrixId(Int(@first_id) + (@members.size - 1)) }
 
-pub fn Step.uses_id(self, id: CheckpointId) -> Bool { Int(@first_id) <= Int(id) <= Int(@last_id()) }
+pub fn Step.uses_id(self, id: MatrixId) -> Bool { Int(@first_id) <= Int(id) <= Int(@last_id()) }
 
 pub spec fn Step.has_matrix(self, matrix: Matrix) -> Bool {
   @members.any(member => member.matrix == matrix)
 }
 
-pub fn Step.position_of_id(self, id: CheckpointId) -> Size? {
+pub fn Step.position_of_id(self, id: MatrixId) -> Size? {
   if @uses_id(id) { Int(id) - Int(@first_id) } else { none }
 }
 
@@ -67,21 +67,21 @@ pub fn Step.position_of(self, label: Label?) -> Size? {
   @members.find_where(member => member.label == label)
 }
 
-pub fn Step.find(self, label: Label?) -> Checkpoint? {
+pub fn Step.find(self, label: Label?) -> StepMatrix? {
   claim if result is some(found) {
     found.version == @version
       and @uses_id(found.id)
       and @members[Int(found.id) - Int(@first_id)] == Member { label, matrix: found.matrix }
   }
 
-  @checkpoint(try @position_of(label))
+  @matrix_at(try @position_of(label))
 }
 
 // **Every matrix of a step is found by its own label,** so none is hidden behind another.
 pub proof fn finds_each_member(step: Step, at: Size) {
   require at < step.members.size
 
-  claim step.find(step.members[at].label) == step.checkpoint(at)
+  claim step.find(step.members[at].label) == step.matrix_at(at)
 
   prove every before in 0..at { step.members[before].label != step.members[at].label }
 }

@@ -5,16 +5,16 @@ import server/saved_state
 import ./pace { Pace }
 import ./piece_files { Leftovers, PiecesFolder }
 import ./state { database, State }
-import ./step { CheckpointId }
+import ./step { MatrixId }
 
 const interval = 2s
 const round_time = 1s             // After this long, the folders are listed again.
 const records_per_change = 5_000  // Other writers wait for a change.
-const checkpoints_per_change = 1_000
+const matrices_per_change = 1_000
 const folders_at_once = 16  // A single task would get too few turns on a busy core.
 
 // The folders and the records are each a list of what's left to do. A folder may have been lost, or
-// a late upload may have written a file after its checkpoint was swept.
+// a late upload may have written a file after its matrix was swept.
 pub fn run(pieces_folder: PiecesFolder) {
   _ = tasks.all(() => keep_removing_files(pieces_folder), keep_removing_records)
 }
@@ -24,11 +24,11 @@ pub fn run(pieces_folder: PiecesFolder) {
 // How far a folder's removal has got. It has `retry_at` once it has failed.
 data Removal { left: Leftovers = Leftovers {}, retry_at: MonotonicTime? = none }
 
-type Removals = Map<CheckpointId, Removal>
+type Removals = Map<MatrixId, Removal>
 
 fn keep_removing_files(pieces_folder: PiecesFolder) {
-  // **Only a retired checkpoint's files are removed.**
-  claim before piece_files.remove_checkpoint(_, removed, _, _, _) {
+  // **Only a retired matrix's files are removed.**
+  claim before piece_files.remove_matrix(_, removed, _, _, _) {
     State.is_retired(id: removed) returned true
   }
 
@@ -40,10 +40,10 @@ fn keep_removing_files(pieces_folder: PiecesFolder) {
     if not take_turns(pieces_folder, edit removals, round_time) { pace.rest(interval) }
   }
 
-  Pace.catch_up(CheckpointId(Int.max_value()))  // Other cores may still be finishing their saves.
+  Pace.catch_up(MatrixId(Int.max_value()))  // Other cores may still be finishing their saves.
 }
 
-// Gives each retired checkpoint's folder a share of `time`, so that none waits for another to be
+// Gives each retired matrix's folder a share of `time`, so that none waits for another to be
 // finished. Returns whether there was anything to do.
 fn take_turns(pieces_folder: PiecesFolder, edit removals: Removals, time: Duration) -> Bool {
   next_id = database.state().unused_id()
@@ -64,9 +64,8 @@ fn take_turns(pieces_folder: PiecesFolder, edit removals: Removals, time: Durati
   not due.is_empty()
 }
 
-fn list_retired(pieces_folder: PiecesFolder) -> List<CheckpointId> {
-  piece_files.list_checkpoints(pieces_folder)
-      .filter(id => database.state().is_retired(id)) catch e {
+fn list_retired(pieces_folder: PiecesFolder) -> List<MatrixId> {
+  piece_files.list_ids(pieces_folder).filter(id => database.state().is_retired(id)) catch e {
     Log.line("can't list the checkpoints: {e}")
     []
   }
@@ -74,7 +73,7 @@ fn list_retired(pieces_folder: PiecesFolder) -> List<CheckpointId> {
 
 fn take_turn(
   pieces_folder: PiecesFolder,
-  id: CheckpointId,
+  id: MatrixId,
   take removal: Removal,
   time: Duration,
 ) -> Removal {
@@ -82,7 +81,7 @@ fn take_turn(
   if not database.state().is_retired(id) { return removal }
 
   deadline = Clock.monotonic() + time
-  is_done = piece_files.remove_checkpoint(pieces_folder, id, edit removal.left, deadline, size => {
+  is_done = piece_files.remove_matrix(pieces_folder, id, edit removal.left, deadline, size => {
     Pace.add_freed(size)
   }) catch e {
     Log.line("can't remove an old checkpoint: {e}")
@@ -100,10 +99,10 @@ fn keep_removing_records() {
   }
 }
 
-// Checkpoints share a change, or a sync for each would let requests outrun the sweeper.
+// Matrices share a change, or a sync for each would let requests outrun the sweeper.
 fn remove_records() {
   retired = database.state().ids_with_pieces().filter(id => database.state().is_retired(id))
-  for batch in retired.chunks(checkpoints_per_change) {
+  for batch in retired.chunks(matrices_per_change) {
     var left = copy batch
     while not left.is_empty() {
       forget_some(left, records_per_change / left.size)
@@ -112,13 +111,13 @@ fn remove_records() {
   }
 }
 
-fn forget_some(ids: [CheckpointId], records_of_each: Int) {
+fn forget_some(ids: [MatrixId], records_of_each: Int) {
   claim before State.forget_pieces(_, _, _) { saved_state.Tx.allow_when_full called }
 
   database.change(rules.no_caller(), (state, tx) => {
     tx.allow_when_full()
 
-    // allow(slow-guard): it's one lookup in an index for each checkpoint
+    // allow(slow-guard): it's one lookup in an index for each matrix
     for id in ids { state.forget_pieces(id, records_of_each) }
   })
 }

@@ -18,7 +18,7 @@ fn sweep(pieces_folder: PiecesFolder) {
 }
 
 // Records a checkpoint that has one element for each worker. Its folder is left empty.
-fn seal(name: step.Name, id: CheckpointId, workers: layout.WorkerCount) {
+fn seal(name: step.Name, id: MatrixId, workers: layout.WorkerCount) {
   layout = Deal { grid: (workers, 1), block: (1, 1) }.layout(workers, 1)
   matrix = Matrix { layout, element_size: 1, symmetry: :general }
   io.make_folders("pieces/{Int(id)}")
@@ -26,7 +26,7 @@ fn seal(name: step.Name, id: CheckpointId, workers: layout.WorkerCount) {
     state.begin(("ann", name), Version { attempt: 1, step: 1 }, step.single(matrix), 1)
     for worker in 0..workers {
       piece = Piece { rows: Strip { worker, number: 0 }, columns: Strip { worker: 0, number: 0 } }
-      state.add_piece(("ann", name), FileId { checkpoint: id, piece, fingerprint: 0 })
+      state.add_piece(("ann", name), FileId { matrix_id: id, piece, fingerprint: 0 })
     }
   })
 }
@@ -37,30 +37,30 @@ fn drop(name: step.Name) {
 
 test "a checkpoint with more records than one change removes leaves none behind" {
   database.upkeep().run(() => {
-    seal("large", CheckpointId(1), 2 * records_per_change + 1)
-    seal("kept", CheckpointId(2), 1)
+    seal("large", MatrixId(1), 2 * records_per_change + 1)
+    seal("kept", MatrixId(2), 1)
     drop("large")
     sweep(disk.pieces_folder())
-    expect not database.state().has_pieces(CheckpointId(1))
-    expect database.state().has_pieces(CheckpointId(2))
-    expect piece_files.list_checkpoints(disk.pieces_folder()) == [CheckpointId(2)]
+    expect not database.state().has_pieces(MatrixId(1))
+    expect database.state().has_pieces(MatrixId(2))
+    expect piece_files.list_ids(disk.pieces_folder()) == [MatrixId(2)]
   })
 }
 
 test "a folder that can't be removed doesn't keep the others from being swept" {
   database.upkeep().run(() => {
     for id in 1..=3 {
-      seal("m", CheckpointId(id), 1)
+      seal("m", MatrixId(id), 1)
       drop("m")
     }
 
     Fs.denied.push("pieces/2")
     sweep(disk.pieces_folder())
-    expect piece_files.list_checkpoints(disk.pieces_folder()) == [CheckpointId(2)]
+    expect piece_files.list_ids(disk.pieces_folder()) == [MatrixId(2)]
 
     Fs.denied.clear()
     sweep(disk.pieces_folder())
-    expect piece_files.list_checkpoints(disk.pieces_folder()).is_empty()
+    expect piece_files.list_ids(disk.pieces_folder()).is_empty()
   })
 }
 
@@ -68,7 +68,7 @@ test "a folder that can't be removed doesn't keep the others from being swept" {
 test "dropping a large checkpoint frees a full disk" {
   set_time_limit(120s)
   database.upkeep().run(() => {
-    id = CheckpointId(1)
+    id = MatrixId(1)
     layout = Deal { grid: (400, 400), block: (1, 1) }.layout(400, 400)
     matrix = Matrix { layout, element_size: 1, symmetry: :general }
     for column in 0..400 {
@@ -77,7 +77,7 @@ test "dropping a large checkpoint frees a full disk" {
         columns = Strip { worker: column, number: 0 }
         for row in 0..400 {
           piece = Piece { rows: Strip { worker: row, number: 0 }, columns }
-          state.add_piece(("ann", "m"), FileId { checkpoint: id, piece, fingerprint: 0 })
+          state.add_piece(("ann", "m"), FileId { matrix_id: id, piece, fingerprint: 0 })
         }
       })
     }
@@ -91,7 +91,7 @@ test "dropping a large checkpoint frees a full disk" {
     })
 
     sweep(disk.pieces_folder())
-    expect piece_files.list_checkpoints(disk.pieces_folder()).is_empty()
+    expect piece_files.list_ids(disk.pieces_folder()).is_empty()
     expect not database.state().has_pieces(id)
   })
 }
@@ -109,7 +109,7 @@ test "a folder takes only as many rounds as it has files, whatever the others ha
   database.upkeep().run(() => {
     for at, folder in folders {
       id = at + 1
-      seal("m", CheckpointId(id), 1)
+      seal("m", MatrixId(id), 1)
       drop("m")
       for number in 0..folder.others { Fs.files["pieces/{id}/{number}"] = [1] }
       for number in 0..folder.stuck {
@@ -135,7 +135,7 @@ test "a folder takes only as many rounds as it has files, whatever the others ha
 data Remains { is_dropped: Bool, has_folder: Bool, has_records: Bool }
 type Several = List<Remains> where it.size <= 6
 
-fn leave(remains: Remains, id: CheckpointId) {
+fn leave(remains: Remains, id: MatrixId) {
   name: step.Name = "m{Int(id)}"
   seal(name, id, 2)
   if not remains.has_folder { io.remove_tree("pieces/{Int(id)}") }
@@ -148,12 +148,12 @@ fn leave(remains: Remains, id: CheckpointId) {
 
 test "a sweep leaves nothing of a retired checkpoint, and all of any other" (several: Several) {
   database.upkeep().run(() => {
-    for at, remains in several { leave(remains, CheckpointId(at + 1)) }
+    for at, remains in several { leave(remains, MatrixId(at + 1)) }
     sweep(disk.pieces_folder())
     for at, remains in several {
-      id = CheckpointId(at + 1)
+      id = MatrixId(at + 1)
       expect database.state().has_pieces(id) == not remains.is_dropped
-      expect piece_files.list_checkpoints(disk.pieces_folder()).has(id)
+      expect piece_files.list_ids(disk.pieces_folder()).has(id)
         == (remains.has_folder and not remains.is_dropped)
     }
   })
@@ -165,7 +165,7 @@ fn sync_count() -> Int {
 
 test "a sweep of small checkpoints takes one sync, however many there are" (several: Several) {
   database.upkeep().run(() => {
-    for at, remains in several { leave(remains, CheckpointId(at + 1)) }
+    for at, remains in several { leave(remains, MatrixId(at + 1)) }
     pieces_folder = disk.pieces_folder()
     earlier = sync_count()
     sweep(pieces_folder)
@@ -177,7 +177,7 @@ test "a sweep of small checkpoints takes one sync, however many there are" (seve
 test "once the sweeper has been stopped, no piece waits for it" {
   database.upkeep().run(() => {
     pieces_folder = disk.pieces_folder()
-    later = CheckpointId(9)
+    later = MatrixId(9)
     _ = tasks.all(
       () => tasks.within(1s, () => keep_removing_files(pieces_folder)),
       () => { expect not Pace.try_to_spend(later, 1) },

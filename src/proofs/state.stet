@@ -1,15 +1,15 @@
 // Why each change keeps `State.is_valid` true.
 part of state
 
-spec fn differ_only_under(before: Pieces, after: Pieces, id: CheckpointId) -> Bool {
-  every key: (CheckpointId, Piece) { key.0 == id or after.row(key) == before.row(key) }
+spec fn differ_only_under(before: Pieces, after: Pieces, id: MatrixId) -> Bool {
+  every key: (MatrixId, Piece) { key.0 == id or after.row(key) == before.row(key) }
 }
 
-proof fn others_are_unaffected(before: Pieces, after: Pieces, id: CheckpointId, step: Step) {
+proof fn others_are_unaffected(before: Pieces, after: Pieces, id: MatrixId, step: Step) {
   require differ_only_under(before, after, id)
 
   claim every at in 0..step.members.size {
-    other = step.checkpoint(at)
+    other = step.matrix_at(at)
     if other.id != id {
       missing_count(after, other) == missing_count(before, other)
         and has_every_piece(after, other) == has_every_piece(before, other)
@@ -23,13 +23,13 @@ proof fn is_complete_when_whole(pieces: Pieces, draft: Draft) {
   claim draft.is_complete() == is_whole(pieces, draft.step)
 
   prove every at in 0..draft.step.members.size {
-    (draft.missing_elements(at) == 0) == has_every_piece(pieces, draft.step.checkpoint(at))
+    (draft.missing_elements(at) == 0) == has_every_piece(pieces, draft.step.matrix_at(at))
   } by {
-    is_zero_when_complete(pieces, draft.step.checkpoint(at))
+    is_zero_when_complete(pieces, draft.step.matrix_at(at))
   }
 }
 
-proof fn others_stay_sound(before: Pieces, after: Pieces, id: CheckpointId, next_id: Int) {
+proof fn others_stay_sound(before: Pieces, after: Pieces, id: MatrixId, next_id: Int) {
   require differ_only_under(before, after, id)
 
   claim every series: Series {
@@ -60,9 +60,9 @@ proof fn new_draft_is_valid(
   claim after.is_valid()
 
   prove every at in 0..next.members.size {
-    missing_count(after.pieces, next.checkpoint(at)) == next.members[at].matrix.stored_count()
+    missing_count(after.pieces, next.matrix_at(at)) == next.members[at].matrix.stored_count()
   } by {
-    all_start_missing(after.pieces, next.checkpoint(at))
+    all_start_missing(after.pieces, next.matrix_at(at))
   }
 }
 
@@ -79,25 +79,25 @@ proof fn new_piece_is_valid(
   require before.series.row(key) is some(was)
     and was.draft is some(draft)
     and at < draft.step.members.size
-    and adds_piece(before.pieces, after.pieces, draft.step.checkpoint(at), piece)
-    and differ_only_under(before.pieces, after.pieces, draft.step.checkpoint(at).id)
+    and adds_piece(before.pieces, after.pieces, draft.step.matrix_at(at), piece)
+    and differ_only_under(before.pieces, after.pieces, draft.step.matrix_at(at).id)
     and series.adds_to(was, at, draft.step.members[at].matrix.stored_in(piece))
 
   claim after.is_valid()
 
   if before.series.row(key) is some(was) and was.draft is some(draft) {
-    checkpoint = draft.step.checkpoint(at)
-    count_gains_piece(before.pieces, after.pieces, checkpoint, piece)
-    others_are_unaffected(before.pieces, after.pieces, checkpoint.id, draft.step)
+    step_matrix = draft.step.matrix_at(at)
+    count_gains_piece(before.pieces, after.pieces, step_matrix, piece)
+    others_are_unaffected(before.pieces, after.pieces, step_matrix.id, draft.step)
     if was.sealed is some(sealed) {
-      others_are_unaffected(before.pieces, after.pieces, checkpoint.id, sealed)
+      others_are_unaffected(before.pieces, after.pieces, step_matrix.id, sealed)
     }
 
     prove every other in 0..draft.step.members.size {
-      (missing_count(after.pieces, draft.step.checkpoint(other)) == 0)
-        == has_every_piece(after.pieces, draft.step.checkpoint(other))
+      (missing_count(after.pieces, draft.step.matrix_at(other)) == 0)
+        == has_every_piece(after.pieces, draft.step.matrix_at(other))
     } by {
-      is_zero_when_complete(after.pieces, draft.step.checkpoint(other))
+      is_zero_when_complete(after.pieces, draft.step.matrix_at(other))
     }
 
     prove is_sound(series, after.pieces, after.next_id)
@@ -105,10 +105,10 @@ proof fn new_piece_is_valid(
     // No other name has this id, so the new piece isn't one of theirs.
     prove every other: SeriesKey {
       if other != key and before.series.row(other) is some(two) {
-        are_apart(series, two) and are_apart(two, series) and not two.uses_id(checkpoint.id)
+        are_apart(series, two) and are_apart(two, series) and not two.uses_id(step_matrix.id)
       }
     }
 
-    others_stay_sound(before.pieces, after.pieces, checkpoint.id, after.next_id)
+    others_stay_sound(before.pieces, after.pieces, step_matrix.id, after.next_id)
   }
 }
