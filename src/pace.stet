@@ -10,13 +10,18 @@ const block_size = 4_096  // Even the smallest file takes this much.
 const space_freed = tasks.Notify.new()
 const sweep_wanted = tasks.Notify.new()
 
-pub locked port Pace = Ledger { try_to_spend, add_freed, catch_up, is_sweep_wanted }
+pub locked port Pace = Ledger { try_to_spend, add_freed, catch_up, stop, is_sweep_wanted }
+
+// Which ids' pieces have to wait for space to be freed.
+type Pacing = from(MatrixId) | stopped
 
 pub type Ledger {
-  caught_up_to: Int = 0,  // The pieces of lower ids needn't wait.
-  asked_up_to: Int = 0,   // No piece has come for this id or a higher one.
-  unspent: Int = 0,       // A piece may overdraw this, or small ones could starve a large one.
+  pacing: Pacing = :from(MatrixId(0)),
+  newest_paced: MatrixId? = none,  // the highest id of any piece that has been paced
+  unspent: Int = 0,                // A piece may overdraw this, or a large one could starve.
 }
+
+fn Ledger.is_paced(self, id: MatrixId) -> Bool { @pacing is :from(first) and id >= first }
 
 pub fn Ledger.new() -> Ledger { Ledger {} }
 
@@ -27,9 +32,9 @@ pub fn wait_for_space(id: MatrixId, file_size: Size) {
 }
 
 fn Ledger.try_to_spend(edit self, id: MatrixId, file_size: Size) -> Bool {
-  if Int(id) < @caught_up_to { return true }
-  if Int(id) >= @asked_up_to {
-    @asked_up_to = Int(id) + 1
+  if not @is_paced(id) { return true }
+  if @newest_paced is not some(newest) or id > newest {
+    @newest_paced = id
     sweep_wanted.wake_all()
   }
 
@@ -50,8 +55,14 @@ fn Ledger.add_freed(edit self, file_size: Size) {
 
 // Nothing that can be removed is left of what was discarded before `next_id` was given out.
 fn Ledger.catch_up(edit self, next_id: MatrixId) {
-  @caught_up_to = Int(next_id)
+  @pacing = :from(next_id)
   @unspent = 0
+  space_freed.wake_all()
+}
+
+// The sweeper has ended, so there's nothing to wait for.
+fn Ledger.stop(edit self) {
+  @pacing = :stopped
   space_freed.wake_all()
 }
 
@@ -60,4 +71,4 @@ pub fn rest(time: Duration) {
   _ = sweep_wanted.wait_until(time, () => Pace.is_sweep_wanted())
 }
 
-fn Ledger.is_sweep_wanted(self) -> Bool { @asked_up_to > @caught_up_to }
+fn Ledger.is_sweep_wanted(self) -> Bool { @newest_paced is some(id) and @is_paced(id) }

@@ -40,7 +40,7 @@ fn keep_removing_files(pieces_folder: PiecesFolder) {
     if not take_turns(pieces_folder, edit removals, round_time) { pace.rest(interval) }
   }
 
-  Pace.catch_up(MatrixId(Int.max_value()))  // Other cores may still be finishing their saves.
+  Pace.stop()  // Other cores may still be finishing their saves.
 }
 
 // Gives each retired matrix's folder a share of `time`, so that none waits for another to be
