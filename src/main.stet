@@ -51,7 +51,8 @@ claim never uses store.Table.clear
 // Nothing else writes or removes a piece's file.
 claim never uses piece_files.save except [commands.Session.put]
 claim never uses piece_files.remove except [commands.discard_if_beaten]
-claim never uses piece_files.remove_matrix except [sweep.keep_removing_files]
+claim never uses piece_files.MatrixFolder.remove_entry except [sweep.keep_removing_files]
+claim never uses piece_files.remove_empty_folder except [sweep.keep_removing_files]
 
 data Options is cli.Cli {
   listen: net.Address,           // where workers connect
@@ -65,7 +66,8 @@ fn serve(address: net.Address, tokens: config.Tokens, storage: Storage) {
     files.read,
     piece_files.save,
     piece_files.remove,
-    piece_files.remove_matrix,
+    piece_files.MatrixFolder.remove_entry,
+    piece_files.remove_empty_folder,
     Reserve,
     saved_state.Store,
   ]

@@ -5,7 +5,6 @@
 // needs only a few of them, and each can be read and checked by itself.
 import crc
 import io
-import tasks
 import unix { FileInfo }
 import ./layout { Offset, Piece }
 import ./step { MatrixId }
@@ -84,6 +83,8 @@ fn entries_of(id: FileId, column_sizes: [Size], bytes: [u8]) -> List<u8> {
   entries
 }
 
+// ## Saving
+
 pub fn file_size(column_sizes: [Size]) -> Size {
   column_sizes.size * entry_size + column_sizes.sum()
 }
@@ -108,6 +109,8 @@ pub fn save(pieces_folder: PiecesFolder, id: FileId, column_sizes: [Size], bytes
   })
 }
 
+// ## Listing and removing
+
 pub fn remove(pieces_folder: PiecesFolder, id: FileId) { pieces_folder.opened().remove(id.path()) }
 
 // Returns the ids that have a folder.
@@ -118,63 +121,40 @@ pub fn list_ids(pieces_folder: PiecesFolder) -> List<MatrixId> {
   })
 }
 
-// A folder may have millions of names, so they're read a batch at a time. The last batch is empty.
-fn next_names(matrix_folder: io.Folder) -> List<Text> {
-  match FileInfo.read_names(matrix_folder.handle, false) {
+// One matrix's folder, which is open so that its files can be listed and removed.
+pub type MatrixFolder { pub readonly id: MatrixId, opened: io.Folder }
+
+pub fn open_matrix_folder(pieces_folder: PiecesFolder, id: MatrixId) -> MatrixFolder {
+  claim if succeeds { result.id == id }
+
+  MatrixFolder { id, opened: pieces_folder.opened().subfolder(folder_of(id)) }
+}
+
+// There may be millions of names, so they're read a batch at a time. The last batch is empty.
+pub fn MatrixFolder.next_names(self) -> List<Text> {
+  match FileInfo.read_names(@opened.handle, false) {
     :ok(entries) => entries.map(entry => entry.text())
-    :failed(reason) => fail matrix_folder.error("", reason)
+    :failed(reason) => fail @opened.error("", reason)
   }
 }
 
-pub fn is_empty(pieces_folder: PiecesFolder, matrix_id: MatrixId) -> Bool {
-  next_names(pieces_folder.opened().subfolder(folder_of(matrix_id))).is_empty()
+pub fn is_empty(pieces_folder: PiecesFolder, id: MatrixId) -> Bool {
+  open_matrix_folder(pieces_folder, id).next_names().is_empty()
 }
 
-// Returns the size of what it removed.
-fn remove_entry(matrix_folder: io.Folder, name: Str) -> Size {
-  size = matrix_folder.stat(name)?.size else 0
-  matrix_folder.remove_tree(name, durable: false)
+// Returns the size of what it removed. A power loss may undo this, or the removal of the folder,
+// and the sweeper then finds it again.
+pub fn MatrixFolder.remove_entry(self, name: Str) -> Size {
+  size = @opened.stat(name)?.size else 0
+  @opened.remove_tree(name, durable: false)
   size
 }
 
-// The files that a removal has had to leave so far, and why it left the last of them.
-pub data Leftovers { count: Size = 0, failure: io.Error? = none }
-
-// Goes on removing a matrix's folder, and returns whether that's done. It tries at least one
-// more file, and then stops at the deadline. If any were left, it fails once it has tried them all.
-//
-// A power loss may bring the folder back, and the sweeper then finds it again.
-pub fn remove_matrix(
-  pieces_folder: PiecesFolder,
-  matrix_id: MatrixId,
-  edit left: Leftovers,
-  deadline: MonotonicTime,
-  on_freed: fn(Size),
-) -> Bool {
-  matrix_folder = pieces_folder.opened().subfolder(folder_of(matrix_id))
-  var to_skip = left.count  // They come first, and mustn't take up every turn.
-  loop {
-    names = next_names(matrix_folder)
-    if names.is_empty() { break }
-    for name in names {
-      if not tasks.yield_now() { return false }
-      if to_skip > 0 {
-        to_skip -= 1
-        continue
-      }
-
-      on_freed(remove_entry(matrix_folder, name)) catch e {
-        left = Leftovers { count: left.count + 1, failure: e }
-      }
-
-      if Clock.monotonic() >= deadline { return false }
-    }
-  }
-
-  if left.failure is some(e) { fail e }
-  pieces_folder.opened().remove(folder_of(matrix_id), durable: false)
-  true
+pub fn remove_empty_folder(pieces_folder: PiecesFolder, id: MatrixId) {
+  pieces_folder.opened().remove(folder_of(id), durable: false)
 }
+
+// ## Reading
 
 pub type Reader { pub readonly id: FileId, file: io.File, seed: u32, entries: List<u8> }
 

@@ -3,7 +3,8 @@ import tasks
 import server/rules
 import server/saved_state
 import ./pace { Pace }
-import ./piece_files { Leftovers, PiecesFolder }
+import ./piece_files { MatrixFolder, PiecesFolder }
+import ./removal { Removal }
 import ./state { database, State }
 import ./step { MatrixId }
 
@@ -21,14 +22,15 @@ pub fn run(pieces_folder: PiecesFolder) {
 
 // ## Files
 
-// How far a folder's removal has got. It has `retry_at` once it has failed.
-data Removal { left: Leftovers = Leftovers {}, retry_at: MonotonicTime? = none }
-
 type Removals = Map<MatrixId, Removal>
 
 fn keep_removing_files(pieces_folder: PiecesFolder) {
   // **Only a retired matrix's files are removed.**
-  claim before piece_files.remove_matrix(_, removed, _, _, _) {
+  claim before MatrixFolder.remove_entry(matrix_folder, _) {
+    State.is_retired(id: matrix_folder.id) returned true
+  }
+
+  claim before piece_files.remove_empty_folder(_, removed) {
     State.is_retired(id: removed) returned true
   }
 
@@ -37,58 +39,56 @@ fn keep_removing_files(pieces_folder: PiecesFolder) {
 
   var removals = Removals()
   while not tasks.is_canceled() {
-    if not take_turns(pieces_folder, edit removals, round_time) { pace.rest(interval) }
+    // This is read first, so the listing has all that was discarded before any lower id was begun.
+    next_id = database.state().unused_id()
+    removals = list_removals(pieces_folder, removals)
+    if is_caught_up(removals) { Pace.catch_up(next_id) }
+
+    due = due_ids(removals)
+    if due.is_empty() {
+      pace.rest(interval)
+    } else {
+      take_turns(pieces_folder, edit removals, due, round_time)
+    }
   }
 
   Pace.stop()  // Other cores may still be finishing their saves.
 }
 
-// Gives each retired matrix's folder a share of `time`, so that none waits for another to be
-// finished. Returns whether there was anything to do.
-fn take_turns(pieces_folder: PiecesFolder, edit removals: Removals, time: Duration) -> Bool {
-  next_id = database.state().unused_id()
-  removals = Map.of(list_retired(pieces_folder), id => (id, removals.get(id) else Removal {}))
-
-  // No save waits for what has failed to be removed.
-  if removals.all((_, removal) => removal.retry_at is not none) { Pace.catch_up(next_id) }
-
-  now = Clock.monotonic()
-  due = removals.keys().filter(id => (removals[id].retry_at else now) <= now)
-  share = time * folders_at_once / max(due.size, folders_at_once)
-  turns = tasks.map(
-    due,
-    max_tasks: folders_at_once,
-    id => take_turn(pieces_folder, id, removals[id], share),
-  )
-  for at, removal in turns { removals[due[at]] = removal }
-  not due.is_empty()
-}
-
-fn list_retired(pieces_folder: PiecesFolder) -> List<MatrixId> {
-  piece_files.list_ids(pieces_folder).filter(id => database.state().is_retired(id)) catch e {
+// Returns a removal for each retired matrix that has a folder. Those in `earlier` are carried on.
+fn list_removals(pieces_folder: PiecesFolder, earlier: Removals) -> Removals {
+  ids = piece_files.list_ids(pieces_folder) catch e {
     Log.line("can't list the checkpoints: {e}")
-    []
+    return Removals()
   }
+
+  retired = ids.filter(id => database.state().is_retired(id))
+  Map.of(retired, id => (id, earlier.get(id) else Removal()))
 }
 
-fn take_turn(
+// No save waits for what has failed to be removed.
+fn is_caught_up(removals: Removals) -> Bool { removals.all((_, removal) => removal.has_failed()) }
+
+fn due_ids(removals: Removals) -> List<MatrixId> {
+  now = Clock.monotonic()
+  removals.keys().filter(id => removals[id].is_due(now))
+}
+
+// Gives each removal that's due a share of `time`, so that none waits for another to be finished.
+fn take_turns(
   pieces_folder: PiecesFolder,
-  id: MatrixId,
-  take removal: Removal,
+  edit removals: Removals,
+  due: [MatrixId],
   time: Duration,
-) -> Removal {
-  // The listing has checked this, but the claim needs it beside the removal.
-  if not database.state().is_retired(id) { return removal }
+) {
+  share = time * folders_at_once / max(due.size, folders_at_once)
+  turns = tasks.map(due, max_tasks: folders_at_once, id => {
+    var removal = copy removals[id]
+    removal.take_turn(pieces_folder, id, share)
+    removal
+  })
 
-  deadline = Clock.monotonic() + time
-  is_done = piece_files.remove_matrix(pieces_folder, id, edit removal.left, deadline, size => {
-    Pace.add_freed(size)
-  }) catch e {
-    Log.line("can't remove an old checkpoint: {e}")
-    return Removal { retry_at: Clock.monotonic() + interval }
-  }
-
-  if is_done { Removal {} } else { removal }
+  for at, removal in turns { removals[due[at]] = removal }
 }
 
 // ## Records

@@ -10,10 +10,18 @@ import ./step { Version }
 with Fs, Disk, FileInfo, FileControl = FakeDisk.new(), Env = FakeEnv {}, Pace = pace.Ledger()
 with saved_state.Store = database.open_in("data")
 
+// Returns whether any removal was due.
+fn run_round(pieces_folder: PiecesFolder, edit removals: Removals, time: Duration) -> Bool {
+  removals = list_removals(pieces_folder, removals)
+  due = due_ids(removals)
+  take_turns(pieces_folder, edit removals, due, time)
+  not due.is_empty()
+}
+
 // Does all that there is to do, as the sweeper would.
 fn sweep(pieces_folder: PiecesFolder) {
   var removals = Removals()
-  while take_turns(pieces_folder, edit removals, round_time) {}
+  while run_round(pieces_folder, edit removals, round_time) {}
   remove_records()
 }
 
@@ -121,7 +129,7 @@ test "a folder takes only as many rounds as it has files, whatever the others ha
     pieces_folder = disk.pieces_folder()
     var removals = Removals()
     for round in 1..=13 {
-      _ = take_turns(pieces_folder, edit removals, 0s)
+      _ = run_round(pieces_folder, edit removals, 0s)
       for at, folder in folders {
         if round > folder.stuck + folder.others {
           expect Fs.files.count((path, _) => path.starts_with("pieces/{at + 1}/")) == folder.stuck
