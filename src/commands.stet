@@ -1,5 +1,5 @@
 // Carries out the requests. One that writes returns only once that's safely on disk.
-part privacy
+part proofs/lookups, proofs/privacy
 
 import error
 import server/rules
@@ -9,6 +9,7 @@ import ./layout { Axis, Deal, Layout, Piece, Worker }
 import ./matrix { Matrix }
 import ./pace
 import ./piece_files { FileId, PiecesFolder }
+import ./proofs/change { Change }
 import ./protocol { PieceAddress, Reply, Request, Target }
 import ./quota { Gibibytes }
 import ./rejection { Rejection }
@@ -27,7 +28,7 @@ pub data Session { owner: Text, storage: Storage }
 
 // `body` is what followed the request's line.
 pub fn Session.run(self, request: Request, body: [u8]) -> Reply {
-  // **A request reads and changes only its own owner's names.** privacy.stet has the rest.
+  // **A request reads and changes only its own owner's names.** proofs/privacy.stet has the rest.
   claim before State.series_of(_, key) { key.0 == @owner }
   claim before State.begin(_, key, _, _, limit) { key.0 == @owner and limit == @storage.quota }
   claim before State.add_piece(_, key, _) { key.0 == @owner }
@@ -120,42 +121,6 @@ fn Session.find(self, state: State, target: Target) -> StepMatrix {
 
   step = state.series_of((@owner, target.name)).find(target.version) else fail Rejection.unknown
   step.find(target.label) else fail Rejection.unknown
-}
-
-// **I never get one matrix's elements for another's.** Pieces are recorded and read by id, and two
-// requests only find the same id if they have the same owner, name, label, attempt and step.
-pub proof fn matrices_are_never_confused(
-  state: State,
-  one: Session,
-  first: Target,
-  other: Session,
-  second: Target,
-) {
-  require state.is_valid()
-
-  claim if one.find(state, first) returns a
-      and other.find(state, second) returns b
-      and a.id == b.id {
-    one.owner == other.owner and first == second
-  }
-}
-
-// **A step that was given up stays gone until its name is dropped.** So no slow worker can make it
-// the draft again, and no piece can seal it. Nothing calls this.
-pub fn stays_gone(edit state: State, key: SeriesKey, version: Version, change: Change) {
-  claim if succeeds and (old state).series_of(key).is_gone(version) and change != :drop(key) {
-    state.series_of(key).is_gone(version)
-  }
-
-  change.apply_to(edit state)
-}
-
-// Nor can a request find it.
-pub proof fn gone_is_unknown(state: State, session: Session, target: Target) {
-  require state.series_of((session.owner, target.name)).is_gone(target.version)
-
-  claim session.find(state, target) fails Rejection.unknown
-  claim session.status(state, target) fails Rejection.unknown
 }
 
 fn find_piece(layout: Layout, address: PieceAddress) -> Piece {

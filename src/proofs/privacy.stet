@@ -36,24 +36,6 @@ spec fn is_same_matrix(a: State, x: StepMatrix, b: State, y: StepMatrix) -> Bool
 
 // ## What others do
 
-// Every way in which the state is changed.
-pub type Change =
-  | begin(SeriesKey, Version, Members, Gibibytes)
-  | add_piece(SeriesKey, FileId)
-  | abandon(SeriesKey, Version)
-  | drop(SeriesKey)
-  | sweep(MatrixId, limit: Int)
-
-fn Change.apply_to(self, edit state: State) {
-  match self {
-    :begin(key, version, members, quota) => state.begin(key, version, members, quota)
-    :add_piece(key, file) => state.add_piece(key, file)
-    :abandon(key, version) => state.abandon(key, version)
-    :drop(key) => state.drop(key)
-    :sweep(id, limit) => state.forget_pieces(id, limit)
-  }
-}
-
 proof fn looks_unchanged(owner: Text, before: State, after: State) {
   require every name: Name { after.leaves_alone(before, (owner, name)) }
 
@@ -142,11 +124,6 @@ pub proof fn replies_are_the_same(
 }
 
 // ## Writes
-
-fn Change.refusal(self, edit state: State) -> Rejection? {
-  @apply_to(edit state) catch reason { return reason }
-  none
-}
 
 // **A BEGIN is refused in both or in neither,** and they go on looking the same. This leaves out
 // the quota, which `State.begin` has a claim about.
