@@ -1,9 +1,9 @@
 // Carries out the requests. One that writes returns only once that's safely on disk.
 part proofs/lookups, proofs/privacy
 
-import error
 import server/rules
 import server/saved_state
+import ./commit { commit, Effect }
 import ./gather
 import ./layout { Axis, Deal, Layout, Piece, Worker }
 import ./matrix { Matrix }
@@ -62,15 +62,7 @@ pub fn Session.run(self, request: Request, body: [u8]) -> Reply {
 
   match request {
     :begin(name, version, members) => {
-      key = (@owner, name)
-      if database.state().series_of(key).is_displaced_by(version) {
-        free_space(state => state.begin(key, version, members, @storage.quota))
-      } else {
-        database.change(rules.no_caller(), (state, _) => {
-          state.begin(key, version, members, @storage.quota)
-        })
-      }
-
+      @begin(name, version, members)
       :done
     }
     :put(target, address, _) => {
@@ -83,30 +75,14 @@ pub fn Session.run(self, request: Request, body: [u8]) -> Reply {
     :share(target, deal, worker) => :words(@share(database.state(), target, deal, worker))
     :get(target, deal, address) => :piece(@get(database.state(), target, deal, address))
     :abandon(name, version) => {
-      free_space(state => state.abandon((@owner, name), version))
+      commit(:frees_space, state => state.abandon((@owner, name), version))
       :done
     }
     :drop(name) => {
-      free_space(state => state.drop((@owner, name)))
+      commit(:frees_space, state => state.drop((@owner, name)))
       :done
     }
   }
-}
-
-// Makes a change that discards pieces, even if the disk is full.
-inline fn free_space(discard: pure fn(edit State) fails Rejection) {
-  change_when_full(discard) catch error.Error(e) {
-    if e.status != 507 or not e.had_no_effect() { fail e }
-    _loan = reserve.borrow()
-    change_when_full(discard)
-  }
-}
-
-inline fn change_when_full(discard: pure fn(edit State) fails Rejection) {
-  database.change(rules.no_caller(), (state, tx) => {
-    tx.allow_when_full()
-    discard(edit state)
-  })
 }
 
 fn Session.find(self, state: State, target: Target) -> StepMatrix {
@@ -134,6 +110,13 @@ fn check_not_retired(id: MatrixId) {
 }
 
 // ## Saving
+
+fn Session.begin(self, name: Name, version: Version, members: Members) {
+  key = (@owner, name)
+  is_displacing = database.state().series_of(key).is_displaced_by(version)
+  effect: Effect = if is_displacing { :frees_space } else { :takes_space }
+  commit(effect, state => state.begin(key, version, members, @storage.quota))
+}
 
 fn Session.put(self, target: Target, address: PieceAddress, bytes: [u8]) {
   // **A piece is counted only once its file is on disk,** so a crash can't leave a hole.

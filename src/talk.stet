@@ -6,6 +6,7 @@ import server/auth_throttle
 import server/config
 import server/listener
 import ./commands { Session, Storage }
+import ./commit
 import ./matrix
 import ./piece_files
 import ./protocol { Reply, Request }
@@ -94,7 +95,7 @@ fn respond(session: Session, request: Request, line: [u8], body: [u8]) -> Reply 
       Rejection(reason) => reason
       piece_files.Damaged(_) => :damaged
       io.Error(failure) => if failure.reason is :full { :full } else { :down }
-      error.Error(failure) => if failure.status == 507 { :full } else { :down }
+      error.Error(failure) => if commit.is_full(failure) { :full } else { :down }
     }
 
     fail rejection
