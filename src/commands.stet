@@ -1,7 +1,6 @@
 // Carries out the requests. One that writes returns only once that's safely on disk.
 part proofs/lookups, proofs/privacy
 
-import server/rules
 import server/saved_state
 import ./commit { commit, Effect }
 import ./gather
@@ -17,6 +16,7 @@ import ./reserve { Reserve }
 import ./series { Series }
 import ./state { database, SeriesKey, State }
 import ./step { MatrixId, Member, Members, Name, Step, StepMatrix, Version }
+import ./upload { Upload }
 
 const max_listed_pieces = 1_000
 
@@ -103,12 +103,6 @@ fn find_piece(layout: Layout, address: PieceAddress) -> Piece {
   layout.piece(address.worker, address.number) else fail Rejection.outside
 }
 
-// A step may be replaced and swept while a request is using its files. The failure that
-// follows isn't the disk's fault.
-fn check_not_retired(id: MatrixId) {
-  if database.state().is_retired(id) { fail Rejection.unknown }
-}
-
 // ## Saving
 
 fn Session.begin(self, name: Name, version: Version, members: Members) {
@@ -159,55 +153,9 @@ fn Session.put(self, target: Target, address: PieceAddress, bytes: [u8]) {
   }
 
   upload = @plan_upload(database.state(), target, address, bytes) else return
-  if upload.is_repeat and is_on_disk(@storage.pieces_folder, upload, bytes) { return }
-
-  Upload { file, column_sizes, .. } = upload
-  pace.wait_for_space(file.matrix_id, piece_files.file_size(column_sizes))
-  {
-    _permit = Reserve.begin_save()
-    piece_files.save(@storage.pieces_folder, file, column_sizes, bytes)
-  } catch e {
-    check_not_retired(file.matrix_id)
-    fail e
-  }
-
-  database.change(rules.no_caller(), (state, _) => {
-    claim if succeeds { state.file_of(file.matrix_id, file.piece) == file }
-
-    state.add_piece((@owner, target.name), file)
-  }) catch e {
-    discard_if_beaten(@storage.pieces_folder, database.state(), file)
-    fail e
-  }
-}
-
-// Removes a file if its piece has been recorded with other bytes, which is final. Until then,
-// another upload of the same bytes may be about to record it.
-fn discard_if_beaten(pieces_folder: PiecesFolder, state: State, file: FileId) {
-  // **A recorded file is never removed.**
-  claim before piece_files.remove(_, removed) {
-    state.file_of(removed.matrix_id, removed.piece) is some(recorded) and recorded != removed
-  }
-
-  recorded = state.file_of(file.matrix_id, file.piece) else return
-  if recorded == file { return }
-  piece_files.remove(pieces_folder, file) catch e { Log.line("can't remove a refused piece: {e}") }
-}
-
-// A repeat is of a piece that has been recorded already.
-data Upload { file: FileId, column_sizes: List<Size>, is_repeat: Bool }
-
-// Returns false if the file is damaged, and fails if it's sound but has other bytes.
-fn is_on_disk(pieces_folder: PiecesFolder, upload: Upload, bytes: [u8]) -> Bool {
-  is_same = piece_files.holds(
-    pieces_folder, upload.file, upload.column_sizes, bytes,
-  ) catch piece_files.Damaged(damaged) {
-    Log.line("a piece that was sent again is to be mended: {damaged}")
-    return false
-  }
-
-  if not is_same { fail Rejection.conflict }
-  true
+  if upload.is_repeat and upload.is_on_disk(@storage.pieces_folder, bytes) { return }
+  upload.write(@storage.pieces_folder, bytes)
+  upload.record(@storage.pieces_folder, (@owner, target.name))
 }
 
 // Returns none if the piece is empty.
@@ -370,7 +318,7 @@ fn Session.get(self, state: State, target: Target, deal: Deal, address: PieceAdd
   gather.gather(@storage.pieces_folder, step_matrix, layout, find_piece(layout, address), piece => {
     (state.file_of(step_matrix.id, piece) else piece_is_lost()).fingerprint
   }) catch e {
-    check_not_retired(step_matrix.id)
+    database.state().check_not_retired(step_matrix.id)
     fail e
   }
 }

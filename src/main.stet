@@ -13,13 +13,14 @@ import server/store
 import ./commands { Storage }
 import ./data_folder
 import ./pace { Pace }
+import ./piece_files
 import ./quota { Gibibytes }
 import ./reserve { Reserve }
 import ./series
 import ./state { database }
 import ./sweep
 import ./talk
-import ./piece_files
+import ./upload
 
 // **Only PUT records a piece, and only once that piece's file has been saved.**
 claim before state.State.add_piece(_, _, file) inside commands.Session.put {
@@ -50,7 +51,7 @@ claim never uses store.Table.clear
 
 // Nothing else writes or removes a piece's file.
 claim never uses piece_files.save except [commands.Session.put]
-claim never uses piece_files.remove except [commands.discard_if_beaten]
+claim never uses piece_files.remove except [upload.discard_if_beaten]
 claim never uses piece_files.MatrixFolder.remove_entry except [sweep.keep_removing_files]
 claim never uses piece_files.remove_empty_folder except [sweep.keep_removing_files]
 

@@ -356,6 +356,12 @@ pub fn State.is_retired(self, id: MatrixId) -> Bool {
   @has_given_out(id) and @series.count_by(it => it.matrix_id, id) == 0
 }
 
+// A step may be replaced and swept while a request is using its files. The failure that follows
+// isn't the disk's fault.
+pub fn State.check_not_retired(self, id: MatrixId) {
+  if @is_retired(id) { fail Rejection.unknown }
+}
+
 pub fn State.has_pieces(self, id: MatrixId) -> Bool { @pieces.count_under(id) > 0 }
 
 // Returns the ids that have any pieces, without visiting more than one of each.
