@@ -2,15 +2,16 @@
 import io
 import server/config
 import ./piece_files { PiecesFolder }
-import ./reserve { journals }
+import ./reserve
 import ./state { State }
 import ./step { MatrixId }
+import ./store_files
 
 // Returns none if there's no folder yet. Call this before opening the store, which may take
 // seconds, and which would make a new store beside any pieces.
 pub fn prepare(path: Path) -> io.Folder? {
   data_folder = io.Folder.open_to_edit(path) catch io.Error { reason: :missing, .. } { return none }
-  if data_folder.exists("pieces") and not data_folder.list_names().any(name => journals.has(name)) {
+  if data_folder.exists("pieces") and not store_files.exist_in(data_folder) {
     refuse_strays(piece_files.open_pieces_folder(data_folder), "there's no store", _ => false)
   }
 

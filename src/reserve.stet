@@ -6,6 +6,7 @@
 import io
 import system { Disk }
 import tasks
+import ./store_files
 
 const name = "reserve"
 const mebibyte = 1 << 20
@@ -14,9 +15,6 @@ const loan_size = mebibyte
 const interval = 2s
 const save_ended = tasks.Notify.new()
 
-// The store keeps its records in one of these at a time.
-pub const journals: List<Text> = ["state.0", "state.1"]
-
 pub locked port Reserve = Room { top_up, begin_save, end_save, begin_loan, lend, end_loan }
 
 // `saves` and `loans` count those that are under way.
@@ -24,23 +22,16 @@ pub type Room { data_folder: io.Folder, saves: Int = 0, loans: Int = 0, is_lent:
 
 pub fn Room.new(take data_folder: io.Folder) -> Room { Room { data_folder } }
 
-// Call this before the store is opened.
+// Gives up all of the reserve. Call this before the store is opened.
 pub fn release(data_folder: io.Folder) {
   // Another server may be running here. It keeps its reserve, and the store refuses this one.
-  for journal in journals {
-    if data_folder.exists(journal)
-        and Disk.is_locked(data_folder.open(journal).handle, 0, 1) is :locked {
-      return
-    }
-  }
-
-  shrink(data_folder, 0)
+  if not store_files.are_locked(data_folder) { shrink(data_folder, 0) }
 }
 
-fn size_of(data_folder: io.Folder, file: Str) -> Int { data_folder.stat(file)?.size else 0 }
+fn size_in(data_folder: io.Folder) -> Int { data_folder.stat(name)?.size else 0 }
 
 fn shrink(data_folder: io.Folder, size: Int) {
-  if size_of(data_folder, name) <= size { return }
+  if size_in(data_folder) <= size { return }
   file = data_folder.open_to_write(name, durable: false)
   file.resize(size)
 
@@ -50,7 +41,7 @@ fn shrink(data_folder: io.Folder, size: Int) {
 
 // It grows in steps, so that a full disk leaves it with nearly all that there was.
 fn grow(data_folder: io.Folder, size: Int) {
-  if size_of(data_folder, name) >= size { return }
+  if size_in(data_folder) >= size { return }
   file = data_folder.open_to_write(name, durable: false)
   for at in file.size() / mebibyte * mebibyte..size by mebibyte {
     match Disk.reserve(file.handle, at, mebibyte) {
@@ -65,9 +56,7 @@ fn grow(data_folder: io.Folder, size: Int) {
 fn Room.top_up(edit self) fails io.Error {
   if @loans > 0 { fail @data_folder.error(name, :full) }
 
-  var records = 0
-  for journal in journals { records = max(records, size_of(@data_folder, journal)) }
-  size = records.round_up(mebibyte) + margin
+  size = store_files.size_of_records(@data_folder).round_up(mebibyte) + margin
   shrink(@data_folder, size)
   grow(@data_folder, size)
 }
@@ -116,7 +105,7 @@ fn Room.begin_loan(edit self) -> Loan {
 fn Room.lend(edit self) -> Bool fails io.Error {
   if @saves > 0 { return false }
   if @is_lent { return true }
-  shrink(@data_folder, max(size_of(@data_folder, name) - loan_size, 0))
+  shrink(@data_folder, max(size_in(@data_folder) - loan_size, 0))
   @is_lent = true
   true
 }

@@ -4,7 +4,7 @@ with Fs, Disk, FileInfo, FileControl = FakeDisk.new()
 
 fn here() -> io.Folder { io.Folder.open_to_edit(".") }
 
-fn reserved() -> Int { size_of(here(), name) }
+fn reserved() -> Int { size_in(here()) }
 
 test "the reserve follows the size of the store's records, up and down" {
   if each(true, false) { Disk.reserve.answer_next(:failed(:unsupported)) }
