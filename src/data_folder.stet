@@ -1,40 +1,57 @@
 // Opens the data folder as the server starts, and checks that its store and pieces belong together.
 import io
 import server/config
+import server/saved_state
 import ./piece_files { PiecesFolder }
 import ./reserve
-import ./state { State }
+import ./state { database, State }
 import ./step { MatrixId }
 import ./store_files
 
-// Returns none if there's no folder yet. Call this before opening the store, which may take
-// seconds, and which would make a new store beside any pieces.
-pub fn prepare(path: Path) -> io.Folder? {
-  data_folder = io.Folder.open_to_edit(path) catch io.Error { reason: :missing, .. } { return none }
-  if data_folder.exists("pieces") and not store_files.exist_in(data_folder) {
-    refuse_strays(piece_files.open_pieces_folder(data_folder), "there's no store", _ => false)
-  }
-
-  reserve.release(data_folder) catch e { Log.line("can't give the store its reserve: {e}") }
-  data_folder
+// The data folder, and the two things in it.
+pub data Opened {
+  data_folder: io.Folder,
+  store: saved_state.OpenStore<State>,
+  pieces_folder: PiecesFolder,
 }
 
-// Returns the folder in which the store has just been opened. `found` is what was there before.
-pub fn open_beside_store(path: Path, take found: io.Folder?) -> io.Folder {
-  data_folder = found else io.Folder.open_to_edit(path)
+pub fn open(path: Path) -> Opened {
+  // Opening the store may take seconds, so the folder is held first, to notice a move meanwhile.
+  existing = open_if_there(path)
+  if existing is some(held) {
+    // Opening the store would make a new one beside any pieces, and may need the reserve's space.
+    refuse_pieces_without_store(held)
+    reserve.release(held) catch e { Log.line("can't give the store its reserve: {e}") }
+  }
+
+  var store = database.open_in(path)  // This makes the folder if it's missing.
+  data_folder = existing else io.Folder.open_to_edit(path)
+  refuse_if_moved(data_folder, path)
+
+  pieces_folder = piece_files.open_pieces_folder(data_folder)
+  with saved_state.Store = edit store { refuse_lost_records(pieces_folder, database.state()) }
+  Opened { data_folder, store, pieces_folder }
+}
+
+fn open_if_there(path: Path) -> io.Folder? {
+  io.Folder.open_to_edit(path) catch io.Error { reason: :missing, .. } { none }
+}
+
+fn refuse_if_moved(data_folder: io.Folder, path: Path) {
   is_same =
     io.stat(path) is some(now) and data_folder.stat() is some(held) and now.is_same_file(held)
   if not is_same {
     fail config.exit_error(1, "the data folder was moved as the server started")
   }
-
-  data_folder
 }
 
-pub fn open_pieces(data_folder: io.Folder, state: State) -> PiecesFolder {
-  pieces_folder = piece_files.open_pieces_folder(data_folder)
+fn refuse_pieces_without_store(data_folder: io.Folder) {
+  if not data_folder.exists("pieces") or store_files.exist_in(data_folder) { return }
+  refuse_strays(piece_files.open_pieces_folder(data_folder), "there's no store", _ => false)
+}
+
+fn refuse_lost_records(pieces_folder: PiecesFolder, state: State) {
   refuse_strays(pieces_folder, "the store has lost records", id => state.has_given_out(id))
-  pieces_folder
 }
 
 // An id is on disk in the store before any piece is saved under it, so no crash leaves a stray. A

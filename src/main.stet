@@ -91,13 +91,10 @@ fn main() {
   system.private_file_modes()  // so that this machine's other users can't read what it saves
   options = cli.read<Options>("step_matrix")
   tokens = config.tokens_from_env("TOKENS")
-  path = options.data.path()
-  found = data_folder.prepare(path)
-  with saved_state.Store = database.open_in(path) {
-    folder = data_folder.open_beside_store(path, found)
-    pieces_folder = data_folder.open_pieces(folder, database.state())
-    storage = Storage { pieces_folder, quota: options.quota_gib }
-    with Reserve = reserve.Room(folder), Pace = pace.Ledger() {
+  opened = data_folder.open(options.data.path())
+  storage = Storage { pieces_folder: opened.pieces_folder, quota: options.quota_gib }
+  with saved_state.Store = take opened.store {
+    with Reserve = reserve.Room(take opened.data_folder), Pace = pace.Ledger() {
       database.upkeep()
         .run(() => cores.each(cores.count(), _ => serve(options.listen, tokens, storage)))
     }

@@ -19,7 +19,11 @@ pub data FileId { matrix_id: MatrixId, piece: Piece, fingerprint: u64 }
 pub data Damaged { path: Text }
 
 // The folder of pieces. It's held open, and never looked up by its path again, since another folder
-// may have taken that name. A link is never followed, so every use of one fails.
+// may have taken that name.
+//
+// If it's a symbolic link, it isn't followed, and README.md promises `down` for each PUT and GET.
+// That's no reason to refuse to start, since nothing behind the link can be harmed, and the other
+// requests need only the store. So `link` keeps the failure, for each use of a file to report.
 pub type PiecesFolder = open(io.Folder) | link(io.Error)
 
 // Opens the data folder's folder of pieces, which is made if it's missing.
