@@ -69,7 +69,8 @@ fn serve(address: net.Address, tokens: config.Tokens, storage: Storage) {
     piece_files.remove,
     piece_files.MatrixFolder.remove_entry,
     piece_files.remove_empty_folder,
-    Reserve,
+    reserve.shrink,
+    reserve.grow,
     saved_state.Store,
   ]
 

@@ -30,9 +30,25 @@ pub fn release(data_folder: io.Folder) {
 
 fn size_in(data_folder: io.Folder) -> Int { data_folder.stat(name)?.size else 0 }
 
+fn open_own_file(data_folder: io.Folder) -> io.File {
+  claim never uses files except [io.Folder.open_to_write]
+  claim before io.Folder.open_to_write(_, path, _, _, _) { path == "reserve" }
+
+  data_folder.open_to_write(name, durable: false)
+}
+
+spec fn is_own_file(handle: system.OpenFile) -> Bool {
+  any open_own_file(_) returned opened { identical(opened.handle, handle) }
+}
+
+// Only `shrink` and `grow` change any file here, as `serve` claims. So their claims show that
+// **keeping the reserve changes only its own file.**
 fn shrink(data_folder: io.Folder, size: Int) {
+  claim never uses files except [files.read, open_own_file, io.File.resize, system.OpenFile.sync]
+  claim before io.File.resize(file, _) { is_own_file(file.handle) }
+
   if size_in(data_folder) <= size { return }
-  file = data_folder.open_to_write(name, durable: false)
+  file = open_own_file(data_folder)
   file.resize(size)
 
   // Until it's synced, the file system may not give the space to anything else.
@@ -41,8 +57,12 @@ fn shrink(data_folder: io.Folder, size: Int) {
 
 // It grows in steps, so that a full disk leaves it with nearly all that there was.
 fn grow(data_folder: io.Folder, size: Int) {
+  claim never uses files except [files.read, open_own_file, Disk.reserve, io.File.write_at]
+  claim before Disk.reserve(handle, _, _) { is_own_file(handle) }
+  claim before io.File.write_at(file, _, _) { is_own_file(file.handle) }
+
   if size_in(data_folder) >= size { return }
-  file = data_folder.open_to_write(name, durable: false)
+  file = open_own_file(data_folder)
   for at in file.size() / mebibyte * mebibyte..size by mebibyte {
     match Disk.reserve(file.handle, at, mebibyte) {
       :done => {}
