@@ -3,7 +3,6 @@ import io
 import tasks
 import ./pace { Pace }
 import ./piece_files { PiecesFolder }
-import ./state { database }
 import ./step { MatrixId }
 
 const retry_delay = 2s
@@ -24,9 +23,6 @@ pub fn Removal.is_due(self, now: MonotonicTime) -> Bool { (@retry_at else now) <
 
 // Tries at least one more file, and then goes on for up to `time`.
 pub fn Removal.take_turn(edit self, pieces_folder: PiecesFolder, id: MatrixId, time: Duration) {
-  // The sweeper's listing has checked this, but its claims need it beside the removal.
-  if not database.state().is_retired(id) { return }
-
   @continue_pass(pieces_folder, id, Clock.monotonic() + time) catch e {
     Log.line("can't remove an old checkpoint: {e}")
     self = Removal { retry_at: Clock.monotonic() + retry_delay }
