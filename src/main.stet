@@ -90,7 +90,7 @@ fn serve(address: net.Address, tokens: config.Tokens, storage: Storage) {
 // has lost the records of some pieces, and 1 for any other failure.
 fn main() {
   system.private_file_modes()  // so that this machine's other users can't read what it saves
-  options = cli.read<Options>("step_matrix")
+  options = cli.read<Options>("checkpoint")
   tokens = config.tokens_from_env("TOKENS")
   opened = data_folder.open(options.data.path())
   storage = Storage { pieces_folder: opened.pieces_folder, quota: options.quota_gib }

@@ -1,8 +1,8 @@
 // Keeps the workers from filling the disk faster than the sweeper frees it.
 //
-// A step's pieces only take space that the sweeper has just freed, until it has caught up
-// with all that was discarded before that step was begun. So the disk's use only rises with
-// pieces that the quota counts, and no piece has to wait for the whole of a large removal.
+// A step's pieces only take space that the sweeper has just freed, until it has caught up with all
+// that was discarded before that step was begun. So the disk's use only rises with pieces that the
+// quota counts, and no piece has to wait for the whole of a large removal.
 import tasks
 import ./step { MatrixId }
 
@@ -21,9 +21,9 @@ pub type Ledger {
   unspent: Int = 0,                // A piece may overdraw this, or a large one could starve.
 }
 
-fn Ledger.is_paced(self, id: MatrixId) -> Bool { @pacing is :from(first) and id >= first }
-
 pub fn Ledger.new() -> Ledger { Ledger {} }
+
+fn Ledger.is_paced(self, id: MatrixId) -> Bool { @pacing is :from(first) and id >= first }
 
 // ## For a save
 

@@ -11,6 +11,12 @@ import ./operator {
 
 with scenarios
 
+test "--help calls the program checkpoint" {
+  with_server(() => {
+    expect scenarios.run_command("--help").stdout.starts_with("usage: checkpoint [options]\n")
+  })
+}
+
 fn reserve_size() -> Size? { files_in("data").get("reserve")?.size }
 
 test "the reserve is made whole after each start, with no request to prompt it" {
