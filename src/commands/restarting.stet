@@ -66,4 +66,4 @@ fn Session.get(self, state: State, target: Target, deal: Deal, address: PieceAdd
   }
 }
 
-fn piece_is_lost() -> never { panic("a sealed step_matrix has all of its pieces") }
+fn piece_is_lost() -> never { panic("a sealed checkpoint has all of its pieces") }
