@@ -40,3 +40,4 @@ Each of these holds for a single matrix, and for every matrix of a set.
 ### Connections
 - A request's line may have 1,024 bytes, and a BEGINSET's 8,192. Only numbers that are padded with zeros can make a valid request longer, and it's then `bad`.
 - A connection is closed after 5 idle minutes, or if any request takes over 2 minutes to arrive. Nothing is lost, since a connection holds only its sign-in.
+- A shutdown gives the requests that have arrived 10 s to finish. A PUT that's still waiting for a removal after that may get `down`, and has to be sent again.

@@ -46,4 +46,5 @@ def check_shutdown(file_count):
         return len(answered) < WORKERS / 2
 
 
-assert any(check_shutdown(count) for count in [100_000, 400_000]), "no PUT had to wait"
+# The removal has to end within the 10 s that a shutdown allows, so it starts small.
+assert any(check_shutdown(count) for count in [50_000, 150_000, 450_000]), "no PUT waited"
