@@ -1,4 +1,4 @@
-// Signing in, and when a connection is closed.
+// Signing in, talking on one connection, and when that's closed.
 import server/scenarios { write_bytes }
 import ./client { get_whole, put, put_request, send, token_of }
 import ./operator { with_server }
@@ -48,4 +48,18 @@ test "a piece that takes 2 minutes to arrive is cut off, and can be sent again" 
 
 test "a connection that's idle for 5 minutes is closed" {
   with_server(() => expect_closed_after(5m, []))
+}
+
+test "the exchange that README.md shows gets the replies that it shows" {
+  with_server(() => {
+    turns: List<(Text, Text)> = [
+      ("AUTH {token_of("ann")}\n", "OK\n"),
+      ("BEGIN tiny 1 7 1x2 1 general 1x2 1x1\n", "OK\n"),
+      ("PUT tiny 1 7 0,0 0 1 1014381974\na", "OK\n"),
+      ("PUT tiny 1 7 0,1 0 1 1847836553\nb", "OK\n"),
+      ("LATEST tiny\n", "OK 1 7 1x2 1 general\n"),
+      ("GET tiny 1 7 1x1 1x1 0,0 0\n", "OK 2 3527542506\nab"),
+    ]
+    for (request, reply) in turns { expect write_bytes("client", request, 10s).bytes() == reply }
+  })
 }
